@@ -1,0 +1,82 @@
+// The rules that a node follows for each block that it keeps. The keeper alone decides when a
+// block's extra copies go, and it decides from this one record on its disk.
+import ./ids { BlockId, GroupId, NodeId, Seat }
+import ./messages { Message, Offer }
+import ./policy { Policy, is_start_of_term }
+
+pub type Kept {
+  pub readonly block: BlockId,
+  pub readonly bytes: List<u8>,
+  pub readonly spares: List<NodeId>,      // the nodes that may still have an extra copy
+  pub readonly pins: List<GroupId> = [],  // the groups whose parity may depend on these bytes
+  pub readonly last_ticket: Int = 0,
+  pub readonly joining: Seat? = none,  // a seat in a group that isn't known to be sealed
+  pub readonly cover: Seat? = none,    // the seat in a sealed group that protects the block
+  last_read: Int,
+}
+
+pub fn Kept.new(block: BlockId, take bytes: List<u8>, take spares: List<NodeId>, now: Int) -> Kept {
+  Kept { block, bytes, spares, last_read: now }
+}
+
+pub fn Kept.note_read(edit self, now: Int) { @last_read = now }
+
+// Returns how long the block has wanted a group, or none if it doesn't want one.
+fn Kept.time_waiting(self, policy: Policy, now: Int) -> Size? {
+  if @joining is not none or @cover is not none { return none }
+  Size.of(now - @last_read - policy.cold_after)
+}
+
+// An extra copy may go only once something else protects the block.
+fn Kept.surplus(self) -> List<Message> {
+  if @cover is none { return [] }
+  @spares.map(holder => Message.discard(holder, @block))
+}
+
+// Returns what the keeper has to say, or say again, at the start of a round.
+pub fn Kept.reminders(self, policy: Policy, now: Int) -> List<Message> {
+  var messages = @surplus()
+  if @joining is some(seat) { messages.push(:pinned(seat, none)) }
+  if is_start_of_term(now) and @time_waiting(policy, now) is some(waited) {
+    offer = Offer { block: @block, spares: @spares, is_overdue: waited >= policy.patience }
+    messages.push(:offer(policy.matchmaker_at(now), offer))
+  }
+
+  messages
+}
+
+// The pin is on disk before the encoder hears of it, so no parity can depend on unpinned bytes.
+pub fn Kept.on_pin(
+  edit self,
+  group: GroupId,
+  wants_bytes: Bool,
+  policy: Policy,
+  now: Int,
+) -> Message {
+  if not @pins.has(group) and @time_waiting(policy, now) is not none {
+    @last_ticket += 1
+    @joining = Seat { group, block: @block, ticket: @last_ticket }
+    @pins.push(group)
+  }
+
+  if @joining is some(seat) and seat.group == group {
+    :pinned(seat, if wants_bytes { @bytes } else { none })
+  } else {
+    :refused(group, @block)
+  }
+}
+
+pub fn Kept.on_sealed(edit self, seat: Seat) -> List<Message> {
+  if @joining != seat { return [] }
+  @joining = none
+  @cover = seat
+  @surplus()
+}
+
+pub fn Kept.on_discarded(edit self, holder: NodeId) { @spares.retain(spare => spare != holder) }
+
+// Only the encoder's word lifts a pin. A timeout couldn't, since the group may have been sealed.
+pub fn Kept.on_gone(edit self, group: GroupId) {
+  @pins.retain(pin => pin != group)
+  if @joining is some(seat) and seat.group == group { @joining = none }
+}

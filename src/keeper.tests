@@ -1,0 +1,59 @@
+import ./samples { block_on, group_on, node_on }
+
+const rules = Policy { cold_after: 200, patience: 200 }
+const block = block_on(0)
+const group = group_on(5)
+const seat = Seat { group, block, ticket: 1 }
+
+fn triplicated() -> Kept { Kept(block, [7], [node_on(1), node_on(2)], 0) }
+
+fn joining() -> Kept {
+  var kept = triplicated()
+  _ = kept.on_pin(group, false, rules, 200)
+  kept
+}
+
+test "a block is offered once it's cold, and is overdue when its patience ends" {
+  kept = triplicated()
+  expect kept.reminders(rules, 160).is_empty()
+  expect kept.reminders(rules, 200) is [:offer(_, Offer { is_overdue: false, .. })]
+  expect kept.reminders(rules, 220).is_empty()
+  expect kept.reminders(rules, 400) is [:offer(_, Offer { is_overdue: true, .. })]
+}
+
+test "a read after the offer keeps the block out of the group" {
+  var kept = triplicated()
+  kept.note_read(201)
+  expect kept.on_pin(group, true, rules, 202) == :refused(group, block)
+  expect kept.pins.is_empty()
+}
+
+test "a block joins one group at a time, and a repeated pin gets the same seat" {
+  var kept = joining()
+  expect kept.on_pin(group, true, rules, 201) == :pinned(seat, [7])
+  expect kept.on_pin(group_on(6), true, rules, 201) == :refused(group_on(6), block)
+  expect kept.pins == [group]
+}
+
+test "extra copies go only after the seal, and are asked to until they have" {
+  var kept = joining()
+  expect kept.reminders(rules, 240) == [:pinned(seat, none)]
+  expect kept.on_sealed(seat) == [:discard(node_on(1), block), :discard(node_on(2), block)]
+  kept.on_discarded(node_on(1))
+  expect kept.reminders(rules, 280) == [:discard(node_on(2), block)]
+  kept.on_discarded(node_on(2))
+  expect kept.reminders(rules, 320).is_empty()
+}
+
+test "a block whose group is given up is offered again" {
+  var kept = joining()
+  kept.on_gone(group)
+  expect kept.pins.is_empty() and kept.reminders(rules, 240) is [:offer(_, _)]
+}
+
+test "a late pin and a late seal from a group that's gone discard nothing" {
+  var kept = joining()
+  kept.on_gone(group)
+  _ = kept.on_pin(group, false, rules, 300)
+  expect kept.on_sealed(seat).is_empty() and kept.cover is none
+}

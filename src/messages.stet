@@ -1,0 +1,26 @@
+// All that nodes say to each other. Any message may be lost, repeated, or delayed without limit.
+import ./ids { BlockId, GroupId, NodeId, Seat }
+
+// A block that wants a group. `spares` are the nodes that have its extra copies.
+pub data Offer { block: BlockId, spares: List<NodeId>, is_overdue: Bool }
+
+pub type Message =
+  | offer(matchmaker: NodeId, offer: Offer)
+  | appoint(encoder: NodeId, blocks: List<BlockId>)  // Make a group of these blocks.
+  | pin(group: GroupId, block: BlockId, wants_bytes: Bool)  // Keep this block for my group.
+  | pinned(seat: Seat, bytes: List<u8>?)  // It's kept. How is the group getting on?
+  | refused(group: GroupId, block: BlockId)  // This block doesn't want a group now.
+  | sealed(seat: Seat)  // The parity is on disk, and covers this block.
+  | discard(holder: NodeId, block: BlockId)  // Your copy is surplus.
+  | discarded(holder: NodeId, block: BlockId)
+  | gone(group: GroupId, block: BlockId)  // This group has no parity, and never will.
+
+pub fn Message.recipient(self) -> NodeId {
+  match self {
+    :offer(node, _) | :appoint(node, _) | :discard(node, _) => node
+    :pin(_, block, _) | :discarded(_, block) | :gone(_, block) => block.keeper
+    :sealed(seat) => seat.block.keeper
+    :pinned(seat, _) => seat.group.encoder
+    :refused(group, _) => group.encoder
+  }
+}

@@ -1,0 +1,30 @@
+// What every node is told about the cluster, and when it should act. Time is counted in ticks.
+import ./ids { NodeId }
+
+pub type Positive = Int where it >= 1, "must be at least 1"
+
+// Each node wakes once a round, and repeats whatever hasn't been answered.
+pub const round_ticks = 20
+
+// A term is two rounds. Keepers make offers in the first, and they're matched in the second.
+pub const term_ticks = 2 * round_ticks
+
+pub data Policy {
+  racks: Positive = 8,
+  nodes_per_rack: Positive = 3,
+  width: Positive = 5,     // the data blocks in a full group
+  cold_after: Size = 200,  // how long a block has to go unread
+  patience: Size = 200,    // how long a block holds out for a full group
+}
+
+pub fn is_start_of_term(now: Int) -> Bool { now % term_ticks < round_ticks }
+
+pub fn Policy.node_count(self) -> Int { @racks * @nodes_per_rack }
+
+// Consecutive positions are on different racks.
+pub fn Policy.node_at(self, position: Int) -> NodeId {
+  NodeId { rack: position % @racks, slot: position / @racks }
+}
+
+// The nodes take turns as the matchmaker, so one that's down only wastes its own term.
+pub fn Policy.matchmaker_at(self, now: Int) -> NodeId { @node_at(now / term_ticks % @node_count()) }
