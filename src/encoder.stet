@@ -1,0 +1,88 @@
+// The rules that a node follows for the groups that it has been appointed to encode. The encoder
+// alone decides whether a group is sealed or gone, and it never takes back "gone".
+import ./ids { BlockId, GroupId, NodeId, Seat }
+import ./messages { Message }
+import ./parity { Group }
+import ./policy { round_ticks }
+
+// How long an encoder waits for a group's blocks before it gives up.
+const gathering_ticks = 4 * round_ticks
+
+// A group whose parity is still being added up. Nothing relies on it, so a crash may lose it.
+pub data Gathering { group: Group, seats: List<Seat>, awaited: List<BlockId>, deadline: Int }
+
+// A group whose parity is active, with the seats of the blocks that may rely on it.
+pub data Sealed { group: Group, seats: List<Seat> }
+
+// The extra copies that a node holds, of blocks that other nodes keep.
+pub type Spares = Map<BlockId, List<u8>>
+
+pub type Encoder {
+  pub readonly node: NodeId,
+  pub readonly next_serial: Int = 0,
+  pub readonly sealed: Map<GroupId, Sealed> = Map(),
+  // This is in memory, and the rest is on disk.
+  pub readonly gathering: Map<GroupId, Gathering> = Map(),
+}
+
+pub fn Encoder.new(node: NodeId) -> Encoder { Encoder { node } }
+
+pub fn Encoder.crash(edit self) { @gathering.clear() }
+
+// A block's bytes cross the network only if the encoder has no copy of its own.
+fn pin_requests(group: GroupId, blocks: [BlockId], spares: Spares) -> List<Message> {
+  blocks.map(block => Message.pin(group, block, not spares.has(block)))
+}
+
+// Gives up on the groups that are out of time, and asks again for what the others still lack.
+pub fn Encoder.wake(edit self, spares: Spares, now: Int) -> List<Message> {
+  @gathering.retain((_, gathering) => now < gathering.deadline)
+  var messages = List<Message>()
+  for id, gathering in @gathering { messages.append(pin_requests(id, gathering.awaited, spares)) }
+  messages
+}
+
+pub fn Encoder.on_appoint(edit self, blocks: [BlockId], spares: Spares, now: Int) -> List<Message> {
+  id = GroupId { encoder: @node, serial: @next_serial }
+  @next_serial += 1
+  @gathering[id] = Gathering {
+    group: Group(id),
+    seats: [],
+    awaited: blocks,
+    deadline: now + gathering_ticks,
+  }
+
+  pin_requests(id, blocks, spares)
+}
+
+// Adds a pinned block to its group, or tells a keeper that asks again what became of the group.
+pub fn Encoder.on_pinned(edit self, seat: Seat, sent: List<u8>?, spares: Spares) -> List<Message> {
+  if @sealed.get(seat.group) is some(sealed) {
+    return if sealed.seats.has(seat) { [:sealed(seat)] } else { [] }
+  }
+
+  edit gathering = @gathering.get(seat.group) else return [:gone(seat.group, seat.block)]
+  if not gathering.awaited.has(seat.block) { return [] }
+  bytes = sent else spares.get(seat.block) else return []
+
+  // The matchmaker isn't trusted to have chosen different racks.
+  if not gathering.group.add(seat.block, bytes) { return @abandon(seat.group) }
+  gathering.seats.push(seat)
+  gathering.awaited.retain(block => block != seat.block)
+  if gathering.awaited.is_empty() { @seal(seat.group) } else { [] }
+}
+
+// Writes the parity to disk, and only then tells the keepers.
+fn Encoder.seal(edit self, id: GroupId) -> List<Message> {
+  gathering = @gathering.swap_remove(id) else panic("only a group that's gathering is sealed")
+  news = gathering.seats.map(seat => Message.sealed(seat))
+  @sealed[id] = Sealed { group: gathering.group, seats: gathering.seats }
+  news
+}
+
+// Gives up on a group, unless it's sealed. A keeper that misses the news hears it when it next
+// asks.
+pub fn Encoder.abandon(edit self, id: GroupId) -> List<Message> {
+  gathering = @gathering.swap_remove(id) else return []
+  gathering.seats.map(seat => Message.gone(id, seat.block))
+}

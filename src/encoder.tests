@@ -1,0 +1,60 @@
+import ./samples { block_on, group_on, node_on }
+
+const id = group_on(0)
+const no_spares: Spares = Map()
+
+fn seat_on(rack: Int) -> Seat { Seat { group: id, block: block_on(rack), ticket: 1 } }
+
+// An encoder that has the block on rack 1, and awaits the one on rack 2.
+fn half_way() -> Encoder {
+  var encoder = Encoder(node_on(0))
+  _ = encoder.on_appoint([block_on(1), block_on(2)], no_spares, 0)
+  _ = encoder.on_pinned(seat_on(1), [0b1100], no_spares)
+  encoder
+}
+
+test "the last block seals the group, and a keeper that asks again is told again" {
+  var encoder = half_way()
+  expect encoder.on_pinned(seat_on(2), [0b1010], no_spares)
+    == [:sealed(seat_on(1)), :sealed(seat_on(2))]
+  encoder.crash()
+  expect encoder.abandon(id).is_empty()
+  expect encoder.sealed[id].group.parity == [0b0110]
+  expect encoder.on_pinned(seat_on(1), none, no_spares) == [:sealed(seat_on(1))]
+}
+
+test "a block that the encoder has a copy of isn't fetched" {
+  var encoder = Encoder(node_on(0)), spares: Spares = Map()
+  spares[block_on(1)] = [9]
+  expect encoder.on_appoint([block_on(1), block_on(2)], spares, 0)
+    == [:pin(id, block_on(1), false), :pin(id, block_on(2), true)]
+  _ = encoder.on_pinned(seat_on(1), none, spares)
+  expect encoder.gathering[id].group.parity == [9]
+}
+
+test "a repeated block isn't added twice, and one without its bytes is asked for again" {
+  var encoder = half_way()
+  expect encoder.on_pinned(seat_on(1), [0b1100], no_spares).is_empty()
+  expect encoder.on_pinned(seat_on(2), none, no_spares).is_empty()
+  expect encoder.gathering[id].group.parity == [0b1100]
+  expect encoder.wake(no_spares, 20) == [:pin(id, block_on(2), true)]
+}
+
+test "a group is gone after a crash, a refusal or its deadline, and its serial isn't reused" {
+  var encoder = half_way()
+  match each("crash", "refusal", "deadline") {
+    "crash" => encoder.crash()
+    "refusal" => expect encoder.abandon(id) == [:gone(id, block_on(1))]
+    else => expect encoder.wake(no_spares, gathering_ticks).is_empty()
+  }
+
+  expect encoder.on_appoint([block_on(2)], no_spares, 99) is [:pin(GroupId { serial: 1, .. }, _, _)]
+  expect encoder.on_pinned(seat_on(2), [1], no_spares) == [:gone(id, block_on(2))]
+}
+
+test "an appointment that puts a block on the parity's rack is never sealed" {
+  var encoder = Encoder(node_on(0))
+  _ = encoder.on_appoint([block_on(0)], no_spares, 0)
+  _ = encoder.on_pinned(seat_on(0), [1], no_spares)
+  expect encoder.sealed.is_empty() and encoder.gathering.is_empty()
+}
