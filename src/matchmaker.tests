@@ -1,0 +1,59 @@
+import ./samples { block_on, node_on }
+
+const rules = Policy { racks: 6, nodes_per_rack: 1, width: 3 }
+
+fn offer(rack: Int, spare_racks: [Int], is_overdue: Bool = false) -> Offer {
+  Offer { block: block_on(rack), spares: spare_racks.map(spare => node_on(spare)), is_overdue }
+}
+
+fn matched(offers: [Offer]) -> List<Message> {
+  appointments(Map.of(offers, each_offer => (each_offer.block, each_offer)), rules, 0)
+}
+
+test "the encoder and the companions are chosen so that no block has to move" {
+  expect matched([offer(0, [4, 5]), offer(1, [2, 3]), offer(2, [1, 5]), offer(3, [5, 0])])
+    == [:appoint(node_on(5), [block_on(0), block_on(2), block_on(3)])]
+}
+
+test "too few blocks wait for more, until one of them is overdue" {
+  expect matched([offer(0, [4, 5]), offer(1, [3, 4])]).is_empty()
+  expect matched([offer(0, [4, 5]), offer(1, [3, 4], is_overdue: true)])
+    == [:appoint(node_on(4), [block_on(1), block_on(0)])]
+}
+
+test "a full group beats one that saves traffic" {
+  expect matched([offer(0, [1, 2]), offer(1, [0, 2]), offer(2, [0, 1])])
+      is [:appoint(encoder, blocks)]
+    and encoder.rack >= 3
+    and blocks.size == 3
+}
+
+type Rack = Int where 0 <= it < 6
+
+test "racks differ, no block is used twice, and none that could be placed is left" (
+  drawn: List<(Rack, Bool, Bool)>,
+) {
+  var offers = List<Offer>()
+  for number, (rack, has_spares, is_overdue) in drawn {
+    spares: List<NodeId> = if has_spares {
+      [node_on((rack + 1) % 6), node_on((rack + 3) % 6)]
+    } else {
+      []
+    }
+
+    offers.push(Offer { block: BlockId { keeper: node_on(rack), number }, spares, is_overdue })
+  }
+
+  var placed = Set<BlockId>()
+  for message in matched(offers) {
+    :appoint(encoder, blocks) = message else panic("a matchmaker only appoints")
+    expect Set.of(blocks.map(block => block.keeper.rack) + [encoder.rack]).size == blocks.size + 1
+    expect blocks.size == 3 or (blocks.size < 3 and offers[blocks[0].number].is_overdue)
+    expect not blocks.any(block => placed.has(block))
+    placed.extend(blocks)
+  }
+
+  left = offers.filter(waiting => not placed.has(waiting.block))
+  expect not left.any(waiting => waiting.is_overdue)
+  expect Set.of(left.map(waiting => waiting.block.keeper.rack)).size < 3
+}
