@@ -1,0 +1,34 @@
+import ./samples { block_on, node_on }
+import ./scenes { converted, groups_of, run, spare_count, triplicated }
+
+test "warm blocks keep their three copies" {
+  var cluster = triplicated()
+  run(edit cluster, 0, 40)
+  expect groups_of(cluster).is_empty() and spare_count(cluster) == 6
+}
+
+test "cold blocks become one group, with its parity on the fourth rack and no extra copies" {
+  cluster = converted()
+  expect groups_of(cluster) == [[0, 1, 2]] and spare_count(cluster) == 0
+  expect cluster.nodes[node_on(3)].encoder.sealed.size == 1
+}
+
+test "a block that's still read is left out, and the others settle for a narrower group" {
+  var cluster = triplicated()
+  for now in 0..200 by 20 {
+    cluster.note_read(block_on(1), now)
+    run(edit cluster, now, now + 20)
+  }
+
+  expect groups_of(cluster) == [[0, 2]] and spare_count(cluster) == 2
+}
+
+test "a matchmaker's crash only delays the conversion" {
+  var cluster = triplicated()
+  run(edit cluster, 0, 60)
+  cluster.crash(cluster.policy.matchmaker_at(40))
+  run(edit cluster, 60, 80)
+  expect groups_of(cluster).is_empty()
+  run(edit cluster, 80, 120)
+  expect groups_of(cluster) == [[0, 1, 2]]
+}

@@ -1,0 +1,54 @@
+// Small clusters for tests, and a faultless network to run them on.
+import ./cluster { Cluster }
+import ./policy { Policy, round_ticks }
+import ./samples { node_on }
+
+pub const small = Policy { racks: 4, nodes_per_rack: 1, width: 3, cold_after: 40, patience: 80 }
+
+// Three blocks, with their keepers on racks 0, 1 and 2. Each has an extra copy on rack 3.
+pub fn triplicated() -> Cluster {
+  var cluster = Cluster(small)
+  for rack, text in ["ant", "badger", "crow"] {
+    _ = cluster.write([node_on(rack), node_on((rack + 1) % 3), node_on(3)], text, 0)
+  }
+
+  cluster
+}
+
+// Runs the rounds from one time up to another, and calls `after_step` after each delivery.
+pub fn run_watched(edit cluster: Cluster, from: Int, to: Int, after_step: fn(Cluster)) {
+  for now in from..to by round_ticks {
+    for node in cluster.nodes.keys() { _ = cluster.wake(node, now) }
+    while cluster.in_flight.keys().min() is some(packet) {
+      _ = cluster.deliver(packet, now)
+      cluster.drop(packet)
+      after_step(cluster)
+    }
+  }
+}
+
+pub fn run(edit cluster: Cluster, from: Int, to: Int) {
+  run_watched(edit cluster, from, to, _ => {})
+}
+
+pub fn converted() -> Cluster {
+  var cluster = triplicated()
+  run(edit cluster, 0, 80)
+  cluster
+}
+
+// The members of each sealed group, by their numbers.
+pub fn groups_of(cluster: Cluster) -> List<List<Int>> {
+  var groups = List<List<Int>>()
+  for _, node in cluster.nodes {
+    for _, sealed in node.encoder.sealed {
+      groups.push(sealed.group.members.map(member => member.block.number).sorted())
+    }
+  }
+
+  groups.sorted()
+}
+
+pub fn spare_count(cluster: Cluster) -> Int {
+  cluster.nodes.map((_, node) => node.spares.size).sum()
+}
