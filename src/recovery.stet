@@ -1,0 +1,100 @@
+// Test recoveries. A drill supposes that each rack in turn is lost, gets every block back from the
+// other racks' disks, and compares it with what was written.
+import ./ids { BlockId, GroupId, NodeId }
+import ./node { Node }
+
+pub type Nodes = Map<NodeId, Node>
+
+// Where a block's bytes may be had.
+pub type Source = keeper | spare(NodeId) | parity(GroupId)
+
+// What became of the blocks, counting each once for every rack that was lost.
+pub data Outcomes { intact: Int = 0, from_spare: Int = 0, from_parity: Int = 0, failed: Int = 0 }
+
+// Every disk is read through this, so nothing comes from the lost rack.
+fn survivor(nodes: Nodes, lost_rack: Int, id: NodeId) -> read Node? {
+  if id.rack == lost_rack { return none }
+  nodes.get(id)
+}
+
+fn kept_bytes(nodes: Nodes, lost_rack: Int, block: BlockId) -> List<u8>? {
+  keeper = try survivor(nodes, lost_rack, block.keeper)
+  (try keeper.kept.get(block)).bytes
+}
+
+fn rebuilt_bytes(nodes: Nodes, lost_rack: Int, block: BlockId, id: GroupId) -> List<u8>? {
+  encoder = (try survivor(nodes, lost_rack, id.encoder)).encoder
+  group = (try encoder.sealed.get(id)).group
+  var companions = Map<BlockId, List<u8>>()
+  for member in group.members {
+    if member.block != block {
+      companions[member.block] = try kept_bytes(nodes, lost_rack, member.block)
+    }
+  }
+
+  group.rebuild(block, companions)
+}
+
+// Returns a block's bytes, or none if this source can't give them without the lost rack.
+pub fn recover(nodes: Nodes, lost_rack: Int, block: BlockId, source: Source) -> List<u8>? {
+  match source {
+    :keeper => kept_bytes(nodes, lost_rack, block)
+    :spare(holder) => (try survivor(nodes, lost_rack, holder)).spares.get(block)
+    :parity(group) => rebuilt_bytes(nodes, lost_rack, block, group)
+  }
+}
+
+// Lists each block's sources, cheapest first. A source is listed by the node that has it, so a
+// recovery needs no record from the lost rack.
+fn catalog(nodes: Nodes) -> Map<BlockId, List<Source>> {
+  var sources = Map<BlockId, List<Source>>()
+  for _, node in nodes {
+    for block, _ in node.kept { sources[block] = [:keeper] }
+  }
+
+  for holder, node in nodes {
+    for block, _ in node.spares { sources.get_or_insert(block, []).push(:spare(holder)) }
+  }
+
+  for _, node in nodes {
+    for id, sealed in node.encoder.sealed {
+      for member in sealed.group.members {
+        sources.get_or_insert(member.block, []).push(:parity(id))
+      }
+    }
+  }
+
+  sources
+}
+
+// The first source that answers is believed, as it would be in a real recovery.
+fn Outcomes.add(
+  edit self,
+  nodes: Nodes,
+  lost_rack: Int,
+  block: BlockId,
+  sources: [Source],
+  original: [u8],
+) {
+  for source in sources {
+    bytes = recover(nodes, lost_rack, block, source) else continue
+    if bytes != original { break }
+    match source {
+      :keeper => @intact += 1
+      :spare(_) => @from_spare += 1
+      :parity(_) => @from_parity += 1
+    }
+
+    return
+  }
+
+  @failed += 1
+}
+
+pub fn Outcomes.drill(edit self, nodes: Nodes, racks: Int, written: Map<BlockId, List<u8>>) {
+  all_sources = catalog(nodes)
+  for block, original in written {
+    sources = all_sources.get(block) else []
+    for lost_rack in 0..racks { @add(nodes, lost_rack, block, sources, original) }
+  }
+}

@@ -1,0 +1,39 @@
+import ./cluster { Cluster }
+import ./samples { block_on, node_on }
+import ./scenes { converted, run_watched, small, triplicated }
+
+// Drills on `nodes`, which may be a damaged copy of the cluster's own.
+fn drilled(cluster: Cluster, nodes: Nodes) -> Outcomes {
+  var outcomes = Outcomes {}
+  outcomes.drill(nodes, small.racks, cluster.written)
+  outcomes
+}
+
+test "a lost block comes from an extra copy before conversion, and from the parity after it" {
+  before = triplicated()
+  after = converted()
+  expect drilled(before, before.nodes) == Outcomes { intact: 9, from_spare: 3 }
+  expect drilled(after, after.nodes) == Outcomes { intact: 9, from_parity: 3 }
+}
+
+test "every block survives any rack after each step of a conversion" {
+  var cluster = triplicated()
+  run_watched(edit cluster, 0, 80, now => expect drilled(now, now.nodes).failed == 0)
+}
+
+test "a drill notices copies that were discarded too soon" {
+  cluster = triplicated()
+  var nodes = copy cluster.nodes
+  for rack in [1, 3] {
+    _ = nodes[node_on(rack)].receive(:discard(node_on(rack), block_on(0)), small, 0)
+  }
+
+  expect drilled(cluster, nodes) == Outcomes { intact: 9, from_spare: 2, failed: 1 }
+}
+
+test "a drill notices one wrong byte, in the block itself and in those rebuilt from it" {
+  cluster = converted()
+  var nodes = copy cluster.nodes
+  nodes[node_on(0)].keep(block_on(0), "art", [], 0)
+  expect drilled(cluster, nodes) == Outcomes { intact: 6, from_parity: 1, failed: 5 }
+}
