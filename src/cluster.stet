@@ -13,8 +13,10 @@ pub type Cluster {
   pub readonly nodes: Map<NodeId, Node>,
   pub readonly in_flight: Map<Packet, Message> = Map(),
   next_packet: Packet = 0,
-  // What the client wrote, to compare recoveries with. No node sees it.
+  // What the client wrote, and which of it hasn't been deleted, to judge recoveries by. No node
+  // sees it.
   pub readonly written: Map<BlockId, List<u8>> = Map(),
+  pub readonly live: Set<BlockId> = Set(),
 }
 
 pub fn Cluster.new(policy: Policy) -> Cluster {
@@ -34,6 +36,7 @@ pub fn Cluster.write(edit self, nodes: [NodeId; 3], bytes: [u8], now: Int) -> Bl
 
   block = BlockId { keeper: nodes[0], number: @written.size }
   @written[block] = bytes
+  @live.add(block)
   @nodes[nodes[0]].keep(block, bytes, [nodes[1], nodes[2]], now)
   @nodes[nodes[1]].hold_spare(block, bytes)
   @nodes[nodes[2]].hold_spare(block, bytes)
@@ -42,6 +45,11 @@ pub fn Cluster.write(edit self, nodes: [NodeId; 3], bytes: [u8], now: Int) -> Bl
 
 pub fn Cluster.note_read(edit self, block: BlockId, now: Int) {
   @nodes[block.keeper].note_read(block, now)
+}
+
+pub fn Cluster.delete(edit self, block: BlockId) {
+  _ = @live.swap_remove(block)
+  @nodes[block.keeper].delete(block)
 }
 
 pub fn Cluster.crash(edit self, node: NodeId) { @nodes[node].crash() }

@@ -1,5 +1,5 @@
 import ./samples { block_on, node_on }
-import ./scenes { converted, groups_of, run, spare_count, triplicated }
+import ./scenes { converted, groups_of, kept_of, run, spare_count, triplicated }
 
 test "warm blocks keep their three copies" {
   var cluster = triplicated()
@@ -31,4 +31,23 @@ test "a matchmaker's crash only delays the conversion" {
   expect groups_of(cluster).is_empty()
   run(edit cluster, 80, 120)
   expect groups_of(cluster) == [[0, 1, 2]]
+}
+
+test "a block that's in no group is freed when it's deleted, with its extra copies" {
+  var cluster = triplicated()
+  cluster.delete(block_on(1))
+  run(edit cluster, 0, 20)
+  expect kept_of(cluster) == [0, 2] and spare_count(cluster) == 4
+}
+
+test "deleted members are kept until the last one goes, and the parity with it" {
+  var cluster = converted()
+  cluster.delete(block_on(0))
+  cluster.delete(block_on(1))
+  run(edit cluster, 80, 100)
+  expect kept_of(cluster) == [0, 1, 2] and groups_of(cluster) == [[0, 1, 2]]
+  cluster.delete(block_on(2))
+  run(edit cluster, 100, 120)
+  expect kept_of(cluster).is_empty() and groups_of(cluster).is_empty()
+  expect cluster.nodes[node_on(3)].encoder.retired.is_empty()
 }

@@ -11,7 +11,8 @@ const gathering_ticks = 4 * round_ticks
 // A group whose parity is still being added up. Nothing relies on it, so a crash may lose it.
 pub data Gathering { group: Group, seats: List<Seat>, awaited: List<BlockId>, deadline: Int }
 
-// A group whose parity is active, with the seats of the blocks that may rely on it.
+// A group whose parity is active, with the seats of the blocks that may rely on it. Its other
+// members are holes: they need nothing from the parity, but it still needs their bytes.
 pub data Sealed { group: Group, seats: List<Seat> }
 
 // The extra copies that a node holds, of blocks that other nodes keep.
@@ -21,6 +22,8 @@ pub type Encoder {
   pub readonly node: NodeId,
   pub readonly next_serial: Int = 0,
   pub readonly sealed: Map<GroupId, Sealed> = Map(),
+  // The groups whose parity has been dropped, with the members that may not have heard.
+  pub readonly retired: Map<GroupId, List<BlockId>> = Map(),
   // This is in memory, and the rest is on disk.
   pub readonly gathering: Map<GroupId, Gathering> = Map(),
 }
@@ -34,11 +37,16 @@ fn pin_requests(group: GroupId, blocks: [BlockId], spares: Spares) -> List<Messa
   blocks.map(block => Message.pin(group, block, not spares.has(block)))
 }
 
-// Gives up on the groups that are out of time, and asks again for what the others still lack.
+fn gone_notices(group: GroupId, blocks: [BlockId]) -> List<Message> {
+  blocks.map(block => Message.gone(group, block))
+}
+
+// Gives up on the groups that are out of time, and repeats whatever hasn't been answered.
 pub fn Encoder.wake(edit self, spares: Spares, now: Int) -> List<Message> {
   @gathering.retain((_, gathering) => now < gathering.deadline)
   var messages = List<Message>()
   for id, gathering in @gathering { messages.append(pin_requests(id, gathering.awaited, spares)) }
+  for id, blocks in @retired { messages.append(gone_notices(id, blocks)) }
   messages
 }
 
@@ -85,4 +93,23 @@ fn Encoder.seal(edit self, id: GroupId) -> List<Message> {
 pub fn Encoder.abandon(edit self, id: GroupId) -> List<Message> {
   gathering = @gathering.swap_remove(id) else return []
   gathering.seats.map(seat => Message.gone(id, seat.block))
+}
+
+// Makes a hole of the seat. The parity is dropped when no block relies on it any more.
+pub fn Encoder.on_leave(edit self, seat: Seat) -> List<Message> {
+  if @gathering.has(seat.group) { return @abandon(seat.group) }
+  edit sealed = @sealed.get(seat.group) else return [:gone(seat.group, seat.block)]
+  sealed.seats.retain(other => other != seat)
+  if not sealed.seats.is_empty() { return [:left(seat)] }
+
+  blocks = sealed.group.members.map(member => member.block)
+  _ = @sealed.swap_remove(seat.group)
+  @retired[seat.group] = blocks
+  gone_notices(seat.group, blocks)
+}
+
+pub fn Encoder.on_unpinned(edit self, id: GroupId, block: BlockId) {
+  edit unaware = @retired.get(id) else return
+  unaware.retain(other => other != block)
+  if unaware.is_empty() { _ = @retired.swap_remove(id) }
 }

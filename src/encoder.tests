@@ -58,3 +58,19 @@ test "an appointment that puts a block on the parity's rack is never sealed" {
   _ = encoder.on_pinned(seat_on(0), [1], no_spares)
   expect encoder.sealed.is_empty() and encoder.gathering.is_empty()
 }
+
+test "a block that leaves before the seal ends the group" {
+  var encoder = half_way()
+  expect encoder.on_leave(seat_on(1)) == [:gone(id, block_on(1))]
+  expect encoder.gathering.is_empty()
+}
+
+test "the parity stays until all have left, and then each is told until it answers" {
+  var encoder = half_way()
+  _ = encoder.on_pinned(seat_on(2), [1], no_spares)
+  for _ in 0..2 { expect encoder.on_leave(seat_on(1)) == [:left(seat_on(1))] }
+  expect encoder.on_leave(seat_on(2)) == [:gone(id, block_on(1)), :gone(id, block_on(2))]
+  encoder.crash()
+  encoder.on_unpinned(id, block_on(2))
+  expect encoder.sealed.is_empty() and encoder.wake(no_spares, 20) == [:gone(id, block_on(1))]
+}

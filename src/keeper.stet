@@ -12,6 +12,9 @@ pub type Kept {
   pub readonly last_ticket: Int = 0,
   pub readonly joining: Seat? = none,  // a seat in a group that isn't known to be sealed
   pub readonly cover: Seat? = none,    // the seat in a sealed group that protects the block
+  // seats that it has given up, until the encoder notes that
+  pub readonly leaving: List<Seat> = [],
+  pub readonly is_deleted: Bool = false,
   last_read: Int,
 }
 
@@ -21,21 +24,30 @@ pub fn Kept.new(block: BlockId, take bytes: List<u8>, take spares: List<NodeId>,
 
 pub fn Kept.note_read(edit self, now: Int) { @last_read = now }
 
+// Gives up the block's seats. Its bytes stay until `can_be_freed`.
+pub fn Kept.delete(edit self) {
+  @is_deleted = true
+  if @joining.take() is some(seat) { @leaving.push(seat) }
+  if @cover.take() is some(seat) { @leaving.push(seat) }
+}
+
+pub fn Kept.can_be_freed(self) -> Bool { @is_deleted and @pins.is_empty() and @spares.is_empty() }
+
 // Returns how long the block has wanted a group, or none if it doesn't want one.
 fn Kept.time_waiting(self, policy: Policy, now: Int) -> Size? {
-  if @joining is not none or @cover is not none { return none }
+  if @is_deleted or @joining is not none or @cover is not none { return none }
   Size.of(now - @last_read - policy.cold_after)
 }
 
-// An extra copy may go only once something else protects the block.
+// An extra copy may go only once something else protects the block, or it needs no protection.
 fn Kept.surplus(self) -> List<Message> {
-  if @cover is none { return [] }
+  if @cover is none and not @is_deleted { return [] }
   @spares.map(holder => Message.discard(holder, @block))
 }
 
 // Returns what the keeper has to say, or say again, at the start of a round.
 pub fn Kept.reminders(self, policy: Policy, now: Int) -> List<Message> {
-  var messages = @surplus()
+  var messages = @surplus() + @leaving.map(seat => Message.leave(seat))
   if @joining is some(seat) { messages.push(:pinned(seat, none)) }
   if is_start_of_term(now) and @time_waiting(policy, now) is some(waited) {
     offer = Offer { block: @block, spares: @spares, is_overdue: waited >= policy.patience }
@@ -75,8 +87,11 @@ pub fn Kept.on_sealed(edit self, seat: Seat) -> List<Message> {
 
 pub fn Kept.on_discarded(edit self, holder: NodeId) { @spares.retain(spare => spare != holder) }
 
+pub fn Kept.on_left(edit self, seat: Seat) { @leaving.retain(other => other != seat) }
+
 // Only the encoder's word lifts a pin. A timeout couldn't, since the group may have been sealed.
 pub fn Kept.on_gone(edit self, group: GroupId) {
   @pins.retain(pin => pin != group)
+  @leaving.retain(seat => seat.group != group)
   if @joining is some(seat) and seat.group == group { @joining = none }
 }

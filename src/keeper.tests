@@ -57,3 +57,14 @@ test "a late pin and a late seal from a group that's gone discard nothing" {
   _ = kept.on_pin(group, false, rules, 300)
   expect kept.on_sealed(seat).is_empty() and kept.cover is none
 }
+
+test "a block that's deleted while it joins stays pinned until the group is gone" {
+  var kept = joining()
+  kept.delete()
+  for rack in [1, 2] { kept.on_discarded(node_on(rack)) }
+  expect kept.reminders(rules, 240) == [:leave(seat)]
+  kept.on_left(seat)
+  expect kept.reminders(rules, 280).is_empty() and not kept.can_be_freed()
+  kept.on_gone(group)
+  expect kept.can_be_freed()
+}

@@ -26,6 +26,15 @@ pub fn Node.note_read(edit self, block: BlockId, now: Int) {
   if edit @kept.get(block) is some(kept) { kept.note_read(now) }
 }
 
+pub fn Node.delete(edit self, block: BlockId) {
+  if edit @kept.get(block) is some(kept) { kept.delete() }
+}
+
+// This is the only place where a keeper lets go of a block's bytes.
+fn Node.free_if_unneeded(edit self, block: BlockId) {
+  if @kept.get(block) is some(kept) and kept.can_be_freed() { _ = @kept.swap_remove(block) }
+}
+
 // Loses all that isn't on disk.
 pub fn Node.crash(edit self) {
   @offers.clear()
@@ -50,6 +59,11 @@ pub fn Node.receive(edit self, message: Message, policy: Policy, now: Int) -> Li
     :appoint(_, blocks) => @encoder.on_appoint(blocks, @spares, now)
     :pinned(seat, bytes) => @encoder.on_pinned(seat, bytes, @spares)
     :refused(group, _) => @encoder.abandon(group)
+    :leave(seat) => @encoder.on_leave(seat)
+    :unpinned(group, block) => {
+      @encoder.on_unpinned(group, block)
+      []
+    }
     :discard(holder, block) => {
       _ = @spares.swap_remove(block)
       [:discarded(holder, block)]
@@ -64,11 +78,17 @@ pub fn Node.receive(edit self, message: Message, policy: Policy, now: Int) -> Li
     }
     :discarded(holder, block) => {
       if edit @kept.get(block) is some(kept) { kept.on_discarded(holder) }
+      @free_if_unneeded(block)
+      []
+    }
+    :left(seat) => {
+      if edit @kept.get(seat.block) is some(kept) { kept.on_left(seat) }
       []
     }
     :gone(group, block) => {
       if edit @kept.get(block) is some(kept) { kept.on_gone(group) }
-      []
+      @free_if_unneeded(block)
+      [:unpinned(group, block)]
     }
   }
 }

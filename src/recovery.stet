@@ -1,5 +1,6 @@
-// Test recoveries. A drill supposes that each rack in turn is lost, gets every block back from the
-// other racks' disks, and compares it with what was written.
+// Test recoveries. A drill supposes that each rack in turn is lost, gets every live block back from
+// the other racks' disks, and compares it with what was written.
+import ./cluster { Cluster }
 import ./ids { BlockId, GroupId, NodeId }
 import ./node { Node }
 
@@ -91,10 +92,12 @@ fn Outcomes.add(
   @failed += 1
 }
 
-pub fn Outcomes.drill(edit self, nodes: Nodes, racks: Int, written: Map<BlockId, List<u8>>) {
+// Drills on `nodes`, and judges by what the cluster's client wrote.
+pub fn Outcomes.drill(edit self, cluster: Cluster, nodes: Nodes) {
   all_sources = catalog(nodes)
-  for block, original in written {
+  for block in cluster.live {
+    original = cluster.written[block]
     sources = all_sources.get(block) else []
-    for lost_rack in 0..racks { @add(nodes, lost_rack, block, sources, original) }
+    for lost_rack in 0..cluster.policy.racks { @add(nodes, lost_rack, block, sources, original) }
   }
 }

@@ -1,11 +1,10 @@
-import ./cluster { Cluster }
 import ./samples { block_on, node_on }
-import ./scenes { converted, run_watched, small, triplicated }
+import ./scenes { converted, run, run_watched, small, triplicated }
 
 // Drills on `nodes`, which may be a damaged copy of the cluster's own.
 fn drilled(cluster: Cluster, nodes: Nodes) -> Outcomes {
   var outcomes = Outcomes {}
-  outcomes.drill(nodes, small.racks, cluster.written)
+  outcomes.drill(cluster, nodes)
   outcomes
 }
 
@@ -36,4 +35,11 @@ test "a drill notices one wrong byte, in the block itself and in those rebuilt f
   var nodes = copy cluster.nodes
   nodes[node_on(0)].keep(block_on(0), "art", [], 0)
   expect drilled(cluster, nodes) == Outcomes { intact: 6, from_parity: 1, failed: 5 }
+}
+
+test "a deleted companion's bytes still serve to rebuild the others" {
+  var cluster = converted()
+  cluster.delete(block_on(1))
+  run(edit cluster, 80, 100)
+  expect drilled(cluster, cluster.nodes) == Outcomes { intact: 6, from_parity: 2 }
 }

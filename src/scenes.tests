@@ -52,3 +52,8 @@ pub fn groups_of(cluster: Cluster) -> List<List<Int>> {
 pub fn spare_count(cluster: Cluster) -> Int {
   cluster.nodes.map((_, node) => node.spares.size).sum()
 }
+
+// The numbers of the blocks whose keepers still have their bytes.
+pub fn kept_of(cluster: Cluster) -> List<Int> {
+  cluster.nodes.values().flat_map(node => node.kept.map((block, _) => block.number)).sorted()
+}
