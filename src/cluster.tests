@@ -51,3 +51,30 @@ test "deleted members are kept until the last one goes, and the parity with it" 
   expect kept_of(cluster).is_empty() and groups_of(cluster).is_empty()
   expect cluster.nodes[node_on(3)].encoder.retired.is_empty()
 }
+
+test "a group with few holes is left alone" {
+  var cluster = converted()
+  cluster.delete(block_on(0))
+  run(edit cluster, 80, 800)
+  expect groups_of(cluster) == [[0, 1, 2]] and kept_of(cluster) == [0, 1, 2]
+}
+
+test "a sparse group's survivor joins newly cold blocks, and the holes are freed" {
+  var cluster = converted()
+  cluster.delete(block_on(0))
+  cluster.delete(block_on(1))
+  for rack in [0, 3] {
+    _ = cluster.write([node_on(rack), node_on(1), node_on(2)], "new", 80)
+  }
+
+  run(edit cluster, 80, 160)
+  expect groups_of(cluster) == [[2, 3, 4]] and kept_of(cluster) == [2, 3, 4]
+}
+
+test "a survivor with no companions ends up with a parity of its own" {
+  var cluster = converted()
+  cluster.delete(block_on(0))
+  cluster.delete(block_on(1))
+  run(edit cluster, 80, 240)
+  expect groups_of(cluster) == [[2]] and kept_of(cluster) == [2]
+}

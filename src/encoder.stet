@@ -3,7 +3,7 @@
 import ./ids { BlockId, GroupId, NodeId, Seat }
 import ./messages { Message }
 import ./parity { Group }
-import ./policy { round_ticks }
+import ./policy { Policy, is_start_of_term, round_ticks }
 
 // How long an encoder waits for a group's blocks before it gives up.
 const gathering_ticks = 4 * round_ticks
@@ -41,12 +41,24 @@ fn gone_notices(group: GroupId, blocks: [BlockId]) -> List<Message> {
   blocks.map(block => Message.gone(group, block))
 }
 
+fn Sealed.sparse_notices(self, policy: Policy) -> List<Message> {
+  width = @group.members.size
+  if not policy.is_sparse(width - @seats.size, width) { return [] }
+  @seats.map(seat => Message.sparse(seat))
+}
+
 // Gives up on the groups that are out of time, and repeats whatever hasn't been answered.
-pub fn Encoder.wake(edit self, spares: Spares, now: Int) -> List<Message> {
+pub fn Encoder.wake(edit self, spares: Spares, policy: Policy, now: Int) -> List<Message> {
   @gathering.retain((_, gathering) => now < gathering.deadline)
   var messages = List<Message>()
   for id, gathering in @gathering { messages.append(pin_requests(id, gathering.awaited, spares)) }
   for id, blocks in @retired { messages.append(gone_notices(id, blocks)) }
+
+  // This is timed so that a group's survivors are all on offer in the same term.
+  if not is_start_of_term(now) {
+    for _, sealed in @sealed { messages.append(sealed.sparse_notices(policy)) }
+  }
+
   messages
 }
 

@@ -37,7 +37,7 @@ test "a repeated block isn't added twice, and one without its bytes is asked for
   expect encoder.on_pinned(seat_on(1), [0b1100], no_spares).is_empty()
   expect encoder.on_pinned(seat_on(2), none, no_spares).is_empty()
   expect encoder.gathering[id].group.parity == [0b1100]
-  expect encoder.wake(no_spares, 20) == [:pin(id, block_on(2), true)]
+  expect encoder.wake(no_spares, Policy {}, 20) == [:pin(id, block_on(2), true)]
 }
 
 test "a group is gone after a crash, a refusal or its deadline, and its serial isn't reused" {
@@ -45,7 +45,7 @@ test "a group is gone after a crash, a refusal or its deadline, and its serial i
   match each("crash", "refusal", "deadline") {
     "crash" => encoder.crash()
     "refusal" => expect encoder.abandon(id) == [:gone(id, block_on(1))]
-    else => expect encoder.wake(no_spares, gathering_ticks).is_empty()
+    else => expect encoder.wake(no_spares, Policy {}, gathering_ticks).is_empty()
   }
 
   expect encoder.on_appoint([block_on(2)], no_spares, 99) is [:pin(GroupId { serial: 1, .. }, _, _)]
@@ -72,5 +72,14 @@ test "the parity stays until all have left, and then each is told until it answe
   expect encoder.on_leave(seat_on(2)) == [:gone(id, block_on(1)), :gone(id, block_on(2))]
   encoder.crash()
   encoder.on_unpinned(id, block_on(2))
-  expect encoder.sealed.is_empty() and encoder.wake(no_spares, 20) == [:gone(id, block_on(1))]
+  expect encoder.sealed.is_empty()
+    and encoder.wake(no_spares, Policy {}, 20) == [:gone(id, block_on(1))]
+}
+
+test "survivors are told to move from the policy's share of holes upward" {
+  var encoder = half_way()
+  _ = encoder.on_pinned(seat_on(2), [1], no_spares)
+  _ = encoder.on_leave(seat_on(1))
+  expect encoder.wake(no_spares, Policy { regroup_at: 50 }, 20) == [:sparse(seat_on(2))]
+  expect encoder.wake(no_spares, Policy { regroup_at: 51 }, 20).is_empty()
 }

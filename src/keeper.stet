@@ -16,6 +16,7 @@ pub type Kept {
   pub readonly leaving: List<Seat> = [],
   pub readonly is_deleted: Bool = false,
   last_read: Int,
+  sparse_since: Int? = none,  // when the keeper heard that the cover has too many holes
 }
 
 pub fn Kept.new(block: BlockId, take bytes: List<u8>, take spares: List<NodeId>, now: Int) -> Kept {
@@ -35,19 +36,24 @@ pub fn Kept.can_be_freed(self) -> Bool { @is_deleted and @pins.is_empty() and @s
 
 // Returns how long the block has wanted a group, or none if it doesn't want one.
 fn Kept.time_waiting(self, policy: Policy, now: Int) -> Size? {
-  if @is_deleted or @joining is not none or @cover is not none { return none }
-  Size.of(now - @last_read - policy.cold_after)
+  if @is_deleted or @joining is not none { return none }
+  if @cover is none {
+    Size.of(now - @last_read - policy.cold_after)
+  } else {
+    Size.of(now - try @sparse_since)
+  }
 }
 
-// An extra copy may go only once something else protects the block, or it needs no protection.
-fn Kept.surplus(self) -> List<Message> {
+// Asks to be rid of extra copies and old seats. They may go only once something else protects the
+// block, or it needs no protection.
+fn Kept.clean_up_requests(self) -> List<Message> {
   if @cover is none and not @is_deleted { return [] }
-  @spares.map(holder => Message.discard(holder, @block))
+  @spares.map(holder => Message.discard(holder, @block)) + @leaving.map(seat => Message.leave(seat))
 }
 
 // Returns what the keeper has to say, or say again, at the start of a round.
 pub fn Kept.reminders(self, policy: Policy, now: Int) -> List<Message> {
-  var messages = @surplus() + @leaving.map(seat => Message.leave(seat))
+  var messages = @clean_up_requests()
   if @joining is some(seat) { messages.push(:pinned(seat, none)) }
   if is_start_of_term(now) and @time_waiting(policy, now) is some(waited) {
     offer = Offer { block: @block, spares: @spares, is_overdue: waited >= policy.patience }
@@ -78,11 +84,17 @@ pub fn Kept.on_pin(
   }
 }
 
+// A block gives up its old seat only here, when the new one protects it.
 pub fn Kept.on_sealed(edit self, seat: Seat) -> List<Message> {
   if @joining != seat { return [] }
   @joining = none
-  @cover = seat
-  @surplus()
+  @sparse_since = none
+  if replace(edit @cover, seat) is some(earlier) { @leaving.push(earlier) }
+  @clean_up_requests()
+}
+
+pub fn Kept.on_sparse(edit self, seat: Seat, now: Int) {
+  if @cover == seat and @sparse_since is none { @sparse_since = now }
 }
 
 pub fn Kept.on_discarded(edit self, holder: NodeId) { @spares.retain(spare => spare != holder) }

@@ -68,3 +68,21 @@ test "a block that's deleted while it joins stays pinned until the group is gone
   kept.on_gone(group)
   expect kept.can_be_freed()
 }
+
+test "a block in a sparse group leaves it only when another is sealed" {
+  var kept = joining()
+  _ = kept.on_sealed(seat)
+  for rack in [1, 2] { kept.on_discarded(node_on(rack)) }
+  expect kept.on_pin(group_on(6), false, rules, 300) == :refused(group_on(6), block)
+
+  kept.on_sparse(seat, 300)
+  expect kept.reminders(rules, 320) is [:offer(_, Offer { is_overdue: false, .. })]
+  _ = kept.on_pin(group_on(6), false, rules, 340)
+  next = Seat { group: group_on(6), block, ticket: 2 }
+  expect kept.reminders(rules, 360) == [:pinned(next, none)]
+  expect kept.on_sealed(next) == [:leave(seat)]
+
+  // The old group's late notice doesn't unsettle the new one.
+  kept.on_sparse(seat, 380)
+  expect kept.reminders(rules, 400) == [:leave(seat)]
+}

@@ -13,6 +13,7 @@ pub type Message =
   | sealed(seat: Seat)  // The parity is on disk, and covers this block.
   | discard(holder: NodeId, block: BlockId)  // Your copy is surplus.
   | discarded(holder: NodeId, block: BlockId)
+  | sparse(seat: Seat)                    // The group has too many holes. Find another.
   | leave(seat: Seat)                     // This block no longer relies on the group.
   | left(seat: Seat)                      // Noted. I'll tell you when the group is gone.
   | gone(group: GroupId, block: BlockId)  // This group has no parity, and never will.
@@ -22,7 +23,7 @@ pub fn Message.recipient(self) -> NodeId {
   match self {
     :offer(node, _) | :appoint(node, _) | :discard(node, _) => node
     :pin(_, block, _) | :discarded(_, block) | :gone(_, block) => block.keeper
-    :sealed(seat) | :left(seat) => seat.block.keeper
+    :sealed(seat) | :sparse(seat) | :left(seat) => seat.block.keeper
     :pinned(seat, _) | :leave(seat) => seat.group.encoder
     :refused(group, _) | :unpinned(group, _) => group.encoder
   }

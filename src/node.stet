@@ -45,7 +45,7 @@ pub fn Node.crash(edit self) {
 pub fn Node.wake(edit self, policy: Policy, now: Int) -> List<Message> {
   var messages = matchmaker.appointments(@offers, policy, now)
   @offers.clear()
-  messages.append(@encoder.wake(@spares, now))
+  messages.append(@encoder.wake(@spares, policy, now))
   for _, kept in @kept { messages.append(kept.reminders(policy, now)) }
   messages
 }
@@ -75,6 +75,10 @@ pub fn Node.receive(edit self, message: Message, policy: Policy, now: Int) -> Li
     :sealed(seat) => {
       edit kept = @kept.get(seat.block) else return []
       kept.on_sealed(seat)
+    }
+    :sparse(seat) => {
+      if edit @kept.get(seat.block) is some(kept) { kept.on_sparse(seat, now) }
+      []
     }
     :discarded(holder, block) => {
       if edit @kept.get(block) is some(kept) { kept.on_discarded(holder) }

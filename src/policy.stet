@@ -2,6 +2,7 @@
 import ./ids { NodeId }
 
 pub type Positive = Int where it >= 1, "must be at least 1"
+pub type HoleShare = Int where 1 <= it <= 100, "must be from 1 to 100"
 
 // Each node wakes once a round, and repeats whatever hasn't been answered.
 pub const round_ticks = 20
@@ -12,12 +13,17 @@ pub const term_ticks = 2 * round_ticks
 pub data Policy {
   racks: Positive = 8,
   nodes_per_rack: Positive = 3,
-  width: Positive = 5,     // the data blocks in a full group
-  cold_after: Size = 200,  // how long a block has to go unread
-  patience: Size = 200,    // how long a block holds out for a full group
+  width: Positive = 5,         // the data blocks in a full group
+  cold_after: Size = 200,      // how long a block has to go unread
+  patience: Size = 200,        // how long a block holds out for a full group
+  regroup_at: HoleShare = 40,  // the percentage of holes at which a group is replaced
 }
 
 pub fn is_start_of_term(now: Int) -> Bool { now % term_ticks < round_ticks }
+
+pub fn Policy.is_sparse(self, holes: Int, members: Int) -> Bool {
+  holes * 100 >= members * @regroup_at
+}
 
 pub fn Policy.node_count(self) -> Int { @racks * @nodes_per_rack }
 
