@@ -1,0 +1,73 @@
+// Looks at every disk from outside, to measure the space used and to check the groups. It asks the
+// nodes' rules nothing, so it doesn't share their mistakes.
+import ./cluster { Cluster }
+import ./ids { BlockId }
+import ./parity { Group }
+import ./recovery { Nodes }
+
+pub data Census {
+  live_blocks: Int = 0,
+  grouped_blocks: Int = 0,  // live blocks that some parity covers
+  groups: Int = 0,
+  narrow_groups: Int = 0,  // groups with fewer members than the policy's width
+  holes: Int = 0,          // deleted blocks whose keepers still have them
+  live_bytes: Int = 0,     // one copy of each live block
+  spare_bytes: Int = 0,
+  parity_bytes: Int = 0,
+  hole_bytes: Int = 0,
+}
+
+pub fn Census.stored_bytes(self) -> Int { @live_bytes + @spare_bytes + @parity_bytes + @hole_bytes }
+
+fn for_each_group(nodes: Nodes, visit: fn(Group)) {
+  for _, node in nodes {
+    for _, sealed in node.encoder.sealed { visit(sealed.group) }
+  }
+}
+
+pub fn Census.of(cluster: Cluster) -> Census {
+  var census = Census { live_blocks: cluster.live.size }
+  for _, node in cluster.nodes {
+    for _, bytes in node.spares { census.spare_bytes += bytes.size }
+    for block, kept in node.kept {
+      if cluster.live.has(block) {
+        census.live_bytes += kept.bytes.size
+      } else {
+        census.holes += 1
+        census.hole_bytes += kept.bytes.size
+      }
+    }
+  }
+
+  var grouped = Set<BlockId>()
+  for_each_group(cluster.nodes, group => {
+    census.groups += 1
+    census.parity_bytes += group.parity.size
+    if group.members.size < cluster.policy.width { census.narrow_groups += 1 }
+    for member in group.members {
+      if cluster.live.has(member.block) { grouped.add(member.block) }
+    }
+  })
+
+  census.grouped_blocks = grouped.size
+  census
+}
+
+// How often a group was found to break each rule.
+pub data Breaches { shared_racks: Int = 0, missing_members: Int = 0 }
+
+// Checks the active groups on `nodes` against what the cluster's client wrote.
+pub fn Breaches.inspect(edit self, cluster: Cluster, nodes: Nodes) {
+  for_each_group(nodes, group => {
+    var racks = Set.of([group.id.encoder.rack])
+    for member in group.members {
+      block = member.block
+      racks.add(block.keeper.rack)
+      is_there =
+        nodes[block.keeper].kept.get(block) is some(kept) and kept.bytes == cluster.written[block]
+      if not is_there { @missing_members += 1 }
+    }
+
+    if racks.size <= group.members.size { @shared_racks += 1 }
+  })
+}

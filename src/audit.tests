@@ -1,0 +1,34 @@
+import ./samples { block_on, group_on, node_on }
+import ./scenes { converted, run, small, triplicated }
+
+test "the census counts copies, parity and holes" {
+  expect Census.of(triplicated()) == Census { live_blocks: 3, live_bytes: 13, spare_bytes: 26 }
+
+  var cluster = converted()
+  cluster.delete(block_on(0))
+  census = Census.of(cluster)
+  expect census == Census {
+    live_blocks: 2,
+    grouped_blocks: 2,
+    groups: 1,
+    holes: 1,
+    live_bytes: 10,
+    parity_bytes: 6,
+    hole_bytes: 3,
+  }
+
+  expect census.stored_bytes() == 19
+}
+
+test "an inspection notices a deleted member that was freed too soon" {
+  var cluster = converted(), breaches = Breaches {}
+  cluster.delete(block_on(0))
+  run(edit cluster, 80, 100)
+  breaches.inspect(cluster, cluster.nodes)
+  expect breaches == Breaches {}
+
+  var nodes = copy cluster.nodes
+  _ = nodes[node_on(0)].receive(:gone(group_on(3), block_on(0)), small, 100)
+  breaches.inspect(cluster, nodes)
+  expect breaches == Breaches { missing_members: 1 }
+}
