@@ -1,0 +1,128 @@
+// Runs all the nodes at once under a scheduler that's worse than any real network. It wakes and
+// crashes nodes at any time, and may deliver any message that was ever sent, any number of times.
+import random
+import ./audit { Breaches, Census }
+import ./cluster { Cluster, Packet }
+import ./ids { NodeId }
+import ./policy { Policy, term_ticks }
+import ./recovery { Outcomes }
+import ./scenes { run }
+
+const step_count = 4000
+
+type Adversary { cluster: Cluster, rng: random.Rng, now: Int = 0, undelivered: List<Packet> = [] }
+
+fn Adversary.new(seed: u32) -> Adversary {
+  var rng = random.new(seed)
+  racks = rng.between(3, 5)
+  policy = Policy {
+    racks,
+    nodes_per_rack: rng.between(1, 2),
+    width: rng.between(2, racks - 1),
+    cold_after: 20,
+    patience: 80,
+    regroup_at: rng.between(1, 60),
+  }
+
+  Adversary { cluster: Cluster(policy), rng }
+}
+
+fn Adversary.any_node(edit self) -> NodeId {
+  @cluster.policy.node_at(@rng.below(@cluster.policy.node_count()))
+}
+
+fn Adversary.write(edit self) {
+  policy = @cluster.policy
+  racks = @rng.sample(List.filled_by(policy.racks, rack => rack), 3)
+  nodes = racks.map(rack => NodeId { rack, slot: @rng.below(policy.nodes_per_rack) })
+  size = @rng.below(5)
+  _ = @cluster.write([nodes[0], nodes[1], nodes[2]], @rng.bytes(size), @now)
+}
+
+fn Adversary.wake(edit self, node: NodeId) { @undelivered.append(@cluster.wake(node, @now)) }
+
+fn Adversary.deliver(edit self, packet: Packet) {
+  @undelivered.append(@cluster.deliver(packet, @now))
+}
+
+fn Adversary.step(edit self) {
+  @now += @rng.below(2)
+  match @rng.below(100) {
+    0..=2 => if @cluster.live.size < 8 { @write() }
+    3 => if @rng.choice(@cluster.live.keys()) is some(block) { @cluster.delete(block) }
+    4 => if @rng.choice(@cluster.live.keys()) is some(block) { @cluster.note_read(block, @now) }
+    5 => @cluster.crash(@any_node())
+    6..=9 => @wake(@any_node())
+    10..=12 => for node in @cluster.nodes.keys() { @wake(node) }
+    // Nothing is dropped, so every packet up to the latest can come again.
+    13..=29 => if not @cluster.in_flight.is_empty() {
+      @deliver(@rng.below(@cluster.in_flight.size))
+    }
+    // The rest favors recent messages, or nothing would get done.
+    else => if not @undelivered.is_empty() {
+      age = @rng.below(min(@undelivered.size, 6))
+      @deliver(@undelivered.remove(@undelivered.size - 1 - age))
+    }
+  }
+}
+
+// Returns the recoveries that it made.
+fn expect_safe(cluster: Cluster) -> Outcomes {
+  var outcomes = Outcomes {}, breaches = Breaches {}
+  outcomes.drill(cluster, cluster.nodes)
+  breaches.inspect(cluster, cluster.nodes)
+  expect outcomes.failed == 0 and breaches == Breaches {}
+  outcomes
+}
+
+// Each live block is in just one group, no group is sparse, and nothing else takes any space.
+fn expect_tidy(cluster: Cluster) {
+  var members = 0
+  for _, node in cluster.nodes {
+    expect node.spares.is_empty() and node.encoder.retired.is_empty()
+    for _, sealed in node.encoder.sealed {
+      width = sealed.group.members.size
+      holes = sealed.group.members.count(member => not cluster.live.has(member.block))
+      expect F64(holes * 100) / F64(width) < F64(cluster.policy.regroup_at)
+      members += width
+    }
+  }
+
+  census = Census.of(cluster)
+  expect census.grouped_blocks == census.live_blocks
+  expect members == census.live_blocks + census.holes
+}
+
+test "the rules hold after every step, and the work is done once the faults stop" (seed: u32) {
+  set_time_limit(120s)
+  var adversary = Adversary(seed)
+  for _ in 0..step_count {
+    adversary.step()
+    _ = expect_safe(adversary.cluster)
+  }
+
+  // Every message that was ever sent is either lost now, or delivered once more by `run`.
+  if each(true, false) {
+    for packet in adversary.cluster.in_flight.keys() { adversary.cluster.drop(packet) }
+  }
+
+  start = adversary.now.round_up(term_ticks)
+  run(edit adversary.cluster, start, start + 12 * term_ticks)
+  _ = expect_safe(adversary.cluster)
+  expect_tidy(adversary.cluster)
+}
+
+test "the adversary lets enough happen to test regrouping" {
+  var regroupings = 0, rebuilt = 0
+  for seed in 0..10 {
+    var adversary = Adversary(u32(seed))
+    for _ in 0..step_count { adversary.step() }
+    cluster = adversary.cluster
+    rebuilt += expect_safe(cluster).from_parity
+    regroupings += cluster.in_flight.count(
+      (_, message) => message is :leave(seat) and cluster.live.has(seat.block)
+    )
+  }
+
+  expect regroupings >= 20 and rebuilt >= 20
+}
