@@ -28,3 +28,36 @@ pub fn Message.recipient(self) -> NodeId {
     :refused(group, _) | :unpinned(group, _) => group.encoder
   }
 }
+
+// The kinds of message, in the order that a block meets them.
+pub table Stage | meaning: Str {
+  offer         | "a block wants a group"
+  appoint       | "the matchmaker picks an encoder"
+  pin           | "the encoder asks for a block"
+  pinned        | "the keeper agrees, or asks for news"
+  refused       | "the keeper declines"
+  sealed        | "the parity is on disk"
+  discard       | "an extra copy may go"
+  discarded     | "it has gone"
+  sparse        | "a group has too many holes"
+  leave         | "a block gives up its seat"
+  left          | "the encoder notes the hole"
+  gone          | "a group has no parity any more"
+  unpinned      | "the keeper has heard that"
+}
+
+pub table stage_of(message: Message) -> Stage {
+  :offer(_, _)     => :offer
+  :appoint(_, _)   => :appoint
+  :pin(_, _, _)    => :pin
+  :pinned(_, _)    => :pinned
+  :refused(_, _)   => :refused
+  :sealed(_)       => :sealed
+  :discard(_, _)   => :discard
+  :discarded(_, _) => :discarded
+  :sparse(_)       => :sparse
+  :leave(_)        => :leave
+  :left(_)         => :left
+  :gone(_, _)      => :gone
+  :unpinned(_, _)  => :unpinned
+}

@@ -2,6 +2,7 @@
 import ./ids { NodeId }
 
 pub type Positive = Int where it >= 1, "must be at least 1"
+pub type Percent = Int where 0 <= it <= 100, "must be from 0 to 100"
 pub type HoleShare = Int where 1 <= it <= 100, "must be from 1 to 100"
 
 // Each node wakes once a round, and repeats whatever hasn't been answered.

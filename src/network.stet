@@ -1,0 +1,110 @@
+// Carries a cluster's messages, and does the damage: it loses, repeats and delays them, and crashes
+// nodes as they handle them.
+import random
+import ./cluster { Cluster, Packet }
+import ./ids { NodeId }
+import ./messages { Stage, stage_of }
+import ./policy { Percent }
+
+const longest_usual_delay = 3
+const longest_late_delay = 200
+const longest_outage = 100
+
+// The percentage of messages that meet each fault.
+pub data Faults { loss: Percent = 0, repeat: Percent = 0, late: Percent = 0 }
+
+// `lost` includes the messages that a crash or an outage swallowed.
+pub data Tally { sent: Int = 0, lost: Int = 0, repeated: Int = 0, crashes: Int = 0 }
+
+pub data Traffic {
+  by_stage: List<Tally> = List.filled(Stage.all.size, Tally {}),
+  block_bytes: Int = 0,  // the bytes of blocks that keepers sent to encoders, lost or not
+}
+
+pub fn Traffic.at(self, stage: Stage) -> edit Tally { @by_stage[Int(stage)] }
+
+pub type Network {
+  rng: random.Rng,
+  faults: Faults,
+  arrivals: Map<Int, List<Packet>> = Map(),  // by tick
+  restarts: Map<NodeId, Int> = Map(),  // the nodes that are down, and the tick when each returns
+  crashes_due: Map<Stage, Int> = Map(),
+  pub readonly traffic: Traffic = Traffic {},
+}
+
+pub fn Network.new(take rng: random.Rng, faults: Faults) -> Network { Network { rng, faults } }
+
+pub fn Network.is_up(self, node: NodeId) -> Bool { not @restarts.has(node) }
+
+pub fn Network.is_idle(self) -> Bool { @arrivals.is_empty() and @restarts.is_empty() }
+
+// Crashes the next node to receive a message of some kind. Aiming at a kind, and not at a moment,
+// gives the rare stages as many crashes as the common ones.
+pub fn Network.plan_crash(edit self) {
+  @crashes_due.increment(Stage.all[@rng.below(Stage.all.size)])
+}
+
+pub fn Network.stop_faults(edit self) {
+  @faults = Faults {}
+  @crashes_due.clear()
+}
+
+fn Network.happens(edit self, chance: Percent) -> Bool { @rng.below(100) < chance }
+
+fn Network.schedule(edit self, packet: Packet, now: Int) {
+  longest = if @happens(@faults.late) { longest_late_delay } else { longest_usual_delay }
+  arrival = now + @rng.between(1, longest)
+  @arrivals.get_or_insert(arrival, []).push(packet)
+}
+
+pub fn Network.post(edit self, cluster: Cluster, packets: [Packet], now: Int) {
+  for packet in packets {
+    message = cluster.in_flight[packet]
+    @traffic.at(stage_of(message)).sent += 1
+    if message is :pinned(_, some(bytes)) { @traffic.block_bytes += bytes.size }
+    @schedule(packet, now)
+  }
+}
+
+// Restarts the nodes that are due, and delivers what arrives in this tick.
+pub fn Network.advance(edit self, edit cluster: Cluster, now: Int) {
+  @restarts.retain((_, restart) => restart > now)
+  for packet in @arrivals.swap_remove(now) else [] {
+    stage = stage_of(cluster.in_flight[packet])
+    node = cluster.in_flight[packet].recipient()
+    if not @is_up(node) or @happens(@faults.loss) {
+      @traffic.at(stage).lost += 1
+    } else if edit @crashes_due.get(stage) is some(due) and due > 0 {
+      due -= 1
+      @crash_during(edit cluster, packet, now)
+    } else {
+      replies = cluster.deliver(packet, now)
+      @post(cluster, replies, now)
+      if @happens(@faults.repeat) {
+        @traffic.at(stage).repeated += 1
+        @schedule(packet, now)
+        continue
+      }
+    }
+
+    cluster.drop(packet)
+  }
+}
+
+// The node dies either before its write to disk, or after it, with only some of its replies sent.
+fn Network.crash_during(edit self, edit cluster: Cluster, packet: Packet, now: Int) {
+  stage = stage_of(cluster.in_flight[packet])
+  node = cluster.in_flight[packet].recipient()
+  if @happens(50) {
+    @traffic.at(stage).lost += 1
+  } else {
+    replies = cluster.deliver(packet, now)
+    sent = @rng.between(0, replies.size)
+    @post(cluster, replies[..sent], now)
+    for unsent in replies[sent..] { cluster.drop(unsent) }
+  }
+
+  cluster.crash(node)
+  @restarts[node] = now + @rng.between(1, longest_outage)
+  @traffic.at(stage).crashes += 1
+}
