@@ -1,0 +1,91 @@
+// One whole run: the client works while faults strike, then the faults stop and the nodes finish.
+import random
+import ./audit { Breaches, Census }
+import ./client { Client, Workload }
+import ./cluster { Cluster }
+import ./network { Faults, Network, Traffic }
+import ./policy { Policy, Positive, round_ticks, term_ticks }
+import ./recovery { Outcomes }
+
+const snapshot_count = 10
+
+pub data Scenario {
+  seed: Int,
+  policy: Policy,
+  workload: Workload,
+  faults: Faults,
+  crashes: Size,
+  drill_every: Positive,
+}
+
+pub data Snapshot { tick: Int, census: Census }
+
+pub data Findings {
+  timeline: List<Snapshot> = [],  // The last is the end of the run.
+  traffic: Traffic = Traffic {},
+  drills: Int = 0,
+  recoveries: Outcomes = Outcomes {},
+  breaches: Breaches = Breaches {},
+  has_settled: Bool = false,
+}
+
+pub fn Findings.is_sound(self) -> Bool {
+  @recoveries.failed == 0 and @breaches == Breaches {} and @has_settled
+}
+
+fn Findings.drill(edit self, cluster: Cluster) {
+  @drills += 1
+  @recoveries.drill(cluster, cluster.nodes)
+  @breaches.inspect(cluster, cluster.nodes)
+}
+
+fn Findings.take_snapshot(edit self, cluster: Cluster, tick: Int) {
+  @timeline.push(Snapshot { tick, census: Census.of(cluster) })
+}
+
+// By this time a block has had long enough to go cold, wait for a group, and wait for a second.
+fn Scenario.settling_deadline(self) -> Int {
+  @workload.ticks + @policy.cold_after + 2 * @policy.patience + 50 * term_ticks
+}
+
+fn start_round(edit cluster: Cluster, edit network: Network, now: Int) {
+  for node in cluster.nodes.keys() {
+    if network.is_up(node) {
+      packets = cluster.wake(node, now)
+      network.post(cluster, packets, now)
+    }
+  }
+}
+
+pub fn Scenario.run(self) -> Findings {
+  ticks = @workload.ticks
+  var cluster = Cluster(@policy), findings = Findings {}
+  var client = Client(random.stream(@seed, 0), @workload)
+  var network = Network(random.stream(@seed, 1), @faults)
+  var rng = random.stream(@seed, 2), crashes_at = Map<Int, Int>()
+  for _ in 0..@crashes { crashes_at.increment(rng.below(ticks)) }
+
+  var now = 0, last_busy = ticks
+  while not findings.has_settled and now < @settling_deadline() {
+    for _ in 0..(crashes_at.get(now) else 0) { network.plan_crash() }
+    if now == ticks { network.stop_faults() }
+    network.advance(edit cluster, now)
+    client.act(edit cluster, network, now)
+    if now % round_ticks == 0 { start_round(edit cluster, edit network, now) }
+
+    now += 1
+    if now % @drill_every == 0 { findings.drill(cluster) }
+    if now <= ticks and now % ticks.ceil_div(snapshot_count) == 0 {
+      findings.take_snapshot(cluster, now)
+    }
+
+    // A node with anything left to do speaks at least once a term.
+    if not (network.is_idle() and client.is_done()) { last_busy = max(last_busy, now) }
+    findings.has_settled = now - last_busy > term_ticks
+  }
+
+  if now % @drill_every != 0 { findings.drill(cluster) }
+  findings.take_snapshot(cluster, now)
+  findings.traffic = network.traffic
+  findings
+}

@@ -1,0 +1,68 @@
+import ./policy { HoleShare, Percent }
+
+const calm = Scenario {
+  seed: 1,
+  policy: Policy { racks: 5, nodes_per_rack: 2, width: 4, cold_after: 40, patience: 120 },
+  workload: Workload { blocks: 60, block_size: 8, ticks: 400, hot: 0, deleted: 0 },
+  faults: Faults {},
+  crashes: 0,
+  drill_every: 25,
+}
+
+fn final_census(scenario: Scenario) -> Census {
+  findings = scenario.run()
+  expect findings.is_sound()
+  findings.timeline[findings.timeline.size - 1].census
+}
+
+test "a calm run puts every block in a group, most of them full" {
+  census = final_census(calm)
+  expect census.grouped_blocks == 60 and census.spare_bytes == 0 and census.holes == 0
+  expect census.groups - census.narrow_groups >= 12
+}
+
+test "hot blocks stay triplicated" {
+  census = final_census(Scenario { ..calm, workload: Workload { ..calm.workload, hot: 100 } })
+  expect census.groups == 0 and census.stored_bytes() == 3 * census.live_bytes
+}
+
+test "deleting everything frees everything, whatever the faults" (seed: Int, faults: Faults) {
+  workload = Workload { ..calm.workload, deleted: 100 }
+  expect final_census(Scenario { ..calm, seed, faults, workload, crashes: 30 }) == Census {}
+}
+
+test "the same scenario gives the same findings" (seed: Int) {
+  scenario = Scenario { ..calm, seed, faults: Faults { loss: 10, repeat: 5, late: 5 }, crashes: 9 }
+  expect scenario.run() == scenario.run()
+}
+
+test "a failed recovery, a breach or unfinished work makes the findings unsound" {
+  sound = Findings { has_settled: true }
+  expect sound.is_sound() and not Findings {}.is_sound()
+  expect not Findings { ..sound, recoveries: Outcomes { failed: 1 } }.is_sound()
+  expect not Findings { ..sound, breaches: Breaches { shared_racks: 1 } }.is_sound()
+  expect not Findings { ..sound, breaches: Breaches { missing_members: 1 } }.is_sound()
+}
+
+type Width = Int where 2 <= it <= 4
+
+test "with any faults, every drill passes and every block ends up in a group" (
+  seed: Int,
+  faults: Faults,
+  crashes: u8,
+  deleted: Percent,
+  width: Width,
+  regroup_at: HoleShare,
+) {
+  set_time_limit(120s)
+  census = final_census(Scenario {
+    seed,
+    policy: Policy { ..calm.policy, racks: width + 1, width, regroup_at },
+    workload: Workload { ..calm.workload, deleted },
+    faults,
+    crashes,
+    drill_every: 3,
+  })
+
+  expect census.grouped_blocks == census.live_blocks and census.spare_bytes == 0
+}
