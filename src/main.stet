@@ -1,12 +1,72 @@
-// The command will drive a simulated cluster. So far it only has its help.
+// Reads the options, runs the simulation and prints its report.
 import cli
+import io
+import ./client { Workload }
+import ./network { Faults }
+import ./policy { HoleShare, Percent, Policy }
+import ./report
+import ./simulation { Scenario }
+
+// The upper limit only keeps sums and products of the options from overflowing.
+type Count = Int where 0 <= it <= 1_000_000_000
+type NonZero = Int where 1 <= it <= 1_000_000_000
 
 // Simulates storage nodes that turn cold triplicated blocks into parity groups.
-data Options {}
+data Options {
+  seed: Int = 1,               // the same seed and options give the same run
+  racks: NonZero = 8,          // racks in the cluster
+  nodes: NonZero = 3,          // nodes in each rack
+  width: NonZero = 5,          // data blocks in a full group
+  blocks: Count = 2000,        // blocks to write
+  block_size: NonZero = 1024,  // bytes in a full block
+  ticks: NonZero = 2000,       // how long the writes, deletions and faults go on
+  hot: Percent = 10,           // percentage of blocks that never stop being read
+  delete: Percent = 30,        // percentage of blocks that are deleted
+  cold_after: Count = 200,     // ticks without a read before a block is cold
+  patience: Count = 200,       // ticks that a block waits for a full group
+  regroup_at: HoleShare = 40,  // percentage of holes at which a group is replaced
+  loss: Percent = 5,           // percentage of messages that are lost
+  repeat: Percent = 2,         // percentage of messages that arrive again
+  late: Percent = 2,           // percentage of messages that are held up
+  crashes: Count = 60,         // node crashes to attempt
+  drill_every: NonZero = 50,   // ticks between test recoveries
+}
+  where racks >= 3, "--racks must be at least 3, for three copies",
+    width < racks, "--width must be below --racks, since the parity needs a rack too"
 
 Options is cli.Cli
 
+fn Options.scenario(self) -> Scenario {
+  Scenario {
+    seed: @seed,
+    policy: Policy {
+      racks: @racks,
+      nodes_per_rack: @nodes,
+      width: @width,
+      cold_after: @cold_after,
+      patience: @patience,
+      regroup_at: @regroup_at,
+    },
+    workload: Workload {
+      blocks: @blocks,
+      block_size: @block_size,
+      ticks: @ticks,
+      hot: @hot,
+      deleted: @delete,
+    },
+    faults: Faults { loss: @loss, repeat: @repeat, late: @late },
+    crashes: @crashes,
+    drill_every: @drill_every,
+  }
+}
+
 fn main() -> u8 {
-  _ = cli.read<Options>("parity") catch e { return cli.report(e) }
-  0
+  options = cli.read<Options>("parity") catch e { return cli.report(e) }
+  scenario = options.scenario()
+  findings = scenario.run()
+  io.write_stdout(report.render(scenario, findings)) catch e {
+    return io.report(3, "parity: the report was lost: {e}")
+  }
+
+  if findings.is_sound() { 0 } else { 1 }
 }

@@ -1,0 +1,41 @@
+// These tests run the real main on a simulated machine.
+import server/scenarios { CommandResult, run_command }
+
+fn with_tool(scene: fn()) { scenarios.run(main, autostart: false, scene) }
+
+const small_run = "--blocks 20 --block-size 16 --ticks 400"
+
+test "a run reports space, traffic and recoveries, and its seed decides it" with scenarios {
+  with_tool(() => {
+    result = run_command(small_run)
+    expect result.exit_code == 0 and result.stderr == ""
+    expect ["saved", "Traffic", "rebuilt from parity", "\nOK: "].all(
+      part => result.stdout.contains(part)
+    )
+    expect run_command(small_run) == result
+    expect run_command("{small_run} --seed 2").stdout.lines()[3..] != result.stdout.lines()[3..]
+  })
+}
+
+test "an empty archive saves nothing" with scenarios {
+  with_tool(() => {
+    result = run_command("--blocks 0 --ticks 1")
+    expect result.exit_code == 0 and result.stdout.contains("  saved                    0\n")
+  })
+}
+
+test "options that can't work are refused" with scenarios {
+  (arguments, reason) = each(
+    ("--racks 2 --width 1", "--racks must be at least 3"),
+    ("--racks 5 --width 5", "--width must be below --racks"),
+    ("--loss 101", "must be from 0 to 100"),
+    ("--regroup-at 0", "must be from 1 to 100"),
+    ("--drill-every 0", "--drill-every"),
+    ("--blocks -1", "--blocks"),
+  )
+  with_tool(() => {
+    result = run_command(arguments)
+    expect result is CommandResult { exit_code: 2, stdout: "", .. }
+      and result.stderr.contains(reason)
+  })
+}
