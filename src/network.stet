@@ -23,10 +23,12 @@ pub data Traffic {
 
 pub fn Traffic.at(self, stage: Stage) -> edit Tally { @by_stage[Int(stage)] }
 
+data Arrival { packet: Packet, is_repeat: Bool = false }
+
 pub type Network {
   rng: random.Rng,
   faults: Faults,
-  arrivals: Map<Int, List<Packet>> = Map(),  // by tick
+  arrivals: Map<Int, List<Arrival>> = Map(),  // by tick
   restarts: Map<NodeId, Int> = Map(),  // the nodes that are down, and the tick when each returns
   crashes_due: Map<Stage, Int> = Map(),
   pub readonly traffic: Traffic = Traffic {},
@@ -51,10 +53,10 @@ pub fn Network.stop_faults(edit self) {
 
 fn Network.happens(edit self, chance: Percent) -> Bool { @rng.below(100) < chance }
 
-fn Network.schedule(edit self, packet: Packet, now: Int) {
+fn Network.schedule(edit self, arrival: Arrival, now: Int) {
   longest = if @happens(@faults.late) { longest_late_delay } else { longest_usual_delay }
-  arrival = now + @rng.between(1, longest)
-  @arrivals.get_or_insert(arrival, []).push(packet)
+  tick = now + @rng.between(1, longest)
+  @arrivals.get_or_insert(tick, []).push(arrival)
 }
 
 pub fn Network.post(edit self, cluster: Cluster, packets: [Packet], now: Int) {
@@ -62,14 +64,15 @@ pub fn Network.post(edit self, cluster: Cluster, packets: [Packet], now: Int) {
     message = cluster.in_flight[packet]
     @traffic.at(stage_of(message)).sent += 1
     if message is :pinned(_, some(bytes)) { @traffic.block_bytes += bytes.size }
-    @schedule(packet, now)
+    @schedule(Arrival { packet }, now)
   }
 }
 
 // Restarts the nodes that are due, and delivers what arrives in this tick.
 pub fn Network.advance(edit self, edit cluster: Cluster, now: Int) {
   @restarts.retain((_, restart) => restart > now)
-  for packet in @arrivals.swap_remove(now) else [] {
+  for arrival in @arrivals.swap_remove(now) else [] {
+    packet = arrival.packet
     stage = stage_of(cluster.in_flight[packet])
     node = cluster.in_flight[packet].recipient()
     if not @is_up(node) or @happens(@faults.loss) {
@@ -80,9 +83,11 @@ pub fn Network.advance(edit self, edit cluster: Cluster, now: Int) {
     } else {
       replies = cluster.deliver(packet, now)
       @post(cluster, replies, now)
-      if @happens(@faults.repeat) {
+
+      // A repeat's replies may be repeated, so repeating it too would multiply them without end.
+      if not arrival.is_repeat and @happens(@faults.repeat) {
         @traffic.at(stage).repeated += 1
-        @schedule(packet, now)
+        @schedule(Arrival { packet, is_repeat: true }, now)
         continue
       }
     }

@@ -42,3 +42,10 @@ test "a crash at any stage of a conversion only delays it" (seed: u32) {
   expect groups_of(cluster).flat_map(members => members).sorted() == [0, 1, 2]
   expect spare_count(cluster) == 0 and network.is_idle() and cluster.in_flight.is_empty()
 }
+
+test "a network that repeats every message still falls quiet" {
+  var cluster = triplicated(), network = Network(random.new(1), Faults { repeat: 100 })
+  run(edit network, edit cluster, 0, 200)
+  expect network.traffic.by_stage.all(tally => tally.repeated == tally.sent)
+  expect groups_of(cluster) == [[0, 1, 2]] and network.is_idle()
+}
