@@ -17,13 +17,16 @@ type Action = write | delete(BlockId)
 
 pub type Client {
   rng: random.Rng,
+  // A write that's retried draws a new placement, which mustn't change the blocks that follow.
+  placement_rng: random.Rng,
   workload: Workload,
   agenda: Map<Int, List<Action>> = Map(),  // by tick
   hot: Set<BlockId> = Set(),
 }
 
 pub fn Client.new(take rng: random.Rng, workload: Workload) -> Client {
-  var client = Client { rng, workload }
+  placement_rng = random.new(rng.next())
+  var client = Client { rng, placement_rng, workload }
   for _ in 0..workload.blocks {
     client.plan(client.rng.between(0, workload.ticks / 2), :write)
   }
@@ -57,8 +60,8 @@ pub fn Client.act(edit self, edit cluster: Cluster, network: Network, now: Int) 
 
 // Returns three nodes on different racks.
 fn Client.placement(edit self, policy: Policy) -> [NodeId; 3] {
-  racks = @rng.sample(List.filled_by(policy.racks, rack => rack), 3)
-  nodes = racks.map(rack => NodeId { rack, slot: @rng.below(policy.nodes_per_rack) })
+  racks = @placement_rng.sample(List.filled_by(policy.racks, rack => rack), 3)
+  nodes = racks.map(rack => NodeId { rack, slot: @placement_rng.below(policy.nodes_per_rack) })
   [nodes[0], nodes[1], nodes[2]]
 }
 

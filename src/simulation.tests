@@ -66,3 +66,10 @@ test "with any faults, every drill passes and every block ends up in a group" (
 
   expect census.grouped_blocks == census.live_blocks and census.spare_bytes == 0
 }
+
+test "faults don't change what the client stores, so runs can be compared" {
+  workload = Workload { ..calm.workload, deleted: 50 }
+  quiet = final_census(Scenario { ..calm, workload })
+  stormy = final_census(Scenario { ..calm, workload, faults: Faults { loss: 20 }, crashes: 50 })
+  expect (stormy.live_blocks, stormy.live_bytes) == (quiet.live_blocks, quiet.live_bytes)
+}
