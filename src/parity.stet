@@ -37,7 +37,14 @@ fn xor_into(edit sum: List<u8>, bytes: [u8]) {
 
 pub fn Group.new(id: GroupId) -> Group { Group { id, members: [], parity: [] } }
 
-pub fn Group.has(self, block: BlockId) -> Bool { @members.any(member => member.block == block) }
+pub spec fn Group.has(self, block: BlockId) -> Bool {
+  any member in @members { member.block == block }
+}
+
+// These bytes went into the parity for this block.
+pub spec fn Group.is_made_from(self, block: BlockId, bytes: [u8]) -> Bool {
+  any member in @members { member.block == block and member.bytes == bytes }
+}
 
 pub fn Group.uses_rack(self, rack: Int) -> Bool {
   @id.encoder.rack == rack or @members.any(member => member.block.keeper.rack == rack)
@@ -57,12 +64,69 @@ pub fn Group.add(edit self, block: BlockId, bytes: [u8]) -> Bool {
 // Works out one member's bytes from the parity and all the other members. Returns none if the block
 // isn't a member, or if `companions` lacks one of the others.
 pub fn Group.rebuild(self, block: BlockId, companions: Map<BlockId, List<u8>>) -> List<u8>? {
+  // Given the other members as they went in, it returns this one as it went in.
+  claim if every other in @members {
+    other.block == block or companions.get(other.block) == other.bytes
+  } {
+    every member in @members {
+      if member.block == block { result == member.bytes }
+    }
+  }
+
   lost = try @members.find_where(member => member.block == block)
   var bytes = copy @parity
+  spec is_faithful = every other in @members {
+    other.block == block or companions.get(other.block) == other.bytes
+  }
+
   for index, member in @members {
+    invariant bytes.size >= @parity.size
+    invariant if is_faithful {
+      every at: Int {
+        padded(bytes, at) == padded(@parity, at) ^ xor_without(@members[..index], lost, at)
+      }
+    }
+
     if index != lost { xor_into(edit bytes, try companions.get(member.block)) }
+    prove every at: Int {
+      if index != lost {
+        (padded(@parity, at) ^ xor_without(@members[..index], lost, at)) ^ padded(member.bytes, at)
+          == padded(@parity, at) ^ xor_without(@members[..index + 1], lost, at)
+      }
+    } by {
+      one_more(@members, index, lost, at, padded(@parity, at))
+    }
+  }
+
+  prove every at: Int {
+    if is_faithful { padded(bytes, at) == padded(@members[lost].bytes, at) }
+  } by {
+    the_rest_cancel(@members, lost, at)
   }
 
   bytes.truncate(@members[lost].size)
   bytes
+}
+
+spec fn xor_without(members: [Member], skipped: Int, at: Int) -> u8 {
+  last = members.last() else return 0
+  earlier = xor_without(members[..members.size - 1], skipped, at)
+  if members.size - 1 == skipped { earlier } else { earlier ^ padded(last.bytes, at) }
+}
+
+proof fn the_rest_cancel(members: [Member], skipped: Int, at: Int) {
+  require skipped >= 0
+  claim xor_of(members, at) ^ xor_without(members, skipped, at)
+    == if skipped < members.size { padded(members[skipped].bytes, at) } else { 0 }
+
+  if members.size > 0 { the_rest_cancel(members[..members.size - 1], skipped, at) }
+}
+
+proof fn one_more(members: [Member], index: Int, skipped: Int, at: Int, start: u8) {
+  require 0 <= index < members.size, index != skipped
+  claim (start ^ xor_without(members[..index], skipped, at)) ^ padded(members[index].bytes, at)
+    == start ^ xor_without(members[..index + 1], skipped, at)
+
+  prove xor_without(members[..index + 1], skipped, at)
+    == xor_without(members[..index], skipped, at) ^ padded(members[index].bytes, at)
 }
