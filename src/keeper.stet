@@ -1,7 +1,7 @@
 // The rules that a node follows for each block that it keeps. The keeper alone decides when a
 // block's extra copies go, and it decides from this one record on its disk.
 import ./ids { BlockId, GroupId, NodeId, Seat }
-import ./messages { Message, Offer }
+import ./messages { Cause, Message, Offer }
 import ./policy { Policy, is_start_of_term }
 
 pub type Kept {
@@ -18,15 +18,70 @@ pub type Kept {
   last_read: Int,
   sparse_since: Int? = none,  // when the keeper heard that the cover has too many holes
 }
+  claim if @joining is some(seat) {
+    seat.block == @block
+      and seat.ticket <= @last_ticket
+      and @pins.has(seat.group)
+      and @cover != seat
+  }
+  claim if @cover is some(seat) { seat.block == @block and seat.ticket <= @last_ticket }
+  claim every seat in @leaving {
+    seat.block == @block and seat.ticket <= @last_ticket and @joining != seat and @cover != seat
+  }
+  claim if @is_deleted { @joining is none and @cover is none }
+
+pub spec fn Kept.needs_spares(self) -> Bool { not @is_deleted and @cover is none }
+
+// The block doesn't rely on this seat, and can't come to, since its ticket has been used.
+pub spec fn Kept.has_given_up(self, seat: Seat) -> Bool {
+  seat.ticket <= @last_ticket and @joining != seat and @cover != seat
+}
+
+// What a keeper may say, given its record.
+pub spec fn Kept.may_send(self, message: Message) -> Bool {
+  match message {
+    :pinned(seat, sent) =>
+      seat.block == @block and @pins.has(seat.group) and (sent is none or sent == @bytes)
+    :leave(seat) => seat.block == @block and @has_given_up(seat)
+    :discard(_, block) => block == @block and not @needs_spares()
+    :offer(_, _) | :refused(_, _) => true
+    else => false
+  }
+}
+
+// How one step may change a record.
+pub spec fn Kept.may_follow(self, earlier: Kept, cause: Cause) -> Bool {
+  @block == earlier.block
+    and @bytes == earlier.bytes
+    and (@is_deleted == earlier.is_deleted or (cause is :deleted(block) and block == @block))
+    and (@spares == earlier.spares
+      or (cause is :received(:discarded(_, block)) and block == @block))
+    and (earlier.needs_spares() or not @needs_spares())
+    and (@cover is none
+      or @cover == earlier.cover
+      or (cause is :received(:sealed(seat)) and earlier.joining == seat and @cover == seat))
+    and every pin in earlier.pins {
+      @pins.has(pin) or (cause is :received(:gone(group, _)) and group == pin)
+    }
+    and every seat: Seat {
+      if earlier.has_given_up(seat) { @has_given_up(seat) }
+    }
+}
 
 pub fn Kept.new(block: BlockId, take bytes: List<u8>, take spares: List<NodeId>, now: Int) -> Kept {
   Kept { block, bytes, spares, last_read: now }
 }
 
-pub fn Kept.note_read(edit self, now: Int) { @last_read = now }
+pub fn Kept.note_read(edit self, now: Int) {
+  claim @may_follow(old self, :other)
+
+  @last_read = now
+}
 
 // Gives up the block's seats. Its bytes stay until `can_be_freed`.
 pub fn Kept.delete(edit self) {
+  claim @may_follow(old self, :deleted(@block))
+
   @is_deleted = true
   if @joining.take() is some(seat) { @leaving.push(seat) }
   if @cover.take() is some(seat) { @leaving.push(seat) }
@@ -47,12 +102,16 @@ fn Kept.time_waiting(self, policy: Policy, now: Int) -> Size? {
 // Asks to be rid of extra copies and old seats. They may go only once something else protects the
 // block, or it needs no protection.
 fn Kept.clean_up_requests(self) -> List<Message> {
+  claim every message in result { @may_send(message) }
+
   if @cover is none and not @is_deleted { return [] }
   @spares.map(holder => Message.discard(holder, @block)) + @leaving.map(seat => Message.leave(seat))
 }
 
 // Returns what the keeper has to say, or say again, at the start of a round.
 pub fn Kept.reminders(self, policy: Policy, now: Int) -> List<Message> {
+  claim every message in result { @may_send(message) }
+
   var messages = @clean_up_requests()
   if @joining is some(seat) { messages.push(:pinned(seat, none)) }
   if is_start_of_term(now) and @time_waiting(policy, now) is some(waited) {
@@ -71,6 +130,8 @@ pub fn Kept.on_pin(
   policy: Policy,
   now: Int,
 ) -> Message {
+  claim @may_follow(old self, :other) and @may_send(result)
+
   if not @pins.has(group) and @time_waiting(policy, now) is not none {
     @last_ticket += 1
     @joining = Seat { group, block: @block, ticket: @last_ticket }
@@ -86,6 +147,9 @@ pub fn Kept.on_pin(
 
 // A block gives up its old seat only here, when the new one protects it.
 pub fn Kept.on_sealed(edit self, seat: Seat) -> List<Message> {
+  claim @may_follow(old self, :received(:sealed(seat)))
+  claim every message in result { @may_send(message) }
+
   if @joining != seat { return [] }
   @joining = none
   @sparse_since = none
@@ -94,15 +158,27 @@ pub fn Kept.on_sealed(edit self, seat: Seat) -> List<Message> {
 }
 
 pub fn Kept.on_sparse(edit self, seat: Seat, now: Int) {
+  claim @may_follow(old self, :other)
+
   if @cover == seat and @sparse_since is none { @sparse_since = now }
 }
 
-pub fn Kept.on_discarded(edit self, holder: NodeId) { @spares.retain(spare => spare != holder) }
+pub fn Kept.on_discarded(edit self, holder: NodeId) {
+  claim @may_follow(old self, :received(:discarded(holder, @block)))
 
-pub fn Kept.on_left(edit self, seat: Seat) { @leaving.retain(other => other != seat) }
+  @spares.retain(spare => spare != holder)
+}
+
+pub fn Kept.on_left(edit self, seat: Seat) {
+  claim @may_follow(old self, :other)
+
+  @leaving.retain(other => other != seat)
+}
 
 // Only the encoder's word lifts a pin. A timeout couldn't, since the group may have been sealed.
 pub fn Kept.on_gone(edit self, group: GroupId) {
+  claim @may_follow(old self, :received(:gone(group, @block)))
+
   @pins.retain(pin => pin != group)
   @leaving.retain(seat => seat.group != group)
   if @joining is some(seat) and seat.group == group { @joining = none }

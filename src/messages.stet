@@ -29,6 +29,9 @@ pub fn Message.recipient(self) -> NodeId {
   }
 }
 
+// Why a node took a step. `other` stands for any cause that entitles it to nothing special.
+pub spec type Cause = received(Message) | deleted(BlockId) | other
+
 // The kinds of message, in the order that a block meets them.
 pub table Stage | meaning: Str {
   offer         | "a block wants a group"
