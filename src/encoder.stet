@@ -1,7 +1,7 @@
 // The rules that a node follows for the groups that it has been appointed to encode. The encoder
 // alone decides whether a group is sealed or gone, and it never takes back "gone".
 import ./ids { BlockId, GroupId, NodeId, Seat }
-import ./messages { Message }
+import ./messages { Cause, Message }
 import ./parity { Group }
 import ./policy { Policy, is_start_of_term, round_ticks }
 
@@ -27,10 +27,87 @@ pub type Encoder {
   // This is in memory, and the rest is on disk.
   pub readonly gathering: Map<GroupId, Gathering> = Map(),
 }
+  claim every id, gathering in @gathering {
+    id.encoder == @node
+      and id.serial < @next_serial
+      and not @sealed.has(id)
+      and are_seats_of(id, gathering.group, gathering.seats)
+  }
+  claim every id, sealed in @sealed {
+    id.encoder == @node
+      and id.serial < @next_serial
+      and are_seats_of(id, sealed.group, sealed.seats)
+  }
+  claim every id, _ in @retired {
+    id.encoder == @node
+      and id.serial < @next_serial
+      and not @sealed.has(id)
+      and not @gathering.has(id)
+  }
+
+spec fn are_seats_of(id: GroupId, group: Group, seats: [Seat]) -> Bool {
+  group.id == id and every seat in seats { seat.group == id and group.has(seat.block) }
+}
+
+pub spec fn Encoder.is_gone(self, id: GroupId) -> Bool {
+  id.encoder == @node
+    and id.serial < @next_serial
+    and not @sealed.has(id)
+    and not @gathering.has(id)
+}
+
+pub spec fn Encoder.covers(self, seat: Seat) -> Bool {
+  @sealed.get(seat.group) is some(sealed) and sealed.seats.has(seat)
+}
+
+// These bytes of this block are in the group's parity, whether or not it's sealed yet.
+pub spec fn Encoder.depends_on(self, id: GroupId, block: BlockId, bytes: [u8]) -> Bool {
+  (@sealed.get(id) is some(sealed) and sealed.group.is_made_from(block, bytes))
+    or (@gathering.get(id) is some(gathering) and gathering.group.is_made_from(block, bytes))
+}
+
+// What an encoder may say, given its groups.
+pub spec fn Encoder.may_send(self, message: Message) -> Bool {
+  match message {
+    :sealed(seat) => @covers(seat)
+    :gone(id, _) => @is_gone(id)
+    :pin(_, _, _) | :sparse(_) | :left(_) => true
+    else => false
+  }
+}
+
+// How one step may change the groups.
+pub spec fn Encoder.may_follow(self, earlier: Encoder, cause: Cause, spares: Spares) -> Bool {
+  @node == earlier.node
+    and every id: GroupId {
+      if earlier.is_gone(id) { @is_gone(id) }
+    }
+    and every seat: Seat {
+      if earlier.covers(seat) {
+        @covers(seat) or (cause is :received(:leave(left)) and left == seat)
+      }
+    }
+    and every id: GroupId {
+      every block: BlockId {
+        every bytes: List<u8> {
+          if @depends_on(id, block, bytes) and not earlier.depends_on(id, block, bytes) {
+            cause is :received(:pinned(seat, sent))
+              and seat.group == id
+              and seat.block == block
+              and (sent == bytes or spares.get(block) == bytes)
+          }
+        }
+      }
+    }
+}
 
 pub fn Encoder.new(node: NodeId) -> Encoder { Encoder { node } }
 
-pub fn Encoder.crash(edit self) { @gathering.clear() }
+pub fn Encoder.crash(edit self) {
+  claim @may_follow(old self, :other, Map())
+
+  @gathering.clear()
+}
 
 // A block's bytes cross the network only if the encoder has no copy of its own.
 fn pin_requests(group: GroupId, blocks: [BlockId], spares: Spares) -> List<Message> {
@@ -49,6 +126,9 @@ fn Sealed.sparse_notices(self, policy: Policy) -> List<Message> {
 
 // Gives up on the groups that are out of time, and repeats whatever hasn't been answered.
 pub fn Encoder.wake(edit self, spares: Spares, policy: Policy, now: Int) -> List<Message> {
+  claim @may_follow(old self, :other, spares)
+  claim every message in result { @may_send(message) }
+
   @gathering.retain((_, gathering) => now < gathering.deadline)
   var messages = List<Message>()
   for id, gathering in @gathering { messages.append(pin_requests(id, gathering.awaited, spares)) }
@@ -63,6 +143,9 @@ pub fn Encoder.wake(edit self, spares: Spares, policy: Policy, now: Int) -> List
 }
 
 pub fn Encoder.on_appoint(edit self, blocks: [BlockId], spares: Spares, now: Int) -> List<Message> {
+  claim @may_follow(old self, :other, spares)
+  claim every message in result { @may_send(message) }
+
   id = GroupId { encoder: @node, serial: @next_serial }
   @next_serial += 1
   @gathering[id] = Gathering {
@@ -75,13 +158,22 @@ pub fn Encoder.on_appoint(edit self, blocks: [BlockId], spares: Spares, now: Int
   pin_requests(id, blocks, spares)
 }
 
+// Answers for a group that's neither sealed nor gathering. It's gone only if it was ever begun.
+fn Encoder.answer_for_absent(self, seat: Seat) -> List<Message> {
+  was_begun = seat.group.encoder == @node and seat.group.serial < @next_serial
+  if was_begun { [:gone(seat.group, seat.block)] } else { [] }
+}
+
 // Adds a pinned block to its group, or tells a keeper that asks again what became of the group.
 pub fn Encoder.on_pinned(edit self, seat: Seat, sent: List<u8>?, spares: Spares) -> List<Message> {
+  claim @may_follow(old self, :received(:pinned(seat, sent)), spares)
+  claim every message in result { @may_send(message) }
+
   if @sealed.get(seat.group) is some(sealed) {
     return if sealed.seats.has(seat) { [:sealed(seat)] } else { [] }
   }
 
-  edit gathering = @gathering.get(seat.group) else return [:gone(seat.group, seat.block)]
+  edit gathering = @gathering.get(seat.group) else return @answer_for_absent(seat)
   if not gathering.awaited.has(seat.block) { return [] }
   bytes = sent else spares.get(seat.block) else return []
 
@@ -94,6 +186,9 @@ pub fn Encoder.on_pinned(edit self, seat: Seat, sent: List<u8>?, spares: Spares)
 
 // Writes the parity to disk, and only then tells the keepers.
 fn Encoder.seal(edit self, id: GroupId) -> List<Message> {
+  claim @may_follow(old self, :other, Map())
+  claim every message in result { @may_send(message) }
+
   gathering = @gathering.swap_remove(id) else panic("only a group that's gathering is sealed")
   news = gathering.seats.map(seat => Message.sealed(seat))
   @sealed[id] = Sealed { group: gathering.group, seats: gathering.seats }
@@ -103,14 +198,20 @@ fn Encoder.seal(edit self, id: GroupId) -> List<Message> {
 // Gives up on a group, unless it's sealed. A keeper that misses the news hears it when it next
 // asks.
 pub fn Encoder.abandon(edit self, id: GroupId) -> List<Message> {
+  claim @may_follow(old self, :other, Map())
+  claim every message in result { @may_send(message) }
+
   gathering = @gathering.swap_remove(id) else return []
   gathering.seats.map(seat => Message.gone(id, seat.block))
 }
 
 // Makes a hole of the seat. The parity is dropped when no block relies on it any more.
 pub fn Encoder.on_leave(edit self, seat: Seat) -> List<Message> {
+  claim @may_follow(old self, :received(:leave(seat)), Map())
+  claim every message in result { @may_send(message) }
+
   if @gathering.has(seat.group) { return @abandon(seat.group) }
-  edit sealed = @sealed.get(seat.group) else return [:gone(seat.group, seat.block)]
+  edit sealed = @sealed.get(seat.group) else return @answer_for_absent(seat)
   sealed.seats.retain(other => other != seat)
   if not sealed.seats.is_empty() { return [:left(seat)] }
 
@@ -121,6 +222,8 @@ pub fn Encoder.on_leave(edit self, seat: Seat) -> List<Message> {
 }
 
 pub fn Encoder.on_unpinned(edit self, id: GroupId, block: BlockId) {
+  claim @may_follow(old self, :other, Map())
+
   edit unaware = @retired.get(id) else return
   unaware.retain(other => other != block)
   if unaware.is_empty() { _ = @retired.swap_remove(id) }

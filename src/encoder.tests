@@ -83,3 +83,9 @@ test "survivors are told to move from the policy's share of holes upward" {
   expect encoder.wake(no_spares, Policy { regroup_at: 50 }, 20) == [:sparse(seat_on(2))]
   expect encoder.wake(no_spares, Policy { regroup_at: 51 }, 20).is_empty()
 }
+
+test "a group that hasn't been begun isn't called gone" {
+  var encoder = Encoder(node_on(0))
+  expect encoder.on_leave(seat_on(1)).is_empty()
+  expect encoder.on_pinned(seat_on(1), none, no_spares).is_empty()
+}
