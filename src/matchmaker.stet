@@ -72,6 +72,8 @@ fn Pool.quietest_node(self, seed: Offer, policy: Policy, edit rng: random.Rng) -
 // Returns an appointment for each group that can be made. A group is narrower than the policy asks
 // only if it has an overdue block.
 pub fn appointments(offers: Map<BlockId, Offer>, policy: Policy, now: Int) -> List<Message> {
+  claim every message in result { message is :appoint(_, _) }
+
   if offers.is_empty() { return [] }
   var pool = Pool { by_rack: List.filled(policy.racks, Set<BlockId>()) }
   for _, offer in offers { pool.add(offer) }

@@ -4,7 +4,7 @@ import ./encoder { Encoder, Spares }
 import ./ids { BlockId, NodeId }
 import ./keeper { Kept }
 import ./matchmaker
-import ./messages { Message, Offer }
+import ./messages { Cause, Message, Offer }
 import ./policy { Policy }
 
 pub type Node {
@@ -13,20 +13,61 @@ pub type Node {
   pub readonly encoder: Encoder,
   offers: Map<BlockId, Offer> = Map(),  // in memory only
 }
+  claim every block, kept in @kept { kept.block == block and block.keeper == @encoder.node }
+
+// What a node may say, given its disk.
+pub spec fn Node.may_send(self, message: Message, cause: Cause) -> Bool {
+  match message {
+    :pinned(seat, _) | :leave(seat) =>
+      @kept.get(seat.block) is some(kept) and kept.may_send(message)
+    :discard(_, block) => @kept.get(block) is some(kept) and kept.may_send(message)
+    :sealed(_) | :gone(_, _) => @encoder.may_send(message)
+    :discarded(_, block) => cause is :received(:discard(_, asked)) and asked == block
+    else => true
+  }
+}
+
+// No step makes a record, and one is freed only when it's deleted and its last pin is lifted.
+pub spec fn record_may_follow(later: Kept?, earlier: Kept?, cause: Cause) -> Bool {
+  before = earlier else return later is none
+  if later is some(after) { return after.may_follow(before, cause) }
+  before.is_deleted
+    and every pin in before.pins { cause is :received(:gone(group, _)) and group == pin }
+}
+
+pub spec fn spare_may_follow(later: Spares, earlier: Spares, block: BlockId, cause: Cause) -> Bool {
+  later.get(block) == earlier.get(block)
+    or (not later.has(block) and cause is :received(:discard(_, asked)) and asked == block)
+}
+
+// How one step may change a node. Storing a new block doesn't count as a step.
+pub spec fn Node.may_follow(self, earlier: Node, cause: Cause) -> Bool {
+  @encoder.may_follow(earlier.encoder, cause, earlier.spares)
+    and every block: BlockId {
+      record_may_follow(@kept.get(block), earlier.kept.get(block), cause)
+    }
+    and every block: BlockId { spare_may_follow(@spares, earlier.spares, block, cause) }
+}
 
 pub fn Node.new(id: NodeId) -> Node { Node { encoder: Encoder(id) } }
 
 pub fn Node.keep(edit self, block: BlockId, bytes: [u8], holders: [NodeId], now: Int) {
+  require block.keeper == @encoder.node
+
   @kept[block] = Kept(block, bytes, holders, now)
 }
 
 pub fn Node.hold_spare(edit self, block: BlockId, bytes: [u8]) { @spares[block] = bytes }
 
 pub fn Node.note_read(edit self, block: BlockId, now: Int) {
+  claim @may_follow(old self, :other)
+
   if edit @kept.get(block) is some(kept) { kept.note_read(now) }
 }
 
 pub fn Node.delete(edit self, block: BlockId) {
+  claim @may_follow(old self, :deleted(block))
+
   if edit @kept.get(block) is some(kept) { kept.delete() }
 }
 
@@ -37,12 +78,17 @@ fn Node.free_if_unneeded(edit self, block: BlockId) {
 
 // Loses all that isn't on disk.
 pub fn Node.crash(edit self) {
+  claim @may_follow(old self, :other)
+
   @offers.clear()
   @encoder.crash()
 }
 
 // Starts a round.
 pub fn Node.wake(edit self, policy: Policy, now: Int) -> List<Message> {
+  claim @may_follow(old self, :other)
+  claim every message in result { @may_send(message, :other) }
+
   var messages = matchmaker.appointments(@offers, policy, now)
   @offers.clear()
   messages.append(@encoder.wake(@spares, policy, now))
@@ -51,6 +97,9 @@ pub fn Node.wake(edit self, policy: Policy, now: Int) -> List<Message> {
 }
 
 pub fn Node.receive(edit self, message: Message, policy: Policy, now: Int) -> List<Message> {
+  claim @may_follow(old self, :received(message))
+  claim every reply in result { @may_send(reply, :received(message)) }
+
   match message {
     :offer(_, offer) => {
       @offers[offer.block] = offer
