@@ -2,8 +2,8 @@
 // nodes' rules nothing, so it doesn't share their mistakes.
 import ./cluster { Cluster }
 import ./ids { BlockId }
+import ./node { Nodes }
 import ./parity { Group }
-import ./recovery { Nodes }
 
 pub data Census {
   live_blocks: Int = 0,

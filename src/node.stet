@@ -15,6 +15,8 @@ pub type Node {
 }
   claim every block, kept in @kept { kept.block == block and block.keeper == @encoder.node }
 
+pub type Nodes = Map<NodeId, Node>
+
 // What a node may say, given its disk.
 pub spec fn Node.may_send(self, message: Message, cause: Cause) -> Bool {
   match message {

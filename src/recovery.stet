@@ -2,9 +2,7 @@
 // the other racks' disks, and compares it with what was written.
 import ./cluster { Cluster }
 import ./ids { BlockId, GroupId, NodeId }
-import ./node { Node }
-
-pub type Nodes = Map<NodeId, Node>
+import ./node { Node, Nodes }
 
 // Where a block's bytes may be had.
 pub type Source = keeper | spare(NodeId) | parity(GroupId)
