@@ -2,26 +2,33 @@
 // happens next, but can only pass on messages that a node really sent.
 import ./ids { BlockId, NodeId }
 import ./messages { Message }
-import ./node { Node }
+import ./node { Node, Nodes }
 import ./policy { Policy }
+import ./safety { Written, is_live, is_safe, is_true, step_is_safe, write_is_safe }
 
 // The number of a message that has been sent.
 pub type Packet = Int
 
 pub type Cluster {
   pub readonly policy: Policy,
-  pub readonly nodes: Map<NodeId, Node>,
+  pub readonly nodes: Nodes,
   pub readonly in_flight: Map<Packet, Message> = Map(),
   next_packet: Packet = 0,
   // What the client wrote, and which of it hasn't been deleted, to judge recoveries by. No node
   // sees it.
-  pub readonly written: Map<BlockId, List<u8>> = Map(),
+  pub readonly written: Written = Map(),
   pub readonly live: Set<BlockId> = Set(),
 }
+  claim is_safe(@nodes, @written)
+  claim every _, message in @in_flight { is_true(@nodes, @written, message) }
+  claim every block in @live { is_live(@nodes, block) }
+  claim every block, _ in @written { block.number < @written.size }
 
 pub fn Cluster.new(policy: Policy) -> Cluster {
   var nodes = Map<NodeId, Node>()
   for position in 0..policy.node_count() {
+    invariant every id, node in nodes { node.encoder.node == id and node.is_empty() }
+
     id = policy.node_at(position)
     nodes[id] = Node(id)
   }
@@ -34,29 +41,38 @@ pub fn Cluster.write(edit self, nodes: [NodeId; 3], bytes: [u8], now: Int) -> Bl
   require nodes[0].rack != nodes[1].rack and nodes[0].rack != nodes[2].rack
   require nodes[1].rack != nodes[2].rack
 
+  claim @live.has(result) and @written.get(result) == bytes
+
   block = BlockId { keeper: nodes[0], number: @written.size }
   @written[block] = bytes
   @live.add(block)
   @nodes[nodes[0]].keep(block, bytes, [nodes[1], nodes[2]], now)
   @nodes[nodes[1]].hold_spare(block, bytes)
   @nodes[nodes[2]].hold_spare(block, bytes)
+  proof write_is_safe(old @nodes, @nodes, old @written, @written, block)
   block
 }
 
 pub fn Cluster.note_read(edit self, block: BlockId, now: Int) {
   @nodes[block.keeper].note_read(block, now)
+  proof step_is_safe(old @nodes, @nodes, @written, block.keeper, :other)
 }
 
 pub fn Cluster.delete(edit self, block: BlockId) {
   _ = @live.swap_remove(block)
   @nodes[block.keeper].delete(block)
+  proof step_is_safe(old @nodes, @nodes, @written, block.keeper, :deleted(block))
 }
 
-pub fn Cluster.crash(edit self, node: NodeId) { @nodes[node].crash() }
+pub fn Cluster.crash(edit self, node: NodeId) {
+  @nodes[node].crash()
+  proof step_is_safe(old @nodes, @nodes, @written, node, :other)
+}
 
 // Starts a node's round, and returns what it sent.
 pub fn Cluster.wake(edit self, node: NodeId, now: Int) -> List<Packet> {
   messages = @nodes[node].wake(@policy, now)
+  proof step_is_safe(old @nodes, @nodes, @written, node, :other)
   @send(messages)
 }
 
@@ -65,12 +81,15 @@ pub fn Cluster.wake(edit self, node: NodeId, now: Int) -> List<Packet> {
 pub fn Cluster.deliver(edit self, packet: Packet, now: Int) -> List<Packet> {
   message = @in_flight[packet]
   replies = @nodes[message.recipient()].receive(message, @policy, now)
+  proof step_is_safe(old @nodes, @nodes, @written, message.recipient(), :received(message))
   @send(replies)
 }
 
 pub fn Cluster.drop(edit self, packet: Packet) { _ = @in_flight.swap_remove(packet) }
 
 fn Cluster.send(edit self, take messages: List<Message>) -> List<Packet> {
+  proved require every message in messages { is_true(@nodes, @written, message) }
+
   var packets = List<Packet>()
   for message in take messages {
     @in_flight[@next_packet] = message

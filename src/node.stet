@@ -17,6 +17,13 @@ pub type Node {
 
 pub type Nodes = Map<NodeId, Node>
 
+pub spec fn Node.is_empty(self) -> Bool {
+  @kept.is_empty()
+    and @spares.is_empty()
+    and @encoder.sealed.is_empty()
+    and @encoder.gathering.is_empty()
+}
+
 // What a node may say, given its disk.
 pub spec fn Node.may_send(self, message: Message, cause: Cause) -> Bool {
   match message {

@@ -177,7 +177,7 @@ proof fn cover_stays(
   record_follows(before, after, written, id, cause, seat.block)
 }
 
-pub proof fn truth_stays(
+proof fn truth_stays(
   before: Nodes,
   after: Nodes,
   written: Written,
@@ -242,7 +242,7 @@ proof fn backing_stays(
   pin_stays(before, after, written, id, cause, block, group)
 }
 
-pub proof fn safety_stays(before: Nodes, after: Nodes, written: Written, id: NodeId, cause: Cause) {
+proof fn safety_stays(before: Nodes, after: Nodes, written: Written, id: NodeId, cause: Cause) {
   require is_step(before, after, written, id, cause)
   claim is_safe(after, written)
 
@@ -278,7 +278,7 @@ pub proof fn member_is_kept(nodes: Nodes, written: Written, id: GroupId, member:
   prove is_protected(nodes, written, member.block)
 }
 
-pub proof fn replies_are_true(
+proof fn replies_are_true(
   before: Nodes,
   after: Nodes,
   written: Written,
@@ -298,4 +298,85 @@ pub proof fn replies_are_true(
       member_is_kept(after, written, seat.group, member)
     }
   }
+}
+
+pub proof fn step_is_safe(before: Nodes, after: Nodes, written: Written, id: NodeId, cause: Cause) {
+  require is_step(before, after, written, id, cause)
+  claim is_safe(after, written)
+  claim every message: Message {
+    if is_true(before, written, message) { is_true(after, written, message) }
+  } by {
+    truth_stays(before, after, written, id, cause, message)
+  }
+
+  claim every reply: Message {
+    if after[id].may_send(reply, cause) { is_true(after, written, reply) }
+  } by {
+    replies_are_true(before, after, written, id, cause, reply)
+  }
+
+  claim every block: BlockId {
+    if is_live(before, block) {
+      is_live(after, block) or (cause is :deleted(deleted) and deleted == block)
+    }
+  } by {
+    record_follows(before, after, written, id, cause, block)
+  }
+
+  safety_stays(before, after, written, id, cause)
+}
+
+// A new block is stored, and nothing else changes.
+pub spec fn is_write(
+  before: Nodes,
+  after: Nodes,
+  written: Written,
+  rewritten: Written,
+  new: BlockId,
+) -> Bool {
+  is_safe(before, written)
+    and not written.has(new)
+    and rewritten.has(new)
+    and is_protected(after, rewritten, new)
+    and every block: BlockId {
+      block == new
+        or (rewritten.get(block) == written.get(block)
+          and identical(record(after, block), record(before, block)))
+    }
+    and every holder: NodeId {
+      every block: BlockId {
+        spare(after, holder, block) == spare(before, holder, block)
+          or (block == new and spare(after, holder, block) == rewritten.get(new))
+      }
+    }
+    and every id: NodeId { identical(after.get(id)?.encoder, before.get(id)?.encoder) }
+}
+
+pub proof fn write_is_safe(
+  before: Nodes,
+  after: Nodes,
+  written: Written,
+  rewritten: Written,
+  new: BlockId,
+) {
+  require is_write(before, after, written, rewritten, new)
+  claim is_safe(after, rewritten)
+  claim every message: Message {
+    if is_true(before, written, message) { is_true(after, rewritten, message) }
+  }
+
+  prove every block: BlockId { is_protected(after, rewritten, block) } by {
+    prove is_protected(before, written, block)
+  }
+
+  prove are_spares_right(after, rewritten)
+  prove every group: GroupId {
+    every block: BlockId {
+      every bytes: List<u8> {
+        depends_on(after, group, block, bytes) == depends_on(before, group, block, bytes)
+      }
+    }
+  }
+
+  prove are_parities_backed(after, rewritten)
 }
