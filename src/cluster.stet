@@ -23,6 +23,13 @@ pub type Cluster {
   claim every _, message in @in_flight { is_true(@nodes, @written, message) }
   claim every block in @live { is_live(@nodes, block) }
   claim every block, _ in @written { block.number < @written.size }
+  // What was written never changes, and a block is live until the client deletes it.
+  claim every method {
+    every block, bytes in old @written { @written.get(block) == bytes }
+  }
+  claim every method except [delete] {
+    every block in old @live { @live.has(block) }
+  }
 
 pub fn Cluster.new(policy: Policy) -> Cluster {
   var nodes = Map<NodeId, Node>()
@@ -59,6 +66,8 @@ pub fn Cluster.note_read(edit self, block: BlockId, now: Int) {
 }
 
 pub fn Cluster.delete(edit self, block: BlockId) {
+  claim every other in old @live { @live.has(other) == (other != block) }
+
   _ = @live.swap_remove(block)
   @nodes[block.keeper].delete(block)
   proof step_is_safe(old @nodes, @nodes, @written, block.keeper, :deleted(block))

@@ -3,6 +3,8 @@
 import ./cluster { Cluster }
 import ./ids { BlockId, GroupId, NodeId }
 import ./node { Node, Nodes }
+import ./parity { Group }
+import ./safety { record, sealed_group }
 
 // Where a block's bytes may be had.
 pub type Source = keeper | spare(NodeId) | parity(GroupId)
@@ -17,15 +19,40 @@ fn survivor(nodes: Nodes, lost_rack: Int, id: NodeId) -> read Node? {
 }
 
 fn kept_bytes(nodes: Nodes, lost_rack: Int, block: BlockId) -> List<u8>? {
+  claim result == if block.keeper.rack == lost_rack { none } else { record(nodes, block)?.bytes }
+
   keeper = try survivor(nodes, lost_rack, block.keeper)
   (try keeper.kept.get(block)).bytes
 }
 
+// The group's other members have all survived, as they went into its parity.
+spec fn has_companions(nodes: Nodes, lost_rack: Int, block: BlockId, group: Group) -> Bool {
+  every other in group.members {
+    other.block == block
+      or (other.block.keeper.rack != lost_rack and record(nodes, other.block)?.bytes == other.bytes)
+  }
+}
+
 fn rebuilt_bytes(nodes: Nodes, lost_rack: Int, block: BlockId, id: GroupId) -> List<u8>? {
+  claim if id.encoder.rack == lost_rack { result is none }
+  claim if id.encoder.rack != lost_rack
+      and sealed_group(nodes, id) is some(active)
+      and has_companions(nodes, lost_rack, block, active) {
+    every member in active.members {
+      if member.block == block { result == member.bytes }
+    }
+  }
+
   encoder = (try survivor(nodes, lost_rack, id.encoder)).encoder
   group = (try encoder.sealed.get(id)).group
   var companions = Map<BlockId, List<u8>>()
-  for member in group.members {
+  for index, member in group.members {
+    invariant if has_companions(nodes, lost_rack, block, group) {
+      every other in group.members[..index] {
+        other.block == block or companions.get(other.block) == other.bytes
+      }
+    }
+
     if member.block != block {
       companions[member.block] = try kept_bytes(nodes, lost_rack, member.block)
     }
