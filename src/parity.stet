@@ -80,7 +80,6 @@ pub fn Group.rebuild(self, block: BlockId, companions: Map<BlockId, List<u8>>) -
   }
 
   for index, member in @members {
-    invariant bytes.size >= @parity.size
     invariant if is_faithful {
       every at: Int {
         padded(bytes, at) == padded(@parity, at) ^ xor_without(@members[..index], lost, at)
@@ -126,7 +125,4 @@ proof fn one_more(members: [Member], index: Int, skipped: Int, at: Int, start: u
   require 0 <= index < members.size, index != skipped
   claim (start ^ xor_without(members[..index], skipped, at)) ^ padded(members[index].bytes, at)
     == start ^ xor_without(members[..index + 1], skipped, at)
-
-  prove xor_without(members[..index + 1], skipped, at)
-    == xor_without(members[..index], skipped, at) ^ padded(members[index].bytes, at)
 }

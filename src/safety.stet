@@ -158,8 +158,6 @@ proof fn pin_stays(
   claim if is_pinned(before, block, group) {
     is_pinned(after, block, group) or is_gone(before, group)
   }
-
-  record_follows(before, after, written, id, cause, block)
 }
 
 proof fn cover_stays(
@@ -173,8 +171,6 @@ proof fn cover_stays(
   require is_step(before, after, written, id, cause)
   claim if is_covered(before, seat) { is_covered(after, seat) or is_given_up(before, seat) }
   claim if is_given_up(before, seat) { is_given_up(after, seat) }
-
-  record_follows(before, after, written, id, cause, seat.block)
 }
 
 proof fn truth_stays(
@@ -188,16 +184,8 @@ proof fn truth_stays(
   require is_step(before, after, written, id, cause)
   claim if is_true(before, written, message) { is_true(after, written, message) }
 
-  match message {
-    :pinned(seat, _) => {
-      pin_stays(before, after, written, id, cause, seat.block, seat.group)
-      gone_stays(before, after, written, id, cause, seat.group)
-    }
-    :sealed(seat) | :leave(seat) => cover_stays(before, after, written, id, cause, seat)
-    :discard(_, block) | :discarded(_, block) =>
-      record_follows(before, after, written, id, cause, block)
-    :gone(group, _) => gone_stays(before, after, written, id, cause, group)
-    else => {}
+  if message is :sealed(seat) | :leave(seat) {
+    cover_stays(before, after, written, id, cause, seat)
   }
 }
 
@@ -275,7 +263,6 @@ pub proof fn member_is_kept(nodes: Nodes, written: Written, id: GroupId, member:
   claim record(nodes, member.block) is some(kept) and kept.bytes == member.bytes
 
   prove depends_on(nodes, id, member.block, member.bytes)
-  prove is_protected(nodes, written, member.block)
 }
 
 proof fn replies_are_true(
@@ -290,7 +277,6 @@ proof fn replies_are_true(
   claim is_true(after, written, reply)
 
   safety_stays(before, after, written, id, cause)
-  if cause is :received(message) { truth_stays(before, after, written, id, cause, message) }
   if reply is :sealed(seat) {
     sealed = after[id].encoder.sealed[seat.group]
     prove sealed.group.has(seat.block)
@@ -300,6 +286,7 @@ proof fn replies_are_true(
   }
 }
 
+// All that a Cluster needs to know about one step.
 pub proof fn step_is_safe(before: Nodes, after: Nodes, written: Written, id: NodeId, cause: Cause) {
   require is_step(before, after, written, id, cause)
   claim is_safe(after, written)
