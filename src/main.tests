@@ -1,5 +1,5 @@
 // These tests run the real main on a simulated machine.
-import server/scenarios { CommandResult, run_command }
+import server/scenarios { CommandResult, run_command, start_command }
 
 fn with_tool(scene: fn()) { scenarios.run(main, autostart: false, scene) }
 
@@ -37,5 +37,13 @@ test "options that can't work are refused" with scenarios {
     result = run_command(arguments)
     expect result is CommandResult { exit_code: 2, stdout: "", .. }
       and result.stderr.contains(reason)
+  })
+}
+
+test "a report that can't be written fails the command" with scenarios {
+  with_tool(() => {
+    process = start_command(small_run)
+    process.close_output()
+    expect process.wait_for_exit(1m) == 3
   })
 }
