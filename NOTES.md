@@ -19,3 +19,23 @@
 4. Once the faults stop, the work gets done: cold blocks lose their extra copies, groups with too
    many holes are replaced, and bytes that nothing depends on are freed.
 5. The report is honest: the same options give the same run, and a failed recovery fails the command.
+
+## Other rules that a user would notice
+
+- The copy that stays is always the first one written. Only extra copies and parities move or go.
+- A block that's in a group stays there if it's read again.
+- A narrow group isn't widened later, unless it becomes sparse. So if blocks go cold only rarely,
+  raise `--patience`, or most will end up in narrow groups.
+- A group is sparse when the members that have left reach `--regroup-at` percent of those that it
+  began with. Below that, its holes stay on disk. A high setting can use more space than three copies.
+- Blocks are written in the first half of `--ticks`, and one in eight is short. Faults don't change
+  how many bytes are written or deleted. A write or a deletion that needs a node that's down is retried.
+- After `--ticks` the faults stop, and the run goes on until the nodes are quiet. A block that isn't
+  cold by then keeps its three copies.
+- Nodes wake every 20 ticks, and hot blocks are read as often. A message takes 1 to 3 ticks, or up
+  to 200 if it's late, and is repeated at most once. A crashed node is down for up to 100 ticks.
+- Each crash is aimed at a random kind of message, and strikes its next recipient. If none comes
+  before the faults stop, that crash doesn't happen, so the report may show fewer than `--crashes`.
+- Space is measured against three copies of the live blocks, and traffic in messages and in the block
+  bytes that go to encoders. Metadata, the client's writes and the drills' reads aren't counted.
+- Counts, sizes and times in options are at most a billion, so that their arithmetic can't overflow.

@@ -1,3 +1,58 @@
 # From Copies to Parity
 
-Simulated storage nodes turn cold triplicated blocks into parity groups. See SPEC.md.
+Simulated storage nodes turn cold triplicated blocks into parity groups, and regroup them as
+deletions leave holes. Meanwhile the network loses, repeats and delays messages, and nodes crash.
+The command reports the space saved, the traffic and the results of test recoveries.
+
+    stet build
+    tmp/main                                       # 2,000 blocks on 8 racks, with mild faults
+    tmp/main --hot 0 --delete 0                    # saves nearly 60%, the most that 5 + 1 can
+    tmp/main --racks 12 --width 10 --regroup-at 20 # wider groups, replaced sooner
+    tmp/main --blocks 300 --loss 40 --crashes 500 --drill-every 1
+    tmp/main --help
+
+The same options always give the same run. The exit code is 0 if every drill passed, 1 if one failed
+or the nodes never finished, 2 for a wrong option, and 3 if the report couldn't be written.
+Everything is in memory: a million blocks of 256 bytes take about 2 GB and 45 seconds.
+
+## How it works
+
+A block starts on three racks. One of its nodes is its *keeper*, and the other copies are extra.
+
+1. When a block goes cold, its keeper **offers** it to the matchmaker, a role that rotates.
+2. The matchmaker picks blocks whose keepers are on different racks, and **appoints** an encoder on
+   yet another. It prefers one that holds extra copies of them, since those needn't be sent.
+3. The encoder asks each keeper to **pin** its block, adds up the parity, and **seals** the group by
+   writing it to disk. After a refusal, a timeout or a crash before that, the group is **gone**.
+4. Only when it hears of the seal does a keeper have the extra copies **discarded**.
+5. A deleted block **leaves** its group, but stays pinned, as a *hole*. When a group is **sparse**,
+   its survivors are offered again, and each leaves once its new group is sealed. When all have
+   left, the parity is dropped, the pins are lifted and the holes are freed.
+
+A *drill* supposes that each rack in turn is lost, gets every live block from the other racks'
+disks, and compares it with what was written.
+
+The nodes' rules are in src/keeper.stet, encoder.stet, matchmaker.stet and node.stet, which do no
+input or output. src/simulation.stet drives them. NOTES.md has the choices that the spec left open.
+
+## What's proved
+
+These hold for the nodes' real code, in a cluster of any size, after any sequence of writes,
+deletions and crashes, and however messages are lost, repeated or delayed. They're stated in
+src/guarantees.stet, and src/safety.stet says why.
+
+- Whichever one rack is lost, every live block has a surviving copy or parity group, from which the
+  recovery code returns it byte for byte. A drill's search for that source is only tested.
+- A group never has two members on one rack, or one on the rack of its parity.
+- Every member of an active parity, deleted or not, is on its keeper's disk as it was written.
+
+They rest on the simulation's model: a node's change to its disk is atomic and survives a crash,
+nothing corrupts a disk or forges a message, and a new block reaches its three nodes at once. That
+those are on three racks is checked on every write.
+
+## What's only tested
+
+- That the work gets done once the faults stop: cold blocks are grouped, extra copies go, sparse
+  groups are replaced, and holes are freed with their group.
+- That the matchmaker makes full groups and saves traffic.
+- The simulated faults, the report's numbers, that a seed repeats its run, and that nothing panics.
