@@ -23,6 +23,7 @@
 ## Other rules that a user would notice
 
 - The copy that stays is always the first one written. Only extra copies and parities move or go.
+- A block isn't cold in the tick that it's written or read, even with `--cold-after 0`.
 - A block that's in a group stays there if it's read again.
 - A narrow group isn't widened later, unless it becomes sparse. So if blocks go cold only rarely,
   raise `--patience`, or most will end up in narrow groups.

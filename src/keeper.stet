@@ -93,7 +93,8 @@ pub fn Kept.can_be_freed(self) -> Bool { @is_deleted and @pins.is_empty() and @s
 fn Kept.time_waiting(self, policy: Policy, now: Int) -> Size? {
   if @is_deleted or @joining is not none { return none }
   if @cover is none {
-    Size.of(now - @last_read - policy.cold_after)
+    // A block that has just been read is never cold.
+    Size.of(now - @last_read - max(policy.cold_after, 1))
   } else {
     Size.of(now - try @sparse_since)
   }

@@ -73,3 +73,9 @@ test "faults don't change what the client stores, so runs can be compared" {
   stormy = final_census(Scenario { ..calm, workload, faults: Faults { loss: 20 }, crashes: 50 })
   expect (stormy.live_blocks, stormy.live_bytes) == (quiet.live_blocks, quiet.live_bytes)
 }
+
+test "hot blocks aren't offered for ever when others go cold at once" {
+  policy = Policy { ..calm.policy, cold_after: 0 }
+  workload = Workload { ..calm.workload, blocks: 2, hot: 100 }
+  expect final_census(Scenario { ..calm, policy, workload }).groups == 0
+}
