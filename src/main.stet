@@ -5,7 +5,7 @@ import ./client { Workload }
 import ./network { Faults }
 import ./policy { HoleShare, Percent, Policy }
 import ./report
-import ./simulation { Scenario }
+import ./simulation { Findings, Scenario }
 
 // The upper limit only keeps sums and products of the options from overflowing.
 type Count = Int where 0 <= it <= 1_000_000_000
@@ -60,7 +60,29 @@ fn Options.scenario(self) -> Scenario {
   }
 }
 
+spec fn has_passed(findings: Findings) -> Bool {
+  findings.recoveries.failed == 0
+    and findings.breaches.shared_racks == 0
+    and findings.breaches.missing_members == 0
+    and findings.has_settled
+}
+
 fn main() -> u8 {
+  // The nodes are proved safe, so no options make a drill fail, and no test of main can see one do.
+  // A run that went wrong never exits with 0, and one that went well never with 1.
+  claim every Scenario.run(_) returned findings {
+    result == if io.write_stdout failed _ { 3 } else if has_passed(findings) { 0 } else { 1 }
+  }
+
+  // What's printed is the report of that very run.
+  claim before io.write_stdout(printed) {
+    any Scenario.run(scenario) returned findings {
+      printed == report.render(scenario, findings).bytes
+    }
+  }
+
+  claim after cli.read<Options> returned _ { Scenario.run called and io.write_stdout called }
+
   options = cli.read<Options>("parity") catch e { return cli.report(e) }
   scenario = options.scenario()
   findings = scenario.run()
