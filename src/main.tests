@@ -17,6 +17,37 @@ test "a run reports space, traffic and recoveries, and its seed decides it" with
   })
 }
 
+// No two values are the same, and none is a default, so an option that goes astray shows.
+test "each option sets its own part of the run" with scenarios {
+  arguments = "--seed 7 --racks 6 --nodes 2 --width 4 --blocks 50 --block-size 9 --ticks 500"
+    + " --hot 15 --delete 45 --cold-after 35 --patience 90 --regroup-at 26"
+    + " --loss 11 --repeat 22 --late 33 --crashes 13 --drill-every 70"
+  scenario = Scenario {
+    seed: 7,
+    policy: Policy {
+      racks: 6,
+      nodes_per_rack: 2,
+      width: 4,
+      cold_after: 35,
+      patience: 90,
+      regroup_at: 26,
+    },
+    workload: Workload { blocks: 50, block_size: 9, ticks: 500, hot: 15, deleted: 45 },
+    faults: Faults { loss: 11, repeat: 22, late: 33 },
+    crashes: 13,
+    drill_every: 70,
+  }
+
+  with_tool(() => {
+    result = run_command(arguments)
+    expect result == CommandResult { stdout: report.render(scenario, scenario.run()) }
+    expect result.stdout.lines()[..2] == [
+      "6 racks of 2 nodes, groups of 4 + 1 parity, seed 7",
+      "Until tick 500, messages are lost (11%), repeated (22%) and late (33%)",
+    ]
+  })
+}
+
 test "an empty archive saves nothing" with scenarios {
   with_tool(() => {
     result = run_command("--blocks 0 --ticks 1")
