@@ -3,7 +3,7 @@
 import ./cluster { Cluster }
 import ./ids { BlockId, GroupId, NodeId }
 import ./node { Nodes }
-import ./recovery { Source, recover }
+import ./recovery { Source, differ_only_on, rebuilding_ignores_the_lost_rack, recover }
 import ./safety { is_protected, member_is_kept, record, sealed_group }
 
 // A source that's sure to have survived. A drill finds its own, from the disks.
@@ -14,13 +14,20 @@ pub spec fn surviving_source(nodes: Nodes, lost_rack: Int, block: BlockId) -> So
   if kept.spares.first() is some(holder) { :spare(holder) } else { :keeper }
 }
 
-// Every live block can be recovered, byte for byte, without any one rack.
-pub proof fn live_blocks_survive_any_rack(cluster: Cluster, block: BlockId, lost_rack: Int) {
-  require cluster.live.has(block)
-  claim cluster.written.has(block)
-  claim recover(cluster.nodes, lost_rack, block, surviving_source(cluster.nodes, lost_rack, block))
-    == cluster.written[block]
+// Every live block can be recovered, byte for byte, from the wreck that any one rack's loss leaves.
+pub proof fn live_blocks_survive_any_rack(
+  cluster: Cluster,
+  wreck: Nodes,
+  block: BlockId,
+  lost_rack: Int,
+) {
+  require cluster.live.has(block), differ_only_on(lost_rack, cluster.nodes, wreck)
 
+  spec source = surviving_source(cluster.nodes, lost_rack, block)
+  claim cluster.written.has(block)
+  claim recover(wreck, lost_rack, block, source) == cluster.written[block]
+
+  recovery_ignores_the_lost_rack(cluster.nodes, wreck, lost_rack, block, source)
   prove is_protected(cluster.nodes, cluster.written, block)
 
   if record(cluster.nodes, block)?.cover is some(seat) {
@@ -32,6 +39,23 @@ pub proof fn live_blocks_survive_any_rack(cluster: Cluster, block: BlockId, lost
     } by {
       member_is_kept(cluster.nodes, cluster.written, seat.group, member)
     }
+  }
+}
+
+// A recovery reads nothing from the lost rack: whichever source it tries, its answer is the same
+// whatever has become of that rack's disks.
+pub proof fn recovery_ignores_the_lost_rack(
+  nodes: Nodes,
+  wreck: Nodes,
+  lost_rack: Int,
+  block: BlockId,
+  source: Source,
+) {
+  require differ_only_on(lost_rack, nodes, wreck)
+  claim recover(wreck, lost_rack, block, source) == recover(nodes, lost_rack, block, source)
+
+  if source is :parity(id) {
+    rebuilding_ignores_the_lost_rack(nodes, wreck, lost_rack, block, id)
   }
 }
 

@@ -3,7 +3,7 @@
 import ./cluster { Cluster }
 import ./ids { BlockId, GroupId, NodeId }
 import ./node { Node, Nodes }
-import ./parity { Group }
+import ./parity { Group, Member }
 import ./safety { record, sealed_group }
 
 // Where a block's bytes may be had.
@@ -33,6 +33,19 @@ spec fn has_companions(nodes: Nodes, lost_rack: Int, block: BlockId, group: Grou
   }
 }
 
+// The members other than `block` whose keepers can still give their bytes.
+fn surviving_companions(
+  nodes: Nodes,
+  lost_rack: Int,
+  block: BlockId,
+  members: [Member],
+) -> List<(BlockId, List<u8>)> {
+  members.filter_map(other => {
+    if other.block == block { return none }
+    (other.block, try kept_bytes(nodes, lost_rack, other.block))
+  })
+}
+
 fn rebuilt_bytes(nodes: Nodes, lost_rack: Int, block: BlockId, id: GroupId) -> List<u8>? {
   claim if id.encoder.rack == lost_rack { result is none }
   claim if id.encoder.rack != lost_rack
@@ -45,20 +58,45 @@ fn rebuilt_bytes(nodes: Nodes, lost_rack: Int, block: BlockId, id: GroupId) -> L
 
   encoder = (try survivor(nodes, lost_rack, id.encoder)).encoder
   group = (try encoder.sealed.get(id)).group
-  var companions = Map<BlockId, List<u8>>()
-  for index, member in group.members {
-    invariant if has_companions(nodes, lost_rack, block, group) {
-      every other in group.members[..index] {
-        other.block == block or companions.get(other.block) == other.bytes
-      }
-    }
-
-    if member.block != block {
-      companions[member.block] = try kept_bytes(nodes, lost_rack, member.block)
-    }
-  }
-
+  companions = Map.of_pairs(surviving_companions(nodes, lost_rack, block, group.members))
   group.rebuild(block, companions)
+}
+
+// The two have the same disks, apart from one rack's, which may hold anything or be missing.
+pub spec fn differ_only_on(rack: Int, nodes: Nodes, other: Nodes) -> Bool {
+  every id: NodeId { id.rack == rack or identical(nodes.get(id), other.get(id)) }
+}
+
+pub proof fn rebuilding_ignores_the_lost_rack(
+  nodes: Nodes,
+  wreck: Nodes,
+  lost_rack: Int,
+  block: BlockId,
+  id: GroupId,
+) {
+  require differ_only_on(lost_rack, nodes, wreck)
+  claim rebuilt_bytes(wreck, lost_rack, block, id) == rebuilt_bytes(nodes, lost_rack, block, id)
+
+  if id.encoder.rack != lost_rack and sealed_group(nodes, id) is some(group) {
+    same_companions(nodes, wreck, lost_rack, block, group.members)
+  }
+}
+
+proof fn same_companions(
+  nodes: Nodes,
+  wreck: Nodes,
+  lost_rack: Int,
+  block: BlockId,
+  members: [Member],
+) {
+  require differ_only_on(lost_rack, nodes, wreck)
+  claim surviving_companions(wreck, lost_rack, block, members)
+    == surviving_companions(nodes, lost_rack, block, members)
+
+  if members.last() is some(last) {
+    same_companions(nodes, wreck, lost_rack, block, members[..members.size - 1])
+    prove kept_bytes(wreck, lost_rack, last.block) == kept_bytes(nodes, lost_rack, last.block)
+  }
 }
 
 // Returns a block's bytes, or none if this source can't give them without the lost rack.

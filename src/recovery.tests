@@ -1,4 +1,4 @@
-import ./samples { block_on, node_on }
+import ./samples { block_on, group_on, node_on }
 import ./scenes { converted, run, run_watched, small, triplicated }
 
 // Drills on `nodes`, which may be a damaged copy of the cluster's own.
@@ -13,6 +13,18 @@ test "a lost block comes from an extra copy before conversion, and from the pari
   after = converted()
   expect drilled(before, before.nodes) == Outcomes { intact: 9, from_spare: 3 }
   expect drilled(after, after.nodes) == Outcomes { intact: 9, from_parity: 3 }
+}
+
+test "a source gives nothing without each rack that it needs" {
+  (cluster, source, needed_racks) = each(
+    (triplicated(), Source.keeper, Set.of([0])),
+    (triplicated(), Source.spare(node_on(1)), Set.of([1])),
+    (converted(), Source.parity(group_on(3)), Set.of([1, 2, 3])),
+  )
+  for lost_rack in 0..small.racks {
+    bytes = recover(cluster.nodes, lost_rack, block_on(0), source)
+    expect if needed_racks.has(lost_rack) { bytes is none } else { bytes == "ant".bytes }
+  }
 }
 
 test "every block survives any rack after each step of a conversion" {
