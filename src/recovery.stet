@@ -131,6 +131,10 @@ fn catalog(nodes: Nodes) -> Map<BlockId, List<Source>> {
   sources
 }
 
+spec fn is_recoverable(nodes: Nodes, lost_rack: Int, block: BlockId, original: [u8]) -> Bool {
+  any source: Source { recover(nodes, lost_rack, block, source) == original }
+}
+
 // The first source that answers is believed, as it would be in a real recovery.
 fn Outcomes.add(
   edit self,
@@ -140,6 +144,9 @@ fn Outcomes.add(
   sources: [Source],
   original: [u8],
 ) {
+  claim @failed > old @failed
+    or (@failed == old @failed and is_recoverable(nodes, lost_rack, block, original))
+
   for source in sources {
     bytes = recover(nodes, lost_rack, block, source) else continue
     if bytes != original { break }
@@ -155,12 +162,37 @@ fn Outcomes.add(
   @failed += 1
 }
 
+spec fn survives(nodes: Nodes, racks: Int, block: BlockId, original: [u8]) -> Bool {
+  every lost_rack in 0..racks { is_recoverable(nodes, lost_rack, block, original) }
+}
+
 // Drills on `nodes`, and judges by what the cluster's client wrote.
 pub fn Outcomes.drill(edit self, cluster: Cluster, nodes: Nodes) {
+  // However damaged the disks are, a block that can't be had without some rack counts as a failure.
+  claim @failed >= old @failed
+  claim if @failed == old @failed {
+    every block in cluster.live {
+      survives(nodes, cluster.policy.racks, block, cluster.written[block])
+    }
+  }
+
   all_sources = catalog(nodes)
   for block in cluster.live {
+    invariant @failed >= old @failed
+    invariant if @failed == old @failed {
+      every done in cluster.live {
+        _rest.has(done) or survives(nodes, cluster.policy.racks, done, cluster.written[done])
+      }
+    }
+
     original = cluster.written[block]
     sources = all_sources.get(block) else []
-    for lost_rack in 0..cluster.policy.racks { @add(nodes, lost_rack, block, sources, original) }
+    spec failed_before = @failed
+    for lost_rack in 0..cluster.policy.racks {
+      invariant @failed > failed_before
+        or (@failed == failed_before and survives(nodes, lost_rack, block, original))
+
+      @add(nodes, lost_rack, block, sources, original)
+    }
   }
 }
