@@ -1,9 +1,9 @@
 // Looks at every disk from outside, to measure the space used and to check the groups. It asks the
 // nodes' rules nothing, so it doesn't share their mistakes.
 import ./cluster { Cluster }
-import ./ids { BlockId }
+import ./ids { BlockId, NodeId }
 import ./node { Nodes }
-import ./parity { Group }
+import ./parity { Group, Member }
 
 pub data Census {
   live_blocks: Int = 0,
@@ -56,18 +56,29 @@ pub fn Census.of(cluster: Cluster) -> Census {
 // How often a group was found to break each rule.
 pub data Breaches { shared_racks: Int = 0, missing_members: Int = 0 }
 
+// This takes a group's parts, since no Group can break the rule, and tests need one that does.
+fn Breaches.inspect_racks(edit self, encoder: NodeId, members: [Member]) {
+  var racks = Set.of([encoder.rack])
+  for member in members { racks.add(member.block.keeper.rack) }
+  if racks.size <= members.size { @shared_racks += 1 }
+}
+
 // Checks the active groups on `nodes` against what the cluster's client wrote.
 pub fn Breaches.inspect(edit self, cluster: Cluster, nodes: Nodes) {
+  claim @shared_racks >= old @shared_racks and @missing_members >= old @missing_members
+
+  // No test can tell whether a group's racks were looked at, since they're always right.
+  claim if succeeds {
+    Breaches.inspect_racks.calls.size == nodes.values().sum(node => node.encoder.sealed.size)
+  }
+
   for_each_group(nodes, group => {
-    var racks = Set.of([group.id.encoder.rack])
+    @inspect_racks(group.id.encoder, group.members)
     for member in group.members {
       block = member.block
-      racks.add(block.keeper.rack)
       is_there =
         nodes[block.keeper].kept.get(block) is some(kept) and kept.bytes == cluster.written[block]
       if not is_there { @missing_members += 1 }
     }
-
-    if racks.size <= group.members.size { @shared_racks += 1 }
   })
 }

@@ -32,3 +32,30 @@ test "an inspection notices a deleted member that was freed too soon" {
   breaches.inspect(cluster, nodes)
   expect breaches == Breaches { missing_members: 1 }
 }
+
+test "an inspection notices a member whose bytes have changed" {
+  cluster = converted()
+  var nodes = copy cluster.nodes, breaches = Breaches {}
+  nodes[node_on(2)].keep(block_on(2), "crew", [], 0)
+  breaches.inspect(cluster, nodes)
+  expect breaches == Breaches { missing_members: 1 }
+}
+
+// `racks` are the members', and the parity is on rack 0.
+fn shared_racks_among(racks: [Int]) -> Int {
+  var members = List<Member>(), breaches = Breaches {}
+  for number, rack in racks {
+    block = BlockId { keeper: NodeId { rack, slot: number + 1 }, number }
+    members.push(Member { block, size: 0, bytes: proof_only([]) })
+  }
+
+  breaches.inspect_racks(node_on(0), members)
+  breaches.shared_racks
+}
+
+test shared_racks_among {
+  [1, 2, 3] => 0
+  [1, 2, 1] => 1
+  [1, 0]    => 1
+  [0]       => 1
+}
