@@ -48,44 +48,74 @@ fn Scenario.settling_deadline(self) -> Int {
   @workload.ticks + @policy.cold_after + 2 * @policy.patience + 50 * term_ticks
 }
 
-fn start_round(edit cluster: Cluster, edit network: Network, now: Int) {
-  for node in cluster.nodes.keys() {
-    if network.is_up(node) {
-      packets = cluster.wake(node, now)
-      network.post(cluster, packets, now)
+// A run that's under way.
+type Run {
+  scenario: Scenario,
+  cluster: Cluster,
+  client: Client,
+  network: Network,
+  crashes_at: Map<Int, Int>,  // how many crashes to plan, by tick
+  last_busy: Int,
+  now: Int = 0,
+  findings: Findings = Findings {},
+}
+
+fn Run.new(scenario: Scenario) -> Run {
+  ticks = scenario.workload.ticks
+  var rng = random.stream(scenario.seed, 2), crashes_at = Map<Int, Int>()
+  for _ in 0..scenario.crashes { crashes_at.increment(rng.below(ticks)) }
+
+  Run {
+    scenario,
+    cluster: Cluster(scenario.policy),
+    client: Client(random.stream(scenario.seed, 0), scenario.workload),
+    network: Network(random.stream(scenario.seed, 1), scenario.faults),
+    crashes_at,
+    last_busy: ticks,
+  }
+}
+
+fn Run.is_over(self) -> Bool {
+  @findings.has_settled or @now >= @scenario.settling_deadline()
+}
+
+fn Run.start_round(edit self) {
+  for node in @cluster.nodes.keys() {
+    if @network.is_up(node) {
+      packets = @cluster.wake(node, @now)
+      @network.post(@cluster, packets, @now)
     }
   }
 }
 
-pub fn Scenario.run(self) -> Findings {
-  ticks = @workload.ticks
-  var cluster = Cluster(@policy), findings = Findings {}
-  var client = Client(random.stream(@seed, 0), @workload)
-  var network = Network(random.stream(@seed, 1), @faults)
-  var rng = random.stream(@seed, 2), crashes_at = Map<Int, Int>()
-  for _ in 0..@crashes { crashes_at.increment(rng.below(ticks)) }
+fn Run.tick(edit self) {
+  ticks = @scenario.workload.ticks
+  for _ in 0..(@crashes_at.get(@now) else 0) { @network.plan_crash() }
+  if @now == ticks { @network.stop_faults() }
+  @network.advance(edit @cluster, @now)
+  @client.act(edit @cluster, @network, @now)
+  if @now % round_ticks == 0 { @start_round() }
 
-  var now = 0, last_busy = ticks
-  while not findings.has_settled and now < @settling_deadline() {
-    for _ in 0..(crashes_at.get(now) else 0) { network.plan_crash() }
-    if now == ticks { network.stop_faults() }
-    network.advance(edit cluster, now)
-    client.act(edit cluster, network, now)
-    if now % round_ticks == 0 { start_round(edit cluster, edit network, now) }
-
-    now += 1
-    if now % @drill_every == 0 { findings.drill(cluster) }
-    if now <= ticks and now % ticks.ceil_div(snapshot_count) == 0 {
-      findings.take_snapshot(cluster, now)
-    }
-
-    // A node with anything left to do speaks at least once a term.
-    if not (network.is_idle() and client.is_done()) { last_busy = max(last_busy, now) }
-    findings.has_settled = now - last_busy > term_ticks
+  @now += 1
+  if @now % @scenario.drill_every == 0 { @findings.drill(@cluster) }
+  if @now <= ticks and @now % ticks.ceil_div(snapshot_count) == 0 {
+    @findings.take_snapshot(@cluster, @now)
   }
 
-  if now % @drill_every != 0 { findings.drill(cluster) }
-  findings.take_snapshot(cluster, now)
-  findings.traffic = network.traffic
-  findings
+  // A node with anything left to do speaks at least once a term.
+  if not (@network.is_idle() and @client.is_done()) { @last_busy = max(@last_busy, @now) }
+  @findings.has_settled = @now - @last_busy > term_ticks
+}
+
+fn Run.finish(edit self) {
+  if @now % @scenario.drill_every != 0 { @findings.drill(@cluster) }
+  @findings.take_snapshot(@cluster, @now)
+  @findings.traffic = @network.traffic
+}
+
+pub fn Scenario.run(self) -> Findings {
+  var run = Run(self)
+  while not run.is_over() { run.tick() }
+  run.finish()
+  run.findings
 }
