@@ -113,7 +113,27 @@ fn Run.finish(edit self) {
   @findings.traffic = @network.traffic
 }
 
+// The findings have every failure and breach that has been seen so far.
+spec fn Findings.hides_nothing(self) -> Bool {
+  every Outcomes.drill(seen) returned _ { @recoveries.failed >= seen.failed }
+    and every Breaches.inspect(seen) returned _ {
+      @breaches.shared_racks >= seen.shared_racks
+        and @breaches.missing_members >= seen.missing_members
+    }
+}
+
 pub fn Scenario.run(self) -> Findings {
+  // The nodes are proved safe, so no test of a run can tell whether its drills would notice a
+  // fault. Each drill that's reported tried the recoveries and inspected the groups, on the real
+  // disks.
+  claim if succeeds {
+    result.drills == Outcomes.drill.calls.size and result.drills == Breaches.inspect.calls.size
+  }
+
+  claim before Outcomes.drill(_, cluster, nodes) { identical(nodes, cluster.nodes) }
+  claim before Breaches.inspect(_, cluster, nodes) { identical(nodes, cluster.nodes) }
+  claim if succeeds { result.hides_nothing() }
+
   var run = Run(self)
   while not run.is_over() { run.tick() }
   run.finish()

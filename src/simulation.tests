@@ -79,3 +79,33 @@ test "hot blocks aren't offered for ever when others go cold at once" {
   workload = Workload { ..calm.workload, blocks: 2, hot: 100 }
   expect final_census(Scenario { ..calm, policy, workload }).groups == 0
 }
+
+type Interval = Int where 1 <= it <= 1000
+
+test "a drill comes at each interval and at the end, and tries each live block without each rack" (
+  drill_every: Interval,
+) {
+  workload = Workload { ..calm.workload, deleted: 50 }
+  scenario = Scenario { ..calm, workload, drill_every }
+  var run = Run(scenario), live_at_drills = List<Int>()
+  while not run.is_over() {
+    run.tick()
+    if run.now % drill_every == 0 or run.is_over() { live_at_drills.push(run.cluster.live.size) }
+  }
+
+  findings = scenario.run()
+  outcomes = findings.recoveries
+  expect findings.drills == live_at_drills.size
+  expect outcomes.intact == 4 * live_at_drills.sum()
+  expect outcomes.from_spare + outcomes.from_parity == live_at_drills.sum()
+}
+
+test "a run whose nodes never fall quiet ends at its deadline, and is unsound" {
+  var run = Run(calm)
+  while not run.is_over() {
+    run.network = Network(random.new(1), Faults {})  // This forgets all that's on its way.
+    run.tick()
+  }
+
+  expect run.now == calm.settling_deadline() and not run.findings.is_sound()
+}
