@@ -1,5 +1,6 @@
 import ./policy { round_ticks }
-import ./scenes { groups_of, spare_count, triplicated }
+import ./samples { node_on }
+import ./scenes { groups_of, small, spare_count, triplicated }
 
 fn run(edit network: Network, edit cluster: Cluster, from: Int, to: Int) {
   for now in from..to {
@@ -48,4 +49,97 @@ test "a network that repeats every message still falls quiet" {
   run(edit network, edit cluster, 0, 200)
   expect network.traffic.by_stage.all(tally => tally.repeated == tally.sent)
   expect groups_of(cluster) == [[0, 1, 2]] and network.is_idle()
+}
+
+test "a repeated message is really delivered again" {
+  var cluster = triplicated(), network = Network(random.new(1), Faults { repeat: 100 })
+  run(edit network, edit cluster, 0, 200)
+  expect network.traffic.at(:discarded).sent == 2 * network.traffic.at(:discard).sent
+}
+
+const flood_size = 4000
+
+// Sends many offers at once, which get no replies. Returns their tally, and how many were still on
+// their way after each tick, starting with the one that they were sent in.
+fn flood(faults: Faults) -> (Tally, List<Int>) {
+  var cluster = Cluster(small), network = Network(random.new(1), faults)
+  for _ in 0..flood_size {
+    _ = cluster.write([node_on(0), node_on(1), node_on(2)], "x", 0)
+  }
+
+  packets = cluster.wake(node_on(0), 40)
+  network.post(cluster, packets, 40)
+
+  var on_their_way = List<Int>()
+  while not network.is_idle() {
+    network.advance(edit cluster, 40 + on_their_way.size)
+    on_their_way.push(cluster.in_flight.size)
+  }
+
+  (network.traffic.at(:offer), on_their_way)
+}
+
+// It's exact for 0 and 100. Otherwise it allows three points, about four standard deviations.
+fn is_share(count: Int, percent: Percent) -> Bool {
+  allowed = if percent is 0 | 100 { 0 } else { 3 }
+  (100 * count - percent * flood_size).abs() <= allowed * flood_size
+}
+
+test "each fault strikes the share of messages that was asked for, and causes no other" {
+  percent = each(0, 10, 60, 100)
+
+  (lossy, lossy_way) = flood(Faults { loss: percent })
+  expect is_share(lossy.lost, percent) and lossy.repeated == 0 and lossy_way[3] == 0
+
+  (echoing, _) = flood(Faults { repeat: percent })
+  expect is_share(echoing.repeated, percent) and echoing.lost == 0
+
+  // A late message may still be quick, so this counts the half that take over 100 ticks.
+  (slow, slow_way) = flood(Faults { late: percent })
+  expect is_share(slow_way.get(100) else 0, percent / 2) and slow == Tally { sent: flood_size }
+}
+
+test "a message takes 1 to 3 ticks, or up to 200 if it's late" {
+  (late, longest) = each((0, 3), (100, 200))
+  (_, on_their_way) = flood(Faults { late })
+  expect on_their_way[0] == flood_size > on_their_way[1]
+  expect on_their_way.find(0) == longest
+}
+
+// What one crash left behind.
+data Wreckage { has_written: Bool, replies: Int, outage: Int }
+
+// Crashes the encoder as its appointment arrives.
+fn crash_encoder(seed: Int) -> Wreckage {
+  var cluster = triplicated(), network = Network(random.new(seed), Faults {}), now = 0
+  network.crashes_due[:appoint] = 1
+  while network.is_up(node_on(3)) {
+    run(edit network, edit cluster, now, now + 1)
+    now += 1
+  }
+
+  encoder = cluster.nodes[node_on(3)].encoder
+  has_written = encoder.next_serial == 1
+  replies = network.traffic.at(:pin).sent
+  expect encoder.gathering.is_empty() and cluster.in_flight.size == replies
+  expect network.traffic.at(:appoint)
+    == Tally { sent: 1, lost: if has_written { 0 } else { 1 }, crashes: 1 }
+
+  var outage = 0
+  while not network.is_up(node_on(3)) {
+    expect network.traffic.at(:gone).sent == 0  // It would answer a keeper so, if it were up.
+    expect not network.is_idle()
+    network.advance(edit cluster, now + outage)
+    outage += 1
+  }
+
+  Wreckage { has_written, replies, outage }
+}
+
+test "a crash strikes before or after the write, cuts the replies short, and lasts up to 100 ticks" {
+  crashes = List.filled_by(1000, seed => crash_encoder(seed))
+  expect Set.of(crashes.map(crash => (crash.has_written, crash.replies)))
+    == Set.of([(false, 0), (true, 0), (true, 1), (true, 2), (true, 3)])
+  outages = crashes.map(crash => crash.outage)
+  expect outages.min() == 1 and outages.max() == 100
 }
