@@ -29,8 +29,9 @@ pub type Network {
   rng: random.Rng,
   faults: Faults,
   arrivals: Map<Int, List<Arrival>> = Map(),  // by tick
-  restarts: Map<NodeId, Int> = Map(),  // the nodes that are down, and the tick when each returns
-  crashes_due: Map<Stage, Int> = Map(),
+  // The nodes that are down, and the tick when each returns.
+  pub readonly restarts: Map<NodeId, Int> = Map(),
+  pub readonly crashes_due: Map<Stage, Int> = Map(),
   pub readonly traffic: Traffic = Traffic {},
 }
 

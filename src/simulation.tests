@@ -1,3 +1,4 @@
+import ./network { Tally }
 import ./policy { HoleShare, Percent }
 
 const calm = Scenario {
@@ -108,4 +109,90 @@ test "a run whose nodes never fall quiet ends at its deadline, and is unsound" {
   }
 
   expect run.now == calm.settling_deadline() and not run.findings.is_sound()
+}
+
+fn total(traffic: Traffic, count: fn(Tally) -> Int) -> Int { traffic.by_stage.sum(count) }
+
+// Runs a scenario up to the moment when its faults are to stop.
+fn run_faults(scenario: Scenario) -> Run {
+  var run = Run(scenario)
+  while run.now < scenario.workload.ticks { run.tick() }
+  run
+}
+
+fn traffic_with(faults: Faults) -> Traffic { Scenario { ..calm, faults }.run().traffic }
+
+test "a run meets the fault that it was asked for, and no other" {
+  quiet = traffic_with(Faults {})
+  expect total(quiet, tally => tally.lost + tally.repeated + tally.crashes) == 0
+
+  lossy = traffic_with(Faults { loss: 30 })
+  expect total(lossy, tally => tally.lost) > 0 and total(lossy, tally => tally.repeated) == 0
+
+  echoing = traffic_with(Faults { repeat: 30 })
+  expect total(echoing, tally => tally.repeated) > 0 and total(echoing, tally => tally.lost) == 0
+
+  // A late message isn't counted, but it makes a node ask again.
+  slow = traffic_with(Faults { late: 30 })
+  expect total(slow, tally => tally.lost + tally.repeated) == 0
+  expect slow.at(:discard).sent > quiet.at(:discard).sent == 2 * calm.workload.blocks
+}
+
+test "the faults go on until their last tick, and no longer" {
+  // The last offers are made in tick 400, and some arrive in each of the next three.
+  workload = Workload { ..calm.workload, ticks: 403 }
+  var run = Run(Scenario { ..calm, workload, faults: Faults { loss: 100 } })
+  var last_loss = 0
+  while not run.is_over() {
+    (tick, lost) = (run.now, total(run.network.traffic, tally => tally.lost))
+    run.tick()
+    if total(run.network.traffic, tally => tally.lost) > lost { last_loss = tick }
+  }
+
+  expect last_loss == 402
+}
+
+test "each crash happens, or is still waiting for its message when the faults stop" (
+  seed: Int,
+  crashes: u8,
+) {
+  scenario = Scenario { ..calm, seed, crashes }
+  network = run_faults(scenario).network
+  happened = total(network.traffic, tally => tally.crashes)
+  expect happened + network.crashes_due.values().sum() == crashes
+  expect total(scenario.run().traffic, tally => tally.crashes) == happened
+}
+
+test "crashes strike at every stage, all through the run" {
+  workload = Workload { ..calm.workload, blocks: 300, ticks: 4000, deleted: 60 }
+  var run = Run(Scenario { ..calm, workload, crashes: 200, drill_every: 1000 })
+  var crashed = 0
+  for quarter in 1..=4 {
+    while run.now < quarter * 1000 { run.tick() }
+    so_far = total(run.network.traffic, tally => tally.crashes)
+    expect so_far - crashed >= 25
+    crashed = so_far
+  }
+
+  expect run.network.traffic.by_stage.all(tally => tally.crashes > 0)
+}
+
+test "a node that's down does nothing, and nothing is done to it" (seed: Int) {
+  workload = Workload { ..calm.workload, hot: 30, deleted: 50 }
+  var run = Run(Scenario { ..calm, seed, workload, crashes: 40 })
+  while not run.is_over() {
+    before = copy run
+    run.tick()
+    for id, restart in before.network.restarts {
+      if restart == before.now { continue }  // It's back, though it may have crashed again since.
+      node = run.cluster.nodes[id]
+      expect node.kept == before.cluster.nodes[id].kept
+      expect node.spares == before.cluster.nodes[id].spares
+      for packet, message in run.cluster.in_flight {
+        if message is :offer(_, offer) and offer.block.keeper == id {
+          expect before.cluster.in_flight.has(packet)
+        }
+      }
+    }
+  }
 }
