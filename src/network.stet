@@ -3,7 +3,7 @@
 import random
 import ./cluster { Cluster, Packet }
 import ./ids { NodeId }
-import ./messages { Stage, stage_of }
+import ./messages { Message, Stage, stage_of }
 import ./policy { Percent }
 
 const longest_usual_delay = 3
@@ -60,7 +60,15 @@ fn Network.schedule(edit self, arrival: Arrival, now: Int) {
   @arrivals.get_or_insert(tick, []).push(arrival)
 }
 
+spec fn block_bytes_in(message: Message?) -> Int {
+  if message is some(:pinned(_, some(bytes))) { bytes.size } else { 0 }
+}
+
 pub fn Network.post(edit self, cluster: Cluster, packets: [Packet], now: Int) {
+  claim @traffic.block_bytes
+    == old @traffic.block_bytes
+      + packets.sum(packet => block_bytes_in(cluster.in_flight.get(packet)))
+
   for packet in packets {
     message = cluster.in_flight[packet]
     @traffic.at(stage_of(message)).sent += 1

@@ -23,6 +23,17 @@ test "with no faults, a group costs one message of each kind for each block or c
   expect network.is_idle() and cluster.in_flight.is_empty()
 }
 
+test "the block bytes are those that the encoder has no copy of" {
+  // Only rack 3 can take the parity, and it has a copy of just the first block.
+  var cluster = Cluster(small)
+  _ = cluster.write([node_on(0), node_on(1), node_on(3)], "ant", 0)
+  _ = cluster.write([node_on(1), node_on(0), node_on(2)], "badger", 0)
+  _ = cluster.write([node_on(2), node_on(0), node_on(1)], "crane", 0)
+  var network = Network(random.new(1), Faults {})
+  run(edit network, edit cluster, 0, 200)
+  expect groups_of(cluster) == [[0, 1, 2]] and network.traffic.block_bytes == 11
+}
+
 test "nothing changes while every message is lost, and the work is done afterward" {
   var cluster = triplicated(), network = Network(random.new(1), Faults { loss: 100 })
   run(edit network, edit cluster, 0, 200)

@@ -1,4 +1,7 @@
 import ./audit { Breaches }
+import ./client { Workload }
+import ./network { Faults, Tally }
+import ./policy { Policy }
 import ./recovery { Outcomes }
 
 const census = Census {
@@ -29,6 +32,33 @@ test "the saving is measured against three copies of the live blocks" {
     == ["9", "11", "10", "3", "2", "1.60 ################"]
 }
 
+test "each count of the traffic has its own cell, and the last row adds them up" {
+  var traffic = Traffic { block_bytes: 54_321 }
+  traffic.at(:offer) = Tally { sent: 4000, lost: 300, repeated: 20, crashes: 1 }
+  traffic.at(:pinned) = Tally { sent: 8, lost: 7, repeated: 6, crashes: 5 }
+  traffic.at(:unpinned) = Tally { sent: 90, lost: 70, repeated: 50, crashes: 30 }
+  expect traffic_table(traffic) == """
+    Traffic
+      message     sent  lost  repeated  crashes  meaning
+      offer      4,000   300        20        1  a block wants a group
+      appoint        0     0         0        0  the matchmaker picks an encoder
+      pin            0     0         0        0  the encoder asks for a block
+      pinned         8     7         6        5  the keeper agrees, or asks for news
+      refused        0     0         0        0  the keeper declines
+      sealed         0     0         0        0  the parity is on disk
+      discard        0     0         0        0  an extra copy may go
+      discarded      0     0         0        0  it has gone
+      sparse         0     0         0        0  a group has too many holes
+      leave          0     0         0        0  a block gives up its seat
+      left           0     0         0        0  the encoder notes the hole
+      gone           0     0         0        0  a group has no parity any more
+      unpinned      90    70        50       30  the keeper has heard that
+      all        4,098   377        76       36
+      Block bytes sent between racks to make parity: 54,321
+
+    """
+}
+
 test "each count of the drills has its own line, and a failure is called one" {
   findings = Findings {
     drills: 1,
@@ -49,4 +79,33 @@ test "each count of the drills has its own line, and a failure is called one" {
     """
   expect verdict(findings) == "FAILED: a drill found a rule broken.\n"
   expect verdict(Findings {}) == "FAILED: the nodes didn't finish after the faults stopped.\n"
+}
+
+test "a report has each section in turn, and its space is that of the last snapshot" {
+  scenario = Scenario {
+    seed: 1,
+    policy: Policy {},
+    workload: Workload { blocks: 11, block_size: 100, ticks: 5, hot: 0, deleted: 0 },
+    faults: Faults {},
+    crashes: 0,
+    drill_every: 1,
+  }
+
+  findings = Findings {
+    timeline: [Snapshot { tick: 5, census: Census {} }, Snapshot { tick: 9, census }],
+    traffic: Traffic { block_bytes: 7 },
+    recoveries: Outcomes { failed: 1 },
+    has_settled: true,
+  }
+
+  progress = """
+    Progress
+      tick  live  grouped  groups  holes  stored per live byte
+         5     0        0       0      0  -
+         9    11       10       3      2  1.60 ################
+
+    """
+  expect render(scenario, findings)
+    == "{heading(scenario)}\n{progress}\n{space(census)}\n{traffic_table(findings.traffic)}\n"
+      + "{recoveries(findings)}\nFAILED: a drill found a rule broken.\n"
 }

@@ -1,3 +1,4 @@
+import ./messages { Stage }
 import ./network { Tally }
 import ./policy { HoleShare, Percent }
 
@@ -194,5 +195,18 @@ test "a node that's down does nothing, and nothing is done to it" (seed: Int) {
         }
       }
     }
+  }
+}
+
+// Each of these requests gets one reply, so the replies count the deliveries.
+test "a request is answered as often as it was sent or repeated, less the times that it was lost" (
+  seed: Int,
+  faults: Faults,
+) {
+  workload = Workload { ..calm.workload, deleted: 50 }
+  traffic = Scenario { ..calm, seed, faults, workload }.run().traffic
+  for (request, reply) in [(Stage.discard, Stage.discarded), (Stage.gone, Stage.unpinned)] {
+    asked = traffic.at(request)
+    expect traffic.at(reply).sent == asked.sent + asked.repeated - asked.lost
   }
 }

@@ -1,0 +1,22 @@
+import ./samples { block_on, group_on, node_on }
+
+test "each kind of message is counted under its own name" {
+  (node, block, group) = (node_on(0), block_on(1), group_on(2))
+  seat = Seat { group, block, ticket: 1 }
+  messages: List<Message> = [
+    :offer(node, Offer { block, spares: [], is_overdue: false }),
+    :appoint(node, [block]),
+    :pin(group, block, true),
+    :pinned(seat, none),
+    :refused(group, block),
+    :sealed(seat),
+    :discard(node, block),
+    :discarded(node, block),
+    :sparse(seat),
+    :leave(seat),
+    :left(seat),
+    :gone(group, block),
+    :unpinned(group, block),
+  ]
+  expect messages.map(message => stage_of(message)) == Stage.all
+}
