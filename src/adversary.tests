@@ -3,14 +3,35 @@
 import random
 import ./audit { Breaches, Census }
 import ./cluster { Cluster, Packet }
-import ./ids { NodeId }
-import ./policy { Policy, term_ticks }
+import ./ids { BlockId, GroupId, NodeId }
+import ./messages { Message }
+import ./policy { Policy, round_ticks, term_ticks }
 import ./recovery { Outcomes }
 import ./scenes { run }
 
-const step_count = 4000
+const step_count = 8000
 
-type Adversary { cluster: Cluster, rng: random.Rng, now: Int = 0, undelivered: List<Packet> = [] }
+type Adversary {
+  cluster: Cluster,
+  rng: random.Rng,
+  now: Int = 0,
+  undelivered: List<Packet> = [],
+  // In a lull, how many of the undelivered messages are from before it, and are held back.
+  held_back: Size? = none,
+  // What each block's keeper has been told about each group, in order.
+  histories: Map<BlockId, Map<GroupId, List<Packet>>> = Map(),
+  // How often a keeper has heard of a seal from an earlier attempt to join the group it's joining.
+  stale_seals: Int = 0,
+}
+
+// The block and the group that a message to a keeper is about.
+fn subject_of(message: Message) -> (BlockId, GroupId)? {
+  match message {
+    :pin(group, block, _) | :gone(group, block) => (block, group)
+    :sealed(seat) | :sparse(seat) | :left(seat) => (seat.block, seat.group)
+    else => none
+  }
+}
 
 fn Adversary.new(seed: u32) -> Adversary {
   var rng = random.new(seed)
@@ -42,10 +63,48 @@ fn Adversary.write(edit self) {
 fn Adversary.wake(edit self, node: NodeId) { @undelivered.append(@cluster.wake(node, @now)) }
 
 fn Adversary.deliver(edit self, packet: Packet) {
+  if @cluster.in_flight[packet] is :sealed(seat)
+      and @cluster.nodes[seat.block.keeper].kept.get(seat.block)?.joining is some(joining)
+      and joining.group == seat.group
+      and joining != seat {
+    @stale_seals += 1
+  }
+
   @undelivered.append(@cluster.deliver(packet, @now))
 }
 
+fn Adversary.deliver_first_time(edit self, packet: Packet) {
+  if subject_of(@cluster.in_flight[packet]) is some((block, group)) {
+    @histories.get_or_insert(block, Map()).get_or_insert(group, []).push(packet)
+  }
+
+  @deliver(packet)
+}
+
+// Tells a keeper the start of one group's story again. Some mistakes only show when several old
+// messages come back in their order, as a pin and then its seal, which chance hardly ever arranges.
+fn Adversary.retell(edit self, block: BlockId) {
+  stories = (@histories.get(block) else return).values()
+  story = @rng.choice(stories) else return
+  for packet in story[..@rng.between(1, story.size)] { @deliver(packet) }
+}
+
+// A lull lets groups form and be replaced, so that the next storm finds blocks that have a past.
 fn Adversary.step(edit self) {
+  if @rng.below(100) == 0 {
+    @held_back = if @held_back is none { @undelivered.size } else { none }
+  }
+
+  held_back = @held_back else return @storm()
+  if @undelivered.size > held_back {
+    @deliver_first_time(@undelivered.remove(held_back))
+  } else {
+    @now += round_ticks
+    for node in @cluster.nodes.keys() { @wake(node) }
+  }
+}
+
+fn Adversary.storm(edit self) {
   @now += @rng.below(2)
   match @rng.below(100) {
     0..=2 => if @cluster.live.size < 8 { @write() }
@@ -58,10 +117,11 @@ fn Adversary.step(edit self) {
     13..=29 => if not @cluster.in_flight.is_empty() {
       @deliver(@rng.below(@cluster.in_flight.size))
     }
+    30..=39 => if @rng.choice(@cluster.live.keys()) is some(block) { @retell(block) }
     // The rest favors recent messages, or nothing would get done.
     else => if not @undelivered.is_empty() {
       age = @rng.below(min(@undelivered.size, 6))
-      @deliver(@undelivered.remove(@undelivered.size - 1 - age))
+      @deliver_first_time(@undelivered.remove(@undelivered.size - 1 - age))
     }
   }
 }
@@ -112,17 +172,18 @@ test "the rules hold after every step, and the work is done once the faults stop
   expect_tidy(adversary.cluster)
 }
 
-test "the adversary lets enough happen to test regrouping" {
-  var regroupings = 0, rebuilt = 0
+test "the adversary lets enough happen to test regrouping and tickets" {
+  var regroupings = 0, rebuilt = 0, stale_seals = 0
   for seed in 0..10 {
     var adversary = Adversary(u32(seed))
     for _ in 0..step_count { adversary.step() }
     cluster = adversary.cluster
+    stale_seals += adversary.stale_seals
     rebuilt += expect_safe(cluster).from_parity
     regroupings += cluster.in_flight.count(
       (_, message) => message is :leave(seat) and cluster.live.has(seat.block)
     )
   }
 
-  expect regroupings >= 20 and rebuilt >= 20
+  expect regroupings >= 20 and rebuilt >= 20 and stale_seals >= 5
 }

@@ -86,3 +86,17 @@ test "a block in a sparse group leaves it only when another is sealed" {
   kept.on_sparse(seat, 380)
   expect kept.reminders(rules, 400) == [:leave(seat)]
 }
+
+test "a pin and a seal that come back from a dropped group don't take the block from its new one" {
+  var kept = joining()
+  _ = kept.on_sealed(seat)
+  kept.on_sparse(seat, 300)
+  :pinned(next, _) = kept.on_pin(group_on(6), false, rules, 340) else panic("it wants a group")
+  _ = kept.on_sealed(next)
+  kept.on_gone(group)
+  kept.on_sparse(next, 400)
+
+  :pinned(again, _) = kept.on_pin(group, false, rules, 440) else panic("it wants a group")
+  expect again.ticket > next.ticket > seat.ticket
+  expect kept.on_sealed(seat).is_empty() and kept.cover == next
+}
