@@ -1,13 +1,13 @@
 // Runs all the nodes at once under a scheduler that's worse than any real network. It wakes and
 // crashes nodes at any time, and may deliver any message that was ever sent, any number of times.
 import random
-import ./audit { Breaches, Census }
+import ./audit { Breaches }
 import ./cluster { Cluster, Packet }
 import ./ids { BlockId, GroupId, NodeId }
 import ./messages { Message }
 import ./policy { Policy, round_ticks, term_ticks }
 import ./recovery { Outcomes }
-import ./scenes { run }
+import ./scenes { expect_tidy, run }
 
 const step_count = 8000
 
@@ -135,24 +135,6 @@ fn expect_safe(cluster: Cluster) -> Outcomes {
   outcomes
 }
 
-// Each live block is in just one group, no group is sparse, and nothing else takes any space.
-fn expect_tidy(cluster: Cluster) {
-  var members = 0
-  for _, node in cluster.nodes {
-    expect node.spares.is_empty() and node.encoder.retired.is_empty()
-    for _, sealed in node.encoder.sealed {
-      width = sealed.group.members.size
-      holes = sealed.group.members.count(member => not cluster.live.has(member.block))
-      expect F64(holes * 100) / F64(width) < F64(cluster.policy.regroup_at)
-      members += width
-    }
-  }
-
-  census = Census.of(cluster)
-  expect census.grouped_blocks == census.live_blocks
-  expect members == census.live_blocks + census.holes
-}
-
 test "the rules hold after every step, and the work is done once the faults stop" (seed: u32) {
   set_time_limit(120s)
   var adversary = Adversary(seed)
@@ -169,7 +151,7 @@ test "the rules hold after every step, and the work is done once the faults stop
   start = adversary.now.round_up(term_ticks)
   run(edit adversary.cluster, start, start + 12 * term_ticks)
   _ = expect_safe(adversary.cluster)
-  expect_tidy(adversary.cluster)
+  expect_tidy(adversary.cluster, warm: [])
 }
 
 test "the adversary lets enough happen to test regrouping and tickets" {

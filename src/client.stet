@@ -21,7 +21,7 @@ pub type Client {
   placement_rng: random.Rng,
   workload: Workload,
   agenda: Map<Int, List<Action>> = Map(),  // by tick
-  hot: Set<BlockId> = Set(),
+  pub readonly hot: Set<BlockId> = Set(),
 }
 
 pub fn Client.new(take rng: random.Rng, workload: Workload) -> Client {

@@ -1,5 +1,7 @@
 // Small clusters for tests, and a faultless network to run them on.
+import ./audit { Census }
 import ./cluster { Cluster }
+import ./ids { BlockId }
 import ./policy { Policy, round_ticks }
 import ./samples { node_on }
 
@@ -56,4 +58,26 @@ pub fn spare_count(cluster: Cluster) -> Int {
 // The numbers of the blocks whose keepers still have their bytes.
 pub fn kept_of(cluster: Cluster) -> List<Int> {
   cluster.nodes.values().flat_map(node => node.kept.map((block, _) => block.number)).sorted()
+}
+
+// The warm blocks have three copies and no group, and each other live block is in just one group.
+// No group is sparse, and nothing else takes any space.
+pub fn expect_tidy(cluster: Cluster, warm: [BlockId]) {
+  var members = 0
+  for _, node in cluster.nodes {
+    expect node.spares.all((block, _) => warm.has(block)) and node.encoder.retired.is_empty()
+    for _, sealed in node.encoder.sealed {
+      width = sealed.group.members.size
+      holes = sealed.group.members.count(member => not cluster.live.has(member.block))
+      expect F64(holes * 100) / F64(width) < F64(cluster.policy.regroup_at)
+      expect width <= cluster.policy.width
+      expect not sealed.group.members.any(member => warm.has(member.block))
+      members += width
+    }
+  }
+
+  census = Census.of(cluster)
+  expect spare_count(cluster) == 2 * warm.size
+  expect census.grouped_blocks == census.live_blocks - warm.size
+  expect members == census.grouped_blocks + census.holes
 }

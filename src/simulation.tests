@@ -1,6 +1,7 @@
 import ./messages { Stage }
 import ./network { Tally }
 import ./policy { HoleShare, Percent }
+import ./scenes { expect_tidy }
 
 const calm = Scenario {
   seed: 1,
@@ -69,6 +70,81 @@ test "with any faults, every drill passes and every block ends up in a group" (
   expect census.grouped_blocks == census.live_blocks and census.spare_bytes == 0
 }
 
+// Every option of a run, each within a range that keeps the run short.
+data Draw {
+  seed: Int,
+  faults: Faults,
+  crashes: u8,
+  width: DrawnCount,
+  extra_racks: DrawnExtra,  // beyond those that a full group needs
+  extra_nodes: DrawnExtra,  // beyond one in each rack
+  cold_after: DrawnTime,
+  patience: DrawnTime,
+  regroup_at: HoleShare,
+  blocks: DrawnBlocks,
+  block_size: DrawnCount,
+  ticks: Interval,
+  hot: Percent,
+  deleted: Percent,
+}
+
+type DrawnCount = Int where 1 <= it <= 12
+type DrawnExtra = Int where 0 <= it <= 4
+type DrawnTime = Int where 0 <= it <= 600
+type Interval = Int where 1 <= it <= 1000
+type DrawnBlocks = Int where 0 <= it <= 100
+
+fn Draw.scenario(self) -> Scenario {
+  Scenario {
+    seed: @seed,
+    policy: Policy {
+      racks: max(3, @width + 1 + @extra_racks),
+      nodes_per_rack: 1 + @extra_nodes,
+      width: @width,
+      cold_after: @cold_after,
+      patience: @patience,
+      regroup_at: @regroup_at,
+    },
+    workload: Workload {
+      blocks: @blocks,
+      block_size: @block_size,
+      ticks: @ticks,
+      hot: @hot,
+      deleted: @deleted,
+    },
+    faults: @faults,
+    crashes: @crashes,
+    drill_every: 17,
+  }
+}
+
+test "with any options, every drill passes, and just the blocks that went cold are converted" (
+  draw: Draw,
+) {
+  set_time_limit(120s)
+  var run = Run(draw.scenario()), written_at = List<Int>()
+  while not run.is_over() {
+    tick = run.now
+    run.tick()
+    written_at.grow_to(run.cluster.written.size, tick)
+  }
+
+  run.finish()
+  expect run.findings.is_sound() and run.now > draw.ticks and written_at.size == draw.blocks
+
+  last_offers = (run.now - 1) / term_ticks * term_ticks
+  warm = run.cluster.live.keys().filter(block => {
+    run.client.hot.has(block) or last_offers - written_at[block.number] < max(draw.cold_after, 1)
+  })
+
+  expect_tidy(run.cluster, warm)
+
+  // The report's figures for space agree with what the client wrote.
+  census = run.findings.timeline[run.findings.timeline.size - 1].census
+  expect census.live_bytes == run.cluster.live.keys().sum(block => run.cluster.written[block].size)
+  expect census.spare_bytes == 2 * warm.sum(block => run.cluster.written[block].size)
+}
+
 test "faults don't change what the client stores, so runs can be compared" {
   workload = Workload { ..calm.workload, deleted: 50 }
   quiet = final_census(Scenario { ..calm, workload })
@@ -81,8 +157,6 @@ test "hot blocks aren't offered for ever when others go cold at once" {
   workload = Workload { ..calm.workload, blocks: 2, hot: 100 }
   expect final_census(Scenario { ..calm, policy, workload }).groups == 0
 }
-
-type Interval = Int where 1 <= it <= 1000
 
 test "a drill comes at each interval and at the end, and tries each live block without each rack" (
   drill_every: Interval,
