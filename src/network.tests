@@ -1,5 +1,5 @@
 import ./policy { round_ticks }
-import ./samples { node_on }
+import ./samples { is_share, node_on }
 import ./scenes { groups_of, small, spare_count, triplicated }
 
 fn run(edit network: Network, edit cluster: Cluster, from: Int, to: Int) {
@@ -90,24 +90,19 @@ fn flood(faults: Faults) -> (Tally, List<Int>) {
   (network.traffic.at(:offer), on_their_way)
 }
 
-// It's exact for 0 and 100. Otherwise it allows three points, about four standard deviations.
-fn is_share(count: Int, percent: Percent) -> Bool {
-  allowed = if percent is 0 | 100 { 0 } else { 3 }
-  (100 * count - percent * flood_size).abs() <= allowed * flood_size
-}
-
 test "each fault strikes the share of messages that was asked for, and causes no other" {
   percent = each(0, 10, 60, 100)
 
   (lossy, lossy_way) = flood(Faults { loss: percent })
-  expect is_share(lossy.lost, percent) and lossy.repeated == 0 and lossy_way[3] == 0
+  expect is_share(lossy.lost, flood_size, percent) and lossy.repeated == 0 and lossy_way[3] == 0
 
   (echoing, _) = flood(Faults { repeat: percent })
-  expect is_share(echoing.repeated, percent) and echoing.lost == 0
+  expect is_share(echoing.repeated, flood_size, percent) and echoing.lost == 0
 
   // A late message may still be quick, so this counts the half that take over 100 ticks.
   (slow, slow_way) = flood(Faults { late: percent })
-  expect is_share(slow_way.get(100) else 0, percent / 2) and slow == Tally { sent: flood_size }
+  expect is_share(slow_way.get(100) else 0, flood_size, percent / 2)
+    and slow == Tally { sent: flood_size }
 }
 
 test "a message takes 1 to 3 ticks, or up to 200 if it's late" {
