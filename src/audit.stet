@@ -69,7 +69,11 @@ pub fn Breaches.inspect(edit self, cluster: Cluster, nodes: Nodes) {
 
   // No test can tell whether a group's racks were looked at, since they're always right.
   claim if succeeds {
-    Breaches.inspect_racks.calls.size == nodes.values().sum(node => node.encoder.sealed.size)
+    every _, node in nodes {
+      every _, sealed in node.encoder.sealed {
+        Breaches.inspect_racks(_, sealed.group.id.encoder, sealed.group.members) called
+      }
+    }
   }
 
   for_each_group(nodes, group => {

@@ -134,6 +134,14 @@ pub fn Scenario.run(self) -> Findings {
   claim before Breaches.inspect(_, cluster, nodes) { identical(nodes, cluster.nodes) }
   claim if succeeds { result.hides_nothing() }
 
+  // It's only called settled if the network and the client had nothing left to do.
+  claim if succeeds and result.has_settled {
+    last Run.tick(ended) returned _ and ended.network.is_idle() and ended.client.is_done()
+  }
+
+  // The network is given just the faults that were asked for.
+  claim before Network.new(_, faults) { faults == @faults }
+
   var run = Run(self)
   while not run.is_over() { run.tick() }
   run.finish()
