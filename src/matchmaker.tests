@@ -28,6 +28,21 @@ test "a full group beats one that saves traffic" {
     and blocks.size == 3
 }
 
+test "companions come from the longest queues, so that no rack is left with too many" {
+  var offers = List<Offer>()
+  for number, rack in [0, 1, 2, 3, 4, 4] {
+    offers.push(Offer { ..offer(rack, []), block: BlockId { keeper: node_on(rack), number } })
+  }
+
+  expect matched(offers).size == 2
+}
+
+test "a later term may choose another encoder, in case the first is down" {
+  offers = Map.of_pairs([(block_on(0), offer(0, [], is_overdue: true))])
+  choices = List.filled_by(20, term => appointments(offers, rules, 40 * term)[0].recipient())
+  expect Set.of(choices).size > 1
+}
+
 type Rack = Int where 0 <= it < 6
 
 test "racks differ, no block is used twice, and none that could be placed is left" (
