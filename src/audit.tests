@@ -59,3 +59,10 @@ test shared_racks_among {
   [1, 0]    => 1
   [0]       => 1
 }
+
+test "a group is narrow if it has fewer members than the policy's width" {
+  var cluster = triplicated()
+  cluster.delete(block_on(0))
+  run(edit cluster, 0, 200)
+  expect Census.of(cluster) is Census { groups: 1, narrow_groups: 1, grouped_blocks: 2, .. }
+}

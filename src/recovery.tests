@@ -49,6 +49,13 @@ test "a drill notices one wrong byte, in the block itself and in those rebuilt f
   expect drilled(cluster, nodes) == Outcomes { intact: 6, from_parity: 1, failed: 5 }
 }
 
+test "a wrong copy fails the drill, even though a later source has the right bytes" {
+  cluster = triplicated()
+  var nodes = copy cluster.nodes
+  nodes[node_on(1)].hold_spare(block_on(0), "art")
+  expect drilled(cluster, nodes) == Outcomes { intact: 9, from_spare: 2, failed: 1 }
+}
+
 test "a deleted companion's bytes still serve to rebuild the others" {
   var cluster = converted()
   cluster.delete(block_on(1))

@@ -81,6 +81,16 @@ test "each count of the drills has its own line, and a failure is called one" {
   expect verdict(Findings {}) == "FAILED: the nodes didn't finish after the faults stopped.\n"
 }
 
+test "any one broken rule is enough for the verdict" {
+  settled = Findings { has_settled: true }
+  findings = each(
+    Findings { ..settled, recoveries: Outcomes { failed: 1 } },
+    Findings { ..settled, breaches: Breaches { shared_racks: 1 } },
+    Findings { ..settled, breaches: Breaches { missing_members: 1 } },
+  )
+  expect verdict(findings) == "FAILED: a drill found a rule broken.\n"
+}
+
 test "a report has each section in turn, and its space is that of the last snapshot" {
   scenario = Scenario {
     seed: 1,

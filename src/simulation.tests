@@ -284,3 +284,40 @@ test "a request is answered as often as it was sent or repeated, less the times 
     expect traffic.at(reply).sent == asked.sent + asked.repeated - asked.lost
   }
 }
+
+test "the seed changes the client's blocks, the network's luck and the times of the crashes" {
+  scenario = Scenario { ..calm, crashes: 9 }
+  var one = Run(scenario), other = Run(Scenario { ..scenario, seed: 2 })
+  expect one.crashes_at != other.crashes_at
+  expect final_census(one.scenario).live_bytes != final_census(other.scenario).live_bytes
+
+  other.client = copy one.client
+  other.crashes_at = copy one.crashes_at
+  while not one.is_over() { one.tick() }
+  while not other.is_over() { other.tick() }
+  expect one.network.traffic != other.network.traffic
+}
+
+test "progress is noted after each tenth of the ticks, and at the end" {
+  var run = Run(calm), expected = List<Snapshot>()
+  while not run.is_over() {
+    run.tick()
+    if (run.now <= 400 and run.now % 40 == 0) or run.is_over() {
+      expected.push(Snapshot { tick: run.now, census: Census.of(run.cluster) })
+    }
+  }
+
+  expect calm.run().timeline == expected
+}
+
+test "a run is given the time to finish, however long blocks take to go cold or hold out" {
+  (cold_after, patience, blocks) = each((40, 5000, 1), (9000, 400, 600))
+  census = final_census(Scenario {
+    ..calm,
+    policy: Policy { ..calm.policy, cold_after, patience },
+    workload: Workload { ..calm.workload, blocks, ticks: max(400, cold_after + 1000) },
+    drill_every: 1000,
+  })
+
+  expect census.grouped_blocks == blocks
+}
