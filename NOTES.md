@@ -18,7 +18,8 @@
 3. A deleted block's bytes are kept while any active parity still depends on them.
 4. Once the faults stop, the work gets done: cold blocks lose their extra copies, groups with too
    many holes are replaced, and bytes that nothing depends on are freed.
-5. The report is honest: the same options give the same run, and a failed recovery fails the command.
+5. The report is honest: the same options give the same run, the run meets the faults that were asked
+   for, a test recovery reads nothing from the lost rack, and a failed recovery fails the command.
 
 ## Other rules that a user would notice
 
@@ -39,4 +40,6 @@
   before the faults stop, that crash doesn't happen, so the report may show fewer than `--crashes`.
 - Space is measured against three copies of the live blocks, and traffic in messages and in the block
   bytes that go to encoders. Metadata, the client's writes and the drills' reads aren't counted.
+- A repeat isn't counted as sent again, and nor are its block bytes. But it can be lost, and "lost"
+  also counts the messages that reach a node that's down.
 - Counts, sizes and times in options are at most a billion, so that their arithmetic can't overflow.

@@ -42,7 +42,9 @@ deletions and crashes, and however messages are lost, repeated or delayed. They'
 src/guarantees.stet, and src/safety.stet says why.
 
 - Whichever one rack is lost, every live block has a surviving copy or parity group, from which the
-  recovery code returns it byte for byte. A drill's search for that source is only tested.
+  recovery code returns it byte for byte. That a drill's search finds that source is only tested.
+- A recovery reads nothing from the lost rack: from any source, its answer is the same whatever
+  that rack's disks hold.
 - A group never has two members on one rack, or one on the rack of its parity.
 - Every member of an active parity, deleted or not, is on its keeper's disk as it was written.
 
@@ -50,9 +52,31 @@ They rest on the simulation's model: a node's change to its disk is atomic and s
 nothing corrupts a disk or forges a message, and a new block reaches its three nodes at once. That
 those are on three racks is checked on every write.
 
+Since the nodes are safe, no run can show whether the command would notice if they weren't. So that's
+proved as well, in src/recovery.stet, audit.stet, simulation.stet and main.stet.
+
+- However the disks are damaged, a drill counts a failure if some live block can't be had, byte for
+  byte, without some rack.
+- Each drill that a run reports has tried the recoveries and inspected the groups, on its cluster's
+  own disks, and no failure or breach that it counted is dropped. An inspection passes every active
+  group to the check of its racks. That the checks of racks and of members notice a breach is only
+  tested, on damaged samples.
+- A run is called finished only if the network and the client were idle in its last tick. That the
+  nodes then had no work left is only tested.
+- A run exits with 3 if its report can't be written. Otherwise it exits with 0 if it finished with
+  no failure or breach, and with 1 if not. The report is made from those same findings, though its
+  wording is only tested.
+- A run's network is given its scenario's rates of faults, and counts the block bytes of each
+  message that's posted to it.
+
+These say nothing of a run that panics, runs out of memory or never ends.
+
 ## What's only tested
 
-- That the work gets done once the faults stop: cold blocks are grouped, extra copies go, sparse
-  groups are replaced, and holes are freed with their group.
+- That the work gets done once the faults stop: cold blocks are grouped, hot ones aren't, extra
+  copies go, sparse groups are replaced, and holes are freed with their group. This is tried under a
+  hostile scheduler, and in runs with drawn options, of up to 100 blocks, 17 racks and a width of 12.
 - That the matchmaker makes full groups and saves traffic.
-- The simulated faults, the report's numbers, that a seed repeats its run, and that nothing panics.
+- That each option reaches the run, that faults, crashes and drills come as often as was asked, and
+  that a node that's down does nothing.
+- The report's other numbers, that a seed repeats its run, and that nothing panics.
