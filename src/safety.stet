@@ -185,6 +185,7 @@ proof fn truth_stays(
   claim if is_true(before, written, message) { is_true(after, written, message) }
 
   if message is :sealed(seat) | :leave(seat) {
+    // A seat stops being covered only once it's given up, and then it's given up for good.
     cover_stays(before, after, written, id, cause, seat)
   }
 }
@@ -279,7 +280,6 @@ proof fn replies_are_true(
   safety_stays(before, after, written, id, cause)
   if reply is :sealed(seat) {
     sealed = after[id].encoder.sealed[seat.group]
-    prove sealed.group.has(seat.block)
     if sealed.group.members.first_where(member => member.block == seat.block) is some(member) {
       member_is_kept(after, written, seat.group, member)
     }
