@@ -57,17 +57,17 @@ proved as well, in src/recovery.stet, audit.stet, simulation.stet and main.stet.
 
 - However the disks are damaged, a drill counts a failure if some live block can't be had, byte for
   byte, without some rack.
-- Each drill that a run reports has tried the recoveries and inspected the groups, on its cluster's
-  own disks, and no failure or breach that it counted is dropped. An inspection passes every active
-  group to the check of its racks. That the checks of racks and of members notice a breach is only
-  tested, on damaged samples.
+- Each drill that a run reports has tried the recoveries and inspected the groups, both on one
+  cluster's own disks, and the findings have at least the failures and breaches that it counted. An
+  inspection passes every active group to the check of its racks. It's only tested that the cluster
+  is the run's, and that the checks of racks and of members notice a breach.
 - A run is called finished only if the network and the client were idle in its last tick. That the
   nodes then had no work left is only tested.
 - A run exits with 3 if its report can't be written. Otherwise it exits with 0 if it finished with
   no failure or breach, and with 1 if not. The report is made from those same findings, though its
   wording is only tested.
-- A run's network is given its scenario's rates of faults, and counts the block bytes of each
-  message that's posted to it.
+- A run's network starts with its scenario's rates of faults, and sending a message adds just its
+  block bytes to their count.
 
 These say nothing of a run that panics, runs out of memory or never ends.
 

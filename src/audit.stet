@@ -76,6 +76,10 @@ pub fn Breaches.inspect(edit self, cluster: Cluster, nodes: Nodes) {
     }
   }
 
+  claim if succeeds {
+    every Breaches.inspect_racks(seen) returned _ { @shared_racks >= seen.shared_racks }
+  }
+
   for_each_group(nodes, group => {
     @inspect_racks(group.id.encoder, group.members)
     for member in group.members {

@@ -131,7 +131,12 @@ pub fn Scenario.run(self) -> Findings {
   }
 
   claim before Outcomes.drill(_, cluster, nodes) { identical(nodes, cluster.nodes) }
-  claim before Breaches.inspect(_, cluster, nodes) { identical(nodes, cluster.nodes) }
+  claim before Breaches.inspect(_, cluster, nodes) {
+    identical(nodes, cluster.nodes)
+      and last Outcomes.drill(_, drilled, _) returned _
+      and identical(drilled, cluster)
+  }
+
   claim if succeeds { result.hides_nothing() }
 
   // It's only called settled if the network and the client had nothing left to do.
