@@ -321,3 +321,22 @@ test "a run is given the time to finish, however long blocks take to go cold or 
 
   expect census.grouped_blocks == blocks
 }
+
+test "blocks that go cold after the faults stop are converted, whatever the network's luck" {
+  (seed, late) = (each(1..=3), each(0, 10))
+  census = final_census(Scenario {
+    ..calm,
+    seed,
+    policy: Policy { ..calm.policy, cold_after: 200 },
+    workload: Workload { ..calm.workload, ticks: 100, deleted: 30 },
+    faults: Faults { late },
+  })
+
+  expect census.grouped_blocks == census.live_blocks > 0
+}
+
+test "a run doesn't end between a block's going cold and its first offer" {
+  policy = Policy { ..calm.policy, cold_after: 201 }
+  workload = Workload { ..calm.workload, ticks: 190 }
+  expect final_census(Scenario { ..calm, policy, workload }).grouped_blocks == 60
+}
