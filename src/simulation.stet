@@ -6,6 +6,7 @@ import ./cluster { Cluster }
 import ./network { Faults, Network, Traffic }
 import ./policy { Policy, Positive, round_ticks, term_ticks }
 import ./recovery { Outcomes }
+import ./safety { is_covered, record }
 
 const snapshot_count = 10
 
@@ -122,6 +123,14 @@ spec fn Findings.hides_nothing(self) -> Bool {
     }
 }
 
+// An active parity covers every live block that the client has stopped reading.
+spec fn Run.has_grouped_unread_blocks(self) -> Bool {
+  every block in @cluster.live {
+    @client.hot.has(block)
+      or (record(@cluster.nodes, block)?.cover is some(seat) and is_covered(@cluster.nodes, seat))
+  }
+}
+
 pub fn Scenario.run(self) -> Findings {
   // The nodes are proved safe, so no test of a run can tell whether its drills would notice a
   // fault. Each drill that's reported tried the recoveries and inspected the groups, on the real
@@ -142,6 +151,11 @@ pub fn Scenario.run(self) -> Findings {
   // It's only called settled if the network and the client had nothing left to do.
   claim if succeeds and result.has_settled {
     last Run.tick(ended) returned _ and ended.network.is_idle() and ended.client.is_done()
+  }
+
+  // The report never passes off a half-converted archive as the end result.
+  claim if succeeds and result.has_settled {
+    last Run.tick(ended) returned _ and ended.has_grouped_unread_blocks()
   }
 
   // The network is given just the faults that were asked for.

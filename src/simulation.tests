@@ -118,25 +118,15 @@ fn Draw.scenario(self) -> Scenario {
   }
 }
 
-test "with any options, every drill passes, and just the blocks that went cold are converted" (
-  draw: Draw,
-) {
+test "with any options, every drill passes, and all but the hot blocks are converted" (draw: Draw) {
   set_time_limit(120s)
-  var run = Run(draw.scenario()), written_at = List<Int>()
-  while not run.is_over() {
-    tick = run.now
-    run.tick()
-    written_at.grow_to(run.cluster.written.size, tick)
-  }
-
+  var run = Run(draw.scenario())
+  while not run.is_over() { run.tick() }
   run.finish()
-  expect run.findings.is_sound() and run.now > draw.ticks and written_at.size == draw.blocks
+  expect run.findings.is_sound() and run.now > draw.ticks
+  expect run.cluster.written.size == draw.blocks
 
-  last_offers = (run.now - 1) / term_ticks * term_ticks
-  warm = run.cluster.live.keys().filter(block => {
-    run.client.hot.has(block) or last_offers - written_at[block.number] < max(draw.cold_after, 1)
-  })
-
+  warm = run.cluster.live.keys().filter(block => run.client.hot.has(block))
   expect_tidy(run.cluster, warm)
 
   // The report's figures for space agree with what the client wrote.
