@@ -10,6 +10,9 @@
 - **What about a block that finds too few companions?** After a while it takes a narrower group, even
   a group of one, whose parity is a plain second copy. Otherwise the last survivor of a group could
   keep its deleted companions' bytes on disk for ever.
+- **Should a run wait for blocks that aren't cold when the faults stop?** Taken as yes, so the final
+  saving is that of the finished conversion, however high `--cold-after` is. The other choice is to
+  leave those blocks triplicated. The progress table shows how things stood up to `--ticks`.
 
 ## Rules that must always hold
 
@@ -32,8 +35,9 @@
   began with. Below that, its holes stay on disk. A high setting can use more space than three copies.
 - Blocks are written in the first half of `--ticks`, and one in eight is short. Faults don't change
   how many bytes are written or deleted. A write or a deletion that needs a node that's down is retried.
-- After `--ticks` the faults stop, and the run goes on until the nodes are quiet. A block that isn't
-  cold by then keeps its three copies.
+- After `--ticks` the faults stop, and the run goes on until every block that isn't hot is in a group
+  and the nodes are quiet. If they're quiet before tick `--cold-after`, the clock skips to it, with no
+  drills on the way, since no disk can change until then.
 - Nodes wake every 20 ticks, and hot blocks are read as often. A message takes 1 to 3 ticks, or up
   to 200 if it's late, and is repeated at most once. A crashed node is down for up to 100 ticks.
 - Each crash is aimed at a random kind of message, and strikes its next recipient. If none comes

@@ -61,8 +61,9 @@ proved as well, in src/recovery.stet, audit.stet, simulation.stet and main.stet.
   cluster's own disks, and the findings have at least the failures and breaches that it counted. An
   inspection passes every active group to the check of its racks. It's only tested that the cluster
   is the run's, and that the checks of racks and of members notice a breach.
-- A run is called finished only if the network and the client were idle in its last tick. That the
-  nodes then had no work left is only tested.
+- A run is called finished only if, in its last tick, the network and the client were idle and an
+  active parity covered every live block that isn't hot. The run checks that before it stops. That
+  the extra copies and sparse groups had gone by then is only tested.
 - A run exits with 3 if its report can't be written. Otherwise it exits with 0 if it finished with
   no failure or breach, and with 1 if not. The report is made from those same findings, though its
   wording is only tested.

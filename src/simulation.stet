@@ -89,7 +89,29 @@ fn Run.start_round(edit self) {
   }
 }
 
+// An active parity covers every live block that the client has stopped reading.
+spec fn Run.has_grouped_unread_blocks(self) -> Bool {
+  every block in @cluster.live {
+    @client.hot.has(block)
+      or (record(@cluster.nodes, block)?.cover is some(seat) and is_covered(@cluster.nodes, seat))
+  }
+}
+
+spec fn Run.is_done(self) -> Bool {
+  @network.is_idle() and @client.is_done() and @has_grouped_unread_blocks()
+}
+
+fn Run.has_blocks_to_convert(self) -> Bool {
+  claim result or @has_grouped_unread_blocks()
+
+  @cluster.live.any(block => {
+    not @client.hot.has(block) and @cluster.nodes[block.keeper].kept[block].cover is none
+  })
+}
+
 fn Run.tick(edit self) {
+  claim if @findings.has_settled { @is_done() }
+
   ticks = @scenario.workload.ticks
   for _ in 0..(@crashes_at.get(@now) else 0) { @network.plan_crash() }
   if @now == ticks { @network.stop_faults() }
@@ -105,7 +127,11 @@ fn Run.tick(edit self) {
 
   // A node with anything left to do speaks at least once a term.
   if not (@network.is_idle() and @client.is_done()) { @last_busy = max(@last_busy, @now) }
-  @findings.has_settled = @now - @last_busy > term_ticks
+  is_quiet = @now - @last_busy > term_ticks
+  @findings.has_settled = is_quiet and not @has_blocks_to_convert()
+
+  // Quiet nodes may just be waiting for blocks to go cold, and none can before this tick.
+  if is_quiet and not @findings.has_settled { @now = max(@now, @scenario.policy.cold_after) }
 }
 
 fn Run.finish(edit self) {
@@ -121,14 +147,6 @@ spec fn Findings.hides_nothing(self) -> Bool {
       @breaches.shared_racks >= seen.shared_racks
         and @breaches.missing_members >= seen.missing_members
     }
-}
-
-// An active parity covers every live block that the client has stopped reading.
-spec fn Run.has_grouped_unread_blocks(self) -> Bool {
-  every block in @cluster.live {
-    @client.hot.has(block)
-      or (record(@cluster.nodes, block)?.cover is some(seat) and is_covered(@cluster.nodes, seat))
-  }
 }
 
 pub fn Scenario.run(self) -> Findings {
@@ -148,15 +166,9 @@ pub fn Scenario.run(self) -> Findings {
 
   claim if succeeds { result.hides_nothing() }
 
-  // It's only called settled if the network and the client had nothing left to do.
-  claim if succeeds and result.has_settled {
-    last Run.tick(ended) returned _ and ended.network.is_idle() and ended.client.is_done()
-  }
-
-  // The report never passes off a half-converted archive as the end result.
-  claim if succeeds and result.has_settled {
-    last Run.tick(ended) returned _ and ended.has_grouped_unread_blocks()
-  }
+  // It's only called settled if nothing was left to do, so the report never passes off a
+  // half-converted archive as the end result.
+  claim if succeeds and result.has_settled { last Run.tick(ended) returned _ and ended.is_done() }
 
   // The network is given just the faults that were asked for.
   claim before Network.new(_, faults) { faults == @faults }

@@ -330,3 +330,13 @@ test "a run doesn't end between a block's going cold and its first offer" {
   workload = Workload { ..calm.workload, ticks: 190 }
   expect final_census(Scenario { ..calm, policy, workload }).grouped_blocks == 60
 }
+
+test "a long wait for the first cold block is skipped, and hot blocks stay hot through it" {
+  workload = Workload { ..calm.workload, hot: 30 }
+  policy = Policy { ..calm.policy, cold_after: each(999_999_979, 1_000_000_000) }
+  findings = Scenario { ..calm, policy, workload }.run()
+  census = findings.timeline[findings.timeline.size - 1].census
+  expect findings.is_sound() and findings.drills < 100
+  expect 0 < census.grouped_blocks < 60
+  expect census.grouped_blocks == final_census(Scenario { ..calm, workload }).grouped_blocks
+}
