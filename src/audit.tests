@@ -66,3 +66,10 @@ test "a group is narrow if it has fewer members than the policy's width" {
   run(edit cluster, 0, 200)
   expect Census.of(cluster) is Census { groups: 1, narrow_groups: 1, grouped_blocks: 2, .. }
 }
+
+test "a deleted block that was never in a group takes space, but isn't a hole" {
+  var cluster = triplicated()
+  cluster.delete(block_on(0))
+  census = Census.of(cluster)
+  expect census.holes == 0 and census.stored_bytes() == 39
+}
