@@ -1,3 +1,4 @@
+import ./ids { GroupId }
 import ./messages { Stage }
 import ./network { Tally }
 import ./policy { HoleShare, Percent }
@@ -339,4 +340,36 @@ test "a long wait for the first cold block is skipped, and hot blocks stay hot t
   expect findings.is_sound() and findings.drills < 100
   expect 0 < census.grouped_blocks < 60
   expect census.grouped_blocks == final_census(Scenario { ..calm, workload }).grouped_blocks
+}
+
+// The census finds a group's members from its encoder. This goes by the keepers' pins instead.
+fn expect_true_census(cluster: Cluster) {
+  var grouped = 0, holes = 0, on_disks = 0
+  for _, node in cluster.nodes {
+    for _, kept in node.kept {
+      on_disks += kept.bytes.size
+      if kept.pins.any(group => is_active(cluster, group)) {
+        if kept.is_deleted { holes += 1 } else { grouped += 1 }
+      }
+    }
+
+    for _, bytes in node.spares { on_disks += bytes.size }
+    for _, sealed in node.encoder.sealed { on_disks += sealed.group.parity.size }
+  }
+
+  census = Census.of(cluster)
+  expect (census.grouped_blocks, census.holes, census.stored_bytes()) == (grouped, holes, on_disks)
+}
+
+fn is_active(cluster: Cluster, group: GroupId) -> Bool {
+  cluster.nodes[group.encoder].encoder.sealed.has(group)
+}
+
+test "a row of progress would be true in any tick, and not just at the end" (draw: Draw) {
+  set_time_limit(120s)
+  var run = Run(Scenario { ..draw.scenario(), drill_every: 1_000_000 })
+  while not run.is_over() {
+    run.tick()
+    expect_true_census(run.cluster)
+  }
 }
