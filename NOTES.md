@@ -44,6 +44,8 @@
   before the faults stop, that crash doesn't happen, so the report may show fewer than `--crashes`.
 - Space is measured against three copies of the live blocks, and traffic in messages and in the block
   bytes that go to encoders. Metadata, the client's writes and the drills' reads aren't counted.
+- A deleted block counts as a hole only while an active parity includes it. One that's just waiting
+  to be freed counts only towards the bytes stored.
 - A repeat isn't counted as sent again, and nor are its block bytes. But it can be lost, and "lost"
   also counts the messages that reach a node that's down.
 - Counts, sizes and times in options are at most a billion, so that their arithmetic can't overflow.

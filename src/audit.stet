@@ -10,14 +10,16 @@ pub data Census {
   grouped_blocks: Int = 0,  // live blocks that some parity covers
   groups: Int = 0,
   narrow_groups: Int = 0,  // groups with fewer members than the policy's width
-  holes: Int = 0,          // deleted blocks whose keepers still have them
+  holes: Int = 0,          // deleted blocks that some parity still needs
   live_bytes: Int = 0,     // one copy of each live block
   spare_bytes: Int = 0,
   parity_bytes: Int = 0,
-  hole_bytes: Int = 0,
+  deleted_bytes: Int = 0,  // what keepers have of holes, and of deleted blocks that are yet to go
 }
 
-pub fn Census.stored_bytes(self) -> Int { @live_bytes + @spare_bytes + @parity_bytes + @hole_bytes }
+pub fn Census.stored_bytes(self) -> Int {
+  @live_bytes + @spare_bytes + @parity_bytes + @deleted_bytes
+}
 
 fn for_each_group(nodes: Nodes, visit: fn(Group)) {
   for _, node in nodes {
@@ -33,23 +35,27 @@ pub fn Census.of(cluster: Cluster) -> Census {
       if cluster.live.has(block) {
         census.live_bytes += kept.bytes.size
       } else {
-        census.holes += 1
-        census.hole_bytes += kept.bytes.size
+        census.deleted_bytes += kept.bytes.size
       }
     }
   }
 
-  var grouped = Set<BlockId>()
+  var grouped = Set<BlockId>(), holes = Set<BlockId>()
   for_each_group(cluster.nodes, group => {
     census.groups += 1
     census.parity_bytes += group.parity.size
     if group.members.size < cluster.policy.width { census.narrow_groups += 1 }
     for member in group.members {
-      if cluster.live.has(member.block) { grouped.add(member.block) }
+      if cluster.live.has(member.block) {
+        grouped.add(member.block)
+      } else {
+        holes.add(member.block)
+      }
     }
   })
 
   census.grouped_blocks = grouped.size
+  census.holes = holes.size
   census
 }
 

@@ -14,7 +14,7 @@ test "the census counts copies, parity and holes" {
     holes: 1,
     live_bytes: 10,
     parity_bytes: 6,
-    hole_bytes: 3,
+    deleted_bytes: 3,
   }
 
   expect census.stored_bytes() == 19

@@ -61,8 +61,8 @@ fn space(census: Census) -> Text {
       "{census.groups.with_noun("group", "groups")}, {census.narrow_groups.with_commas()} narrow",
     ],
     [
-      "deleted but needed",
-      census.hole_bytes.with_commas(),
+      "deleted but kept",
+      census.deleted_bytes.with_commas(),
       census.holes.with_noun("hole", "holes"),
     ],
     ["stored", census.stored_bytes().with_commas(), ""],

@@ -13,7 +13,7 @@ const census = Census {
   live_bytes: 1100,
   spare_bytes: 200,
   parity_bytes: 300,
-  hole_bytes: 160,
+  deleted_bytes: 160,
 }
 
 test "the saving is measured against three copies of the live blocks" {
@@ -22,7 +22,7 @@ test "the saving is measured against three copies of the live blocks" {
       live data                1,100  11 blocks
       extra copies               200  1 block not in a group
       parity                     300  3 groups, 1 narrow
-      deleted but needed         160  2 holes
+      deleted but kept           160  2 holes
       stored                   1,760
       three copies would take  3,300
       saved                    1,540  46.7%

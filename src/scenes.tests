@@ -80,4 +80,5 @@ pub fn expect_tidy(cluster: Cluster, warm: [BlockId]) {
   expect spare_count(cluster) == 2 * warm.size
   expect census.grouped_blocks == census.live_blocks - warm.size
   expect members == census.grouped_blocks + census.holes
+  expect kept_of(cluster).size == census.live_blocks + census.holes
 }
