@@ -119,3 +119,8 @@ test "a report has each section in turn, and its space is that of the last snaps
     == "{heading(scenario)}\n{progress}\n{space(census)}\n{traffic_table(findings.traffic)}\n"
       + "{recoveries(findings)}\nFAILED: a drill found a rule broken.\n"
 }
+
+test "a lost block isn't hidden by a run's not finishing" {
+  expect verdict(Findings { recoveries: Outcomes { failed: 1 } })
+    == "FAILED: a drill found a rule broken.\nFAILED: the nodes didn't finish after the faults stopped.\n"
+}
