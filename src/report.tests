@@ -124,3 +124,18 @@ test "a lost block isn't hidden by a run's not finishing" {
   expect verdict(Findings { recoveries: Outcomes { failed: 1 } })
     == "FAILED: a drill found a rule broken.\nFAILED: the nodes didn't finish after the faults stopped.\n"
 }
+
+test "the verdict says all that went wrong, and nothing that didn't" {
+  (failed, shared_racks, missing_members) = (each(0, 1), each(0, 1), each(0, 1))
+  has_settled = each(true, false)
+  text = verdict(Findings {
+    recoveries: Outcomes { failed },
+    breaches: Breaches { shared_racks, missing_members },
+    has_settled,
+  })
+
+  is_broken = failed + shared_racks + missing_members > 0
+  expect text.contains("a rule broken") == is_broken
+  expect text.contains("didn't finish") != has_settled
+  expect text.contains("OK") == (has_settled and not is_broken)
+}
