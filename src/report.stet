@@ -101,14 +101,18 @@ fn recoveries(findings: Findings) -> Text {
     + indented_table(rows, [:left, :right])
 }
 
-fn verdict(findings: Findings) -> Str {
+fn verdict(findings: Findings) -> Text {
   if findings.is_sound() {
-    "OK: every live block came back byte for byte in every drill.\n"
-  } else if findings.has_settled {
-    "FAILED: a drill found a rule broken.\n"
-  } else {
-    "FAILED: the nodes didn't finish after the faults stopped.\n"
+    return "OK: every live block came back byte for byte in every drill.\n"
   }
+
+  var text = ""
+  if findings.has_broken_rule() { text.add("FAILED: a drill found a rule broken.\n") }
+  if not findings.has_settled {
+    text.add("FAILED: the nodes didn't finish after the faults stopped.\n")
+  }
+
+  text
 }
 
 pub fn render(scenario: Scenario, findings: Findings) -> Text {

@@ -30,9 +30,11 @@ pub data Findings {
   has_settled: Bool = false,
 }
 
-pub fn Findings.is_sound(self) -> Bool {
-  @recoveries.failed == 0 and @breaches == Breaches {} and @has_settled
+pub fn Findings.has_broken_rule(self) -> Bool {
+  @recoveries.failed != 0 or @breaches != Breaches {}
 }
+
+pub fn Findings.is_sound(self) -> Bool { @has_settled and not @has_broken_rule() }
 
 fn Findings.drill(edit self, cluster: Cluster) {
   @drills += 1
