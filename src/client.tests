@@ -41,6 +41,11 @@ test "the shares of hot and of deleted blocks are those that were asked for" {
   expect deleter.hot.is_empty() and deleter.is_done()
 }
 
+test "a hot block that's deleted is no longer read" {
+  (client, cluster) = after_ticks(Workload { ..workload, hot: 100, deleted: 50 }, 101)
+  expect client.hot == cluster.live
+}
+
 test "deletions go on to the last tick, so that they find blocks in groups" {
   (client, cluster) = after_ticks(Workload { ..workload, deleted: 100 }, 100)
   expect not client.is_done() and not cluster.live.is_empty()

@@ -342,6 +342,18 @@ test "a long wait for the first cold block is skipped, and hot blocks stay hot t
   expect census.grouped_blocks == final_census(Scenario { ..calm, workload }).grouped_blocks
 }
 
+test "the clock skips only time in which no block is cold and nothing is on its way" (draw: Draw) {
+  var run = Run(draw.scenario())
+  while not run.is_over() {
+    next = run.now + 1
+    run.tick()
+    if run.now != next {
+      expect draw.ticks < next < run.now <= draw.cold_after
+      expect run.cluster.in_flight.is_empty() and run.client.is_done()
+    }
+  }
+}
+
 // The census finds a group's members from its encoder. This goes by the keepers' pins instead.
 fn expect_true_census(cluster: Cluster) {
   var grouped = 0, holes = 0, on_disks = 0
