@@ -13,6 +13,17 @@
 - **Should a run wait for blocks that aren't cold when the faults stop?** Taken as yes, so the final
   saving is that of the finished conversion, however high `--cold-after` is. The other choice is to
   leave those blocks triplicated. The progress table shows how things stood up to `--ticks`.
+- **Should narrow groups be merged later?** They aren't, unless they become sparse. So a slow trickle
+  of cold blocks saves less: `--blocks 100 --ticks 20000` makes only narrow groups and saves 39%,
+  against 48% with `--patience 20000`. Merging them would cost more traffic.
+- **Should there be a way to say "never take a narrow group"?** There's none. The last blocks wait out
+  all of `--patience`, and the run simulates the wait: a million ticks take most of a minute, and a
+  billion would take hours. The other choice is to end the run with those blocks triplicated.
+- **Should a `--regroup-at` that wastes space be refused?** It's allowed, as an experiment. With
+  `--regroup-at 100 --delete 90`, the archive ends up 63% larger than three copies, as the report says.
+- **Should `--crashes` be exact?** It's a number of attempts, each aimed at a kind of message. With
+  `--delete 0` some kinds are never sent, and only 37 of the default 60 happen. The other choice is to
+  aim those at another kind.
 
 ## Rules that must always hold
 
@@ -29,10 +40,8 @@
 - The copy that stays is always the first one written. Only extra copies and parities move or go.
 - A block isn't cold in the tick that it's written or read, even with `--cold-after 0`.
 - A block that's in a group stays there if it's read again.
-- A narrow group isn't widened later, unless it becomes sparse. So if blocks go cold only rarely,
-  raise `--patience`, or most will end up in narrow groups.
 - A group is sparse when the members that have left reach `--regroup-at` percent of those that it
-  began with. Below that, its holes stay on disk. A high setting can use more space than three copies.
+  began with. Below that, its holes stay on disk.
 - Blocks are written in the first half of `--ticks`, and one in eight is short. Faults don't change
   how many bytes are written or deleted. A write or a deletion that needs a node that's down is retried.
 - After `--ticks` the faults stop, and the run goes on until every block that isn't hot is in a group

@@ -13,7 +13,9 @@ The command reports the space saved, the traffic and the results of test recover
 
 The same options always give the same run. The exit code is 0 if every drill passed, 1 if one failed
 or the nodes never finished, 2 for a wrong option, and 3 if the report couldn't be written.
-Everything is in memory: a million blocks of 256 bytes take about 2 GB and 45 seconds.
+Everything is in memory: a million blocks of 256 bytes take about 2 GB and a minute or two. Most of
+that time goes on drills, which try every block without every rack, so raise `--drill-every` for a
+large or a long run.
 
 ## How it works
 
