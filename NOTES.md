@@ -2,41 +2,38 @@
 
 ## Open questions about the spec
 
-- **Does a rack loss have to be repaired?** The spec asks that blocks stay recoverable, and for test
-  recoveries. So a rack is lost only in a drill, which rebuilds every live block from the other
-  racks' disks. The nodes don't go on to replace a rack, and a crashed node returns with its disk.
-- **Is the parity a member of its group?** Taken as yes: it has a rack of its own too. So a group of
-  N blocks needs N + 1 racks.
-- **What about a block that finds too few companions?** After a while it takes a narrower group, even
-  a group of one, whose parity is a plain second copy. Otherwise the last survivor of a group could
-  keep its deleted companions' bytes on disk for ever.
-- **Should a run wait for blocks that aren't cold when the faults stop?** Taken as yes, so the final
-  saving is that of the finished conversion, however high `--cold-after` is. The other choice is to
-  leave those blocks triplicated. The progress table shows how things stood up to `--ticks`.
-- **Should narrow groups be merged later?** They aren't, unless they become sparse. So a slow trickle
-  of cold blocks saves less: `--blocks 100 --ticks 20000` makes only narrow groups and saves 39%,
-  against 48% with `--patience 20000`. Merging them would cost more traffic.
-- **Should there be a way to say "never take a narrow group"?** There's none. The last blocks wait out
-  all of `--patience`, and the run simulates the wait: a million ticks take most of a minute, and a
-  billion would take hours. The other choice is to end the run with those blocks triplicated.
-- **Should a `--regroup-at` that wastes space be refused?** It's allowed, as an experiment. With
-  `--regroup-at 100 --delete 90`, the archive ends up 63% larger than three copies, as the report says.
-- **Should `--crashes` be exact?** It's a number of attempts, each aimed at a kind of message. With
-  `--delete 0` some kinds are never sent, and only 37 of the default 60 happen. The other choice is to
-  aim those at another kind.
+- **How does one know that no old message can undo a repair?** Taken as: every node has heard of the
+  loss, and so ignores older messages, and each keeper knows what protects its block. So the end can
+  come a little after the disks first look whole, and takes one exchange even if the rack was empty.
+- **Should the other racks start to repair before the replacement comes?** They don't, since they
+  can't tell a lost rack from one that has crashed. So blocks stay exposed for all of
+  `--replace-after`.
+- **Should a long `--replace-after` be skipped?** It's simulated in full, as `--patience` is, since
+  the other racks and the client keep retrying. A billion ticks would take hours or days.
 
 ## Rules that must always hold
 
-1. Whichever one rack I lose, at whatever moment, I get every live block back, byte for byte.
-2. A group never has two members on one rack, counting its parity.
-3. A deleted block's bytes are kept while any active parity still depends on them.
-4. Once the faults stop, the work gets done: cold blocks lose their extra copies, groups with too
-   many holes are replaced, and bytes that nothing depends on are freed.
-5. The report is honest: the same options give the same run, the run meets the faults that were asked
-   for, a test recovery reads nothing from the lost rack, and a failed recovery fails the command.
+1. Whichever one rack I lose, at whatever moment, I get every live block back, byte for byte. If
+   it's lost for real, that holds from the disks as they are, all through the repair.
+2. Once a repair is said to have ended, I can again lose any one rack and get every live block back.
+3. A group never has two members on one rack, counting its parity.
+4. A deleted block's bytes are kept while any active parity still depends on them. If a rack's loss
+   destroys them, they're restored or the group goes.
+5. A deleted block never returns to life, even if only the lost rack knew of the deletion.
+6. A repair takes bytes only from other nodes' disks, by messages that meet the usual faults.
+7. Once the faults stop, the work gets done: a lost rack is repaired, cold blocks lose their extra
+   copies, groups with too many holes are replaced, and bytes that nothing depends on are freed.
+8. The report is honest: the same options give the same run, the run meets the faults that were asked
+   for, a test recovery reads nothing from the lost rack, and a failed recovery or an unfinished
+   repair fails the command.
 
 ## Other rules that a user would notice
 
+- A group's parity has a rack of its own, so a group of N blocks needs N + 1 racks.
+- A block that has waited out `--patience` takes a narrower group, even a group of one. There's no
+  way to forbid that, and the wait is simulated in full. Narrow groups aren't merged unless they
+  become sparse.
+- A `--regroup-at` that wastes space is allowed, and the report shows the waste.
 - The copy that stays is always the first one written. Only extra copies and parities move or go.
 - A block isn't cold in the tick that it's written or read, even with `--cold-after 0`.
 - A block that's in a group stays there if it's read again.
@@ -44,9 +41,9 @@
   began with. Below that, its holes stay on disk.
 - Blocks are written in the first half of `--ticks`, and one in eight is short. Faults don't change
   how many bytes are written or deleted. A write or a deletion that needs a node that's down is retried.
-- After `--ticks` the faults stop, and the run goes on until every block that isn't hot is in a group
-  and the nodes are quiet. If they're quiet before tick `--cold-after`, the clock skips to it, with no
-  drills on the way, since no disk can change until then.
+- After `--ticks` the faults stop, and the run goes on until any repair has ended, every block that
+  isn't hot is in a group and the nodes are quiet. If they're quiet before tick `--cold-after`, the
+  clock skips to it, with no drills on the way, since no disk can change until then.
 - Nodes wake every 20 ticks, and hot blocks are read as often. A message takes 1 to 3 ticks, or up
   to 200 if it's late, and is repeated at most once. A crashed node is down for up to 100 ticks.
 - Each crash is aimed at a random kind of message, and strikes its next recipient. If none comes
@@ -58,3 +55,30 @@
 - A repeat isn't counted as sent again, and nor are its block bytes. But it can be lost, and "lost"
   also counts the messages that reach a node that's down.
 - Counts, sizes and times in options are at most a billion, so that their arithmetic can't overflow.
+
+### When a rack is lost
+
+- `--lose-rack` (1 to `--racks`) and `--lose-at` (below `--ticks`) go together, and `--replace-after`
+  needs them. The rack is lost as that tick begins, and returns after just that many ticks, even if
+  one of its nodes had crashed.
+- The repair has ended once the rack is back, every live block has three copies on three racks or a
+  place in an active parity, no active parity lacks a member, and no old message can undo that. The
+  report gives the tick in which that came about, or "never".
+- There's an extra drill just after the loss, and another when the repair ends. In between, a drill
+  first gets every live block from the disks as they are, and those recoveries count in its rows too.
+  A block that can't be had without a second rack is exposed, which isn't a failure. Nor is a member
+  that the loss destroyed. Wrong bytes always are.
+- A drill rebuilds a block only from its companions' keepers. So a block counts as exposed even if a
+  destroyed companion still has an extra copy somewhere.
+- Bytes destroyed are all the copies, parities and deleted blocks on the rack. Exposed blocks are
+  those of the drill just after the loss, each counted once.
+- A block comes from a surviving copy if there is one, and otherwise from a parity. It counts as read
+  when it's restored, so one with no group has to go cold again. A deleted block is restored only
+  if a parity needs it.
+- A group that lost a member or a hole is restored. One that lost its parity is replaced, and its
+  blocks don't wait for `--patience`, so some of the new groups may be narrow.
+- Repair bytes are the copies and parities sent to replacements, and the blocks sent to replace a lost
+  parity, with retries, lost or not. None of them also counts as sent to make parity.
+- Only a run with a loss lists the repair's kinds of message. It aims crashes at them from its first
+  tick, so it differs from the same run without a loss even before `--lose-at`.
+- "Stored per live byte" is what's on the disks over what the client has live, so it dips at the loss.
