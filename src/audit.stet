@@ -11,7 +11,8 @@ pub data Census {
   groups: Int = 0,
   narrow_groups: Int = 0,  // groups with fewer members than the policy's width
   holes: Int = 0,          // deleted blocks that some parity still needs
-  live_bytes: Int = 0,     // one copy of each live block
+  live_bytes: Int = 0,     // one copy of each live block that its keeper has
+  missing_bytes: Int = 0,  // one copy of each of the others, which a rack's loss took
   spare_bytes: Int = 0,
   parity_bytes: Int = 0,
   deleted_bytes: Int = 0,  // what keepers have of holes, and of deleted blocks that are yet to go
@@ -20,6 +21,9 @@ pub data Census {
 pub fn Census.stored_bytes(self) -> Int {
   @live_bytes + @spare_bytes + @parity_bytes + @deleted_bytes
 }
+
+// What the client has in the archive, whatever has become of the disks.
+pub fn Census.archive_bytes(self) -> Int { @live_bytes + @missing_bytes }
 
 fn for_each_group(nodes: Nodes, visit: fn(Group)) {
   for _, node in nodes {
@@ -38,6 +42,11 @@ pub fn Census.of(cluster: Cluster) -> Census {
         census.deleted_bytes += kept.bytes.size
       }
     }
+  }
+
+  if cluster.is_degraded {
+    for block in cluster.live { census.missing_bytes += cluster.written[block].size }
+    census.missing_bytes -= census.live_bytes
   }
 
   var grouped = Set<BlockId>(), holes = Set<BlockId>()
@@ -90,9 +99,13 @@ pub fn Breaches.inspect(edit self, cluster: Cluster, nodes: Nodes) {
     @inspect_racks(group.id.encoder, group.members)
     for member in group.members {
       block = member.block
-      is_there =
-        nodes[block.keeper].kept.get(block) is some(kept) and kept.bytes == cluster.written[block]
-      if not is_there { @missing_members += 1 }
+      is_in_order = if nodes[block.keeper].kept.get(block) is some(kept) {
+        kept.bytes == cluster.written[block]
+      } else {
+        cluster.may_have_lost(block)
+      }
+
+      if not is_in_order { @missing_members += 1 }
     }
   })
 }

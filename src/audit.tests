@@ -1,3 +1,4 @@
+import ./node { Node }
 import ./samples { block_on, group_on, node_on }
 import ./scenes { converted, run, small, triplicated }
 
@@ -72,4 +73,26 @@ test "a deleted block that was never in a group takes space, but isn't a hole" {
   cluster.delete(block_on(0))
   census = Census.of(cluster)
   expect census.holes == 0 and census.stored_bytes() == 39
+}
+
+test "a block that a rack's loss took is still in the archive, but takes no space" {
+  var cluster = converted()
+  cluster.lose_rack(1)
+  census = Census.of(cluster)
+  expect (census.live_blocks, census.archive_bytes(), census.stored_bytes()) == (3, 13, 13)
+  expect census.live_bytes == 7
+}
+
+test "a rack's loss excuses the members that it destroyed, and nothing else" {
+  var cluster = converted(), breaches = Breaches {}
+  cluster.lose_rack(0)
+  breaches.inspect(cluster, cluster.nodes)
+  expect breaches == Breaches {}
+
+  var nodes = copy cluster.nodes
+  nodes[node_on(0)].keep(block_on(0), "art", [], 0)
+  nodes[node_on(1)] = Node(node_on(1))
+  breaches.inspect(cluster, nodes)
+  expect breaches == Breaches { missing_members: 2 }
+  expect not cluster.may_have_lost(BlockId { keeper: node_on(0), number: 3 })
 }

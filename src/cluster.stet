@@ -18,6 +18,9 @@ pub type Cluster {
   // sees it.
   pub readonly written: Written = Map(),
   pub readonly live: Set<BlockId> = Set(),
+  pub readonly lost_rack: Int? = none,
+  pub readonly is_degraded: Bool = false,  // from the loss until its repair has ended
+  written_before_loss: Int = 0,
 }
   claim is_safe(@nodes, @written)
   claim every _, message in @in_flight { is_true(@nodes, @written, message) }
@@ -76,6 +79,24 @@ pub fn Cluster.delete(edit self, block: BlockId) {
 pub fn Cluster.crash(edit self, node: NodeId) {
   @nodes[node].crash()
   proof step_is_safe(old @nodes, @nodes, @written, node, :other)
+}
+
+// Puts an empty node in place of each of a rack's. The messages on their way are left alone.
+pub fn Cluster.lose_rack(edit self, rack: Int) {
+  require @lost_rack is none
+
+  for id in @nodes.keys() {
+    if id.rack == rack { @nodes[id] = Node(id) }
+  }
+
+  @lost_rack = rack
+  @is_degraded = true
+  @written_before_loss = @written.size
+}
+
+// Says whether a loss that's still being repaired could explain why a keeper lacks its block.
+pub fn Cluster.may_have_lost(self, block: BlockId) -> Bool {
+  @is_degraded and block.keeper.rack == @lost_rack and block.number < @written_before_loss
 }
 
 // Starts a node's round, and returns what it sent.

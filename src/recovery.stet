@@ -1,5 +1,6 @@
 // Test recoveries. A drill supposes that each rack in turn is lost, gets every live block back from
-// the other racks' disks, and compares it with what was written.
+// the other racks' disks, and compares it with what was written. While a real loss is being
+// repaired, it first tries the disks as they are, for which `lost_rack` is none.
 import ./cluster { Cluster }
 import ./ids { BlockId, GroupId, NodeId }
 import ./node { Node, Nodes }
@@ -10,15 +11,21 @@ import ./safety { record, sealed_group }
 pub type Source = keeper | spare(NodeId) | parity(GroupId)
 
 // What became of the blocks, counting each once for every rack that was lost.
-pub data Outcomes { intact: Int = 0, from_spare: Int = 0, from_parity: Int = 0, failed: Int = 0 }
+pub data Outcomes {
+  intact: Int = 0,
+  from_spare: Int = 0,
+  from_parity: Int = 0,
+  failed: Int = 0,
+  exposed: Int = 0,  // blocks that a second loss would take during a repair, once for each drill
+}
 
 // Every disk is read through this, so nothing comes from the lost rack.
-fn survivor(nodes: Nodes, lost_rack: Int, id: NodeId) -> read Node? {
+fn survivor(nodes: Nodes, lost_rack: Int?, id: NodeId) -> read Node? {
   if id.rack == lost_rack { return none }
   nodes.get(id)
 }
 
-fn kept_bytes(nodes: Nodes, lost_rack: Int, block: BlockId) -> List<u8>? {
+fn kept_bytes(nodes: Nodes, lost_rack: Int?, block: BlockId) -> List<u8>? {
   claim result == if block.keeper.rack == lost_rack { none } else { record(nodes, block)?.bytes }
 
   keeper = try survivor(nodes, lost_rack, block.keeper)
@@ -26,7 +33,7 @@ fn kept_bytes(nodes: Nodes, lost_rack: Int, block: BlockId) -> List<u8>? {
 }
 
 // The group's other members have all survived, as they went into its parity.
-spec fn has_companions(nodes: Nodes, lost_rack: Int, block: BlockId, group: Group) -> Bool {
+spec fn has_companions(nodes: Nodes, lost_rack: Int?, block: BlockId, group: Group) -> Bool {
   every other in group.members {
     other.block == block
       or (other.block.keeper.rack != lost_rack and record(nodes, other.block)?.bytes == other.bytes)
@@ -36,7 +43,7 @@ spec fn has_companions(nodes: Nodes, lost_rack: Int, block: BlockId, group: Grou
 // The members other than `block` whose keepers can still give their bytes.
 fn surviving_companions(
   nodes: Nodes,
-  lost_rack: Int,
+  lost_rack: Int?,
   block: BlockId,
   members: [Member],
 ) -> List<(BlockId, List<u8>)> {
@@ -46,7 +53,7 @@ fn surviving_companions(
   })
 }
 
-fn rebuilt_bytes(nodes: Nodes, lost_rack: Int, block: BlockId, id: GroupId) -> List<u8>? {
+fn rebuilt_bytes(nodes: Nodes, lost_rack: Int?, block: BlockId, id: GroupId) -> List<u8>? {
   claim if id.encoder.rack == lost_rack { result is none }
   claim if id.encoder.rack != lost_rack
       and sealed_group(nodes, id) is some(active)
@@ -100,7 +107,7 @@ proof fn same_companions(
 }
 
 // Returns a block's bytes, or none if this source can't give them without the lost rack.
-pub fn recover(nodes: Nodes, lost_rack: Int, block: BlockId, source: Source) -> List<u8>? {
+pub fn recover(nodes: Nodes, lost_rack: Int?, block: BlockId, source: Source) -> List<u8>? {
   match source {
     :keeper => kept_bytes(nodes, lost_rack, block)
     :spare(holder) => (try survivor(nodes, lost_rack, holder)).spares.get(block)
@@ -131,68 +138,94 @@ fn catalog(nodes: Nodes) -> Map<BlockId, List<Source>> {
   sources
 }
 
-spec fn is_recoverable(nodes: Nodes, lost_rack: Int, block: BlockId, original: [u8]) -> Bool {
+spec fn is_recoverable(nodes: Nodes, lost_rack: Int?, block: BlockId, original: [u8]) -> Bool {
   any source: Source { recover(nodes, lost_rack, block, source) == original }
 }
 
-// The first source that answers is believed, as it would be in a real recovery.
+// The first source that answers is believed, as it would be in a real recovery. Returns false, and
+// counts nothing, if none answers.
 fn Outcomes.add(
   edit self,
   nodes: Nodes,
-  lost_rack: Int,
+  lost_rack: Int?,
   block: BlockId,
   sources: [Source],
   original: [u8],
-) {
-  claim @failed > old @failed
-    or (@failed == old @failed and is_recoverable(nodes, lost_rack, block, original))
+) -> Bool {
+  claim @exposed == old @exposed and @failed >= old @failed
+  claim if result and @failed == old @failed { is_recoverable(nodes, lost_rack, block, original) }
 
   for source in sources {
     bytes = recover(nodes, lost_rack, block, source) else continue
-    if bytes != original { break }
+    if bytes != original {
+      @failed += 1
+      return true
+    }
+
     match source {
       :keeper => @intact += 1
       :spare(_) => @from_spare += 1
       :parity(_) => @from_parity += 1
     }
 
-    return
+    return true
   }
 
-  @failed += 1
+  false
 }
 
 spec fn survives(nodes: Nodes, racks: Int, block: BlockId, original: [u8]) -> Bool {
   every lost_rack in 0..racks { is_recoverable(nodes, lost_rack, block, original) }
 }
 
+// What a drill asks of a live block. During a repair, a second loss may be too much for it.
+spec fn passes(cluster: Cluster, nodes: Nodes, block: BlockId) -> Bool {
+  if cluster.is_degraded {
+    is_recoverable(nodes, none, block, cluster.written[block])
+  } else {
+    survives(nodes, cluster.policy.racks, block, cluster.written[block])
+  }
+}
+
+fn Outcomes.try_block(
+  edit self,
+  cluster: Cluster,
+  nodes: Nodes,
+  block: BlockId,
+  sources: [Source],
+) {
+  claim @failed > old @failed or (@failed == old @failed and passes(cluster, nodes, block))
+
+  original = cluster.written[block]
+  if cluster.is_degraded and not @add(nodes, none, block, sources, original) { @failed += 1 }
+
+  var misses = 0
+  spec failed_before = @failed
+  for lost_rack in 0..cluster.policy.racks {
+    invariant @failed >= failed_before and misses >= 0
+    invariant @failed > failed_before or misses > 0 or survives(nodes, lost_rack, block, original)
+
+    if not @add(nodes, lost_rack, block, sources, original) { misses += 1 }
+  }
+
+  if not cluster.is_degraded { @failed += misses } else if misses > 0 { @exposed += 1 }
+}
+
 // Drills on `nodes`, and judges by what the cluster's client wrote.
 pub fn Outcomes.drill(edit self, cluster: Cluster, nodes: Nodes) {
-  // However damaged the disks are, a block that can't be had without some rack counts as a failure.
+  // However damaged the disks are, a block that doesn't pass counts as a failure.
   claim @failed >= old @failed
   claim if @failed == old @failed {
-    every block in cluster.live {
-      survives(nodes, cluster.policy.racks, block, cluster.written[block])
-    }
+    every block in cluster.live { passes(cluster, nodes, block) }
   }
 
   all_sources = catalog(nodes)
   for block in cluster.live {
     invariant @failed >= old @failed
     invariant if @failed == old @failed {
-      every done in cluster.live {
-        _rest.has(done) or survives(nodes, cluster.policy.racks, done, cluster.written[done])
-      }
+      every done in cluster.live { _rest.has(done) or passes(cluster, nodes, done) }
     }
 
-    original = cluster.written[block]
-    sources = all_sources.get(block) else []
-    spec failed_before = @failed
-    for lost_rack in 0..cluster.policy.racks {
-      invariant @failed > failed_before
-        or (@failed == failed_before and survives(nodes, lost_rack, block, original))
-
-      @add(nodes, lost_rack, block, sources, original)
-    }
+    @try_block(cluster, nodes, block, all_sources.get(block) else [])
   }
 }

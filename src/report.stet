@@ -30,7 +30,7 @@ fn timeline_row(snapshot: Snapshot) -> List<Text> {
   census = snapshot.census
   counts = [snapshot.tick, census.live_blocks, census.grouped_blocks, census.groups, census.holes]
   cells = counts.map(count => count.with_commas())
-  copies = ratio(census.stored_bytes(), census.live_bytes) else return cells + ["-"]
+  copies = ratio(census.stored_bytes(), census.archive_bytes()) else return cells + ["-"]
 
   // When nearly all is deleted, the holes can outweigh the rest by any amount.
   length = (copies * F64(bar_per_copy)).round().to_int_clamped(0, 4 * bar_per_copy)
@@ -44,7 +44,7 @@ fn timeline(snapshots: [Snapshot]) -> Text {
 }
 
 fn space(census: Census) -> Text {
-  triplicated = 3 * census.live_bytes
+  triplicated = 3 * census.archive_bytes()
   saved = triplicated - census.stored_bytes()
   share = ratio(saved, triplicated).map(part => "{(100.0 * part).to_fixed(1)}%") else ""
   ungrouped = census.live_blocks - census.grouped_blocks

@@ -139,3 +139,9 @@ test "the verdict says all that went wrong, and nothing that didn't" {
   expect text.contains("didn't finish") != has_settled
   expect text.contains("OK") == (has_settled and not is_broken)
 }
+
+test "blocks that are missing after a loss still count as what the client has" {
+  damaged = Census { ..census, missing_bytes: 660 }
+  expect timeline_row(Snapshot { tick: 9, census: damaged })[5] == "1.00 ##########"
+  expect space(damaged).contains("three copies would take  5,280")
+}
