@@ -63,7 +63,7 @@ fn Adversary.write(edit self) {
 fn Adversary.wake(edit self, node: NodeId) { @undelivered.append(@cluster.wake(node, @now)) }
 
 fn Adversary.deliver(edit self, packet: Packet) {
-  if @cluster.in_flight[packet] is :sealed(seat)
+  if @cluster.in_flight[packet].message is :sealed(seat)
       and @cluster.nodes[seat.block.keeper].kept.get(seat.block)?.joining is some(joining)
       and joining.group == seat.group
       and joining != seat {
@@ -74,7 +74,7 @@ fn Adversary.deliver(edit self, packet: Packet) {
 }
 
 fn Adversary.deliver_first_time(edit self, packet: Packet) {
-  if subject_of(@cluster.in_flight[packet]) is some((block, group)) {
+  if subject_of(@cluster.in_flight[packet].message) is some((block, group)) {
     @histories.get_or_insert(block, Map()).get_or_insert(group, []).push(packet)
   }
 
@@ -163,7 +163,7 @@ test "the adversary lets enough happen to test regrouping and tickets" {
     stale_seals += adversary.stale_seals
     rebuilt += expect_safe(cluster).from_parity
     regroupings += cluster.in_flight.count(
-      (_, message) => message is :leave(seat) and cluster.live.has(seat.block)
+      (_, letter) => letter.message is :leave(seat) and cluster.live.has(seat.block)
     )
   }
 

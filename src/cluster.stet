@@ -1,7 +1,7 @@
 // All the nodes, and the messages on their way between them. Whoever drives a cluster chooses what
 // happens next, but can only pass on messages that a node really sent.
 import ./ids { BlockId, NodeId }
-import ./messages { Message }
+import ./messages { Letter, Message }
 import ./node { Node, Nodes }
 import ./policy { Policy }
 import ./safety { Written, is_live, is_safe, is_true, step_is_safe, write_is_safe }
@@ -12,7 +12,7 @@ pub type Packet = Int
 pub type Cluster {
   pub readonly policy: Policy,
   pub readonly nodes: Nodes,
-  pub readonly in_flight: Map<Packet, Message> = Map(),
+  pub readonly in_flight: Map<Packet, Letter> = Map(),
   next_packet: Packet = 0,
   // What the client wrote, and which of it hasn't been deleted, to judge recoveries by. No node
   // sees it.
@@ -23,7 +23,7 @@ pub type Cluster {
   written_before_loss: Int = 0,
 }
   claim is_safe(@nodes, @written)
-  claim every _, message in @in_flight { is_true(@nodes, @written, message) }
+  claim every _, letter in @in_flight { is_true(@nodes, @written, letter.message) }
   claim every block in @live { is_live(@nodes, block) }
   claim every block, _ in @written { block.number < @written.size }
   // What was written never changes, and a block is live until the client deletes it.
@@ -81,12 +81,13 @@ pub fn Cluster.crash(edit self, node: NodeId) {
   proof step_is_safe(old @nodes, @nodes, @written, node, :other)
 }
 
-// Puts an empty node in place of each of a rack's. The messages on their way are left alone.
+// Puts an empty replacement in place of each of a rack's. The messages on their way are left alone.
 pub fn Cluster.lose_rack(edit self, rack: Int) {
   require @lost_rack is none
 
+  others = Set.of(@nodes.keys().filter(id => id.rack != rack))
   for id in @nodes.keys() {
-    if id.rack == rack { @nodes[id] = Node(id) }
+    if id.rack == rack { @nodes[id] = Node.replacement(id, others) }
   }
 
   @lost_rack = rack
@@ -103,26 +104,29 @@ pub fn Cluster.may_have_lost(self, block: BlockId) -> Bool {
 pub fn Cluster.wake(edit self, node: NodeId, now: Int) -> List<Packet> {
   messages = @nodes[node].wake(@policy, now)
   proof step_is_safe(old @nodes, @nodes, @written, node, :other)
-  @send(messages)
+  @send(node, messages)
 }
 
 // Hands a message to its recipient, and returns the replies. It stays in flight until it's dropped,
 // so it can be delivered again.
 pub fn Cluster.deliver(edit self, packet: Packet, now: Int) -> List<Packet> {
-  message = @in_flight[packet]
-  replies = @nodes[message.recipient()].receive(message, @policy, now)
-  proof step_is_safe(old @nodes, @nodes, @written, message.recipient(), :received(message))
-  @send(replies)
+  letter = @in_flight[packet]
+  node = letter.message.recipient()
+  if not @nodes[node].admit(letter.lost_rack) { return [] }
+  replies = @nodes[node].receive(letter.message, @policy, now)
+  proof step_is_safe(old @nodes, @nodes, @written, node, :received(letter.message))
+  @send(node, replies)
 }
 
 pub fn Cluster.drop(edit self, packet: Packet) { _ = @in_flight.swap_remove(packet) }
 
-fn Cluster.send(edit self, take messages: List<Message>) -> List<Packet> {
+fn Cluster.send(edit self, sender: NodeId, take messages: List<Message>) -> List<Packet> {
   proved require every message in messages { is_true(@nodes, @written, message) }
 
+  lost_rack = @nodes[sender].lost_rack
   var packets = List<Packet>()
   for message in take messages {
-    @in_flight[@next_packet] = message
+    @in_flight[@next_packet] = Letter { message, lost_rack }
     packets.push(@next_packet)
     @next_packet += 1
   }

@@ -15,6 +15,8 @@ pub type Kept {
   // seats that it has given up, until the encoder notes that
   pub readonly leaving: List<Seat> = [],
   pub readonly is_deleted: Bool = false,
+  // Its cover went with a lost rack, and it has no other yet. Its extra copies may have gone too.
+  pub readonly has_lost_cover: Bool = false,
   last_read: Int,
   sparse_since: Int? = none,  // when the keeper heard that the cover has too many holes
 }
@@ -30,7 +32,9 @@ pub type Kept {
   }
   claim if @is_deleted { @joining is none and @cover is none }
 
-pub spec fn Kept.needs_spares(self) -> Bool { not @is_deleted and @cover is none }
+pub fn Kept.needs_spares(self) -> Bool {
+  not @is_deleted and @cover is none and not @has_lost_cover
+}
 
 // The block doesn't rely on this seat, and can't come to, since its ticket has been used.
 pub spec fn Kept.has_given_up(self, seat: Seat) -> Bool {
@@ -92,7 +96,10 @@ pub fn Kept.can_be_freed(self) -> Bool { @is_deleted and @pins.is_empty() and @s
 // Returns how long the block has wanted a group, or none if it doesn't want one.
 fn Kept.time_waiting(self, policy: Policy, now: Int) -> Size? {
   if @is_deleted or @joining is not none { return none }
-  if @cover is none {
+  if @has_lost_cover {
+    // One more loss would destroy it, so it's overdue at once.
+    policy.patience
+  } else if @cover is none {
     // A block that has just been read is never cold.
     Size.of(now - @last_read - max(policy.cold_after, 1))
   } else {
@@ -154,6 +161,7 @@ pub fn Kept.on_sealed(edit self, seat: Seat) -> List<Message> {
   if @joining != seat { return [] }
   @joining = none
   @sparse_since = none
+  @has_lost_cover = false
   if replace(edit @cover, seat) is some(earlier) { @leaving.push(earlier) }
   @clean_up_requests()
 }
@@ -183,4 +191,15 @@ pub fn Kept.on_gone(edit self, group: GroupId) {
   @pins.retain(pin => pin != group)
   @leaving.retain(seat => seat.group != group)
   if @joining is some(seat) and seat.group == group { @joining = none }
+}
+
+// The groups that were encoded on a lost rack are gone, and no encoder is left to say so.
+pub fn Kept.on_rack_lost(edit self, rack: Int) {
+  @pins.retain(pin => pin.encoder.rack != rack)
+  @leaving.retain(seat => seat.group.encoder.rack != rack)
+  if @joining is some(seat) and seat.group.encoder.rack == rack { @joining = none }
+  if @cover is some(seat) and seat.group.encoder.rack == rack {
+    @cover = none
+    @has_lost_cover = true
+  }
 }

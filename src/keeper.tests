@@ -100,3 +100,24 @@ test "a pin and a seal that come back from a dropped group don't take the block 
   expect again.ticket > next.ticket > seat.ticket
   expect kept.on_sealed(seat).is_empty() and kept.cover == next
 }
+
+test "a block whose parity was lost keeps what copies it has, and is overdue for a group at once" {
+  var kept = joining()
+  _ = kept.on_sealed(seat)
+  kept.on_rack_lost(4)
+  expect kept.cover == seat
+  kept.on_rack_lost(5)
+  kept.note_read(240)
+  expect kept.pins.is_empty()
+  expect kept.reminders(rules, 240) is [:offer(_, Offer { is_overdue: true, .. })]
+
+  :pinned(next, _) = kept.on_pin(group_on(6), false, rules, 260) else panic("it wants a group")
+  expect kept.on_sealed(next).size == 2 and not kept.has_lost_cover
+}
+
+test "a block that was only joining a lost group goes on as if that had been given up" {
+  var kept = joining()
+  kept.on_rack_lost(5)
+  expect kept.needs_spares() and kept.pins.is_empty()
+  expect kept.reminders(rules, 240) is [:offer(_, Offer { is_overdue: false, .. })]
+}

@@ -4,6 +4,9 @@ import ./ids { BlockId, GroupId, NodeId, Seat }
 // A block that wants a group. `spares` are the nodes that have its extra copies.
 pub data Offer { block: BlockId, spares: List<NodeId>, is_overdue: Bool }
 
+// What one node has to tell a replacement about the node that it replaces.
+pub data Inventory { sender: NodeId }
+
 pub type Message =
   | offer(matchmaker: NodeId, offer: Offer)
   | appoint(encoder: NodeId, blocks: List<BlockId>)  // Make a group of these blocks.
@@ -18,6 +21,12 @@ pub type Message =
   | left(seat: Seat)                      // Noted. I'll tell you when the group is gone.
   | gone(group: GroupId, block: BlockId)  // This group has no parity, and never will.
   | unpinned(group: GroupId, block: BlockId)
+  | survey(asker: NodeId, asked: NodeId)  // I'm a replacement. What did I have?
+  | inventory(asker: NodeId, inventory: Inventory)
+
+// A message on its way. It carries the news of a rack's loss if its sender had heard that, so one
+// from before the news can be told from one after.
+pub data Letter { message: Message, lost_rack: Int? }
 
 pub fn Message.recipient(self) -> NodeId {
   match self {
@@ -26,13 +35,14 @@ pub fn Message.recipient(self) -> NodeId {
     :sealed(seat) | :sparse(seat) | :left(seat) => seat.block.keeper
     :pinned(seat, _) | :leave(seat) => seat.group.encoder
     :refused(group, _) | :unpinned(group, _) => group.encoder
+    :survey(_, node) | :inventory(node, _) => node
   }
 }
 
 // Why a node took a step. `other` stands for any cause that entitles it to nothing special.
 pub spec type Cause = received(Message) | deleted(BlockId) | other
 
-// The kinds of message, in the order that a block meets them.
+// The kinds of message, in the order that a block meets them. Those of a repair come last.
 pub table Stage | meaning: Str {
   offer         | "a block wants a group"
   appoint       | "the matchmaker picks an encoder"
@@ -47,6 +57,13 @@ pub table Stage | meaning: Str {
   left          | "the encoder notes the hole"
   gone          | "a group has no parity any more"
   unpinned      | "the keeper has heard that"
+  survey        | "a replacement asks what it had"
+  inventory     | "another node tells it"
+}
+
+// The kinds of message that a run can have.
+pub fn stage_count(has_loss: Bool) -> Size {
+  if has_loss { Stage.all.size } else { Int(Stage.survey) }
 }
 
 pub table stage_of(message: Message) -> Stage {
@@ -63,4 +80,6 @@ pub table stage_of(message: Message) -> Stage {
   :left(_)         => :left
   :gone(_, _)      => :gone
   :unpinned(_, _)  => :unpinned
+  :survey(_, _)    => :survey
+  :inventory(_, _) => :inventory
 }

@@ -17,6 +17,8 @@ test "each kind of message is counted under its own name" {
     :left(seat),
     :gone(group, block),
     :unpinned(group, block),
+    :survey(node, node),
+    :inventory(node, Inventory { sender: node }),
   ]
   expect messages.map(message => stage_of(message)) == Stage.all
 }

@@ -3,7 +3,7 @@
 import random
 import ./cluster { Cluster, Packet }
 import ./ids { NodeId }
-import ./messages { Message, Stage, stage_of }
+import ./messages { Message, Stage, stage_count, stage_of }
 import ./policy { Percent }
 
 const longest_usual_delay = 3
@@ -17,9 +17,16 @@ pub data Faults { loss: Percent = 0, repeat: Percent = 0, late: Percent = 0 }
 pub data Tally { sent: Int = 0, lost: Int = 0, repeated: Int = 0, crashes: Int = 0 }
 
 pub data Traffic {
-  by_stage: List<Tally> = List.filled(Stage.all.size, Tally {}),
+  by_stage: List<Tally> = List.filled(stage_count(false), Tally {}),
   block_bytes: Int = 0,  // the bytes of blocks that keepers sent to encoders, lost or not
 }
+
+pub fn Traffic.new(has_loss: Bool) -> Traffic {
+  Traffic { by_stage: List.filled(stage_count(has_loss), Tally {}) }
+}
+
+// The kinds of message that this run can have.
+pub fn Traffic.stages(self) -> [Stage] { Stage.all[..@by_stage.size] }
 
 pub fn Traffic.at(self, stage: Stage) -> edit Tally { @by_stage[Int(stage)] }
 
@@ -32,10 +39,12 @@ pub type Network {
   // The nodes that are down, and the tick when each returns.
   pub readonly restarts: Map<NodeId, Int> = Map(),
   pub readonly crashes_due: Map<Stage, Int> = Map(),
-  pub readonly traffic: Traffic = Traffic {},
+  pub readonly traffic: Traffic,
 }
 
-pub fn Network.new(take rng: random.Rng, faults: Faults) -> Network { Network { rng, faults } }
+pub fn Network.new(take rng: random.Rng, faults: Faults, has_loss: Bool = false) -> Network {
+  Network { rng, faults, traffic: Traffic(has_loss) }
+}
 
 pub fn Network.is_up(self, node: NodeId) -> Bool { not @restarts.has(node) }
 
@@ -44,7 +53,8 @@ pub fn Network.is_idle(self) -> Bool { @arrivals.is_empty() and @restarts.is_emp
 // Crashes the next node to receive a message of some kind. Aiming at a kind, and not at a moment,
 // gives the rare stages as many crashes as the common ones.
 pub fn Network.plan_crash(edit self) {
-  @crashes_due.increment(Stage.all[@rng.below(Stage.all.size)])
+  stages = @traffic.stages()
+  @crashes_due.increment(stages[@rng.below(stages.size)])
 }
 
 pub fn Network.stop_faults(edit self) {
@@ -67,10 +77,10 @@ spec fn block_bytes_in(message: Message?) -> Int {
 pub fn Network.post(edit self, cluster: Cluster, packets: [Packet], now: Int) {
   claim @traffic.block_bytes
     == old @traffic.block_bytes
-      + packets.sum(packet => block_bytes_in(cluster.in_flight.get(packet)))
+      + packets.sum(packet => block_bytes_in(cluster.in_flight.get(packet)?.message))
 
   for packet in packets {
-    message = cluster.in_flight[packet]
+    message = cluster.in_flight[packet].message
     @traffic.at(stage_of(message)).sent += 1
     if message is :pinned(_, some(bytes)) { @traffic.block_bytes += bytes.size }
     @schedule(Arrival { packet }, now)
@@ -82,8 +92,8 @@ pub fn Network.advance(edit self, edit cluster: Cluster, now: Int) {
   @restarts.retain((_, restart) => restart > now)
   for arrival in @arrivals.swap_remove(now) else [] {
     packet = arrival.packet
-    stage = stage_of(cluster.in_flight[packet])
-    node = cluster.in_flight[packet].recipient()
+    stage = stage_of(cluster.in_flight[packet].message)
+    node = cluster.in_flight[packet].message.recipient()
     if not @is_up(node) or @happens(@faults.loss) {
       @traffic.at(stage).lost += 1
     } else if edit @crashes_due.get(stage) is some(due) and due > 0 {
@@ -107,8 +117,8 @@ pub fn Network.advance(edit self, edit cluster: Cluster, now: Int) {
 
 // The node dies either before its write to disk, or after it, with only some of its replies sent.
 fn Network.crash_during(edit self, edit cluster: Cluster, packet: Packet, now: Int) {
-  stage = stage_of(cluster.in_flight[packet])
-  node = cluster.in_flight[packet].recipient()
+  stage = stage_of(cluster.in_flight[packet].message)
+  node = cluster.in_flight[packet].message.recipient()
   if @happens(50) {
     @traffic.at(stage).lost += 1
   } else {

@@ -149,3 +149,11 @@ test "a crash strikes before or after the write, cuts the replies short, and las
   outages = crashes.map(crash => crash.outage)
   expect outages.min() == 1 and outages.max() == 100
 }
+
+test "crashes are aimed at a repair's messages only in a run with a loss" {
+  has_loss = each(true, false)
+  var network = Network(random.new(1), Faults {}, has_loss)
+  for _ in 0..1000 { network.plan_crash() }
+  expect network.crashes_due.size == if has_loss { Stage.all.size } else { 13 }
+  expect network.crashes_due.has(:survey) == has_loss
+}

@@ -4,13 +4,16 @@ import ./encoder { Encoder, Spares }
 import ./ids { BlockId, NodeId }
 import ./keeper { Kept }
 import ./matchmaker
-import ./messages { Cause, Message, Offer }
+import ./messages { Cause, Inventory, Message, Offer }
 import ./policy { Policy }
+import ./repair { Repair }
 
 pub type Node {
   pub readonly kept: Map<BlockId, Kept> = Map(),
   pub readonly spares: Spares = Map(),
   pub readonly encoder: Encoder,
+  pub readonly lost_rack: Int? = none,  // the loss that it has heard of
+  pub readonly repair: Repair = Repair(Set()),
   offers: Map<BlockId, Offer> = Map(),  // in memory only
 }
   claim every block, kept in @kept { kept.block == block and block.keeper == @encoder.node }
@@ -60,6 +63,11 @@ pub spec fn Node.may_follow(self, earlier: Node, cause: Cause) -> Bool {
 
 pub fn Node.new(id: NodeId) -> Node { Node { encoder: Encoder(id) } }
 
+// `others` are the nodes on the other racks.
+pub fn Node.replacement(id: NodeId, take others: Set<NodeId>) -> Node {
+  Node { encoder: Encoder(id), lost_rack: id.rack, repair: Repair(others) }
+}
+
 pub fn Node.keep(edit self, block: BlockId, bytes: [u8], holders: [NodeId], now: Int) {
   require block.keeper == @encoder.node
 
@@ -98,16 +106,35 @@ pub fn Node.wake(edit self, policy: Policy, now: Int) -> List<Message> {
   claim @may_follow(old self, :other)
   claim every message in result { @may_send(message, :other) }
 
-  var messages = matchmaker.appointments(@offers, policy, now)
+  var messages = @repair.wake(@encoder.node)
+  if @repair.is_surveying() { return messages }
+
+  messages.append(matchmaker.appointments(@offers, policy, now))
   @offers.clear()
   messages.append(@encoder.wake(@spares, policy, now))
   for _, kept in @kept { messages.append(kept.reminders(policy, now)) }
   messages
 }
 
+// Takes in the news that a letter carries, and says whether to receive its message. A node that has
+// heard of a loss ignores what was sent without knowing of it, since the loss may have made that
+// untrue. A sender that survived will ask again.
+pub fn Node.admit(edit self, lost_rack: Int?) -> Bool {
+  if @lost_rack is none and lost_rack is some(rack) {
+    @lost_rack = rack
+    for _, edit kept in @kept { kept.on_rack_lost(rack) }
+    @kept.retain((_, kept) => not kept.can_be_freed())
+  }
+
+  lost_rack == @lost_rack
+}
+
 pub fn Node.receive(edit self, message: Message, policy: Policy, now: Int) -> List<Message> {
   claim @may_follow(old self, :received(message))
   claim every reply in result { @may_send(reply, :received(message)) }
+
+  // Until a replacement knows what it had, it can't answer for any of it.
+  if @repair.is_surveying() and message is not :inventory(_, _) { return [] }
 
   match message {
     :offer(_, offer) => {
@@ -151,6 +178,11 @@ pub fn Node.receive(edit self, message: Message, policy: Policy, now: Int) -> Li
       if edit @kept.get(block) is some(kept) { kept.on_gone(group) }
       @free_if_unneeded(block)
       [:unpinned(group, block)]
+    }
+    :survey(asker, _) => [:inventory(asker, Inventory { sender: @encoder.node })]
+    :inventory(_, inventory) => {
+      @repair.on_inventory(inventory)
+      []
     }
   }
 }

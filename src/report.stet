@@ -1,7 +1,6 @@
 // Words a run's findings for a person.
 import unicode
 import ./audit { Census }
-import ./messages { Stage }
 import ./network { Traffic }
 import ./simulation { Findings, Scenario, Snapshot }
 
@@ -75,7 +74,7 @@ fn space(census: Census) -> Text {
 fn traffic_table(traffic: Traffic) -> Text {
   var rows: List<List<Text>> = [["message", "sent", "lost", "repeated", "crashes", "meaning"]]
   var totals = [0; 4]
-  for stage in Stage.all {
+  for stage in traffic.stages() {
     tally = traffic.at(stage)
     counts = [tally.sent, tally.lost, tally.repeated, tally.crashes]
     for column, count in counts { totals[column] += count }

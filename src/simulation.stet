@@ -173,7 +173,7 @@ pub fn Scenario.run(self) -> Findings {
   claim if succeeds and result.has_settled { last Run.tick(ended) returned _ and ended.is_done() }
 
   // The network is given just the faults that were asked for.
-  claim before Network.new(_, faults) { faults == @faults }
+  claim before Network.new(_, faults, _) { faults == @faults }
 
   var run = Run(self)
   while not run.is_over() { run.tick() }

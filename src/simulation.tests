@@ -254,8 +254,8 @@ test "a node that's down does nothing, and nothing is done to it" (seed: Int) {
       node = run.cluster.nodes[id]
       expect node.kept == before.cluster.nodes[id].kept
       expect node.spares == before.cluster.nodes[id].spares
-      for packet, message in run.cluster.in_flight {
-        if message is :offer(_, offer) and offer.block.keeper == id {
+      for packet, letter in run.cluster.in_flight {
+        if letter.message is :offer(_, offer) and offer.block.keeper == id {
           expect before.cluster.in_flight.has(packet)
         }
       }
