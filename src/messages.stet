@@ -5,7 +5,14 @@ import ./ids { BlockId, GroupId, NodeId, Seat }
 pub data Offer { block: BlockId, spares: List<NodeId>, is_overdue: Bool }
 
 // What one node has to tell a replacement about the node that it replaces.
-pub data Inventory { sender: NodeId }
+pub data Inventory {
+  sender: NodeId,
+  copies: List<BlockId> = [],       // the blocks that it kept, of which the sender has a copy
+  lost_spares: List<BlockId> = [],  // the sender's blocks, of which it should have a copy
+}
+
+// A replacement's request for a block's bytes.
+pub data Errand { asker: NodeId, block: BlockId }
 
 pub type Message =
   | offer(matchmaker: NodeId, offer: Offer)
@@ -23,6 +30,8 @@ pub type Message =
   | unpinned(group: GroupId, block: BlockId)
   | survey(asker: NodeId, asked: NodeId)  // I'm a replacement. What did I have?
   | inventory(asker: NodeId, inventory: Inventory)
+  | fetch(holder: NodeId, errand: Errand)
+  | fetched(errand: Errand, bytes: List<u8>)
 
 // A message on its way. It carries the news of a rack's loss if its sender had heard that, so one
 // from before the news can be told from one after.
@@ -35,7 +44,8 @@ pub fn Message.recipient(self) -> NodeId {
     :sealed(seat) | :sparse(seat) | :left(seat) => seat.block.keeper
     :pinned(seat, _) | :leave(seat) => seat.group.encoder
     :refused(group, _) | :unpinned(group, _) => group.encoder
-    :survey(_, node) | :inventory(node, _) => node
+    :survey(_, node) | :inventory(node, _) | :fetch(node, _) => node
+    :fetched(errand, _) => errand.asker
   }
 }
 
@@ -59,6 +69,8 @@ pub table Stage | meaning: Str {
   unpinned      | "the keeper has heard that"
   survey        | "a replacement asks what it had"
   inventory     | "another node tells it"
+  fetch         | "the replacement asks for a block"
+  fetched       | "a node sends its copy"
 }
 
 // The kinds of message that a run can have.
@@ -82,4 +94,6 @@ pub table stage_of(message: Message) -> Stage {
   :unpinned(_, _)  => :unpinned
   :survey(_, _)    => :survey
   :inventory(_, _) => :inventory
+  :fetch(_, _)     => :fetch
+  :fetched(_, _)   => :fetched
 }

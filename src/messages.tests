@@ -19,6 +19,8 @@ test "each kind of message is counted under its own name" {
     :unpinned(group, block),
     :survey(node, node),
     :inventory(node, Inventory { sender: node }),
+    :fetch(node, Errand { asker: node, block }),
+    :fetched(Errand { asker: node, block }, []),
   ]
   expect messages.map(message => stage_of(message)) == Stage.all
 }

@@ -106,7 +106,7 @@ pub fn Node.wake(edit self, policy: Policy, now: Int) -> List<Message> {
   claim @may_follow(old self, :other)
   claim every message in result { @may_send(message, :other) }
 
-  var messages = @repair.wake(@encoder.node)
+  var messages = @repair.wake(@encoder.node, now)
   if @repair.is_surveying() { return messages }
 
   messages.append(matchmaker.appointments(@offers, policy, now))
@@ -127,6 +127,20 @@ pub fn Node.admit(edit self, lost_rack: Int?) -> Bool {
   }
 
   lost_rack == @lost_rack
+}
+
+fn Node.inventory_for(self, asker: NodeId) -> Inventory {
+  Inventory {
+    sender: @encoder.node,
+    copies: @spares.keys().filter(block => block.keeper == asker),
+    lost_spares: @kept.filter_map((block, kept) => {
+      if kept.needs_spares() and kept.spares.has(asker) { block } else { none }
+    }),
+  }
+}
+
+fn Node.restore(edit self, block: BlockId, bytes: [u8], now: Int) {
+  if @repair.restore(block, bytes, now) is some(kept) { @kept[block] = kept }
 }
 
 pub fn Node.receive(edit self, message: Message, policy: Policy, now: Int) -> List<Message> {
@@ -151,6 +165,7 @@ pub fn Node.receive(edit self, message: Message, policy: Policy, now: Int) -> Li
     }
     :discard(holder, block) => {
       _ = @spares.swap_remove(block)
+      _ = @repair.cross_off_spare(block)
       [:discarded(holder, block)]
     }
     :pin(group, block, wants_bytes) => {
@@ -179,9 +194,22 @@ pub fn Node.receive(edit self, message: Message, policy: Policy, now: Int) -> Li
       @free_if_unneeded(block)
       [:unpinned(group, block)]
     }
-    :survey(asker, _) => [:inventory(asker, Inventory { sender: @encoder.node })]
+    :survey(asker, _) => [:inventory(asker, @inventory_for(asker))]
     :inventory(_, inventory) => {
-      @repair.on_inventory(inventory)
+      @repair.on_inventory(inventory, @kept, @spares)
+      []
+    }
+    :fetch(_, errand) => {
+      bytes = @kept.get(errand.block)?.bytes else @spares.get(errand.block) else return []
+      [:fetched(errand, bytes)]
+    }
+    :fetched(errand, bytes) => {
+      if @repair.cross_off_spare(errand.block) {
+        @spares[errand.block] = bytes
+      } else {
+        @restore(errand.block, bytes, now)
+      }
+
       []
     }
   }

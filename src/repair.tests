@@ -1,7 +1,7 @@
 import ./cluster { Cluster, Packet }
 import ./messages { Stage, stage_of }
 import ./samples { block_on, node_on }
-import ./scenes { converted, expect_tidy, groups_of, kept_of, run, spare_count, triplicated }
+import ./scenes { converted, expect_tidy, groups_of, kept_of, run, small, spare_count, triplicated }
 
 // Runs the rounds from one time up to another, but leaves the messages of one kind on their way.
 fn run_without(edit cluster: Cluster, stage: Stage, from: Int, to: Int) {
@@ -50,10 +50,52 @@ test "a keeper that believed a seal from the lost rack finds another group" {
   expect_tidy(cluster, warm: [])
 }
 
-test "a replacement asks only the nodes that haven't answered" {
+test "a replacement asks only the nodes that haven't answered, and takes one answer from each" {
   var repair = Repair(Set.of([node_on(1), node_on(2)]))
-  repair.on_inventory(Inventory { sender: node_on(1) })
-  expect repair.wake(node_on(0)) == [:survey(node_on(0), node_on(2))]
-  repair.on_inventory(Inventory { sender: node_on(2) })
-  expect not repair.is_surveying() and repair.wake(node_on(0)).is_empty()
+  for _ in 0..2 {
+    repair.on_inventory(Inventory { sender: node_on(1), copies: [block_on(0)] }, Map(), Map())
+  }
+
+  expect repair.wake(node_on(0), 0) == [:survey(node_on(0), node_on(2))]
+  repair.on_inventory(Inventory { sender: node_on(2), copies: [block_on(0)] }, Map(), Map())
+
+  // Then it asks one holder in each round.
+  errand = Errand { asker: node_on(0), block: block_on(0) }
+  expect repair.wake(node_on(0), 0) == [:fetch(node_on(1), errand)]
+  expect repair.wake(node_on(0), 20) == [:fetch(node_on(2), errand)]
+}
+
+test "warm blocks get their three copies back, whichever rack is lost" {
+  before = triplicated()
+  var cluster = copy before
+  cluster.lose_rack(each(0..4))
+  run(edit cluster, 0, 40)
+  expect_tidy(cluster, warm: cluster.live.keys())
+  for id, node in cluster.nodes {
+    expect node.spares == before.nodes[id].spares
+    expect node.kept.all((block, kept) => kept.bytes == cluster.written[block])
+  }
+
+  run(edit cluster, 40, 240)
+  expect_tidy(cluster, warm: [])
+}
+
+test "an extra copy that arrives after its discard isn't stored" {
+  var cluster = triplicated()
+  cluster.lose_rack(3)
+  run_without(edit cluster, :fetched, 0, 40)
+  for block in cluster.live.keys() { cluster.delete(block) }
+  run_without(edit cluster, :fetched, 40, 80)
+  expect kept_of(cluster).is_empty() and not cluster.in_flight.is_empty()
+  run(edit cluster, 80, 100)
+  expect spare_count(cluster) == 0
+}
+
+test "a block that's written to a replacement during its survey isn't fetched" {
+  var cluster = Cluster(small)
+  cluster.lose_rack(0)
+  _ = cluster.write([node_on(0), node_on(1), node_on(2)], "kept", 0)
+  _ = cluster.write([node_on(1), node_on(0), node_on(2)], "held", 0)
+  run_without(edit cluster, :fetch, 0, 40)
+  expect cluster.in_flight.is_empty()
 }
