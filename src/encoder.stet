@@ -1,7 +1,7 @@
 // The rules that a node follows for the groups that it has been appointed to encode. The encoder
 // alone decides whether a group is sealed or gone, and it never takes back "gone".
 import ./ids { BlockId, GroupId, NodeId, Seat }
-import ./messages { Cause, Message }
+import ./messages { Cause, Message, Place }
 import ./parity { Group }
 import ./policy { Policy, is_start_of_term, round_ticks }
 
@@ -227,4 +227,23 @@ pub fn Encoder.on_unpinned(edit self, id: GroupId, block: BlockId) {
   edit unaware = @retired.get(id) else return
   unaware.retain(other => other != block)
   if unaware.is_empty() { _ = @retired.swap_remove(id) }
+}
+
+fn Sealed.places_of(self, keeper: NodeId) -> List<Place> {
+  @group.members.filter(member => member.block.keeper == keeper).map(member => {
+    seat = @seats.first_where(seat => seat.block == member.block)
+    Place { block: member.block, group: @group.id, ticket: seat?.ticket }
+  })
+}
+
+// Tells a replacement which parities depend on its blocks. A group that's still gathering with one
+// of them is given up, so the answer stays complete.
+pub fn Encoder.on_survey(edit self, asker: NodeId) -> List<Place> {
+  @gathering.retain((_, gathering) => {
+    gathering.group.members.all(member => member.block.keeper != asker)
+  })
+
+  var places = List<Place>()
+  for _, sealed in @sealed { places.append(sealed.places_of(asker)) }
+  places
 }

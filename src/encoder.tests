@@ -89,3 +89,15 @@ test "a group that hasn't been begun isn't called gone" {
   expect encoder.on_leave(seat_on(1)).is_empty()
   expect encoder.on_pinned(seat_on(1), none, no_spares).is_empty()
 }
+
+test "a survey ends the gatherings that have the asker's blocks, and lists its seats and holes" {
+  var gathering = half_way()
+  expect gathering.on_survey(node_on(2)).is_empty() and gathering.gathering.has(id)
+  expect gathering.on_survey(node_on(1)).is_empty() and gathering.gathering.is_empty()
+
+  var encoder = half_way()
+  _ = encoder.on_pinned(seat_on(2), [1], no_spares)
+  _ = encoder.on_leave(seat_on(1))
+  expect encoder.on_survey(node_on(1)) == [Place { block: block_on(1), group: id, ticket: none }]
+  expect encoder.on_survey(node_on(2)) == [Place { block: block_on(2), group: id, ticket: 1 }]
+}

@@ -1,7 +1,7 @@
 // The rules that a node follows for each block that it keeps. The keeper alone decides when a
 // block's extra copies go, and it decides from this one record on its disk.
 import ./ids { BlockId, GroupId, NodeId, Seat }
-import ./messages { Cause, Message, Offer }
+import ./messages { Cause, Message, Offer, Place }
 import ./policy { Policy, is_start_of_term }
 
 pub type Kept {
@@ -74,6 +74,29 @@ pub spec fn Kept.may_follow(self, earlier: Kept, cause: Cause) -> Bool {
 
 pub fn Kept.new(block: BlockId, take bytes: List<u8>, take spares: List<NodeId>, now: Int) -> Kept {
   Kept { block, bytes, spares, last_read: now }
+}
+
+// Makes a lost record anew, from what the other racks have of its block. The newest seat becomes
+// the cover, and any others are given up.
+pub fn Kept.restored(
+  block: BlockId,
+  take bytes: List<u8>,
+  take spares: List<NodeId>,
+  places: [Place],
+  now: Int,
+) -> Kept {
+  seats = places.filter_map(place => Seat { group: place.group, block, ticket: try place.ticket })
+  cover = seats.max_by(seat => seat.ticket)
+  Kept {
+    block,
+    bytes,
+    spares,
+    pins: places.map(place => place.group),
+    last_ticket: cover?.ticket else 0,
+    cover,
+    leaving: seats.filter(seat => seat != cover),
+    last_read: now,
+  }
 }
 
 pub fn Kept.note_read(edit self, now: Int) {

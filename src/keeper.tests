@@ -121,3 +121,14 @@ test "a block that was only joining a lost group goes on as if that had been giv
   expect kept.needs_spares() and kept.pins.is_empty()
   expect kept.reminders(rules, 240) is [:offer(_, Offer { is_overdue: false, .. })]
 }
+
+test "a restored block is covered by its newest seat, leaves the others, and is pinned for all" {
+  places = [
+    Place { block, group: group_on(4), ticket: none },
+    Place { block, group: group_on(6), ticket: 3 },
+    Place { block, group, ticket: 1 },
+  ]
+  kept = Kept.restored(block, [7], [node_on(2)], places, 0)
+  expect kept.cover == Seat { group: group_on(6), block, ticket: 3 } and kept.pins.size == 3
+  expect kept.reminders(rules, 400) == [:discard(node_on(2), block), :leave(seat)]
+}

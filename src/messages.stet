@@ -1,18 +1,23 @@
 // All that nodes say to each other. Any message may be lost, repeated, or delayed without limit.
 import ./ids { BlockId, GroupId, NodeId, Seat }
+import ./parity { Parcel }
 
 // A block that wants a group. `spares` are the nodes that have its extra copies.
 pub data Offer { block: BlockId, spares: List<NodeId>, is_overdue: Bool }
+
+// A block's place in a sealed group. It has no seat if it has left.
+pub data Place { block: BlockId, group: GroupId, ticket: Int? }
 
 // What one node has to tell a replacement about the node that it replaces.
 pub data Inventory {
   sender: NodeId,
   copies: List<BlockId> = [],       // the blocks that it kept, of which the sender has a copy
+  places: List<Place> = [],         // those that are in the sender's parities
   lost_spares: List<BlockId> = [],  // the sender's blocks, of which it should have a copy
 }
 
-// A replacement's request for a block's bytes.
-pub data Errand { asker: NodeId, block: BlockId }
+// A replacement's request for a block's bytes, either to store them or to rebuild a companion.
+pub data Errand { asker: NodeId, block: BlockId, to_rebuild: BlockId? = none }
 
 pub type Message =
   | offer(matchmaker: NodeId, offer: Offer)
@@ -32,6 +37,8 @@ pub type Message =
   | inventory(asker: NodeId, inventory: Inventory)
   | fetch(holder: NodeId, errand: Errand)
   | fetched(errand: Errand, bytes: List<u8>)
+  | rebuild(group: GroupId, block: BlockId)  // This block has no copy left. Send me the parity.
+  | encoded(block: BlockId, parity: Parcel)
 
 // A message on its way. It carries the news of a rack's loss if its sender had heard that, so one
 // from before the news can be told from one after.
@@ -40,10 +47,10 @@ pub data Letter { message: Message, lost_rack: Int? }
 pub fn Message.recipient(self) -> NodeId {
   match self {
     :offer(node, _) | :appoint(node, _) | :discard(node, _) => node
-    :pin(_, block, _) | :discarded(_, block) | :gone(_, block) => block.keeper
+    :pin(_, block, _) | :discarded(_, block) | :gone(_, block) | :encoded(block, _) => block.keeper
     :sealed(seat) | :sparse(seat) | :left(seat) => seat.block.keeper
     :pinned(seat, _) | :leave(seat) => seat.group.encoder
-    :refused(group, _) | :unpinned(group, _) => group.encoder
+    :refused(group, _) | :unpinned(group, _) | :rebuild(group, _) => group.encoder
     :survey(_, node) | :inventory(node, _) | :fetch(node, _) => node
     :fetched(errand, _) => errand.asker
   }
@@ -71,6 +78,8 @@ pub table Stage | meaning: Str {
   inventory     | "another node tells it"
   fetch         | "the replacement asks for a block"
   fetched       | "a node sends its copy"
+  rebuild       | "a block with no copy needs a parity"
+  encoded       | "the encoder sends it"
 }
 
 // The kinds of message that a run can have.
@@ -96,4 +105,6 @@ pub table stage_of(message: Message) -> Stage {
   :inventory(_, _) => :inventory
   :fetch(_, _)     => :fetch
   :fetched(_, _)   => :fetched
+  :rebuild(_, _)   => :rebuild
+  :encoded(_, _)   => :encoded
 }

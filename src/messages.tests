@@ -1,3 +1,4 @@
+import ./parity { Group }
 import ./samples { block_on, group_on, node_on }
 
 test "each kind of message is counted under its own name" {
@@ -21,6 +22,8 @@ test "each kind of message is counted under its own name" {
     :inventory(node, Inventory { sender: node }),
     :fetch(node, Errand { asker: node, block }),
     :fetched(Errand { asker: node, block }, []),
+    :rebuild(group, block),
+    :encoded(block, Parcel(Group(group))),
   ]
   expect messages.map(message => stage_of(message)) == Stage.all
 }

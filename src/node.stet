@@ -5,6 +5,7 @@ import ./ids { BlockId, NodeId }
 import ./keeper { Kept }
 import ./matchmaker
 import ./messages { Cause, Inventory, Message, Offer }
+import ./parity { Parcel }
 import ./policy { Policy }
 import ./repair { Repair }
 
@@ -99,6 +100,7 @@ pub fn Node.crash(edit self) {
 
   @offers.clear()
   @encoder.crash()
+  @repair.crash()
 }
 
 // Starts a round.
@@ -129,10 +131,12 @@ pub fn Node.admit(edit self, lost_rack: Int?) -> Bool {
   lost_rack == @lost_rack
 }
 
-fn Node.inventory_for(self, asker: NodeId) -> Inventory {
+fn Node.on_survey(edit self, asker: NodeId) -> Inventory {
+  places = @encoder.on_survey(asker)
   Inventory {
     sender: @encoder.node,
     copies: @spares.keys().filter(block => block.keeper == asker),
+    places,
     lost_spares: @kept.filter_map((block, kept) => {
       if kept.needs_spares() and kept.spares.has(asker) { block } else { none }
     }),
@@ -141,6 +145,10 @@ fn Node.inventory_for(self, asker: NodeId) -> Inventory {
 
 fn Node.restore(edit self, block: BlockId, bytes: [u8], now: Int) {
   if @repair.restore(block, bytes, now) is some(kept) { @kept[block] = kept }
+}
+
+fn Node.restore_if_rebuilt(edit self, block: BlockId, now: Int) {
+  if @repair.rebuilt(block) is some(bytes) { @restore(block, bytes, now) }
 }
 
 pub fn Node.receive(edit self, message: Message, policy: Policy, now: Int) -> List<Message> {
@@ -191,10 +199,11 @@ pub fn Node.receive(edit self, message: Message, policy: Policy, now: Int) -> Li
     }
     :gone(group, block) => {
       if edit @kept.get(block) is some(kept) { kept.on_gone(group) }
+      @repair.on_gone(group, block)
       @free_if_unneeded(block)
       [:unpinned(group, block)]
     }
-    :survey(asker, _) => [:inventory(asker, @inventory_for(asker))]
+    :survey(asker, _) => [:inventory(asker, @on_survey(asker))]
     :inventory(_, inventory) => {
       @repair.on_inventory(inventory, @kept, @spares)
       []
@@ -204,12 +213,24 @@ pub fn Node.receive(edit self, message: Message, policy: Policy, now: Int) -> Li
       [:fetched(errand, bytes)]
     }
     :fetched(errand, bytes) => {
-      if @repair.cross_off_spare(errand.block) {
+      if errand.to_rebuild is some(block) {
+        @repair.on_companion(block, errand.block, bytes)
+        @restore_if_rebuilt(block, now)
+      } else if @repair.cross_off_spare(errand.block) {
         @spares[errand.block] = bytes
       } else {
         @restore(errand.block, bytes, now)
       }
 
+      []
+    }
+    :rebuild(group, block) => {
+      sealed = @encoder.sealed.get(group) else return []
+      [:encoded(block, Parcel(sealed.group))]
+    }
+    :encoded(block, parcel) => {
+      @repair.on_parity(block, parcel.contents())
+      @restore_if_rebuilt(block, now)
       []
     }
   }

@@ -20,6 +20,20 @@ pub type Group {
   claim every member in @members { member.size == member.bytes.size <= @parity.size }
   claim every at: Int { padded(@parity, at) == xor_of(@members, at) }
 
+// A group as a message carries it. Messages can be compared, which a Group can't be, since code
+// can't see its members' bytes.
+pub type Parcel { group: Group }
+
+Parcel is Equal {
+  fn equals(self, other: Parcel) -> Bool {
+    @group.id == other.group.id and @group.parity == other.group.parity
+  }
+}
+
+pub fn Parcel.new(take group: Group) -> Parcel { Parcel { group } }
+
+pub fn Parcel.contents(self) -> read Group { @group }
+
 pub spec fn padded(bytes: [u8], at: Int) -> u8 { bytes.get(at) else 0 }
 
 pub spec fn xor_of(members: [Member], at: Int) -> u8 {

@@ -99,3 +99,50 @@ test "a block that's written to a replacement during its survey isn't fetched" {
   run_without(edit cluster, :fetch, 0, 40)
   expect cluster.in_flight.is_empty()
 }
+
+test "a member with no copy left is rebuilt from the parity, even if a crash loses the pieces" {
+  rack = each(0..3)
+  var cluster = converted()
+  cluster.lose_rack(rack)
+  run(edit cluster, 80, 120)
+  if each(true, false) {
+    cluster.crash(node_on(rack))
+    expect cluster.nodes[node_on(rack)].repair.rebuilding.is_empty()
+  }
+
+  run(edit cluster, 120, 160)
+  expect cluster.nodes[node_on(rack)].kept[block_on(rack)].bytes == cluster.written[block_on(rack)]
+  expect_tidy(cluster, warm: [])
+
+  // It has its seat again, so the group can still go.
+  for block in cluster.live.keys() { cluster.delete(block) }
+  run(edit cluster, 160, 200)
+  expect kept_of(cluster).is_empty() and groups_of(cluster).is_empty()
+}
+
+test "a member that still has a copy comes from that, and then the copy goes" {
+  var cluster = triplicated()
+  run_without(edit cluster, :sealed, 0, 80)
+  cluster.lose_rack(0)
+  run_without(edit cluster, :rebuild, 80, 160)
+  expect cluster.in_flight.is_empty() and groups_of(cluster) == [[0, 1, 2]]
+  expect_tidy(cluster, warm: [])
+}
+
+test "a lost keeper's late answer seals a group only before the survey, which then reports it" {
+  var cluster = triplicated()
+  run_without(edit cluster, :pinned, 0, 80)
+  cluster.lose_rack(0)
+  is_late = each(true, false)
+  if is_late { run_without(edit cluster, :pinned, 80, 100) }
+  for packet in cluster.in_flight.keys() { _ = cluster.deliver(packet, 100) }
+  expect groups_of(cluster).is_empty() == is_late
+
+  run(edit cluster, 100, 400)
+  expect_tidy(cluster, warm: [])
+  for _, sealed in cluster.nodes[node_on(3)].encoder.sealed {
+    expect sealed.group.members.all(member => {
+      cluster.nodes[member.block.keeper].kept[member.block].pins.has(sealed.group.id)
+    })
+  }
+}
