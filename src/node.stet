@@ -86,7 +86,7 @@ pub fn Node.note_read(edit self, block: BlockId, now: Int) {
 pub fn Node.delete(edit self, block: BlockId) {
   claim @may_follow(old self, :deleted(block))
 
-  if edit @kept.get(block) is some(kept) { kept.delete() }
+  if edit @kept.get(block) is some(kept) { kept.delete() } else { @repair.delete(block) }
 }
 
 // This is the only place where a keeper lets go of a block's bytes.
@@ -190,6 +190,7 @@ pub fn Node.receive(edit self, message: Message, policy: Policy, now: Int) -> Li
     }
     :discarded(holder, block) => {
       if edit @kept.get(block) is some(kept) { kept.on_discarded(holder) }
+      @repair.on_discarded(holder, block)
       @free_if_unneeded(block)
       []
     }

@@ -10,7 +10,10 @@ import ./parity { Group }
 import ./policy { round_ticks }
 
 // What the other racks have of a block that the replacement should be keeping.
-pub data Missing { holders: List<NodeId> = [], places: List<Place> = [] }
+pub data Missing { holders: List<NodeId> = [], places: List<Place> = [], is_deleted: Bool = false }
+
+// A deleted block is worth restoring only as a hole.
+fn Missing.needs_bytes(self) -> Bool { not @is_deleted or not @places.is_empty() }
 
 // A parity that has come, and the bytes of as many of its other members as have.
 pub data Rebuilding { group: Group, companions: Map<BlockId, List<u8>> = Map() }
@@ -30,6 +33,14 @@ pub fn Repair.is_surveying(self) -> Bool { not @unsurveyed.is_empty() }
 
 pub fn Repair.crash(edit self) { @rebuilding.clear() }
 
+// The other racks can't say which blocks were deleted, so the client has to, before the survey
+// ends.
+pub fn Repair.delete(edit self, block: BlockId) {
+  if @is_surveying() or @missing.has(block) {
+    @missing.get_or_insert(block, Missing {}).is_deleted = true
+  }
+}
+
 fn Rebuilding.awaited(self, block: BlockId) -> List<BlockId> {
   @group.members
     .map(member => member.block)
@@ -37,6 +48,10 @@ fn Rebuilding.awaited(self, block: BlockId) -> List<BlockId> {
 }
 
 fn Repair.requests_for(self, block: BlockId, missing: Missing, now: Int) -> List<Message> {
+  if not missing.needs_bytes() {
+    return missing.holders.map(holder => Message.discard(holder, block))
+  }
+
   asker = block.keeper
   if not missing.holders.is_empty() {
     // The holders take turns, so one that's down only wastes a round.
@@ -51,9 +66,10 @@ fn Repair.requests_for(self, block: BlockId, missing: Missing, now: Int) -> List
 }
 
 // Returns what the replacement has to ask, or ask again, at the start of a round.
-pub fn Repair.wake(self, asker: NodeId, now: Int) -> List<Message> {
+pub fn Repair.wake(edit self, asker: NodeId, now: Int) -> List<Message> {
   if @is_surveying() { return @unsurveyed.map(node => Message.survey(asker, node)) }
 
+  @missing.retain((_, missing) => not missing.holders.is_empty() or not missing.places.is_empty())
   var messages = @lost_spares.map(block => Message.fetch(block.keeper, Errand { asker, block }))
   for block, missing in @missing { messages.append(@requests_for(block, missing, now)) }
   messages
@@ -107,13 +123,19 @@ pub fn Repair.rebuilt(self, block: BlockId) -> List<u8>? {
 pub fn Repair.on_gone(edit self, group: GroupId, block: BlockId) {
   edit missing = @missing.get(block) else return
   missing.places.retain(place => place.group != group)
-  if missing.places.is_empty() and missing.holders.is_empty() { _ = @missing.swap_remove(block) }
   if @rebuilding.get(block)?.group.id == group { _ = @rebuilding.swap_remove(block) }
 }
 
-// Returns the record for a block whose bytes have come, or none if it isn't missing.
+pub fn Repair.on_discarded(edit self, holder: NodeId, block: BlockId) {
+  if edit @missing.get(block) is some(missing) { missing.holders.retain(other => other != holder) }
+}
+
+// Returns the record for a block whose bytes have come, or none if they're no longer needed.
 pub fn Repair.restore(edit self, block: BlockId, bytes: [u8], now: Int) -> Kept? {
+  if not (try @missing.get(block)).needs_bytes() { return none }
   missing = try @missing.swap_remove(block)
   _ = @rebuilding.swap_remove(block)
-  Kept.restored(block, bytes, missing.holders, missing.places, now)
+  var kept = Kept.restored(block, bytes, missing.holders, missing.places, now)
+  if missing.is_deleted { kept.delete() }
+  kept
 }

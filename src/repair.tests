@@ -1,6 +1,6 @@
 import ./cluster { Cluster, Packet }
 import ./messages { Stage, stage_of }
-import ./samples { block_on, node_on }
+import ./samples { block_on, group_on, node_on }
 import ./scenes { converted, expect_tidy, groups_of, kept_of, run, small, spare_count, triplicated }
 
 // Runs the rounds from one time up to another, but leaves the messages of one kind on their way.
@@ -145,4 +145,58 @@ test "a lost keeper's late answer seals a group only before the survey, which th
       cluster.nodes[member.block.keeper].kept[member.block].pins.has(sealed.group.id)
     })
   }
+}
+
+// Loses the rack of a block that has been deleted, and has the client repeat the deletion.
+fn lose_deleted(edit cluster: Cluster, block: BlockId) {
+  cluster.lose_rack(block.keeper.rack)
+  cluster.delete(block)
+}
+
+test "a deleted block that no parity needs isn't fetched, and its copies go" {
+  var cluster = triplicated()
+  cluster.delete(block_on(0))
+  lose_deleted(edit cluster, block_on(0))
+  run_without(edit cluster, :fetch, 0, 60)
+  expect cluster.in_flight.all((_, letter) => {
+    letter.message is :fetch(_, errand) and errand.block != block_on(0)
+  })
+
+  expect cluster.nodes.all((_, node) => not node.spares.has(block_on(0)))
+  expect cluster.nodes[node_on(0)].repair.missing.is_empty() and kept_of(cluster) == [1, 2]
+}
+
+test "a hole is restored as a hole, even if only the lost rack knew of the deletion" {
+  var cluster = converted()
+  cluster.delete(block_on(0))
+  if each(true, false) { run(edit cluster, 80, 100) }
+  lose_deleted(edit cluster, block_on(0))
+  run(edit cluster, 100, 200)
+  kept = cluster.nodes[node_on(0)].kept[block_on(0)]
+  expect kept.is_deleted and kept.bytes == "ant".bytes
+  expect cluster.nodes[node_on(3)].encoder.sealed[group_on(3)].seats.size == 2
+}
+
+test "a block that's deleted while its bytes are on their way leaves nothing behind" {
+  var cluster = each(triplicated(), converted())
+  cluster.lose_rack(0)
+  run_without(edit cluster, :fetched, 0, 60)
+  for block in cluster.live.keys() { cluster.delete(block) }
+  if each(true, false) { run_without(edit cluster, :fetched, 60, 100) }
+  run(edit cluster, 100, 200)
+  expect kept_of(cluster).is_empty() and spare_count(cluster) == 0 and groups_of(cluster).is_empty()
+}
+
+test "a hole is given up if its group goes while it's being rebuilt" {
+  var cluster = converted()
+  cluster.delete(block_on(0))
+  run(edit cluster, 80, 100)
+  lose_deleted(edit cluster, block_on(0))
+  run(edit cluster, 100, 140)
+  expect cluster.nodes[node_on(0)].repair.rebuilding.size == 1
+  for block in cluster.live.keys() { cluster.delete(block) }
+  run_without(edit cluster, :fetched, 140, 160)
+  run(edit cluster, 160, 180)
+  repair = cluster.nodes[node_on(0)].repair
+  expect kept_of(cluster).is_empty() and repair.missing.is_empty() and repair.rebuilding.is_empty()
 }
