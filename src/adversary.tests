@@ -7,7 +7,7 @@ import ./ids { BlockId, GroupId, NodeId }
 import ./messages { Message }
 import ./policy { Policy, round_ticks, term_ticks }
 import ./recovery { Outcomes }
-import ./scenes { expect_tidy, run }
+import ./scenes { expect_no_revival, expect_tidy, run }
 
 const step_count = 8000
 
@@ -126,6 +126,15 @@ fn Adversary.storm(edit self) {
   }
 }
 
+// The client repeats its deletions before the replacements first wake.
+fn Adversary.lose_rack(edit self) {
+  rack = @rng.below(@cluster.policy.racks)
+  @cluster.lose_rack(rack)
+  for block in @cluster.written.keys() {
+    if block.keeper.rack == rack and not @cluster.live.has(block) { @cluster.delete(block) }
+  }
+}
+
 // Returns the recoveries that it made.
 fn expect_safe(cluster: Cluster) -> Outcomes {
   var outcomes = Outcomes {}, breaches = Breaches {}
@@ -152,6 +161,53 @@ test "the rules hold after every step, and the work is done once the faults stop
   run(edit adversary.cluster, start, start + 12 * term_ticks)
   _ = expect_safe(adversary.cluster)
   expect_tidy(adversary.cluster, warm: [])
+}
+
+test "the rules hold at each step after a rack's loss, and it's repaired once the faults stop" (
+  seed: u32,
+) {
+  set_time_limit(120s)
+  var adversary = Adversary(seed)
+  for _ in 0..adversary.rng.below(step_count / 2) { adversary.step() }
+  adversary.lose_rack()
+
+  // The faults may stop early in the repair, or go on replaying old messages long after it.
+  for _ in 0..adversary.rng.below(each(step_count / 20, step_count / 2)) {
+    _ = expect_safe(adversary.cluster)
+    adversary.step()
+    _ = adversary.cluster.try_to_end_repair()
+    expect_no_revival(adversary.cluster)
+  }
+
+  if each(true, false) {
+    for packet in adversary.cluster.in_flight.keys() { adversary.cluster.drop(packet) }
+  }
+
+  start = adversary.now.round_up(term_ticks)
+  run(edit adversary.cluster, start, start + 16 * term_ticks)
+  expect not adversary.cluster.is_degraded or adversary.cluster.try_to_end_repair()
+  _ = expect_safe(adversary.cluster)
+  expect_no_revival(adversary.cluster)
+  expect_tidy(adversary.cluster, warm: [])
+}
+
+test "the adversary lets repairs rebuild blocks, and end while it's still at work" {
+  var ended = 0, rebuilds = 0
+  for seed in 0..10 {
+    var adversary = Adversary(u32(seed))
+    for _ in 0..step_count / 4 { adversary.step() }
+    adversary.lose_rack()
+    for _ in 0..step_count / 4 {
+      adversary.step()
+      if adversary.cluster.try_to_end_repair() { ended += 1 }
+    }
+
+    if adversary.cluster.in_flight.any((_, letter) => letter.message is :encoded(_, _)) {
+      rebuilds += 1
+    }
+  }
+
+  expect ended >= 8 and rebuilds >= 5
 }
 
 test "the adversary lets enough happen to test regrouping and tickets" {

@@ -5,6 +5,7 @@ import ./messages { Letter, Message }
 import ./node { Node, Nodes }
 import ./policy { Policy }
 import ./safety { Written, is_live, is_safe, is_true, step_is_safe, write_is_safe }
+import ./wholeness { is_repaired }
 
 // The number of a message that has been sent.
 pub type Packet = Int
@@ -93,6 +94,13 @@ pub fn Cluster.lose_rack(edit self, rack: Int) {
   @lost_rack = rack
   @is_degraded = true
   @written_before_loss = @written.size
+}
+
+// Ends the repair if the disks are whole again, and returns whether it did.
+pub fn Cluster.try_to_end_repair(edit self) -> Bool {
+  if not @is_degraded or not is_repaired(@nodes, @live, @lost_rack) { return false }
+  @is_degraded = false
+  true
 }
 
 // Says whether a loss that's still being repaired could explain why a keeper lacks its block.

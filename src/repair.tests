@@ -1,23 +1,7 @@
-import ./cluster { Cluster, Packet }
-import ./messages { Stage, stage_of }
+import ./cluster { Cluster }
 import ./samples { block_on, group_on, node_on }
-import ./scenes { converted, expect_tidy, groups_of, kept_of, run, small, spare_count, triplicated }
-
-// Runs the rounds from one time up to another, but leaves the messages of one kind on their way.
-fn run_without(edit cluster: Cluster, stage: Stage, from: Int, to: Int) {
-  for now in from..to by 20 {
-    for node in cluster.nodes.keys() { _ = cluster.wake(node, now) }
-    while first_except(cluster, stage) is some(packet) {
-      _ = cluster.deliver(packet, now)
-      cluster.drop(packet)
-    }
-  }
-}
-
-fn first_except(cluster: Cluster, stage: Stage) -> Packet? {
-  cluster.in_flight.keys()
-    .filter(packet => stage_of(cluster.in_flight[packet].message) != stage)
-    .min()
+import ./scenes {
+  converted, expect_tidy, groups_of, kept_of, run, run_without, small, spare_count, triplicated,
 }
 
 test "a group that lost its parity is replaced, without waiting for a full one" {

@@ -1,7 +1,8 @@
 // Small clusters for tests, and a faultless network to run them on.
 import ./audit { Census }
-import ./cluster { Cluster }
+import ./cluster { Cluster, Packet }
 import ./ids { BlockId }
+import ./messages { Stage, stage_of }
 import ./policy { Policy, round_ticks }
 import ./samples { node_on }
 
@@ -31,6 +32,23 @@ pub fn run_watched(edit cluster: Cluster, from: Int, to: Int, after_step: fn(Clu
 
 pub fn run(edit cluster: Cluster, from: Int, to: Int) {
   run_watched(edit cluster, from, to, _ => {})
+}
+
+// Runs the rounds from one time up to another, but leaves the messages of one kind on their way.
+pub fn run_without(edit cluster: Cluster, stage: Stage, from: Int, to: Int) {
+  for now in from..to by 20 {
+    for node in cluster.nodes.keys() { _ = cluster.wake(node, now) }
+    while first_except(cluster, stage) is some(packet) {
+      _ = cluster.deliver(packet, now)
+      cluster.drop(packet)
+    }
+  }
+}
+
+fn first_except(cluster: Cluster, stage: Stage) -> Packet? {
+  cluster.in_flight.keys()
+    .filter(packet => stage_of(cluster.in_flight[packet].message) != stage)
+    .min()
 }
 
 pub fn converted() -> Cluster {
@@ -66,6 +84,7 @@ pub fn expect_tidy(cluster: Cluster, warm: [BlockId]) {
   var members = 0
   for _, node in cluster.nodes {
     expect node.spares.all((block, _) => warm.has(block)) and node.encoder.retired.is_empty()
+    expect node.repair.missing.is_empty() and node.repair.lost_spares.is_empty()
     for _, sealed in node.encoder.sealed {
       width = sealed.group.members.size
       holes = sealed.group.members.count(member => not cluster.live.has(member.block))
@@ -81,4 +100,11 @@ pub fn expect_tidy(cluster: Cluster, warm: [BlockId]) {
   expect census.grouped_blocks == census.live_blocks - warm.size
   expect members == census.grouped_blocks + census.holes
   expect kept_of(cluster).size == census.live_blocks + census.holes
+}
+
+// No keeper takes a deleted block for a live one.
+pub fn expect_no_revival(cluster: Cluster) {
+  for _, node in cluster.nodes {
+    expect node.kept.all((block, kept) => kept.is_deleted != cluster.live.has(block))
+  }
 }
