@@ -22,6 +22,7 @@ pub type Client {
   workload: Workload,
   agenda: Map<Int, List<Action>> = Map(),  // by tick
   pub readonly hot: Set<BlockId> = Set(),
+  deleted: List<BlockId> = [],
 }
 
 pub fn Client.new(take rng: random.Rng, workload: Workload) -> Client {
@@ -38,6 +39,12 @@ pub fn Client.is_done(self) -> Bool { @agenda.is_empty() }
 
 fn Client.plan(edit self, tick: Int, action: Action) {
   @agenda.get_or_insert(tick, []).push(action)
+}
+
+// Deletes again what it has deleted from a rack, since the replacements can't know of that. These
+// are retried in every tick, so each node has heard them all by the time that it first wakes.
+pub fn Client.repeat_deletions(edit self, rack: Int, now: Int) {
+  for block in @deleted.filter(block => block.keeper.rack == rack) { @plan(now, :delete(block)) }
 }
 
 // Does this tick's work. What needs a node that's down is tried again in the next tick.
@@ -88,6 +95,7 @@ fn Client.try_write(edit self, edit cluster: Cluster, network: Network, now: Int
 fn Client.try_delete(edit self, edit cluster: Cluster, network: Network, block: BlockId) -> Bool {
   if not network.is_up(block.keeper) { return false }
   _ = @hot.swap_remove(block)
+  @deleted.push(block)
   cluster.delete(block)
   true
 }

@@ -108,6 +108,11 @@ pub fn Cluster.may_have_lost(self, block: BlockId) -> Bool {
   @is_degraded and block.keeper.rack == @lost_rack and block.number < @written_before_loss
 }
 
+// Says whether a block is looking for a group because the loss took its parity.
+pub fn Cluster.has_lost_cover(self, block: BlockId) -> Bool {
+  @is_degraded and @nodes.get(block.keeper)?.kept.get(block) is some(kept) and kept.has_lost_cover
+}
+
 // Starts a node's round, and returns what it sent.
 pub fn Cluster.wake(edit self, node: NodeId, now: Int) -> List<Packet> {
   messages = @nodes[node].wake(@policy, now)

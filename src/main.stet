@@ -65,6 +65,7 @@ spec fn has_passed(findings: Findings) -> Bool {
     and findings.breaches.shared_racks == 0
     and findings.breaches.missing_members == 0
     and findings.has_settled
+    and (findings.damage is none or findings.damage?.repaired_at is not none)
 }
 
 fn main() -> u8 {

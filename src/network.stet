@@ -18,7 +18,8 @@ pub data Tally { sent: Int = 0, lost: Int = 0, repeated: Int = 0, crashes: Int =
 
 pub data Traffic {
   by_stage: List<Tally> = List.filled(stage_count(false), Tally {}),
-  block_bytes: Int = 0,  // the bytes of blocks that keepers sent to encoders, lost or not
+  block_bytes: Int = 0,   // the bytes of blocks that keepers sent to encoders, lost or not
+  repair_bytes: Int = 0,  // those of blocks and parities that were sent for a repair instead
 }
 
 pub fn Traffic.new(has_loss: Bool) -> Traffic {
@@ -62,6 +63,9 @@ pub fn Network.stop_faults(edit self) {
   @crashes_due.clear()
 }
 
+// Keeps a node down until a tick, whenever it was to return from a crash.
+pub fn Network.take_down(edit self, node: NodeId, until: Int) { @restarts[node] = until }
+
 fn Network.happens(edit self, chance: Percent) -> Bool { @rng.below(100) < chance }
 
 fn Network.schedule(edit self, arrival: Arrival, now: Int) {
@@ -70,19 +74,42 @@ fn Network.schedule(edit self, arrival: Arrival, now: Int) {
   @arrivals.get_or_insert(tick, []).push(arrival)
 }
 
-spec fn block_bytes_in(message: Message?) -> Int {
-  if message is some(:pinned(_, some(bytes))) { bytes.size } else { 0 }
+spec fn block_bytes_in(cluster: Cluster, packet: Packet) -> Int {
+  match cluster.in_flight.get(packet)?.message {
+    some(:pinned(seat, some(bytes))) if not cluster.has_lost_cover(seat.block) => bytes.size
+    else => 0
+  }
+}
+
+spec fn repair_bytes_in(cluster: Cluster, packet: Packet) -> Int {
+  match cluster.in_flight.get(packet)?.message {
+    some(:pinned(seat, some(bytes))) if cluster.has_lost_cover(seat.block) => bytes.size
+    some(:fetched(_, bytes)) => bytes.size
+    some(:encoded(_, parcel)) => parcel.contents().parity.size
+    else => 0
+  }
 }
 
 pub fn Network.post(edit self, cluster: Cluster, packets: [Packet], now: Int) {
   claim @traffic.block_bytes
-    == old @traffic.block_bytes
-      + packets.sum(packet => block_bytes_in(cluster.in_flight.get(packet)?.message))
+    == old @traffic.block_bytes + packets.sum(packet => block_bytes_in(cluster, packet))
+  claim @traffic.repair_bytes
+    == old @traffic.repair_bytes + packets.sum(packet => repair_bytes_in(cluster, packet))
 
   for packet in packets {
     message = cluster.in_flight[packet].message
     @traffic.at(stage_of(message)).sent += 1
-    if message is :pinned(_, some(bytes)) { @traffic.block_bytes += bytes.size }
+    match message {
+      :pinned(seat, some(bytes)) => if cluster.has_lost_cover(seat.block) {
+        @traffic.repair_bytes += bytes.size
+      } else {
+        @traffic.block_bytes += bytes.size
+      }
+      :fetched(_, bytes) => @traffic.repair_bytes += bytes.size
+      :encoded(_, parcel) => @traffic.repair_bytes += parcel.contents().parity.size
+      else => {}
+    }
+
     @schedule(Arrival { packet }, now)
   }
 }

@@ -1,6 +1,6 @@
 import ./policy { round_ticks }
 import ./samples { is_share, node_on }
-import ./scenes { groups_of, small, spare_count, triplicated }
+import ./scenes { converted, groups_of, small, spare_count, triplicated }
 
 fn run(edit network: Network, edit cluster: Cluster, from: Int, to: Int) {
   for now in from..to {
@@ -156,4 +156,18 @@ test "crashes are aimed at a repair's messages only in a run with a loss" {
   for _ in 0..1000 { network.plan_crash() }
   expect network.crashes_due.size == if has_loss { Stage.all.size } else { 13 }
   expect network.crashes_due.has(:survey) == has_loss
+}
+
+test "a repair's bytes are counted on their own, with parities and with blocks that lost theirs" {
+  (cluster_before, rack, repair_bytes) = each(
+    (triplicated(), 0, 3 + 4),    // "ant", and the extra copy of "crow"
+    (converted(), 0, 6 + 6 + 4),  // the parity and the two companions
+    (converted(), 3, 3 + 6 + 4),  // all three members, for a new parity
+  )
+  var cluster = copy cluster_before, network = Network(random.new(1), Faults {}, has_loss: true)
+  cluster.lose_rack(rack)
+  for block in cluster.live.keys() { cluster.note_read(block, 200) }
+  run(edit network, edit cluster, 80, 200)
+  expect cluster.try_to_end_repair()
+  expect (network.traffic.repair_bytes, network.traffic.block_bytes) == (repair_bytes, 0)
 }

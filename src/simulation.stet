@@ -10,6 +10,11 @@ import ./safety { is_covered, record }
 
 const snapshot_count = 10
 
+// A rack that's lost for real. Racks are numbered from 0 here.
+pub data RackLoss { rack: Int, at: Size, replace_after: Size }
+
+pub fn RackLoss.replaced_at(self) -> Int { @at + @replace_after }
+
 pub data Scenario {
   seed: Int,
   policy: Policy,
@@ -17,9 +22,13 @@ pub data Scenario {
   faults: Faults,
   crashes: Size,
   drill_every: Positive,
+  rack_loss: RackLoss? = none,
 }
 
 pub data Snapshot { tick: Int, census: Census }
+
+// What a rack's loss did.
+pub data Damage { destroyed_bytes: Int, exposed_blocks: Int, repaired_at: Int? = none }
 
 pub data Findings {
   timeline: List<Snapshot> = [],  // The last is the end of the run.
@@ -27,6 +36,7 @@ pub data Findings {
   drills: Int = 0,
   recoveries: Outcomes = Outcomes {},
   breaches: Breaches = Breaches {},
+  damage: Damage? = none,
   has_settled: Bool = false,
 }
 
@@ -34,7 +44,13 @@ pub fn Findings.has_broken_rule(self) -> Bool {
   @recoveries.failed != 0 or @breaches != Breaches {}
 }
 
-pub fn Findings.is_sound(self) -> Bool { @has_settled and not @has_broken_rule() }
+pub fn Findings.is_unrepaired(self) -> Bool {
+  @damage is some(damage) and damage.repaired_at is none
+}
+
+pub fn Findings.is_sound(self) -> Bool {
+  @has_settled and not @has_broken_rule() and not @is_unrepaired()
+}
 
 fn Findings.drill(edit self, cluster: Cluster) {
   @drills += 1
@@ -48,7 +64,8 @@ fn Findings.take_snapshot(edit self, cluster: Cluster, tick: Int) {
 
 // By this time a block has had long enough to go cold, wait for a group, and wait for a second.
 fn Scenario.settling_deadline(self) -> Int {
-  @workload.ticks + @policy.cold_after + 2 * @policy.patience + 50 * term_ticks
+  last_upset = max(@workload.ticks, @rack_loss?.replaced_at() else 0)
+  last_upset + @policy.cold_after + 2 * @policy.patience + 50 * term_ticks
 }
 
 // A run that's under way.
@@ -72,7 +89,11 @@ fn Run.new(scenario: Scenario) -> Run {
     scenario,
     cluster: Cluster(scenario.policy),
     client: Client(random.stream(scenario.seed, 0), scenario.workload),
-    network: Network(random.stream(scenario.seed, 1), scenario.faults),
+    network: Network(
+      random.stream(scenario.seed, 1),
+      scenario.faults,
+      scenario.rack_loss is not none,
+    ),
     crashes_at,
     last_busy: ticks,
   }
@@ -91,6 +112,30 @@ fn Run.start_round(edit self) {
   }
 }
 
+fn Run.lose_rack(edit self, loss: RackLoss) {
+  stored = Census.of(@cluster).stored_bytes()
+  @cluster.lose_rack(loss.rack)
+  for node in @cluster.nodes.keys() {
+    if node.rack == loss.rack { @network.take_down(node, loss.replaced_at()) }
+  }
+
+  // No drill before this one can have found a block exposed.
+  @findings.drill(@cluster)
+  @findings.damage = Damage {
+    destroyed_bytes: stored - Census.of(@cluster).stored_bytes(),
+    exposed_blocks: @findings.recoveries.exposed,
+  }
+}
+
+// No repair can end before the rack is back, since only its replacements bring the news of the
+// loss.
+fn Run.watch_repair(edit self) {
+  if edit @findings.damage is some(damage) and @cluster.try_to_end_repair() {
+    damage.repaired_at = @now
+    @findings.drill(@cluster)
+  }
+}
+
 // An active parity covers every live block that the client has stopped reading.
 spec fn Run.has_grouped_unread_blocks(self) -> Bool {
   every block in @cluster.live {
@@ -100,7 +145,10 @@ spec fn Run.has_grouped_unread_blocks(self) -> Bool {
 }
 
 spec fn Run.is_done(self) -> Bool {
-  @network.is_idle() and @client.is_done() and @has_grouped_unread_blocks()
+  @network.is_idle()
+    and @client.is_done()
+    and not @cluster.is_degraded
+    and @has_grouped_unread_blocks()
 }
 
 fn Run.has_blocks_to_convert(self) -> Bool {
@@ -117,9 +165,15 @@ fn Run.tick(edit self) {
   ticks = @scenario.workload.ticks
   for _ in 0..(@crashes_at.get(@now) else 0) { @network.plan_crash() }
   if @now == ticks { @network.stop_faults() }
+  if @scenario.rack_loss is some(loss) {
+    if @now == loss.at { @lose_rack(loss) }
+    if @now == loss.replaced_at() { @client.repeat_deletions(loss.rack, @now) }
+  }
+
   @network.advance(edit @cluster, @now)
   @client.act(edit @cluster, @network, @now)
   if @now % round_ticks == 0 { @start_round() }
+  @watch_repair()
 
   @now += 1
   if @now % @scenario.drill_every == 0 { @findings.drill(@cluster) }
@@ -130,7 +184,7 @@ fn Run.tick(edit self) {
   // A node with anything left to do speaks at least once a term.
   if not (@network.is_idle() and @client.is_done()) { @last_busy = max(@last_busy, @now) }
   is_quiet = @now - @last_busy > term_ticks
-  @findings.has_settled = is_quiet and not @has_blocks_to_convert()
+  @findings.has_settled = is_quiet and not @cluster.is_degraded and not @has_blocks_to_convert()
 
   // Quiet nodes may just be waiting for blocks to go cold, and none can before this tick.
   if is_quiet and not @findings.has_settled { @now = max(@now, @scenario.policy.cold_after) }

@@ -1,8 +1,8 @@
-import ./ids { GroupId }
+import ./ids { BlockId, GroupId, NodeId }
 import ./messages { Stage }
 import ./network { Tally }
 import ./policy { HoleShare, Percent }
-import ./scenes { expect_tidy }
+import ./scenes { expect_no_revival, expect_tidy }
 
 const calm = Scenario {
   seed: 1,
@@ -46,6 +46,10 @@ test "a failed recovery, a breach or unfinished work makes the findings unsound"
   expect not Findings { ..sound, recoveries: Outcomes { failed: 1 } }.is_sound()
   expect not Findings { ..sound, breaches: Breaches { shared_racks: 1 } }.is_sound()
   expect not Findings { ..sound, breaches: Breaches { missing_members: 1 } }.is_sound()
+
+  damage = Damage { destroyed_bytes: 0, exposed_blocks: 5 }
+  expect not Findings { ..sound, damage }.is_sound()
+  expect Findings { ..sound, damage: Damage { ..damage, repaired_at: 9 } }.is_sound()
 }
 
 type Width = Int where 2 <= it <= 4
@@ -383,5 +387,143 @@ test "a row of progress would be true in any tick, and not just at the end" (dra
   while not run.is_over() {
     run.tick()
     expect_true_census(run.cluster)
+  }
+}
+
+// A loss that fits any drawn run, once it's scaled to that run's racks and ticks.
+data DrawnLoss { rack: u8, at: Percent, replace_after: DrawnTime }
+
+fn Draw.scenario_with(self, loss: DrawnLoss) -> Scenario {
+  scenario = @scenario()
+  rack_loss = RackLoss {
+    rack: Int(loss.rack) % scenario.policy.racks,
+    at: (@ticks - 1) * loss.at / 100,
+    replace_after: loss.replace_after,
+  }
+
+  Scenario { ..scenario, rack_loss }
+}
+
+test "with any options, a lost rack is repaired, nothing deleted returns, and the work is done" (
+  draw: Draw,
+  loss: DrawnLoss,
+) {
+  set_time_limit(120s)
+  var run = Run(draw.scenario_with(loss))
+  while not run.is_over() {
+    run.tick()
+    expect_no_revival(run.cluster)
+  }
+
+  run.finish()
+  expect run.findings.is_sound() and run.findings.damage is not none
+  expect_tidy(run.cluster, run.client.hot.keys())
+
+  census = Census.of(run.cluster)
+  unharmed = final_census(draw.scenario())
+  expect (census.live_bytes, census.spare_bytes) == (unharmed.live_bytes, unharmed.spare_bytes)
+}
+
+fn bytes_on(cluster: Cluster, rack: Int) -> Int {
+  cluster.nodes.values().filter(node => node.encoder.node.rack == rack).sum(node => {
+    node.kept.values().sum(kept => kept.bytes.size)
+      + node.spares.values().sum(bytes => bytes.size)
+      + node.encoder.sealed.values().sum(sealed => sealed.group.parity.size)
+  })
+}
+
+test "a loss destroys what its rack had as the tick began, and keeps it down for just that long" (
+  draw: Draw,
+  drawn: DrawnLoss,
+) {
+  set_time_limit(120s)
+  var run = Run(draw.scenario_with(drawn))
+  loss = run.scenario.rack_loss else panic("it has a loss")
+  while run.now < loss.at { run.tick() }
+  expect run.findings.damage is none
+  held = bytes_on(run.cluster, loss.rack)
+
+  while run.now < loss.replaced_at() {
+    run.tick()
+    expect bytes_on(run.cluster, loss.rack) == 0 and run.findings.is_unrepaired()
+    expect run.network.traffic.at(:survey).sent == 0
+    for slot in 0..run.scenario.policy.nodes_per_rack {
+      expect run.network.restarts.get(NodeId { rack: loss.rack, slot }) == loss.replaced_at()
+    }
+  }
+
+  run.tick()
+  expect run.findings.damage?.destroyed_bytes == held
+}
+
+const calm_loss = Scenario { ..calm, rack_loss: RackLoss { rack: 1, at: 330, replace_after: 30 } }
+
+// This goes by the disks alone, as the ticket words it.
+fn looks_whole(cluster: Cluster) -> Bool {
+  var homes = Map<BlockId, Set<Int>>(), grouped = Set<BlockId>()
+  for id, node in cluster.nodes {
+    for block in node.kept.keys() + node.spares.keys() {
+      homes.get_or_insert(block, Set()).add(id.rack)
+    }
+
+    for _, sealed in node.encoder.sealed {
+      grouped.extend(sealed.group.members.map(member => member.block))
+    }
+  }
+
+  grouped.all(block => cluster.nodes[block.keeper].kept.has(block))
+    and cluster.live.all(block => grouped.has(block) or homes.get(block)?.size == 3)
+}
+
+test "a repair ends as soon as the disks are whole and their keepers know, and stays ended" (
+  seed: Int,
+) {
+  workload = Workload { ..calm.workload, hot: 30, deleted: 30, ticks: 1000 }
+  var run = Run(Scenario { ..calm_loss, seed, workload }), last_broken = 360
+  while not run.is_over() {
+    run.tick()
+    if not looks_whole(run.cluster) { last_broken = max(last_broken, run.now) }
+  }
+
+  // In a calm run, a message takes 3 ticks at most.
+  expect run.findings.damage?.repaired_at is some(tick) and last_broken <= tick <= last_broken + 3
+}
+
+test "there's an extra drill at the loss and at the repair's end, and the first says what's exposed" {
+  findings = Scenario { ..calm_loss, drill_every: 1_000_000 }.run()
+  exposed = findings.recoveries.exposed
+  expect findings.drills == 3 and findings.damage?.exposed_blocks == exposed and 0 < exposed <= 60
+
+  drilled = Scenario { ..calm_loss, drill_every: 1 }.run()
+  expect drilled.damage == findings.damage and drilled.recoveries.exposed > 30 * exposed
+  expect drilled.drills == drilled.timeline[drilled.timeline.size - 1].tick + 2
+}
+
+test "a repair that never ends fails the run at its deadline" {
+  var run = Run(Scenario { ..calm_loss, workload: Workload { ..calm.workload, hot: 100 } })
+  while not run.is_over() {
+    if run.now > 330 {
+      run.network = Network(random.new(1), Faults { loss: 100 }, has_loss: true)
+    }
+
+    run.tick()
+  }
+
+  expect run.findings.is_unrepaired() and not run.findings.has_settled
+}
+
+test "a repair's messages meet every fault, and crashes strike at each of their stages" {
+  traffic = Scenario {
+    ..calm_loss,
+    workload: Workload { ..calm.workload, blocks: 600, ticks: 4000 },
+    faults: Faults { loss: 30, repeat: 30 },
+    crashes: 200,  // enough that some are aimed at each kind of message before the loss
+    drill_every: 1000,
+    rack_loss: RackLoss { rack: 1, at: 2500, replace_after: 30 },
+  }.run().traffic
+
+  for stage in [Stage.survey, :inventory, :fetch, :fetched, :rebuild, :encoded] {
+    tally = traffic.at(stage)
+    expect tally.lost > 0 and tally.repeated > 0 and tally.crashes > 0
   }
 }
