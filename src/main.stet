@@ -5,11 +5,13 @@ import ./client { Workload }
 import ./network { Faults }
 import ./policy { HoleShare, Percent, Policy }
 import ./report
-import ./simulation { Findings, Scenario }
+import ./simulation { Findings, RackLoss, Scenario }
 
 // The upper limit only keeps sums and products of the options from overflowing.
 type Count = Int where 0 <= it <= 1_000_000_000
 type NonZero = Int where 1 <= it <= 1_000_000_000
+
+const usual_replace_after = 100
 
 // Simulates storage nodes that turn cold triplicated blocks into parity groups.
 data Options {
@@ -30,11 +32,28 @@ data Options {
   late: Percent = 2,           // percentage of messages that are held up
   crashes: Count = 60,         // node crashes to attempt
   drill_every: NonZero = 50,   // ticks between test recoveries
+  lose_rack: NonZero?,         // a rack to lose for real, up to --racks
+  lose_at: Count?,             // the tick when it's lost, below --ticks
+  replace_after: Count?,       // ticks until it returns empty (100 by default)
 }
   where racks >= 3, "--racks must be at least 3, for three copies",
-    width < racks, "--width must be below --racks, since the parity needs a rack too"
+    width < racks, "--width must be below --racks, since the parity needs a rack too",
+    lose_rack is none or lose_at is not none, "--lose-rack needs --lose-at",
+    lose_at is none or lose_rack is not none, "--lose-at needs --lose-rack",
+    replace_after is none or lose_rack is not none,
+    "--replace-after needs --lose-rack and --lose-at",
+    (lose_rack else 1) <= racks, "--lose-rack must be from 1 to --racks",
+    (lose_at else 0) < ticks, "--lose-at must be below --ticks"
 
 Options is cli.Cli
+
+fn Options.rack_loss(self) -> RackLoss? {
+  RackLoss {
+    rack: (try @lose_rack) - 1,
+    at: try @lose_at,
+    replace_after: @replace_after else usual_replace_after,
+  }
+}
 
 fn Options.scenario(self) -> Scenario {
   Scenario {
@@ -57,6 +76,7 @@ fn Options.scenario(self) -> Scenario {
     faults: Faults { loss: @loss, repeat: @repeat, late: @late },
     crashes: @crashes,
     drill_every: @drill_every,
+    rack_loss: @rack_loss(),
   }
 }
 

@@ -63,6 +63,15 @@ test "options that can't work are refused" with scenarios {
     ("--regroup-at 0", "must be from 1 to 100"),
     ("--drill-every 0", "--drill-every"),
     ("--blocks -1", "--blocks"),
+    ("--lose-rack 9 --lose-at 100", "--lose-rack must be"),
+    ("--lose-rack 0 --lose-at 100", "--lose-rack"),
+    ("--lose-rack 8 --lose-at 2000", "--lose-at must be"),
+    ("--lose-rack 8 --lose-at -1", "--lose-at"),
+    ("--lose-rack 1 --replace-after 50", "needs --lose-at"),
+    ("--lose-at 1", "needs --lose-rack"),
+    ("--replace-after 100", "--replace-after needs --lose-rack and --lose-at"),
+    ("--lose-rack 1 --lose-at 1 --replace-after -1", "--replace-after"),
+    ("--lose-rack 1 --lose-at 1 --replace-after 1000000001", "--replace-after"),
   )
   with_tool(() => {
     result = run_command(arguments)
@@ -76,5 +85,140 @@ test "a report that can't be written fails the command" with scenarios {
     process = start_command(small_run)
     process.close_output()
     expect process.wait_for_exit(1m) == 3
+  })
+}
+
+test "a run with no loss prints what it did before a rack could be lost" with scenarios {
+  arguments = "--racks 4 --nodes 2 --width 3 --blocks 40 --block-size 16 --ticks 600 --crashes 20"
+  with_tool(() => {
+    expect run_command(arguments).stdout == """
+      4 racks of 2 nodes, groups of 3 + 1 parity, seed 1
+      Until tick 600, messages are lost (5%), repeated (2%) and late (2%)
+
+      Progress
+        tick  live  grouped  groups  holes  stored per live byte
+          60     7        0       0      0  3.00 ##############################
+         120    16        0       0      0  3.00 ##############################
+         180    24        0       0      0  3.09 ###############################
+         240    30        0       0      0  3.04 ##############################
+         300    38        0       0      0  3.00 ##############################
+         360    35        0       0      0  3.25 ################################
+         420    32        0       0      0  3.34 #################################
+         480    32        0       0      0  3.10 ###############################
+         540    31        3       1      0  2.96 ##############################
+         600    29       15       6      1  2.47 #########################
+         790    28       25      13      1  1.71 #################
+
+      Space at the end, in bytes
+        live data                  403  28 blocks
+        extra copies                70  3 blocks not in a group
+        parity                     201  13 groups, 8 narrow
+        deleted but kept            16  1 hole
+        stored                     690
+        three copies would take  1,209
+        saved                      519  42.9%
+
+      Traffic
+        message    sent  lost  repeated  crashes  meaning
+        offer       120    33         1        0  a block wants a group
+        appoint      25     7         0        2  the matchmaker picks an encoder
+        pin          51    17         0        3  the encoder asks for a block
+        pinned       73    13         0        2  the keeper agrees, or asks for news
+        refused       0     0         0        0  the keeper declines
+        sealed       28     0         0        1  the parity is on disk
+        discard     103    22         0        2  an extra copy may go
+        discarded    80     2         2        0  it has gone
+        sparse        0     0         0        0  a group has too many holes
+        leave         1     0         0        0  a block gives up its seat
+        left          1     0         0        0  the encoder notes the hole
+        gone          8     1         0        1  a group has no parity any more
+        unpinned      7     0         0        0  the keeper has heard that
+        all         497    95         3       11
+        Block bytes sent between racks to make parity: 111
+
+      Test recoveries: 16 drills, losing each rack in turn
+        read from a surviving keeper           1,320
+        recovered from an extra copy             333
+        rebuilt from parity                      107
+        lost or wrong                              0
+        groups with two members on a rack          0
+        members missing from an active parity      0
+
+      OK: every live block came back byte for byte in every drill.
+
+      """
+  })
+}
+
+// Returns the report of a run that has to pass.
+fn report_of(arguments: Str) -> Text {
+  result = run_command(arguments)
+  expect result.exit_code == 0 and result.stderr == ""
+  result.stdout
+}
+
+// The first number in the row with this label.
+fn figure(printed: Str, label: Str) -> Int {
+  row = printed.lines().filter_map(line => line.strip_prefix("  {label}  ")).last()
+    else panic("no such row")
+  row.trim().cut(' ').0.replace(",", "").to_int() else panic("not a number")
+}
+
+// Bytes destroyed, blocks exposed, and bytes sent for repair.
+fn price(printed: Str) -> List<Int> {
+  labels = ["bytes destroyed", "blocks exposed by the loss", "block bytes sent for repair"]
+  labels.map(label => figure(printed, label))
+}
+
+fn calm_report(seed: Int, rack: Int, arguments: Str) -> Text {
+  printed = report_of(
+    "--racks 3 --nodes 1 --block-size 1 --delete 0 --loss 0 --repeat 0 --late 0 --crashes 0"
+      + " --lose-at 1500 --seed {seed} --lose-rack {rack} {arguments}"
+  )
+  expect printed.contains("\n\nRack {rack} was lost at tick 1,500 and replaced at tick 1,600\n")
+  expect printed.lines()
+    .filter(line => line.starts_with("Rack") or line.starts_with("Test"))[0]
+    .starts_with("Rack")
+  expect 1600 <= figure(printed, "repair ended at tick") < 2000
+  printed
+}
+
+test "hot blocks get their three copies back, and each byte is sent once" with scenarios {
+  seed = each(1..=5)
+  with_tool(() => {
+    printed = calm_report(seed, 1, "--width 2 --blocks 100 --hot 100")
+    expect price(printed) == [100, 0, 100]
+    expect figure(printed, "stored") == 300 and printed.contains("0 groups, 0 narrow")
+    expect figure(printed, "fetched") == 100 and figure(printed, "encoded") == 0
+  })
+}
+
+test "a block in a group of one is exposed by the loss of either of its racks" with scenarios {
+  seed = each(1..=5)
+  with_tool(() => {
+    reports = [1, 2, 3].map(rack => calm_report(seed, rack, "--width 2 --blocks 1 --hot 0"))
+    expect reports.map(printed => price(printed)).sorted() == [[0, 0, 0], [1, 1, 1], [1, 1, 1]]
+    expect reports.all(printed => figure(printed, "stored") == 2)
+  })
+}
+
+test "a loss in a storm leaves nothing behind once all is deleted" with scenarios {
+  set_time_limit(120s)
+  arguments = "--blocks 300 --delete 100 --loss 40 --late 30 --crashes 500 --drill-every 1"
+    + " --lose-rack 8 --lose-at 1200 --replace-after 0 --seed {each(1, 2)}"
+  with_tool(() => expect figure(report_of(arguments), "stored") == 0)
+}
+
+test "a run waits for a rack that's replaced long after the faults stop" with scenarios {
+  set_time_limit(120s)
+  with_tool(() => {
+    printed = report_of("--lose-rack 3 --lose-at 700 --replace-after 5000")
+    expect printed.contains("Rack 3 was lost at tick 700 and replaced at tick 5,700\n")
+    expect figure(printed, "repair ended at tick") >= 5700
+
+    unharmed = report_of("")
+    for row in ["live data", "extra copies"] {
+      expect figure(printed, row) == figure(unharmed, row)
+    }
   })
 }

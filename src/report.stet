@@ -2,7 +2,7 @@
 import unicode
 import ./audit { Census }
 import ./network { Traffic }
-import ./simulation { Findings, Scenario, Snapshot }
+import ./simulation { Damage, Findings, RackLoss, Scenario, Snapshot }
 
 // The length of a bar that stands for one copy of every live block.
 const bar_per_copy = 10
@@ -87,6 +87,18 @@ fn traffic_table(traffic: Traffic) -> Text {
     + "  Block bytes sent between racks to make parity: {traffic.block_bytes.with_commas()}\n"
 }
 
+fn repair(loss: RackLoss, damage: Damage, traffic: Traffic) -> Text {
+  rows: List<List<Text>> = [
+    ["bytes destroyed", damage.destroyed_bytes.with_commas()],
+    ["blocks exposed by the loss", damage.exposed_blocks.with_commas()],
+    ["block bytes sent for repair", traffic.repair_bytes.with_commas()],
+    ["repair ended at tick", damage.repaired_at?.with_commas() else "never"],
+  ]
+  "Rack {loss.rack + 1} was lost at tick {loss.at.with_commas()}"
+    + " and replaced at tick {loss.replaced_at().with_commas()}\n"
+    + indented_table(rows, [:left, :right])
+}
+
 fn recoveries(findings: Findings) -> Text {
   rows: List<List<Text>> = [
     ["read from a surviving keeper", findings.recoveries.intact.with_commas()],
@@ -107,6 +119,7 @@ fn verdict(findings: Findings) -> Text {
 
   var text = ""
   if findings.has_broken_rule() { text.add("FAILED: a drill found a rule broken.\n") }
+  if findings.is_unrepaired() { text.add("FAILED: the lost rack's repair never ended.\n") }
   if not findings.has_settled {
     text.add("FAILED: the nodes didn't finish after the faults stopped.\n")
   }
@@ -116,13 +129,16 @@ fn verdict(findings: Findings) -> Text {
 
 pub fn render(scenario: Scenario, findings: Findings) -> Text {
   end = findings.timeline.last() else panic("a run ends with a snapshot")
-  sections: List<Text> = [
+  var sections: List<Text> = [
     heading(scenario),
     timeline(findings.timeline),
     space(end.census),
     traffic_table(findings.traffic),
-    recoveries(findings),
-    verdict(findings),
   ]
+  if scenario.rack_loss is some(loss) and findings.damage is some(damage) {
+    sections.push(repair(loss, damage, findings.traffic))
+  }
+
+  sections.append([recoveries(findings), verdict(findings)])
   sections.join("\n")
 }
