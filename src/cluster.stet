@@ -3,8 +3,12 @@
 import ./ids { BlockId, NodeId }
 import ./messages { Letter, Message }
 import ./node { Node, Nodes }
+import ./parity { Written }
 import ./policy { Policy }
-import ./safety { Written, is_live, is_safe, is_true, step_is_safe, write_is_safe }
+import ./safety {
+  are_all_informed, are_parities_whole, is_buried, is_harmless, is_looked_after, is_rack_replaced,
+  is_safe, is_true, is_uninformed, loss_is_safe, step_is_safe, write_is_safe,
+}
 import ./wholeness { is_repaired }
 
 // The number of a message that has been sent.
@@ -23,9 +27,14 @@ pub type Cluster {
   pub readonly is_degraded: Bool = false,  // from the loss until its repair has ended
   written_before_loss: Int = 0,
 }
-  claim is_safe(@nodes, @written)
-  claim every _, letter in @in_flight { is_true(@nodes, @written, letter.message) }
-  claim every block in @live { is_live(@nodes, block) }
+  claim is_safe(@nodes, @written, @lost_rack)
+  claim every _, letter in @in_flight { is_harmless(@nodes, @written, @lost_rack, letter) }
+  claim every block in @live { is_looked_after(@nodes, @is_degraded, block) }
+  claim if @is_degraded {
+    @lost_rack is not none
+  } else {
+    are_all_informed(@nodes, @lost_rack) and are_parities_whole(@nodes)
+  }
   claim every block, _ in @written { block.number < @written.size }
   // What was written never changes, and a block is live until the client deletes it.
   claim every method {
@@ -34,11 +43,19 @@ pub type Cluster {
   claim every method except [delete] {
     every block in old @live { @live.has(block) }
   }
+  // A deletion holds for good, unless the keeper's rack is lost. Then it has to be repeated.
+  claim every method except [lose_rack] {
+    every block, _ in old @written {
+      if is_buried(old @nodes, block) { is_buried(@nodes, block) }
+    }
+  }
 
 pub fn Cluster.new(policy: Policy) -> Cluster {
   var nodes = Map<NodeId, Node>()
   for position in 0..policy.node_count() {
-    invariant every id, node in nodes { node.encoder.node == id and node.is_empty() }
+    invariant every id, node in nodes {
+      node.encoder.node == id and node.is_empty() and node.lost_rack is none
+    }
 
     id = policy.node_at(position)
     nodes[id] = Node(id)
@@ -60,36 +77,50 @@ pub fn Cluster.write(edit self, nodes: [NodeId; 3], bytes: [u8], now: Int) -> Bl
   @nodes[nodes[0]].keep(block, bytes, [nodes[1], nodes[2]], now)
   @nodes[nodes[1]].hold_spare(block, bytes)
   @nodes[nodes[2]].hold_spare(block, bytes)
-  proof write_is_safe(old @nodes, @nodes, old @written, @written, block)
+  proof write_is_safe(old @nodes, @nodes, old @written, @written, @lost_rack, block)
   block
 }
 
 pub fn Cluster.note_read(edit self, block: BlockId, now: Int) {
   @nodes[block.keeper].note_read(block, now)
-  proof step_is_safe(old @nodes, @nodes, @written, block.keeper, :other)
+  proof step_is_safe(old @nodes, @nodes, @written, @lost_rack, block.keeper, :other)
 }
 
 pub fn Cluster.delete(edit self, block: BlockId) {
   claim every other in old @live { @live.has(other) == (other != block) }
+  claim is_buried(@nodes, block)
 
   _ = @live.swap_remove(block)
   @nodes[block.keeper].delete(block)
-  proof step_is_safe(old @nodes, @nodes, @written, block.keeper, :deleted(block))
+  proof step_is_safe(old @nodes, @nodes, @written, @lost_rack, block.keeper, :deleted(block))
 }
 
 pub fn Cluster.crash(edit self, node: NodeId) {
   @nodes[node].crash()
-  proof step_is_safe(old @nodes, @nodes, @written, node, :other)
+  proof step_is_safe(old @nodes, @nodes, @written, @lost_rack, node, :other)
 }
 
-// Puts an empty replacement in place of each of a rack's. The messages on their way are left alone.
+fn replace_rack(edit nodes: Nodes, rack: Int) {
+  claim is_rack_replaced(old nodes, nodes, rack)
+
+  others = Set.of(nodes.keys().filter(id => id.rack != rack))
+  prove every id, _ in nodes { id.rack == rack or others.has(id) }
+  for id, edit node in nodes {
+    if id.rack == rack { node = node.replacement(others) }
+  }
+}
+
+// Puts an empty replacement in place of each of a rack's nodes. The messages on their way are left
+// alone.
 pub fn Cluster.lose_rack(edit self, rack: Int) {
   require @lost_rack is none
 
-  others = Set.of(@nodes.keys().filter(id => id.rack != rack))
-  for id in @nodes.keys() {
-    if id.rack == rack { @nodes[id] = Node.replacement(id, others) }
+  claim every block: BlockId {
+    if block.keeper.rack != rack and is_buried(old @nodes, block) { is_buried(@nodes, block) }
   }
+
+  replace_rack(edit @nodes, rack)
+  proof loss_is_safe(old @nodes, @nodes, @written, rack)
 
   @lost_rack = rack
   @is_degraded = true
@@ -116,7 +147,7 @@ pub fn Cluster.has_lost_cover(self, block: BlockId) -> Bool {
 // Starts a node's round, and returns what it sent.
 pub fn Cluster.wake(edit self, node: NodeId, now: Int) -> List<Packet> {
   messages = @nodes[node].wake(@policy, now)
-  proof step_is_safe(old @nodes, @nodes, @written, node, :other)
+  proof step_is_safe(old @nodes, @nodes, @written, @lost_rack, node, :other)
   @send(node, messages)
 }
 
@@ -125,16 +156,33 @@ pub fn Cluster.wake(edit self, node: NodeId, now: Int) -> List<Packet> {
 pub fn Cluster.deliver(edit self, packet: Packet, now: Int) -> List<Packet> {
   letter = @in_flight[packet]
   node = letter.message.recipient()
-  if not @nodes[node].admit(letter.lost_rack) { return [] }
+  if not @admit(node, letter.lost_rack) { return [] }
+  spec admitted = @nodes
   replies = @nodes[node].receive(letter.message, @policy, now)
-  proof step_is_safe(old @nodes, @nodes, @written, node, :received(letter.message))
+  proof step_is_safe(admitted, @nodes, @written, @lost_rack, node, :received(letter.message))
   @send(node, replies)
+}
+
+fn Cluster.admit(edit self, node: NodeId, lost_rack: Int?) -> Bool {
+  proved require lost_rack is none or lost_rack == @lost_rack
+  claim @nodes.has(node) and result == (@nodes[node].lost_rack == lost_rack)
+  claim identical(self, Cluster { ..old self, nodes: @nodes })
+
+  is_admitted = @nodes[node].admit(lost_rack)
+  proof if (old @nodes)[node].lost_rack is none and lost_rack is some(rack) {
+    step_is_safe(old @nodes, @nodes, @written, @lost_rack, node, :heard_of_loss(rack))
+  }
+
+  is_admitted
 }
 
 pub fn Cluster.drop(edit self, packet: Packet) { _ = @in_flight.swap_remove(packet) }
 
 fn Cluster.send(edit self, sender: NodeId, take messages: List<Message>) -> List<Packet> {
-  proved require every message in messages { is_true(@nodes, @written, message) }
+  proved require every message in messages {
+    message.is_faithful(@written)
+      and is_true(@nodes, @lost_rack, message, is_uninformed(@nodes, @lost_rack, sender))
+  }
 
   lost_rack = @nodes[sender].lost_rack
   var packets = List<Packet>()

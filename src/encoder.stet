@@ -1,7 +1,7 @@
 // The rules that a node follows for the groups that it has been appointed to encode. The encoder
 // alone decides whether a group is sealed or gone, and it never takes back "gone".
 import ./ids { BlockId, GroupId, NodeId, Seat }
-import ./messages { Cause, Message, Place }
+import ./messages { Cause, Message, Place, has_place }
 import ./parity { Group }
 import ./policy { Policy, is_start_of_term, round_ticks }
 
@@ -230,20 +230,47 @@ pub fn Encoder.on_unpinned(edit self, id: GroupId, block: BlockId) {
 }
 
 fn Sealed.places_of(self, keeper: NodeId) -> List<Place> {
+  claim every member in @group.members {
+    member.block.keeper != keeper or has_place(result, member.block, @group.id)
+  }
+
   @group.members.filter(member => member.block.keeper == keeper).map(member => {
     seat = @seats.first_where(seat => seat.block == member.block)
     Place { block: member.block, group: @group.id, ticket: seat?.ticket }
   })
 }
 
+// These are all the groups that depend on a keeper's blocks.
+pub spec fn Encoder.is_listed_in(self, places: [Place], keeper: NodeId) -> Bool {
+  every id: GroupId {
+    every block: BlockId {
+      every bytes: List<u8> {
+        if block.keeper == keeper and @depends_on(id, block, bytes) { has_place(places, block, id) }
+      }
+    }
+  }
+}
+
 // Tells a replacement which parities depend on its blocks. A group that's still gathering with one
 // of them is given up, so the answer stays complete.
 pub fn Encoder.on_survey(edit self, asker: NodeId) -> List<Place> {
+  claim @may_follow(old self, :other, Map())
+  claim @is_listed_in(result, asker)
+
   @gathering.retain((_, gathering) => {
     gathering.group.members.all(member => member.block.keeper != asker)
   })
 
   var places = List<Place>()
-  for _, sealed in @sealed { places.append(sealed.places_of(asker)) }
+  for _, sealed in @sealed {
+    invariant every id, done in @sealed {
+      _rest.has(id) or every member in done.group.members {
+        member.block.keeper != asker or has_place(places, member.block, id)
+      }
+    }
+
+    places.append(sealed.places_of(asker))
+  }
+
   places
 }

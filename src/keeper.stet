@@ -31,6 +31,7 @@ pub type Kept {
     seat.block == @block and seat.ticket <= @last_ticket and @joining != seat and @cover != seat
   }
   claim if @is_deleted { @joining is none and @cover is none }
+  claim if @has_lost_cover { @cover is none }
 
 pub fn Kept.needs_spares(self) -> Bool {
   not @is_deleted and @cover is none and not @has_lost_cover
@@ -61,12 +62,12 @@ pub spec fn Kept.may_follow(self, earlier: Kept, cause: Cause) -> Bool {
     and (@spares == earlier.spares
       or (cause is :received(:discarded(_, block)) and block == @block))
     and (earlier.needs_spares() or not @needs_spares())
+    and (earlier.has_lost_cover or not @has_lost_cover or cause is :heard_of_loss(_))
+    and (@is_deleted or not earlier.is_deleted)
     and (@cover is none
       or @cover == earlier.cover
       or (cause is :received(:sealed(seat)) and earlier.joining == seat and @cover == seat))
-    and every pin in earlier.pins {
-      @pins.has(pin) or (cause is :received(:gone(group, _)) and group == pin)
-    }
+    and every pin in earlier.pins { @pins.has(pin) or cause.ends(pin) }
     and every seat: Seat {
       if earlier.has_given_up(seat) { @has_given_up(seat) }
     }
@@ -85,6 +86,9 @@ pub fn Kept.restored(
   places: [Place],
   now: Int,
 ) -> Kept {
+  claim result.block == block and result.bytes == bytes and not result.is_deleted
+  claim every place in places { result.pins.has(place.group) }
+
   seats = places.filter_map(place => Seat { group: place.group, block, ticket: try place.ticket })
   cover = seats.max_by(seat => seat.ticket)
   Kept {
@@ -218,6 +222,8 @@ pub fn Kept.on_gone(edit self, group: GroupId) {
 
 // The groups that were encoded on a lost rack are gone, and no encoder is left to say so.
 pub fn Kept.on_rack_lost(edit self, rack: Int) {
+  claim @may_follow(old self, :heard_of_loss(rack))
+
   @pins.retain(pin => pin.encoder.rack != rack)
   @leaving.retain(seat => seat.group.encoder.rack != rack)
   if @joining is some(seat) and seat.group.encoder.rack == rack { @joining = none }

@@ -1,12 +1,16 @@
 // All that nodes say to each other. Any message may be lost, repeated, or delayed without limit.
 import ./ids { BlockId, GroupId, NodeId, Seat }
-import ./parity { Parcel }
+import ./parity { Parcel, Written }
 
 // A block that wants a group. `spares` are the nodes that have its extra copies.
 pub data Offer { block: BlockId, spares: List<NodeId>, is_overdue: Bool }
 
 // A block's place in a sealed group. It has no seat if it has left.
 pub data Place { block: BlockId, group: GroupId, ticket: Int? }
+
+pub spec fn has_place(places: [Place], block: BlockId, group: GroupId) -> Bool {
+  any place in places { place.block == block and place.group == group }
+}
 
 // What one node has to tell a replacement about the node that it replaces.
 pub data Inventory {
@@ -56,8 +60,42 @@ pub fn Message.recipient(self) -> NodeId {
   }
 }
 
+// Any bytes in the message are those that were written.
+pub spec fn Message.is_faithful(self, written: Written) -> Bool {
+  match self {
+    :pinned(seat, sent) =>
+      written.has(seat.block) and (sent is none or sent == written.get(seat.block))
+    :fetched(errand, bytes) => written.get(errand.block) == bytes
+    :encoded(_, parcel) => parcel.contents().is_faithful(written)
+    :inventory(_, inventory) => every block in inventory.copies { written.has(block) }
+    :sealed(seat) | :leave(seat) => written.has(seat.block)
+    :discard(_, block) | :discarded(_, block) => written.has(block)
+    else => true
+  }
+}
+
 // Why a node took a step. `other` stands for any cause that entitles it to nothing special.
-pub spec type Cause = received(Message) | deleted(BlockId) | other
+pub spec type Cause = received(Message) | deleted(BlockId) | heard_of_loss(rack: Int) | other
+
+// What a node may take as a reason to stop keeping its blocks for a group.
+pub spec fn Cause.ends(self, group: GroupId) -> Bool {
+  match self {
+    :received(:gone(gone, _)) => gone == group
+    :heard_of_loss(rack) => rack == group.encoder.rack
+    else => false
+  }
+}
+
+// The group's encoder has answered a survey, and didn't list the block in it.
+pub spec fn Cause.leaves_out(self, block: BlockId, group: GroupId) -> Bool {
+  self is :received(:inventory(_, inventory))
+    and inventory.sender == group.encoder
+    and not has_place(inventory.places, block, group)
+}
+
+pub spec fn Cause.is_faithful(self, written: Written) -> Bool {
+  if self is :received(message) { message.is_faithful(written) } else { true }
+}
 
 // The kinds of message, in the order that a block meets them. Those of a repair come last.
 pub table Stage | meaning: Str {

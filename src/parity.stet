@@ -64,6 +64,13 @@ pub fn Group.uses_rack(self, rack: Int) -> Bool {
   @id.encoder.rack == rack or @members.any(member => member.block.keeper.rack == rack)
 }
 
+// What the client wrote in each block.
+pub type Written = Map<BlockId, List<u8>>
+
+pub spec fn Group.is_faithful(self, written: Written) -> Bool {
+  every member in @members { written.get(member.block) == member.bytes }
+}
+
 // Adds a block to the parity. Returns false, and changes nothing, if the group uses its rack
 // already.
 pub fn Group.add(edit self, block: BlockId, bytes: [u8]) -> Bool {
@@ -86,6 +93,8 @@ pub fn Group.rebuild(self, block: BlockId, companions: Map<BlockId, List<u8>>) -
       if member.block == block { result == member.bytes }
     }
   }
+
+  claim result is none or @has(block)
 
   lost = try @members.find_where(member => member.block == block)
   var bytes = copy @parity

@@ -35,18 +35,22 @@ test "a keeper that believed a seal from the lost rack finds another group" {
 }
 
 test "a replacement asks only the nodes that haven't answered, and takes one answer from each" {
-  var repair = Repair(Set.of([node_on(1), node_on(2)]))
+  var repair = Repair.after_loss(
+    node_on(0),
+    Set.of([node_on(1), node_on(2)]),
+    proof_only(SpecMap<BlockId, Kept>()),
+  )
   for _ in 0..2 {
     repair.on_inventory(Inventory { sender: node_on(1), copies: [block_on(0)] }, Map(), Map())
   }
 
-  expect repair.wake(node_on(0), 0) == [:survey(node_on(0), node_on(2))]
+  expect repair.wake(0) == [:survey(node_on(0), node_on(2))]
   repair.on_inventory(Inventory { sender: node_on(2), copies: [block_on(0)] }, Map(), Map())
 
   // Then it asks one holder in each round.
   errand = Errand { asker: node_on(0), block: block_on(0) }
-  expect repair.wake(node_on(0), 0) == [:fetch(node_on(1), errand)]
-  expect repair.wake(node_on(0), 20) == [:fetch(node_on(2), errand)]
+  expect repair.wake(0) == [:fetch(node_on(1), errand)]
+  expect repair.wake(20) == [:fetch(node_on(2), errand)]
 }
 
 test "warm blocks get their three copies back, whichever rack is lost" {

@@ -152,7 +152,7 @@ spec fn Run.is_done(self) -> Bool {
 }
 
 fn Run.has_blocks_to_convert(self) -> Bool {
-  claim result or @has_grouped_unread_blocks()
+  claim result or @cluster.is_degraded or @has_grouped_unread_blocks()
 
   @cluster.live.any(block => {
     not @client.hot.has(block) and @cluster.nodes[block.keeper].kept[block].cover is none

@@ -2,9 +2,14 @@
 import ./ids { BlockId }
 import ./node { Node, Nodes }
 import ./parity { Group }
+import ./safety { are_all_informed, are_parities_whole, is_protected, record }
 
 // It goes by what the keeper relies on, since any other copy or parity may be on its way out.
 fn has_protection(nodes: Nodes, block: BlockId) -> Bool {
+  claim if result {
+    record(nodes, block) is not none and is_protected(nodes, block)
+  }
+
   kept = nodes[block.keeper].kept.get(block) else return false
   if kept.cover is some(seat) {
     return nodes[seat.group.encoder].encoder.sealed.get(seat.group) is some(sealed)
@@ -32,6 +37,12 @@ fn has_whole_groups(nodes: Nodes, node: Node) -> Bool {
 // Every live block has three copies on three racks or a place in an active parity, and no parity
 // lacks a member. No old message can undo that, since every node has heard of the loss.
 pub fn is_repaired(nodes: Nodes, live: Set<BlockId>, lost_rack: Int?) -> Bool {
+  claim if result {
+    are_all_informed(nodes, lost_rack) and are_parities_whole(nodes) and every block in live {
+      record(nodes, block) is not none and is_protected(nodes, block)
+    }
+  }
+
   nodes.all((_, node) => node.lost_rack == lost_rack)
     and live.all(block => has_protection(nodes, block))
     and nodes.all((_, node) => has_whole_groups(nodes, node))
