@@ -79,6 +79,9 @@ type Run {
   now: Int = 0,
   findings: Findings = Findings {},
 }
+  // A repair is said to have ended only if the cluster can lose any rack again, and drills are
+  // strict.
+  claim @findings.damage?.repaired_at is none or not @cluster.is_degraded
 
 fn Run.new(scenario: Scenario) -> Run {
   ticks = scenario.workload.ticks
