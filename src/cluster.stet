@@ -104,7 +104,6 @@ fn replace_rack(edit nodes: Nodes, rack: Int) {
   claim is_rack_replaced(old nodes, nodes, rack)
 
   others = Set.of(nodes.keys().filter(id => id.rack != rack))
-  prove every id, _ in nodes { id.rack == rack or others.has(id) }
   for id, edit node in nodes {
     if id.rack == rack { node = node.replacement(others) }
   }

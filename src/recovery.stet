@@ -102,7 +102,6 @@ proof fn same_companions(
 
   if members.last() is some(last) {
     same_companions(nodes, wreck, lost_rack, block, members[..members.size - 1])
-    prove kept_bytes(wreck, lost_rack, last.block) == kept_bytes(nodes, lost_rack, last.block)
   }
 }
 
@@ -200,11 +199,7 @@ fn Outcomes.try_block(
   if cluster.is_degraded and not @add(nodes, none, block, sources, original) { @failed += 1 }
 
   var misses = 0
-  spec failed_before = @failed
   for lost_rack in 0..cluster.policy.racks {
-    invariant @failed >= failed_before and misses >= 0
-    invariant @failed > failed_before or misses > 0 or survives(nodes, lost_rack, block, original)
-
     if not @add(nodes, lost_rack, block, sources, original) { misses += 1 }
   }
 

@@ -318,8 +318,6 @@ proof fn cover_stays(step: Step, seat: Seat) {
   claim if is_given_up(step.before, seat) {
     is_given_up(step.after, seat) or step.restores(seat.block)
   }
-
-  prove step.after[step.id].block_may_follow(step.before[step.id], seat.block, step.cause)
 }
 
 // A parity takes in only pinned blocks, and an informed encoder's takes in none that's awaited.
@@ -368,9 +366,6 @@ proof fn completeness_stays(step: Step, asker: NodeId, inventory: Inventory) {
         }
       }
     }
-  } by {
-    block_follows(step, block)
-    new_member_is_pinned(step, group, block, bytes)
   }
 }
 
@@ -381,18 +376,13 @@ proof fn truth_stays(step: Step, message: Message, is_stale: Bool) {
 
   news_stays(step)
   match message {
-    :pinned(seat, _) => {
-      block_follows(step, seat.block)
-      gone_stays(step, seat.group)
-      pin_stays(step, seat.block, seat.group)
-    }
+    :pinned(seat, _) => pin_stays(step, seat.block, seat.group)
     :sealed(seat) | :leave(seat) => {
       // A seat stops being covered only once it's given up, and then it's given up for good.
       block_follows(step, seat.block)
       cover_stays(step, seat)
     }
     :discard(_, block) | :discarded(_, block) => block_follows(step, block)
-    :gone(group, _) => gone_stays(step, group)
     :inventory(asker, inventory) => if not is_stale { completeness_stays(step, asker, inventory) }
     else => {}
   }
@@ -402,10 +392,10 @@ proof fn letter_stays_harmless(step: Step, letter: Letter) {
   require step.is_valid(), is_harmless(step.before, step.written, step.lost, letter)
   claim is_harmless(step.after, step.written, step.lost, letter)
 
-  news_stays(step)
   if letter.lost_rack == step.lost {
     truth_stays(step, letter.message, false)
   } else if is_uninformed(step.before, step.lost, letter.message.recipient()) {
+    // A stale letter matters only until its recipient hears of the loss, which it never forgets.
     truth_stays(step, letter.message, true)
   }
 }
@@ -427,14 +417,9 @@ proof fn protection_stays(step: Step, block: BlockId) {
   block_follows(step, block)
   if last_record(step.after, block) is some(kept) and kept.cover is some(seat) {
     prove seat.block == block
-    prove last_record(step.before, block) is some(earlier)
-      and (earlier.cover == seat
-        or (earlier.joining == seat
-          and record(step.before, block) is not none
-          and step.cause is :received(:sealed(told))
-          and told == seat))
     prove not is_given_up(step.before, seat)
-    prove is_covered(step.before, seat)
+
+    // A seat stays covered until it's given up, and a lost record can't give one up.
     cover_stays(step, seat)
   }
 }

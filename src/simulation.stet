@@ -148,6 +148,8 @@ spec fn Run.has_grouped_unread_blocks(self) -> Bool {
 }
 
 spec fn Run.is_done(self) -> Bool {
+  opaque
+
   @network.is_idle()
     and @client.is_done()
     and not @cluster.is_degraded
