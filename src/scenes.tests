@@ -102,9 +102,12 @@ pub fn expect_tidy(cluster: Cluster, warm: [BlockId]) {
   expect kept_of(cluster).size == census.live_blocks + census.holes
 }
 
-// No keeper takes a deleted block for a live one.
+// No keeper takes a deleted block for a live one, or is about to restore it as one.
 pub fn expect_no_revival(cluster: Cluster) {
   for _, node in cluster.nodes {
     expect node.kept.all((block, kept) => kept.is_deleted != cluster.live.has(block))
+    expect node.repair.missing.all(
+      (block, missing) => missing.is_deleted != cluster.live.has(block)
+    )
   }
 }

@@ -527,3 +527,14 @@ test "a repair's messages meet every fault, and crashes strike at each of their 
     expect tally.lost > 0 and tally.repeated > 0 and tally.crashes > 0
   }
 }
+
+test "the client has repeated its deletions before any replacement hears of those blocks" {
+  set_time_limit(120s)
+  workload = Workload { ..calm.workload, blocks: 200, deleted: 60 }
+  rack_loss = RackLoss { rack: 1, at: 330, replace_after: each(0, 10, 29, 30) }
+  var run = Run(Scenario { ..calm, seed: each(1..=3), workload, crashes: each(0, 100), rack_loss })
+  while not run.is_over() {
+    run.tick()
+    expect_no_revival(run.cluster)
+  }
+}

@@ -30,6 +30,12 @@ expect_exit 0 --blocks 300 --loss 40 --repeat 30 --late 30 --crashes 500 --delet
 expect_exit 0 --blocks 200000 --block-size 256 --racks 20 --nodes 10 --width 10 --drill-every 500
 expect_line '^OK: '
 
+# The same archive loses a rack.
+expect_exit 0 --blocks 200000 --block-size 256 --racks 20 --nodes 10 --width 10 --drill-every 500 \
+  --lose-rack 20 --lose-at 1200
+expect_line '^Rack 20 was lost at tick 1,200 and replaced at tick 1,300$'
+expect_line 'repair ended at tick +[1-9]'
+
 expect_exit 2 --width 8
 expect_exit 0 --help
 expect_line usage
