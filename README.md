@@ -2,20 +2,24 @@
 
 Simulated storage nodes turn cold triplicated blocks into parity groups, and regroup them as
 deletions leave holes. Meanwhile the network loses, repeats and delays messages, and nodes crash.
-The command reports the space saved, the traffic and the results of test recoveries.
+The command reports the space saved, the traffic and the results of test recoveries. It can also
+lose a rack for real, and report what the repair cost and how many blocks were at risk meanwhile.
 
     stet build
     tmp/main                                       # 2,000 blocks on 8 racks, with mild faults
     tmp/main --hot 0 --delete 0                    # saves nearly 60%, the most that 5 + 1 can
     tmp/main --racks 12 --width 10 --regroup-at 20 # wider groups, replaced sooner
     tmp/main --blocks 300 --loss 40 --crashes 500 --drill-every 1
+    tmp/main --lose-rack 2 --lose-at 1500 --replace-after 100
     tmp/main --help
 
 The same options always give the same run. The exit code is 0 if every drill passed, 1 if one failed
-or the nodes never finished, 2 for a wrong option, and 3 if the report couldn't be written.
+or a repair or the nodes' other work never finished, 2 for a wrong option, and 3 if the report
+couldn't be written.
 Everything is in memory: a million blocks of 256 bytes take about 2 GB and a minute or two. Most of
 that time goes on drills, which try every block without every rack, so raise `--drill-every` for a
-large or a long run.
+large or a long run. The wait for a replacement is simulated in full: with the default options, a
+million ticks of it take about 40 seconds.
 
 ## How it works
 
@@ -34,43 +38,65 @@ A block starts on three racks. One of its nodes is its *keeper*, and the other c
 A *drill* supposes that each rack in turn is lost, gets every live block from the other racks'
 disks, and compares it with what was written.
 
-The nodes' rules are in src/keeper.stet, encoder.stet, matchmaker.stet and node.stet, which do no
-input or output. src/simulation.stet drives them. NOTES.md has the choices that the spec left open.
+When a rack is lost for real, its nodes return empty, and the client repeats its deletions to them.
+
+1. Each replacement **surveys** the nodes on the other racks, and does nothing else until each has
+   sent an **inventory** of the copies and parities that concern it.
+2. Every message says whether its sender has heard of the loss. A node that has heard ignores those
+   sent by one that hadn't, so no old message can make an inventory untrue.
+3. The replacement **fetches** each block from a surviving copy. If there's none, it asks for a
+   parity to **rebuild** from, which comes **encoded**, and fetches the group's other members.
+4. A block whose parity was lost is offered again at once, for a new group.
+
+Until the repair has ended, a drill first gets every live block from the disks as they are. A block
+that it then can't get without a second rack is *exposed*, which isn't a failure.
+
+The nodes' rules are in src/keeper.stet, encoder.stet, matchmaker.stet, repair.stet and node.stet,
+which do no input or output. src/simulation.stet drives them, and wholeness.stet tells when a repair
+has ended. NOTES.md has the choices that the spec left open.
 
 ## What's proved
 
 These hold for the nodes' real code, in a cluster of any size, after any sequence of writes,
-deletions and crashes, and however messages are lost, repeated or delayed. They're stated in
-src/guarantees.stet, and src/safety.stet says why.
+deletions and crashes, with one rack lost for real at any moment, and however messages are lost,
+repeated or delayed. They're stated in src/guarantees.stet and cluster.stet, and src/safety.stet
+says why.
 
 - Whichever one rack is lost, every live block has a surviving copy or parity group, from which the
   recovery code returns it byte for byte. That a drill's search finds that source is only tested.
+- After a real loss, that's true of the disks as they are at every step of the repair.
+- Once a repair is said to have ended, any one rack can be lost again, then or later, whatever old
+  messages arrive. The end is found by checking the disks, and that it ever comes is only tested.
 - A recovery reads nothing from the lost rack: from any source, its answer is the same whatever
   that rack's disks hold.
 - A group never has two members on one rack, or one on the rack of its parity.
-- Every member of an active parity, deleted or not, is on its keeper's disk as it was written.
+- Every member of an active parity, deleted or not, is on its keeper's disk as it was written. The
+  only ones that can be missing are the lost rack's, until the repair ends.
+- A keeper that has been told of a deletion never takes that block for live again, and nor does a
+  replacement that has been told. That the client tells a replacement in time is only tested.
 
 They rest on the simulation's model: a node's change to its disk is atomic and survives a crash,
-nothing corrupts a disk or forges a message, and a new block reaches its three nodes at once. That
+nothing else corrupts a disk, nothing forges a message, and a new block reaches its three nodes at once. That
 those are on three racks is checked on every write.
 
 Since the nodes are safe, no run can show whether the command would notice if they weren't. So that's
 proved as well, in src/recovery.stet, audit.stet, simulation.stet and main.stet.
 
 - However the disks are damaged, a drill counts a failure if some live block can't be had, byte for
-  byte, without some rack.
+  byte, without some rack. During a repair, it counts one if the block can't be had from the disks
+  as they are. That wrong bytes after a second loss count too is only tested.
 - Each drill that a run reports has tried the recoveries and inspected the groups, both on one
   cluster's own disks, and the findings have at least the failures and breaches that it counted. An
   inspection passes every active group to the check of its racks. It's only tested that the cluster
   is the run's, and that the checks of racks and of members notice a breach.
-- A run is called finished only if, in its last tick, the network and the client were idle and an
-  active parity covered every live block that isn't hot. The run checks that before it stops. That
-  the extra copies and sparse groups had gone by then is only tested.
+- A run is called finished only if, in its last tick, the network and the client were idle, no repair
+  was under way and an active parity covered every live block that isn't hot. The run checks that
+  before it stops. That the extra copies and sparse groups had gone by then is only tested.
 - A run exits with 3 if its report can't be written. Otherwise it exits with 0 if it finished with
-  no failure or breach, and with 1 if not. The report is made from those same findings, though its
-  wording is only tested.
+  no failure, breach or unended repair, and with 1 if not. The report is made from those same
+  findings, though its wording is only tested.
 - A run's network starts with its scenario's rates of faults, and sending a message adds just its
-  block bytes to their count.
+  block bytes to one count, that for making parity or that for repair.
 
 These say nothing of a run that panics, runs out of memory or never ends.
 
@@ -79,6 +105,8 @@ These say nothing of a run that panics, runs out of memory or never ends.
 - That the work gets done once the faults stop: cold blocks are grouped, hot ones aren't, extra
   copies go, sparse groups are replaced, and holes are freed with their group. This is tried under a
   hostile scheduler, and in runs with drawn options, of up to 100 blocks, 17 racks and a width of 12.
+- That a repair ends, promptly, under the same scheduler and in the same drawn runs. That hot blocks
+  have three copies again, that a copy is preferred to a parity, and that nothing unneeded is left.
 - That the matchmaker makes full groups and saves traffic.
 - That each option reaches the run, that faults, crashes and drills come as often as was asked, and
   that a node that's down does nothing.
