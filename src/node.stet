@@ -77,7 +77,8 @@ pub spec fn Node.may_send(self, message: Message, cause: Cause) -> Bool {
 // A record is freed only when it's deleted and its last pin is lifted.
 pub spec fn record_may_follow(later: Kept?, before: Kept, cause: Cause) -> Bool {
   if later is some(after) { return after.may_follow(before, cause) }
-  before.is_deleted and every pin in before.pins { cause.ends(pin) }
+  (before.is_deleted or (cause is :deleted(block) and block == before.block))
+    and every pin in before.pins { cause.ends(pin) }
 }
 
 // Only a repair makes a record, and only once its survey is over.
@@ -180,6 +181,9 @@ pub fn Node.delete(edit self, block: BlockId) {
   claim @may_follow(old self, :deleted(block))
 
   if edit @kept.get(block) is some(kept) { kept.delete() } else { @repair.delete(block) }
+
+  // A block that has lost its parity may have no copy or pin left to wait for.
+  if not @repair.is_surveying() { @free_if_unneeded(block) }
 }
 
 fn Node.free_if_unneeded(edit self, block: BlockId) {

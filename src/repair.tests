@@ -188,3 +188,13 @@ test "a hole is given up if its group goes while it's being rebuilt" {
   repair = cluster.nodes[node_on(0)].repair
   expect kept_of(cluster).is_empty() and repair.missing.is_empty() and repair.rebuilding.is_empty()
 }
+
+test "a block that's deleted after its parity was lost is freed, though no message is due" {
+  var cluster = converted()
+  cluster.lose_rack(3)
+  run(edit cluster, 100, 120)
+  expect cluster.has_lost_cover(block_on(0))
+  cluster.delete(block_on(0))
+  run(edit cluster, 120, 200)
+  expect kept_of(cluster) == [1, 2]
+}
