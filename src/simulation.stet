@@ -236,6 +236,9 @@ pub fn Scenario.run(self) -> Findings {
 
   var run = Run(self)
   while not run.is_over() { run.tick() }
+
+  // The prover finds this by itself, but only by a long search.
+  prove if run.findings.has_settled { last Run.tick(ended) returned _ and ended.is_done() }
   run.finish()
   run.findings
 }
