@@ -19,7 +19,7 @@ couldn't be written.
 Everything is in memory: a million blocks of 256 bytes take about 2 GB and a minute or two. Most of
 that time goes on drills, which try every block without every rack, so raise `--drill-every` for a
 large or a long run. The wait for a replacement is simulated in full: with the default options, a
-million ticks of it take about 40 seconds.
+million ticks of it take about half a minute.
 
 ## How it works
 
