@@ -2,14 +2,11 @@
 
 ## Open questions about the spec
 
-- **How does one know that no old message can undo a repair?** Taken as: every node has heard of the
-  loss, and so ignores older messages, and each keeper knows what protects its block. So the end can
-  come a little after the disks first look whole, and takes one exchange even if the rack was empty.
-- **Should the other racks start to repair before the replacement comes?** They don't, since they
-  can't tell a lost rack from one that has crashed. So blocks stay exposed for all of
-  `--replace-after`.
-- **Should a long `--replace-after` be skipped?** It's simulated in full, as `--patience` is, since
-  the other racks and the client keep retrying. A billion ticks would take hours or days.
+- **Is a deleted block still on disk if only a parity has it?** Taken as yes, since it can be rebuilt
+  from that, and the parity of a group of one is a plain copy. It matters only when the keeper's rack
+  is lost: the stay then runs on until the parity goes, even if the block is never restored.
+- **When is a block deleted, if its keeper is down when the client first tries?** Taken as the tick
+  in which the deletion reaches the keeper, for its stay as well as for its time. Until then it's live.
 
 ## Rules that must always hold
 
@@ -26,6 +23,8 @@
 8. The report is honest: the same options give the same run, the run meets the faults that were asked
    for, a test recovery reads nothing from the lost rack, and a failed recovery or an unfinished
    repair fails the command.
+9. With `--erase-after`, a run that finishes leaves no deleted block on any disk.
+10. The report never shows a shorter stay than a deleted block really had.
 
 ## Other rules that a user would notice
 
@@ -38,12 +37,13 @@
 - A block isn't cold in the tick that it's written or read, even with `--cold-after 0`.
 - A block that's in a group stays there if it's read again.
 - A group is sparse when the members that have left reach `--regroup-at` percent of those that it
-  began with. Below that, its holes stay on disk.
+  began with. Below that, its holes stay on disk until their time is up, if they have one.
 - Blocks are written in the first half of `--ticks`, and one in eight is short. Faults don't change
   how many bytes are written or deleted. A write or a deletion that needs a node that's down is retried.
 - After `--ticks` the faults stop, and the run goes on until any repair has ended, every block that
-  isn't hot is in a group and the nodes are quiet. If they're quiet before tick `--cold-after`, the
-  clock skips to it, with no drills on the way, since no disk can change until then.
+  isn't hot is in a group and the nodes are quiet. With `--erase-after`, it also waits until every
+  deleted block is gone. If the nodes are quiet before tick `--cold-after`, the clock skips to it,
+  with no drills on the way, since no disk can change until then.
 - Nodes wake every 20 ticks, and hot blocks are read as often. A message takes 1 to 3 ticks, or up
   to 200 if it's late, and is repeated at most once. A crashed node is down for up to 100 ticks.
 - Each crash is aimed at a random kind of message, and strikes its next recipient. If none comes
@@ -60,10 +60,15 @@
 
 - `--lose-rack` (1 to `--racks`) and `--lose-at` (below `--ticks`) go together, and `--replace-after`
   needs them. The rack is lost as that tick begins, and returns after just that many ticks, even if
-  one of its nodes had crashed.
+  one of its nodes had crashed. That wait is simulated in full.
+- Nothing is repaired until the replacement comes, since the other racks can't tell a lost rack from
+  one that has crashed. So blocks stay exposed for all of `--replace-after`.
 - The repair has ended once the rack is back, every live block has three copies on three racks or a
   place in an active parity, no active parity lacks a member, and no old message can undo that. The
   report gives the tick in which that came about, or "never".
+- No old message can undo a repair once every node has heard of the loss, and each keeper knows what
+  protects its block. So the end can come a little after the disks first look whole, and takes one
+  exchange even if the rack was empty.
 - There's an extra drill just after the loss, and another when the repair ends. In between, a drill
   first gets every live block from the disks as they are, and those recoveries count in its rows too.
   A block that can't be had without a second rack is exposed, which isn't a failure. Nor is a member
@@ -82,3 +87,19 @@
 - Only a run with a loss lists the repair's kinds of message. It aims crashes at them from its first
   tick, so it differs from the same run without a loss even before `--lose-at`.
 - "Stored per live byte" is what's on the disks over what the client has live, so it dips at the loss.
+
+### With `--erase-after N`
+
+- A deleted block's time is up N ticks after the tick in which its deletion first reached its keeper.
+  Neither a crash nor a deletion that's repeated after a rack's loss restarts that count.
+- The keeper starts to erase the block when it next wakes, so even with no faults a hole outlasts its
+  time by a few rounds. The wait for that time is simulated in full.
+- Every group whose parity has the block is then replaced, whatever `--regroup-at` is. Its survivors
+  don't wait for `--patience`, so some of the new groups may be narrow, and take more space.
+- Erasing adds no row to the traffic. The keeper's request counts as a `leave`, and the encoder's word
+  to each survivor as a `sparse`.
+- A hole that a rack's loss destroyed is restored even if its time is up, since its companions rely
+  on it until they've moved. Then it's erased.
+- A stay runs from the tick of the deletion to the last tick in which any disk had the block, so it
+  includes any time between a loss and the block's being restored. In an unfinished run, a block
+  that's still on disk counts up to the run's end.
