@@ -108,7 +108,7 @@ fn Adversary.storm(edit self) {
   @now += @rng.below(2)
   match @rng.below(100) {
     0..=2 => if @cluster.live.size < 8 { @write() }
-    3 => if @rng.choice(@cluster.live.keys()) is some(block) { @cluster.delete(block) }
+    3 => if @rng.choice(@cluster.live.keys()) is some(block) { @cluster.delete(block, @now) }
     4 => if @rng.choice(@cluster.live.keys()) is some(block) { @cluster.note_read(block, @now) }
     5 => @cluster.crash(@any_node())
     6..=9 => @wake(@any_node())
@@ -131,7 +131,7 @@ fn Adversary.lose_rack(edit self) {
   rack = @rng.below(@cluster.policy.racks)
   @cluster.lose_rack(rack)
   for block in @cluster.written.keys() {
-    if block.keeper.rack == rack and not @cluster.live.has(block) { @cluster.delete(block) }
+    if block.keeper.rack == rack and not @cluster.live.has(block) { @cluster.delete(block, @now) }
   }
 }
 

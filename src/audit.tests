@@ -6,7 +6,7 @@ test "the census counts copies, parity and holes" {
   expect Census.of(triplicated()) == Census { live_blocks: 3, live_bytes: 13, spare_bytes: 26 }
 
   var cluster = converted()
-  cluster.delete(block_on(0))
+  cluster.delete(block_on(0), 80)
   census = Census.of(cluster)
   expect census == Census {
     live_blocks: 2,
@@ -23,7 +23,7 @@ test "the census counts copies, parity and holes" {
 
 test "an inspection notices a deleted member that was freed too soon" {
   var cluster = converted(), breaches = Breaches {}
-  cluster.delete(block_on(0))
+  cluster.delete(block_on(0), 80)
   run(edit cluster, 80, 100)
   breaches.inspect(cluster, cluster.nodes)
   expect breaches == Breaches {}
@@ -63,14 +63,14 @@ test shared_racks_among {
 
 test "a group is narrow if it has fewer members than the policy's width" {
   var cluster = triplicated()
-  cluster.delete(block_on(0))
+  cluster.delete(block_on(0), 0)
   run(edit cluster, 0, 200)
   expect Census.of(cluster) is Census { groups: 1, narrow_groups: 1, grouped_blocks: 2, .. }
 }
 
 test "a deleted block that was never in a group takes space, but isn't a hole" {
   var cluster = triplicated()
-  cluster.delete(block_on(0))
+  cluster.delete(block_on(0), 0)
   census = Census.of(cluster)
   expect census.holes == 0 and census.stored_bytes() == 39
 }

@@ -52,7 +52,7 @@ pub fn Client.act(edit self, edit cluster: Cluster, network: Network, now: Int) 
   for action in @agenda.swap_remove(now) else [] {
     is_done = match action {
       :write => @try_write(edit cluster, network, now)
-      :delete(block) => @try_delete(edit cluster, network, block)
+      :delete(block) => @try_delete(edit cluster, network, block, now)
     }
 
     if not is_done { @plan(now + 1, action) }
@@ -92,10 +92,16 @@ fn Client.try_write(edit self, edit cluster: Cluster, network: Network, now: Int
   true
 }
 
-fn Client.try_delete(edit self, edit cluster: Cluster, network: Network, block: BlockId) -> Bool {
+fn Client.try_delete(
+  edit self,
+  edit cluster: Cluster,
+  network: Network,
+  block: BlockId,
+  now: Int,
+) -> Bool {
   if not network.is_up(block.keeper) { return false }
   _ = @hot.swap_remove(block)
   @deleted.push(block)
-  cluster.delete(block)
+  cluster.delete(block, now)
   true
 }

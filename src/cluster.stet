@@ -23,6 +23,8 @@ pub type Cluster {
   // sees it.
   pub readonly written: Written = Map(),
   pub readonly live: Set<BlockId> = Set(),
+  // The tick in which each deletion first reached its keeper.
+  pub readonly deleted_at: Map<BlockId, Int> = Map(),
   pub readonly lost_rack: Int? = none,
   pub readonly is_degraded: Bool = false,  // from the loss until its repair has ended
   written_before_loss: Int = 0,
@@ -86,12 +88,14 @@ pub fn Cluster.note_read(edit self, block: BlockId, now: Int) {
   proof step_is_safe(old @nodes, @nodes, @written, @lost_rack, block.keeper, :other)
 }
 
-pub fn Cluster.delete(edit self, block: BlockId) {
+// A deletion that's repeated gives the tick of the first, which a replacement couldn't know.
+pub fn Cluster.delete(edit self, block: BlockId, now: Int) {
   claim every other in old @live { @live.has(other) == (other != block) }
   claim is_buried(@nodes, block)
 
   _ = @live.swap_remove(block)
-  @nodes[block.keeper].delete(block)
+  deleted_at = @deleted_at.get_or_insert(block, now)
+  @nodes[block.keeper].delete(block, deleted_at)
   proof step_is_safe(old @nodes, @nodes, @written, @lost_rack, block.keeper, :deleted(block))
 }
 

@@ -35,18 +35,18 @@ test "a matchmaker's crash only delays the conversion" {
 
 test "a block that's in no group is freed when it's deleted, with its extra copies" {
   var cluster = triplicated()
-  cluster.delete(block_on(1))
+  cluster.delete(block_on(1), 0)
   run(edit cluster, 0, 20)
   expect kept_of(cluster) == [0, 2] and spare_count(cluster) == 4
 }
 
 test "deleted members are kept until the last one goes, and the parity with it" {
   var cluster = converted()
-  cluster.delete(block_on(0))
-  cluster.delete(block_on(1))
+  cluster.delete(block_on(0), 80)
+  cluster.delete(block_on(1), 80)
   run(edit cluster, 80, 100)
   expect kept_of(cluster) == [0, 1, 2] and groups_of(cluster) == [[0, 1, 2]]
-  cluster.delete(block_on(2))
+  cluster.delete(block_on(2), 100)
   run(edit cluster, 100, 120)
   expect kept_of(cluster).is_empty() and groups_of(cluster).is_empty()
   expect cluster.nodes[node_on(3)].encoder.retired.is_empty()
@@ -54,15 +54,15 @@ test "deleted members are kept until the last one goes, and the parity with it" 
 
 test "a group with few holes is left alone" {
   var cluster = converted()
-  cluster.delete(block_on(0))
+  cluster.delete(block_on(0), 80)
   run(edit cluster, 80, 800)
   expect groups_of(cluster) == [[0, 1, 2]] and kept_of(cluster) == [0, 1, 2]
 }
 
 test "a sparse group's survivor joins newly cold blocks, and the holes are freed" {
   var cluster = converted()
-  cluster.delete(block_on(0))
-  cluster.delete(block_on(1))
+  cluster.delete(block_on(0), 80)
+  cluster.delete(block_on(1), 80)
   for rack in [0, 3] {
     _ = cluster.write([node_on(rack), node_on(1), node_on(2)], "new", 80)
   }
@@ -73,8 +73,8 @@ test "a sparse group's survivor joins newly cold blocks, and the holes are freed
 
 test "a survivor with no companions ends up with a parity of its own" {
   var cluster = converted()
-  cluster.delete(block_on(0))
-  cluster.delete(block_on(1))
+  cluster.delete(block_on(0), 80)
+  cluster.delete(block_on(1), 80)
   run(edit cluster, 80, 240)
   expect groups_of(cluster) == [[2]] and kept_of(cluster) == [2]
 }

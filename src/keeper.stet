@@ -14,7 +14,7 @@ pub type Kept {
   pub readonly cover: Seat? = none,    // the seat in a sealed group that protects the block
   // seats that it has given up, until the encoder notes that
   pub readonly leaving: List<Seat> = [],
-  pub readonly is_deleted: Bool = false,
+  pub readonly deleted_at: Int? = none,
   // Its cover went with a lost rack, and it has no other yet. Its extra copies may have gone too.
   pub readonly has_lost_cover: Bool = false,
   last_read: Int,
@@ -30,11 +30,13 @@ pub type Kept {
   claim every seat in @leaving {
     seat.block == @block and seat.ticket <= @last_ticket and @joining != seat and @cover != seat
   }
-  claim if @is_deleted { @joining is none and @cover is none }
+  claim if @is_deleted() { @joining is none and @cover is none }
   claim if @has_lost_cover { @cover is none }
 
+pub fn Kept.is_deleted(self) -> Bool { @deleted_at is not none }
+
 pub fn Kept.needs_spares(self) -> Bool {
-  not @is_deleted and @cover is none and not @has_lost_cover
+  not @is_deleted() and @cover is none and not @has_lost_cover
 }
 
 // The block doesn't rely on this seat, and can't come to, since its ticket has been used.
@@ -58,12 +60,12 @@ pub spec fn Kept.may_send(self, message: Message) -> Bool {
 pub spec fn Kept.may_follow(self, earlier: Kept, cause: Cause) -> Bool {
   @block == earlier.block
     and @bytes == earlier.bytes
-    and (@is_deleted == earlier.is_deleted or (cause is :deleted(block) and block == @block))
+    and (@deleted_at == earlier.deleted_at or (cause is :deleted(block) and block == @block))
     and (@spares == earlier.spares
       or (cause is :received(:discarded(_, block)) and block == @block))
     and (earlier.needs_spares() or not @needs_spares())
     and (earlier.has_lost_cover or not @has_lost_cover or cause is :heard_of_loss(_))
-    and (@is_deleted or not earlier.is_deleted)
+    and (@is_deleted() or not earlier.is_deleted())
     and (@cover is none
       or @cover == earlier.cover
       or (cause is :received(:sealed(seat)) and earlier.joining == seat and @cover == seat))
@@ -86,7 +88,7 @@ pub fn Kept.restored(
   places: [Place],
   now: Int,
 ) -> Kept {
-  claim result.block == block and result.bytes == bytes and not result.is_deleted
+  claim result.block == block and result.bytes == bytes and not result.is_deleted()
   claim every place in places { result.pins.has(place.group) }
 
   seats = places.filter_map(place => Seat { group: place.group, block, ticket: try place.ticket })
@@ -110,19 +112,19 @@ pub fn Kept.note_read(edit self, now: Int) {
 }
 
 // Gives up the block's seats. Its bytes stay until `can_be_freed`.
-pub fn Kept.delete(edit self) {
+pub fn Kept.delete(edit self, deleted_at: Int) {
   claim @may_follow(old self, :deleted(@block))
 
-  @is_deleted = true
+  @deleted_at = deleted_at
   if @joining.take() is some(seat) { @leaving.push(seat) }
   if @cover.take() is some(seat) { @leaving.push(seat) }
 }
 
-pub fn Kept.can_be_freed(self) -> Bool { @is_deleted and @pins.is_empty() and @spares.is_empty() }
+pub fn Kept.can_be_freed(self) -> Bool { @is_deleted() and @pins.is_empty() and @spares.is_empty() }
 
 // Returns how long the block has wanted a group, or none if it doesn't want one.
 fn Kept.time_waiting(self, policy: Policy, now: Int) -> Size? {
-  if @is_deleted or @joining is not none { return none }
+  if @is_deleted() or @joining is not none { return none }
   if @has_lost_cover {
     // One more loss would destroy it, so it's overdue at once.
     policy.patience
@@ -139,7 +141,7 @@ fn Kept.time_waiting(self, policy: Policy, now: Int) -> Size? {
 fn Kept.clean_up_requests(self) -> List<Message> {
   claim every message in result { @may_send(message) }
 
-  if @cover is none and not @is_deleted { return [] }
+  if @cover is none and not @is_deleted() { return [] }
   @spares.map(holder => Message.discard(holder, @block)) + @leaving.map(seat => Message.leave(seat))
 }
 

@@ -60,7 +60,7 @@ test "a late pin and a late seal from a group that's gone discard nothing" {
 
 test "a block that's deleted while it joins stays pinned until the group is gone" {
   var kept = joining()
-  kept.delete()
+  kept.delete(220)
   for rack in [1, 2] { kept.on_discarded(node_on(rack)) }
   expect kept.reminders(rules, 240) == [:leave(seat)]
   kept.on_left(seat)

@@ -77,7 +77,7 @@ pub spec fn Node.may_send(self, message: Message, cause: Cause) -> Bool {
 // A record is freed only when it's deleted and its last pin is lifted.
 pub spec fn record_may_follow(later: Kept?, before: Kept, cause: Cause) -> Bool {
   if later is some(after) { return after.may_follow(before, cause) }
-  (before.is_deleted or (cause is :deleted(block) and block == before.block))
+  (before.is_deleted() or (cause is :deleted(block) and block == before.block))
     and every pin in before.pins { cause.ends(pin) }
 }
 
@@ -92,7 +92,7 @@ pub spec fn Node.block_may_follow(self, earlier: Node, block: BlockId, cause: Ca
   if @kept.get(block) is some(restored) {
     return earlier.awaits(block)
       and not earlier.repair.is_surveying()
-      and restored.is_deleted == earlier.repair.is_deleted(block)
+      and restored.is_deleted() == earlier.repair.is_deleted(block)
       and every group: GroupId {
         restored.pins.has(group) or not earlier.has_pin(block, group)
       }
@@ -177,10 +177,14 @@ pub fn Node.note_read(edit self, block: BlockId, now: Int) {
   if edit @kept.get(block) is some(kept) { kept.note_read(now) }
 }
 
-pub fn Node.delete(edit self, block: BlockId) {
+pub fn Node.delete(edit self, block: BlockId, deleted_at: Int) {
   claim @may_follow(old self, :deleted(block))
 
-  if edit @kept.get(block) is some(kept) { kept.delete() } else { @repair.delete(block) }
+  if edit @kept.get(block) is some(kept) {
+    kept.delete(deleted_at)
+  } else {
+    @repair.delete(block, deleted_at)
+  }
 
   // A block that has lost its parity may have no copy or pin left to wait for.
   if not @repair.is_surveying() { @free_if_unneeded(block) }

@@ -58,7 +58,7 @@ test "a wrong copy fails the drill, even though a later source has the right byt
 
 test "a deleted companion's bytes still serve to rebuild the others" {
   var cluster = converted()
-  cluster.delete(block_on(1))
+  cluster.delete(block_on(1), 80)
   run(edit cluster, 80, 100)
   expect drilled(cluster, cluster.nodes) == Outcomes { intact: 6, from_parity: 2 }
 }

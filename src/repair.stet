@@ -10,10 +10,12 @@ import ./parity { Group, Written }
 import ./policy { round_ticks }
 
 // What the other racks have of a block that the replacement should be keeping.
-pub data Missing { holders: List<NodeId> = [], places: List<Place> = [], is_deleted: Bool = false }
+pub data Missing { holders: List<NodeId> = [], places: List<Place> = [], deleted_at: Int? = none }
+
+pub fn Missing.is_deleted(self) -> Bool { @deleted_at is not none }
 
 // A deleted block is worth restoring only as a hole.
-fn Missing.needs_bytes(self) -> Bool { not @is_deleted or not @places.is_empty() }
+fn Missing.needs_bytes(self) -> Bool { not @is_deleted() or not @places.is_empty() }
 
 // A parity that has come, and the bytes of as many of its other members as have.
 pub data Rebuilding { group: Group, companions: Map<BlockId, List<u8>> = Map() }
@@ -32,7 +34,7 @@ pub type Repair {
     proof_only(SpecMap<BlockId, Kept>()),
 }
   claim every block, missing in @missing {
-    block.keeper == @node and not (missing.is_deleted and @lost_records.has(block))
+    block.keeper == @node and not (missing.is_deleted() and @lost_records.has(block))
   }
 
 pub spec fn Repair.is_idle(self) -> Bool {
@@ -42,7 +44,7 @@ pub spec fn Repair.is_idle(self) -> Bool {
 }
 
 pub spec fn Repair.is_deleted(self, block: BlockId) -> Bool {
-  @missing.get(block) is some(missing) and missing.is_deleted
+  @missing.get(block) is some(missing) and missing.is_deleted()
 }
 
 // If the block is restored, it will be pinned for this group, unless that turns out to be needless.
@@ -64,8 +66,9 @@ pub spec fn Repair.is_faithful(self, written: Written) -> Bool {
 // What a replacement may say about the blocks that it lacks.
 pub spec fn Repair.may_send(self, message: Message) -> Bool {
   match message {
-    :discard(_, block) =>
-      @missing.get(block) is some(missing) and missing.is_deleted and not missing.holders.is_empty()
+    :discard(_, block) => @missing.get(block) is some(missing)
+      and missing.is_deleted()
+      and not missing.holders.is_empty()
     :survey(_, _) | :fetch(_, _) | :rebuild(_, _) => true
     else => false
   }
@@ -86,14 +89,14 @@ pub fn Repair.is_surveying(self) -> Bool { not @unsurveyed.is_empty() }
 
 pub fn Repair.crash(edit self) { @rebuilding.clear() }
 
-// The other racks can't say which blocks were deleted, so the client has to, before the survey
-// ends.
-pub fn Repair.delete(edit self, block: BlockId) {
+// The other racks can't say which blocks were deleted, or when, so the client has to, before the
+// survey ends.
+pub fn Repair.delete(edit self, block: BlockId, deleted_at: Int) {
   require block.keeper == @node
 
   @lost_records = proof_only(@lost_records.without(block))
   if @is_surveying() or @missing.has(block) {
-    @missing.get_or_insert(block, Missing {}).is_deleted = true
+    @missing.get_or_insert(block, Missing {}).deleted_at = deleted_at
   }
 }
 
@@ -250,6 +253,6 @@ pub fn Repair.restore(edit self, block: BlockId, bytes: [u8], now: Int) -> Kept?
   _ = @rebuilding.swap_remove(block)
   @lost_records = proof_only(@lost_records.without(block))
   var kept = Kept.restored(block, bytes, missing.holders, missing.places, now)
-  if missing.is_deleted { kept.delete() }
+  if missing.deleted_at is some(tick) { kept.delete(tick) }
   kept
 }

@@ -6,7 +6,7 @@ import ./scenes {
 
 test "a group that lost its parity is replaced, without waiting for a full one" {
   var cluster = converted()
-  cluster.delete(block_on(0))
+  cluster.delete(block_on(0), 80)
   cluster.lose_rack(3)
   run(edit cluster, 80, 160)
   expect groups_of(cluster) == [[1, 2]] and kept_of(cluster) == [1, 2]
@@ -72,7 +72,7 @@ test "an extra copy that arrives after its discard isn't stored" {
   var cluster = triplicated()
   cluster.lose_rack(3)
   run_without(edit cluster, :fetched, 0, 40)
-  for block in cluster.live.keys() { cluster.delete(block) }
+  for block in cluster.live.keys() { cluster.delete(block, 40) }
   run_without(edit cluster, :fetched, 40, 80)
   expect kept_of(cluster).is_empty() and not cluster.in_flight.is_empty()
   run(edit cluster, 80, 100)
@@ -103,7 +103,7 @@ test "a member with no copy left is rebuilt from the parity, even if a crash los
   expect_tidy(cluster, warm: [])
 
   // It has its seat again, so the group can still go.
-  for block in cluster.live.keys() { cluster.delete(block) }
+  for block in cluster.live.keys() { cluster.delete(block, 160) }
   run(edit cluster, 160, 200)
   expect kept_of(cluster).is_empty() and groups_of(cluster).is_empty()
 }
@@ -136,15 +136,15 @@ test "a lost keeper's late answer seals a group only before the survey, which th
 }
 
 // Loses the rack of a block that has been deleted, and has the client repeat the deletion.
-fn lose_deleted(edit cluster: Cluster, block: BlockId) {
+fn lose_deleted(edit cluster: Cluster, block: BlockId, now: Int) {
   cluster.lose_rack(block.keeper.rack)
-  cluster.delete(block)
+  cluster.delete(block, now)
 }
 
 test "a deleted block that no parity needs isn't fetched, and its copies go" {
   var cluster = triplicated()
-  cluster.delete(block_on(0))
-  lose_deleted(edit cluster, block_on(0))
+  cluster.delete(block_on(0), 0)
+  lose_deleted(edit cluster, block_on(0), 0)
   run_without(edit cluster, :fetch, 0, 60)
   expect cluster.in_flight.all((_, letter) => {
     letter.message is :fetch(_, errand) and errand.block != block_on(0)
@@ -156,12 +156,12 @@ test "a deleted block that no parity needs isn't fetched, and its copies go" {
 
 test "a hole is restored as a hole, even if only the lost rack knew of the deletion" {
   var cluster = converted()
-  cluster.delete(block_on(0))
+  cluster.delete(block_on(0), 80)
   if each(true, false) { run(edit cluster, 80, 100) }
-  lose_deleted(edit cluster, block_on(0))
+  lose_deleted(edit cluster, block_on(0), 100)
   run(edit cluster, 100, 200)
   kept = cluster.nodes[node_on(0)].kept[block_on(0)]
-  expect kept.is_deleted and kept.bytes == "ant".bytes
+  expect kept.is_deleted() and kept.bytes == "ant".bytes
   expect cluster.nodes[node_on(3)].encoder.sealed[group_on(3)].seats.size == 2
 }
 
@@ -169,7 +169,7 @@ test "a block that's deleted while its bytes are on their way leaves nothing beh
   var cluster = each(triplicated(), converted())
   cluster.lose_rack(0)
   run_without(edit cluster, :fetched, 0, 60)
-  for block in cluster.live.keys() { cluster.delete(block) }
+  for block in cluster.live.keys() { cluster.delete(block, 60) }
   if each(true, false) { run_without(edit cluster, :fetched, 60, 100) }
   run(edit cluster, 100, 200)
   expect kept_of(cluster).is_empty() and spare_count(cluster) == 0 and groups_of(cluster).is_empty()
@@ -177,12 +177,12 @@ test "a block that's deleted while its bytes are on their way leaves nothing beh
 
 test "a hole is given up if its group goes while it's being rebuilt" {
   var cluster = converted()
-  cluster.delete(block_on(0))
+  cluster.delete(block_on(0), 80)
   run(edit cluster, 80, 100)
-  lose_deleted(edit cluster, block_on(0))
+  lose_deleted(edit cluster, block_on(0), 100)
   run(edit cluster, 100, 140)
   expect cluster.nodes[node_on(0)].repair.rebuilding.size == 1
-  for block in cluster.live.keys() { cluster.delete(block) }
+  for block in cluster.live.keys() { cluster.delete(block, 140) }
   run_without(edit cluster, :fetched, 140, 160)
   run(edit cluster, 160, 180)
   repair = cluster.nodes[node_on(0)].repair
@@ -194,7 +194,19 @@ test "a block that's deleted after its parity was lost is freed, though no messa
   cluster.lose_rack(3)
   run(edit cluster, 100, 120)
   expect cluster.has_lost_cover(block_on(0))
-  cluster.delete(block_on(0))
+  cluster.delete(block_on(0), 120)
   run(edit cluster, 120, 200)
   expect kept_of(cluster) == [1, 2]
+}
+
+test "a hole keeps the tick of its first deletion through a crash, a loss and a repeat" {
+  var cluster = converted()
+  cluster.delete(block_on(0), 85)
+  cluster.crash(node_on(0))
+  expect cluster.nodes[node_on(0)].kept[block_on(0)].deleted_at == 85
+
+  lose_deleted(edit cluster, block_on(0), 100)
+  cluster.crash(node_on(0))
+  run(edit cluster, 100, 200)
+  expect cluster.nodes[node_on(0)].kept[block_on(0)].deleted_at == 85
 }

@@ -68,7 +68,7 @@ pub spec fn needs_spares(nodes: Nodes, block: BlockId) -> Bool {
 }
 
 pub spec fn is_live(nodes: Nodes, block: BlockId) -> Bool {
-  last_record(nodes, block) is some(kept) and not kept.is_deleted
+  last_record(nodes, block) is some(kept) and not kept.is_deleted()
 }
 
 // Its keeper doesn't take it for live, and no repair can make it do so.

@@ -102,12 +102,17 @@ pub fn expect_tidy(cluster: Cluster, warm: [BlockId]) {
   expect kept_of(cluster).size == census.live_blocks + census.holes
 }
 
-// No keeper takes a deleted block for a live one, or is about to restore it as one.
+// No keeper takes a deleted block for a live one, or is about to restore it as one. Nor does it
+// have the wrong tick for a deletion.
 pub fn expect_no_revival(cluster: Cluster) {
   for _, node in cluster.nodes {
-    expect node.kept.all((block, kept) => kept.is_deleted != cluster.live.has(block))
+    expect node.kept.all((block, kept) => kept.is_deleted() != cluster.live.has(block))
     expect node.repair.missing.all(
-      (block, missing) => missing.is_deleted != cluster.live.has(block)
+      (block, missing) => missing.is_deleted() != cluster.live.has(block)
+    )
+    expect node.kept.all((block, kept) => kept.deleted_at == cluster.deleted_at.get(block))
+    expect node.repair.missing.all(
+      (block, missing) => missing.deleted_at == cluster.deleted_at.get(block)
     )
   }
 }

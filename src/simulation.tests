@@ -365,7 +365,7 @@ fn expect_true_census(cluster: Cluster) {
     for _, kept in node.kept {
       on_disks += kept.bytes.size
       if kept.pins.any(group => is_active(cluster, group)) {
-        if kept.is_deleted { holes += 1 } else { grouped += 1 }
+        if kept.is_deleted() { holes += 1 } else { grouped += 1 }
       }
     }
 

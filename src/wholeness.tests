@@ -27,9 +27,9 @@ test "a repair hasn't ended while a block lacks its parity" {
 
 test "a repair hasn't ended while a parity lacks a hole" {
   var cluster = converted()
-  cluster.delete(block_on(0))
+  cluster.delete(block_on(0), 80)
   cluster.lose_rack(0)
-  cluster.delete(block_on(0))
+  cluster.delete(block_on(0), 80)
   expect_wait_for(edit cluster, :fetched, 80, 160)
 }
 
