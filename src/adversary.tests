@@ -28,12 +28,12 @@ type Adversary {
 fn subject_of(message: Message) -> (BlockId, GroupId)? {
   match message {
     :pin(group, block, _) | :gone(group, block) => (block, group)
-    :sealed(seat) | :sparse(seat) | :left(seat) => (seat.block, seat.group)
+    :sealed(seat) | :sparse(seat) | :evict(seat) | :left(seat) => (seat.block, seat.group)
     else => none
   }
 }
 
-fn Adversary.new(seed: u32) -> Adversary {
+fn Adversary.new(seed: u32, erase_after: Size? = none) -> Adversary {
   var rng = random.new(seed)
   racks = rng.between(3, 5)
   policy = Policy {
@@ -43,6 +43,7 @@ fn Adversary.new(seed: u32) -> Adversary {
     cold_after: 20,
     patience: 80,
     regroup_at: rng.between(1, 60),
+    erase_after,
   }
 
   Adversary { cluster: Cluster(policy), rng }
@@ -144,9 +145,7 @@ fn expect_safe(cluster: Cluster) -> Outcomes {
   outcomes
 }
 
-test "the rules hold after every step, and the work is done once the faults stop" (seed: u32) {
-  set_time_limit(120s)
-  var adversary = Adversary(seed)
+fn expect_storm_is_weathered(take adversary: Adversary) {
   for _ in 0..step_count {
     adversary.step()
     _ = expect_safe(adversary.cluster)
@@ -163,11 +162,12 @@ test "the rules hold after every step, and the work is done once the faults stop
   expect_tidy(adversary.cluster, warm: [])
 }
 
-test "the rules hold at each step after a rack's loss, and it's repaired once the faults stop" (
-  seed: u32,
-) {
+test "the rules hold after every step, and the work is done once the faults stop" (seed: u32) {
   set_time_limit(120s)
-  var adversary = Adversary(seed)
+  expect_storm_is_weathered(Adversary(seed))
+}
+
+fn expect_loss_is_repaired(take adversary: Adversary) {
   for _ in 0..adversary.rng.below(step_count / 2) { adversary.step() }
   adversary.lose_rack()
 
@@ -189,6 +189,32 @@ test "the rules hold at each step after a rack's loss, and it's repaired once th
   _ = expect_safe(adversary.cluster)
   expect_no_revival(adversary.cluster)
   expect_tidy(adversary.cluster, warm: [])
+}
+
+test "the rules hold at each step after a rack's loss, and it's repaired once the faults stop" (
+  seed: u32,
+) {
+  set_time_limit(120s)
+  expect_loss_is_repaired(Adversary(seed))
+}
+
+// Every block's time is up soon after the faults stop.
+type EraseAfter = Int where 0 <= it <= 200
+
+test "the rules hold at each step of an erasure, and no hole is left once the faults stop" (
+  seed: u32,
+  erase_after: EraseAfter,
+) {
+  set_time_limit(120s)
+  expect_storm_is_weathered(Adversary(seed, erase_after))
+}
+
+test "a rack that's lost amid erasures is repaired, and no hole is left" (
+  seed: u32,
+  erase_after: EraseAfter,
+) {
+  set_time_limit(120s)
+  expect_loss_is_repaired(Adversary(seed, erase_after))
 }
 
 test "the adversary lets repairs rebuild blocks, and end while it's still at work" {

@@ -1,5 +1,5 @@
 import ./samples { block_on, node_on }
-import ./scenes { converted, groups_of, kept_of, run, spare_count, triplicated }
+import ./scenes { converted, groups_of, kept_of, run, small, spare_count, triplicated }
 
 test "warm blocks keep their three copies" {
   var cluster = triplicated()
@@ -77,4 +77,29 @@ test "a survivor with no companions ends up with a parity of its own" {
   cluster.delete(block_on(1), 80)
   run(edit cluster, 80, 240)
   expect groups_of(cluster) == [[2]] and kept_of(cluster) == [2]
+}
+
+// Nothing but an erasure would make a group's survivors move.
+const unhurried = Policy { ..small, patience: 1_000_000, regroup_at: 100, erase_after: 200 }
+
+test "a hole stays until its time is up, and then goes, however patient its companions are" {
+  var cluster = converted(unhurried)
+  cluster.delete(block_on(0), 80)
+  run(edit cluster, 80, 280)
+  expect groups_of(cluster) == [[0, 1, 2]] and kept_of(cluster) == [0, 1, 2]
+  for node in cluster.nodes.keys() { cluster.crash(node) }
+  run(edit cluster, 280, 360)
+  expect groups_of(cluster) == [[1, 2]] and kept_of(cluster) == [1, 2]
+}
+
+test "a rack's loss doesn't restart a hole's time" {
+  var cluster = converted(unhurried)
+  cluster.delete(block_on(0), 80)
+  run(edit cluster, 80, 180)
+  cluster.lose_rack(each(0, 1))
+  cluster.delete(block_on(0), 180)
+  run(edit cluster, 180, 280)
+  expect groups_of(cluster) == [[0, 1, 2]] and kept_of(cluster) == [0, 1, 2]
+  run(edit cluster, 280, 360)
+  expect groups_of(cluster) == [[1, 2]] and kept_of(cluster) == [1, 2]
 }

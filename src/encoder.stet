@@ -71,7 +71,7 @@ pub spec fn Encoder.may_send(self, message: Message) -> Bool {
   match message {
     :sealed(seat) => @covers(seat)
     :gone(id, _) => @is_gone(id)
-    :pin(_, _, _) | :sparse(_) | :left(_) => true
+    :pin(_, _, _) | :sparse(_) | :evict(_) | :left(_) => true
     else => false
   }
 }
@@ -219,6 +219,15 @@ pub fn Encoder.on_leave(edit self, seat: Seat) -> List<Message> {
   _ = @sealed.swap_remove(seat.group)
   @retired[seat.group] = blocks
   gone_notices(seat.group, blocks)
+}
+
+// Tells a group's survivors to move. It notes nothing, since the keeper asks until the group is
+// gone.
+pub fn Encoder.on_expired(self, id: GroupId) -> List<Message> {
+  claim every message in result { @may_send(message) }
+
+  sealed = @sealed.get(id) else return []
+  sealed.seats.map(seat => Message.evict(seat))
 }
 
 pub fn Encoder.on_unpinned(edit self, id: GroupId, block: BlockId) {

@@ -101,3 +101,11 @@ test "a survey ends the gatherings that have the asker's blocks, and lists its s
   expect encoder.on_survey(node_on(1)) == [Place { block: block_on(1), group: id, ticket: none }]
   expect encoder.on_survey(node_on(2)) == [Place { block: block_on(2), group: id, ticket: 1 }]
 }
+
+test "when a hole's time is up, the survivors are evicted, however few the holes" {
+  var encoder = half_way()
+  expect encoder.on_expired(id).is_empty()
+  _ = encoder.on_pinned(seat_on(2), [1], no_spares)
+  _ = encoder.on_leave(seat_on(1))
+  expect encoder.on_expired(id) == [:evict(seat_on(2))]
+}

@@ -19,6 +19,7 @@ pub type Kept {
   pub readonly has_lost_cover: Bool = false,
   last_read: Int,
   sparse_since: Int? = none,  // when the keeper heard that the cover has too many holes
+  is_evicted: Bool = false,   // The cover has a deleted member whose time is up.
 }
   claim if @joining is some(seat) {
     seat.block == @block
@@ -51,7 +52,7 @@ pub spec fn Kept.may_send(self, message: Message) -> Bool {
       seat.block == @block and @pins.has(seat.group) and (sent is none or sent == @bytes)
     :leave(seat) => seat.block == @block and @has_given_up(seat)
     :discard(_, block) => block == @block and not @needs_spares()
-    :offer(_, _) | :refused(_, _) => true
+    :offer(_, _) | :refused(_, _) | :expired(_) => true
     else => false
   }
 }
@@ -125,8 +126,8 @@ pub fn Kept.can_be_freed(self) -> Bool { @is_deleted() and @pins.is_empty() and 
 // Returns how long the block has wanted a group, or none if it doesn't want one.
 fn Kept.time_waiting(self, policy: Policy, now: Int) -> Size? {
   if @is_deleted() or @joining is not none { return none }
-  if @has_lost_cover {
-    // One more loss would destroy it, so it's overdue at once.
+  if @has_lost_cover or @is_evicted {
+    // One more loss would destroy it, or an erasure is waiting for it, so it's overdue at once.
     policy.patience
   } else if @cover is none {
     // A block that has just been read is never cold.
@@ -145,11 +146,21 @@ fn Kept.clean_up_requests(self) -> List<Message> {
   @spares.map(holder => Message.discard(holder, @block)) + @leaving.map(seat => Message.leave(seat))
 }
 
+// Asks for the end of every parity that may have a block whose time is up. It goes by the pins,
+// since a group that the block left while it was live has its bytes too.
+fn Kept.erasure_requests(self, policy: Policy, now: Int) -> List<Message> {
+  if @deleted_at is some(tick) and policy.erase_after is some(allowed) and now - tick >= allowed {
+    @pins.map(group => Message.expired(group))
+  } else {
+    []
+  }
+}
+
 // Returns what the keeper has to say, or say again, at the start of a round.
 pub fn Kept.reminders(self, policy: Policy, now: Int) -> List<Message> {
   claim every message in result { @may_send(message) }
 
-  var messages = @clean_up_requests()
+  var messages = @clean_up_requests() + @erasure_requests(policy, now)
   if @joining is some(seat) { messages.push(:pinned(seat, none)) }
   if is_start_of_term(now) and @time_waiting(policy, now) is some(waited) {
     offer = Offer { block: @block, spares: @spares, is_overdue: waited >= policy.patience }
@@ -190,6 +201,7 @@ pub fn Kept.on_sealed(edit self, seat: Seat) -> List<Message> {
   if @joining != seat { return [] }
   @joining = none
   @sparse_since = none
+  @is_evicted = false
   @has_lost_cover = false
   if replace(edit @cover, seat) is some(earlier) { @leaving.push(earlier) }
   @clean_up_requests()
@@ -199,6 +211,12 @@ pub fn Kept.on_sparse(edit self, seat: Seat, now: Int) {
   claim @may_follow(old self, :other)
 
   if @cover == seat and @sparse_since is none { @sparse_since = now }
+}
+
+pub fn Kept.on_evict(edit self, seat: Seat) {
+  claim @may_follow(old self, :other)
+
+  if @cover == seat { @is_evicted = true }
 }
 
 pub fn Kept.on_discarded(edit self, holder: NodeId) {

@@ -132,3 +132,45 @@ test "a restored block is covered by its newest seat, leaves the others, and is 
   expect kept.cover == Seat { group: group_on(6), block, ticket: 3 } and kept.pins.size == 3
   expect kept.reminders(rules, 400) == [:discard(node_on(2), block), :leave(seat)]
 }
+
+test "a hole's keeper asks for its group to go from the tick that its time is up, until it has" {
+  var kept = joining()
+  _ = kept.on_sealed(seat)
+  for rack in [1, 2] { kept.on_discarded(node_on(rack)) }
+  expect kept.reminders(Policy { ..rules, erase_after: 0 }, 240).is_empty()
+
+  kept.delete(250)
+  kept.on_left(seat)
+  strict = Policy { ..rules, erase_after: 50 }
+  expect kept.reminders(strict, 299).is_empty() and kept.reminders(rules, 9000).is_empty()
+  for now in [300, 320, 9000] { expect kept.reminders(strict, now) == [:expired(group)] }
+  kept.on_gone(group)
+  expect kept.reminders(strict, 9020).is_empty() and kept.can_be_freed()
+}
+
+test "an evicted block is overdue at once, even if it was holding out, but only until it has moved" {
+  var kept = joining()
+  _ = kept.on_sealed(seat)
+  for rack in [1, 2] { kept.on_discarded(node_on(rack)) }
+  if each(true, false) { kept.on_sparse(seat, 300) }
+  kept.on_evict(seat)
+  expect kept.reminders(rules, 320) is [:offer(_, Offer { is_overdue: true, .. })]
+
+  :pinned(next, _) = kept.on_pin(group_on(6), false, rules, 340) else panic("it wants a group")
+  expect kept.on_sealed(next) == [:leave(seat)]
+  kept.on_evict(seat)
+  expect kept.reminders(rules, 360) == [:leave(seat)]
+}
+
+test "a block is also erased from a group that it left while it was live" {
+  var kept = joining()
+  _ = kept.on_sealed(seat)
+  for rack in [1, 2] { kept.on_discarded(node_on(rack)) }
+  kept.on_sparse(seat, 300)
+  :pinned(next, _) = kept.on_pin(group_on(6), false, rules, 340) else panic("it wants a group")
+  _ = kept.on_sealed(next)
+  kept.on_left(seat)
+  kept.delete(360)
+  expect kept.reminders(Policy { ..rules, erase_after: 0 }, 360)
+    == [:leave(next), :expired(group), :expired(group_on(6))]
+}

@@ -32,9 +32,11 @@ pub type Message =
   | sealed(seat: Seat)  // The parity is on disk, and covers this block.
   | discard(holder: NodeId, block: BlockId)  // Your copy is surplus.
   | discarded(holder: NodeId, block: BlockId)
-  | sparse(seat: Seat)                    // The group has too many holes. Find another.
-  | leave(seat: Seat)                     // This block no longer relies on the group.
-  | left(seat: Seat)                      // Noted. I'll tell you when the group is gone.
+  | sparse(seat: Seat)  // The group has too many holes. Find another.
+  | expired(group: GroupId)  // A deleted member's time is up, so the parity has to go.
+  | evict(seat: Seat)  // The parity has to go. Find another group, and don't wait for a full one.
+  | leave(seat: Seat)  // This block no longer relies on the group.
+  | left(seat: Seat)  // Noted. I'll tell you when the group is gone.
   | gone(group: GroupId, block: BlockId)  // This group has no parity, and never will.
   | unpinned(group: GroupId, block: BlockId)
   | survey(asker: NodeId, asked: NodeId)  // I'm a replacement. What did I have?
@@ -52,9 +54,9 @@ pub fn Message.recipient(self) -> NodeId {
   match self {
     :offer(node, _) | :appoint(node, _) | :discard(node, _) => node
     :pin(_, block, _) | :discarded(_, block) | :gone(_, block) | :encoded(block, _) => block.keeper
-    :sealed(seat) | :sparse(seat) | :left(seat) => seat.block.keeper
+    :sealed(seat) | :sparse(seat) | :evict(seat) | :left(seat) => seat.block.keeper
     :pinned(seat, _) | :leave(seat) => seat.group.encoder
-    :refused(group, _) | :unpinned(group, _) | :rebuild(group, _) => group.encoder
+    :refused(group, _) | :expired(group) | :unpinned(group, _) | :rebuild(group, _) => group.encoder
     :survey(_, node) | :inventory(node, _) | :fetch(node, _) => node
     :fetched(errand, _) => errand.asker
   }
@@ -125,6 +127,8 @@ pub fn stage_count(has_loss: Bool) -> Size {
   if has_loss { Stage.all.size } else { Int(Stage.survey) }
 }
 
+// Erasure has no kinds of its own. Crashes are aimed by kind, so a new one would change a run
+// before any block's time was up.
 pub table stage_of(message: Message) -> Stage {
   :offer(_, _)     => :offer
   :appoint(_, _)   => :appoint
@@ -135,6 +139,8 @@ pub table stage_of(message: Message) -> Stage {
   :discard(_, _)   => :discard
   :discarded(_, _) => :discarded
   :sparse(_)       => :sparse
+  :expired(_)      => :leave
+  :evict(_)        => :sparse
   :leave(_)        => :leave
   :left(_)         => :left
   :gone(_, _)      => :gone

@@ -27,3 +27,8 @@ test "each kind of message is counted under its own name" {
   ]
   expect messages.map(message => stage_of(message)) == Stage.all
 }
+
+test "an erasure's messages are counted with those of regrouping" {
+  seat = Seat { group: group_on(2), block: block_on(1), ticket: 1 }
+  expect stage_of(:expired(seat.group)) == :leave and stage_of(:evict(seat)) == :sparse
+}

@@ -274,6 +274,7 @@ pub fn Node.receive(edit self, message: Message, policy: Policy, now: Int) -> Li
     :pinned(seat, bytes) => @encoder.on_pinned(seat, bytes, @spares)
     :refused(group, _) => @encoder.abandon(group)
     :leave(seat) => @encoder.on_leave(seat)
+    :expired(group) => @encoder.on_expired(group)
     :unpinned(group, block) => {
       @encoder.on_unpinned(group, block)
       []
@@ -293,6 +294,10 @@ pub fn Node.receive(edit self, message: Message, policy: Policy, now: Int) -> Li
     }
     :sparse(seat) => {
       if edit @kept.get(seat.block) is some(kept) { kept.on_sparse(seat, now) }
+      []
+    }
+    :evict(seat) => {
+      if edit @kept.get(seat.block) is some(kept) { kept.on_evict(seat) }
       []
     }
     :discarded(holder, block) => {

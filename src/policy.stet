@@ -18,6 +18,7 @@ pub data Policy {
   cold_after: Size = 200,      // how long a block has to go unread
   patience: Size = 200,        // how long a block holds out for a full group
   regroup_at: HoleShare = 40,  // the percentage of holes at which a group is replaced
+  erase_after: Size? = none,   // how long a deleted block may stay as a hole
 }
 
 pub fn is_start_of_term(now: Int) -> Bool { now % term_ticks < round_ticks }

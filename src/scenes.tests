@@ -9,8 +9,8 @@ import ./samples { node_on }
 pub const small = Policy { racks: 4, nodes_per_rack: 1, width: 3, cold_after: 40, patience: 80 }
 
 // Three blocks, with their keepers on racks 0, 1 and 2. Each has an extra copy on rack 3.
-pub fn triplicated() -> Cluster {
-  var cluster = Cluster(small)
+pub fn triplicated(policy: Policy = small) -> Cluster {
+  var cluster = Cluster(policy)
   for rack, text in ["ant", "badger", "crow"] {
     _ = cluster.write([node_on(rack), node_on((rack + 1) % 3), node_on(3)], text, 0)
   }
@@ -51,8 +51,8 @@ fn first_except(cluster: Cluster, stage: Stage) -> Packet? {
     .min()
 }
 
-pub fn converted() -> Cluster {
-  var cluster = triplicated()
+pub fn converted(policy: Policy = small) -> Cluster {
+  var cluster = triplicated(policy)
   run(edit cluster, 0, 80)
   cluster
 }
@@ -79,7 +79,8 @@ pub fn kept_of(cluster: Cluster) -> List<Int> {
 }
 
 // The warm blocks have three copies and no group, and each other live block is in just one group.
-// No group is sparse, and nothing else takes any space.
+// No group is sparse, there are no holes if they have to be erased, and nothing else takes any
+// space.
 pub fn expect_tidy(cluster: Cluster, warm: [BlockId]) {
   var members = 0
   for _, node in cluster.nodes {
@@ -96,6 +97,7 @@ pub fn expect_tidy(cluster: Cluster, warm: [BlockId]) {
   }
 
   census = Census.of(cluster)
+  expect census.holes == 0 or cluster.policy.erase_after is none
   expect spare_count(cluster) == 2 * warm.size
   expect census.grouped_blocks == census.live_blocks - warm.size
   expect members == census.grouped_blocks + census.holes
