@@ -130,7 +130,7 @@ fn Adversary.storm(edit self) {
 // The client repeats its deletions before the replacements first wake.
 fn Adversary.lose_rack(edit self) {
   rack = @rng.below(@cluster.policy.racks)
-  @cluster.lose_rack(rack)
+  @cluster.lose_rack(rack, @now)
   for block in @cluster.written.keys() {
     if block.keeper.rack == rack and not @cluster.live.has(block) { @cluster.delete(block, @now) }
   }

@@ -77,7 +77,7 @@ test "a deleted block that was never in a group takes space, but isn't a hole" {
 
 test "a block that a rack's loss took is still in the archive, but takes no space" {
   var cluster = converted()
-  cluster.lose_rack(1)
+  cluster.lose_rack(1, 80)
   census = Census.of(cluster)
   expect (census.live_blocks, census.archive_bytes(), census.stored_bytes()) == (3, 13, 13)
   expect census.live_bytes == 7
@@ -85,7 +85,7 @@ test "a block that a rack's loss took is still in the archive, but takes no spac
 
 test "a rack's loss excuses the members that it destroyed, and nothing else" {
   var cluster = converted(), breaches = Breaches {}
-  cluster.lose_rack(0)
+  cluster.lose_rack(0, 80)
   breaches.inspect(cluster, cluster.nodes)
   expect breaches == Breaches {}
 

@@ -9,6 +9,7 @@ import ./safety {
   are_all_informed, are_parities_whole, is_buried, is_harmless, is_looked_after, is_rack_replaced,
   is_safe, is_true, is_uninformed, loss_is_safe, step_is_safe, write_is_safe,
 }
+import ./stays { Deletions, blocks_at_stake, blocks_on, note_stays }
 import ./wholeness { is_repaired }
 
 // The number of a message that has been sent.
@@ -23,8 +24,9 @@ pub type Cluster {
   // sees it.
   pub readonly written: Written = Map(),
   pub readonly live: Set<BlockId> = Set(),
-  // The tick in which each deletion first reached its keeper.
-  pub readonly deleted_at: Map<BlockId, Int> = Map(),
+  pub readonly deleted_at: Deletions = Map(),
+  // The most ticks after its deletion that a block has been seen on a disk.
+  pub readonly longest_stay: Int = 0,
   pub readonly lost_rack: Int? = none,
   pub readonly is_degraded: Bool = false,  // from the loss until its repair has ended
   written_before_loss: Int = 0,
@@ -95,6 +97,10 @@ pub fn Cluster.delete(edit self, block: BlockId, now: Int) {
 
   _ = @live.swap_remove(block)
   deleted_at = @deleted_at.get_or_insert(block, now)
+  if @nodes[block.keeper].kept.has(block) {
+    note_stays(edit @longest_stay, [block], @deleted_at, now)
+  }
+
   @nodes[block.keeper].delete(block, deleted_at)
   proof step_is_safe(old @nodes, @nodes, @written, @lost_rack, block.keeper, :deleted(block))
 }
@@ -115,11 +121,17 @@ fn replace_rack(edit nodes: Nodes, rack: Int) {
 
 // Puts an empty replacement in place of each of a rack's nodes. The messages on their way are left
 // alone.
-pub fn Cluster.lose_rack(edit self, rack: Int) {
+pub fn Cluster.lose_rack(edit self, rack: Int, now: Int) {
   require @lost_rack is none
 
   claim every block: BlockId {
     if block.keeper.rack != rack and is_buried(old @nodes, block) { is_buried(@nodes, block) }
+  }
+
+  for id, node in @nodes {
+    if id.rack == rack {
+      note_stays(edit @longest_stay, blocks_on(node), @deleted_at, now)
+    }
   }
 
   replace_rack(edit @nodes, rack)
@@ -147,6 +159,13 @@ pub fn Cluster.has_lost_cover(self, block: BlockId) -> Bool {
   @is_degraded and @nodes.get(block.keeper)?.kept.get(block) is some(kept) and kept.has_lost_cover
 }
 
+// Returns the longest stay of a deleted block, counting one that's still on a disk up to now.
+pub fn Cluster.longest_stay_by(self, now: Int) -> Int {
+  var longest = @longest_stay
+  for _, node in @nodes { note_stays(edit longest, blocks_on(node), @deleted_at, now) }
+  longest
+}
+
 // Starts a node's round, and returns what it sent.
 pub fn Cluster.wake(edit self, node: NodeId, now: Int) -> List<Packet> {
   messages = @nodes[node].wake(@policy, now)
@@ -159,6 +178,7 @@ pub fn Cluster.wake(edit self, node: NodeId, now: Int) -> List<Packet> {
 pub fn Cluster.deliver(edit self, packet: Packet, now: Int) -> List<Packet> {
   letter = @in_flight[packet]
   node = letter.message.recipient()
+  note_stays(edit @longest_stay, blocks_at_stake(@nodes[node], letter), @deleted_at, now)
   if not @admit(node, letter.lost_rack) { return [] }
   spec admitted = @nodes
   replies = @nodes[node].receive(letter.message, @policy, now)

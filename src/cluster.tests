@@ -96,7 +96,7 @@ test "a rack's loss doesn't restart a hole's time" {
   var cluster = converted(unhurried)
   cluster.delete(block_on(0), 80)
   run(edit cluster, 80, 180)
-  cluster.lose_rack(each(0, 1))
+  cluster.lose_rack(each(0, 1), 180)
   cluster.delete(block_on(0), 180)
   run(edit cluster, 180, 280)
   expect groups_of(cluster) == [[0, 1, 2]] and kept_of(cluster) == [0, 1, 2]

@@ -165,7 +165,7 @@ test "a repair's bytes are counted on their own, with parities and with blocks t
     (converted(), 3, 3 + 6 + 4),  // all three members, for a new parity
   )
   var cluster = copy cluster_before, network = Network(random.new(1), Faults {}, has_loss: true)
-  cluster.lose_rack(rack)
+  cluster.lose_rack(rack, 80)
   for block in cluster.live.keys() { cluster.note_read(block, 200) }
   run(edit network, edit cluster, 80, 200)
   expect cluster.try_to_end_repair()

@@ -65,7 +65,7 @@ test "a deleted companion's bytes still serve to rebuild the others" {
 
 test "after a real loss, a block with two copies left isn't exposed" {
   var cluster = triplicated()
-  cluster.lose_rack(0)
+  cluster.lose_rack(0, 0)
   expect drilled(cluster, cluster.nodes) == Outcomes { intact: 8, from_spare: 7 }
 }
 
@@ -75,13 +75,13 @@ test "a real loss exposes each block of a group once, however many racks could t
     (3, Outcomes { intact: 12, exposed: 3 }),
   )
   var cluster = converted()
-  cluster.lose_rack(rack)
+  cluster.lose_rack(rack, 80)
   expect drilled(cluster, cluster.nodes) == outcomes
 }
 
 test "during a repair, a block that can't be had from the disks as they are fails the drill" {
   var cluster = converted()
-  cluster.lose_rack(0)
+  cluster.lose_rack(0, 80)
   var nodes = copy cluster.nodes
   nodes[node_on(3)] = Node(node_on(3))
   expect drilled(cluster, nodes) == Outcomes { intact: 8, failed: 1, exposed: 3 }
@@ -89,7 +89,7 @@ test "during a repair, a block that can't be had from the disks as they are fail
 
 test "during a repair, wrong bytes fail the drill, even if only a second loss would reach them" {
   var cluster = triplicated()
-  cluster.lose_rack(0)
+  cluster.lose_rack(0, 0)
   var nodes = copy cluster.nodes
   nodes[node_on(3)].hold_spare(block_on(0), "art")
   expect drilled(cluster, nodes) == Outcomes { intact: 8, from_spare: 6, failed: 1 }

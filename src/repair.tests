@@ -7,7 +7,7 @@ import ./scenes {
 test "a group that lost its parity is replaced, without waiting for a full one" {
   var cluster = converted()
   cluster.delete(block_on(0), 80)
-  cluster.lose_rack(3)
+  cluster.lose_rack(3, 80)
   run(edit cluster, 80, 160)
   expect groups_of(cluster) == [[1, 2]] and kept_of(cluster) == [1, 2]
   expect_tidy(cluster, warm: [])
@@ -16,7 +16,7 @@ test "a group that lost its parity is replaced, without waiting for a full one" 
 test "a seal from the lost rack is ignored by a keeper that has heard of the loss" {
   var cluster = triplicated()
   run_without(edit cluster, :sealed, 0, 80)
-  cluster.lose_rack(3)
+  cluster.lose_rack(3, 80)
   run_without(edit cluster, :sealed, 80, 100)
   for packet in cluster.in_flight.keys() { expect cluster.deliver(packet, 100).is_empty() }
   expect cluster.nodes[node_on(0)].kept[block_on(0)].needs_spares()
@@ -27,7 +27,7 @@ test "a seal from the lost rack is ignored by a keeper that has heard of the los
 test "a keeper that believed a seal from the lost rack finds another group" {
   var cluster = triplicated()
   run_without(edit cluster, :sealed, 0, 80)
-  cluster.lose_rack(3)
+  cluster.lose_rack(3, 80)
   run_without(edit cluster, :survey, 80, 100)
   expect spare_count(cluster) == 0 and groups_of(cluster).is_empty()
   run(edit cluster, 100, 240)
@@ -56,7 +56,7 @@ test "a replacement asks only the nodes that haven't answered, and takes one ans
 test "warm blocks get their three copies back, whichever rack is lost" {
   before = triplicated()
   var cluster = copy before
-  cluster.lose_rack(each(0..4))
+  cluster.lose_rack(each(0..4), 0)
   run(edit cluster, 0, 40)
   expect_tidy(cluster, warm: cluster.live.keys())
   for id, node in cluster.nodes {
@@ -70,7 +70,7 @@ test "warm blocks get their three copies back, whichever rack is lost" {
 
 test "an extra copy that arrives after its discard isn't stored" {
   var cluster = triplicated()
-  cluster.lose_rack(3)
+  cluster.lose_rack(3, 0)
   run_without(edit cluster, :fetched, 0, 40)
   for block in cluster.live.keys() { cluster.delete(block, 40) }
   run_without(edit cluster, :fetched, 40, 80)
@@ -81,7 +81,7 @@ test "an extra copy that arrives after its discard isn't stored" {
 
 test "a block that's written to a replacement during its survey isn't fetched" {
   var cluster = Cluster(small)
-  cluster.lose_rack(0)
+  cluster.lose_rack(0, 0)
   _ = cluster.write([node_on(0), node_on(1), node_on(2)], "kept", 0)
   _ = cluster.write([node_on(1), node_on(0), node_on(2)], "held", 0)
   run_without(edit cluster, :fetch, 0, 40)
@@ -91,7 +91,7 @@ test "a block that's written to a replacement during its survey isn't fetched" {
 test "a member with no copy left is rebuilt from the parity, even if a crash loses the pieces" {
   rack = each(0..3)
   var cluster = converted()
-  cluster.lose_rack(rack)
+  cluster.lose_rack(rack, 80)
   run(edit cluster, 80, 120)
   if each(true, false) {
     cluster.crash(node_on(rack))
@@ -111,7 +111,7 @@ test "a member with no copy left is rebuilt from the parity, even if a crash los
 test "a member that still has a copy comes from that, and then the copy goes" {
   var cluster = triplicated()
   run_without(edit cluster, :sealed, 0, 80)
-  cluster.lose_rack(0)
+  cluster.lose_rack(0, 80)
   run_without(edit cluster, :rebuild, 80, 160)
   expect cluster.in_flight.is_empty() and groups_of(cluster) == [[0, 1, 2]]
   expect_tidy(cluster, warm: [])
@@ -120,7 +120,7 @@ test "a member that still has a copy comes from that, and then the copy goes" {
 test "a lost keeper's late answer seals a group only before the survey, which then reports it" {
   var cluster = triplicated()
   run_without(edit cluster, :pinned, 0, 80)
-  cluster.lose_rack(0)
+  cluster.lose_rack(0, 80)
   is_late = each(true, false)
   if is_late { run_without(edit cluster, :pinned, 80, 100) }
   for packet in cluster.in_flight.keys() { _ = cluster.deliver(packet, 100) }
@@ -137,7 +137,7 @@ test "a lost keeper's late answer seals a group only before the survey, which th
 
 // Loses the rack of a block that has been deleted, and has the client repeat the deletion.
 fn lose_deleted(edit cluster: Cluster, block: BlockId, now: Int) {
-  cluster.lose_rack(block.keeper.rack)
+  cluster.lose_rack(block.keeper.rack, now)
   cluster.delete(block, now)
 }
 
@@ -167,7 +167,7 @@ test "a hole is restored as a hole, even if only the lost rack knew of the delet
 
 test "a block that's deleted while its bytes are on their way leaves nothing behind" {
   var cluster = each(triplicated(), converted())
-  cluster.lose_rack(0)
+  cluster.lose_rack(0, 80)
   run_without(edit cluster, :fetched, 0, 60)
   for block in cluster.live.keys() { cluster.delete(block, 60) }
   if each(true, false) { run_without(edit cluster, :fetched, 60, 100) }
@@ -191,7 +191,7 @@ test "a hole is given up if its group goes while it's being rebuilt" {
 
 test "a block that's deleted after its parity was lost is freed, though no message is due" {
   var cluster = converted()
-  cluster.lose_rack(3)
+  cluster.lose_rack(3, 80)
   run(edit cluster, 100, 120)
   expect cluster.has_lost_cover(block_on(0))
   cluster.delete(block_on(0), 120)

@@ -117,7 +117,7 @@ fn Run.start_round(edit self) {
 
 fn Run.lose_rack(edit self, loss: RackLoss) {
   stored = Census.of(@cluster).stored_bytes()
-  @cluster.lose_rack(loss.rack)
+  @cluster.lose_rack(loss.rack, @now)
   for node in @cluster.nodes.keys() {
     if node.rack == loss.rack { @network.take_down(node, loss.replaced_at()) }
   }
