@@ -7,6 +7,7 @@ import ./network { Faults, Network, Traffic }
 import ./policy { Policy, Positive, round_ticks, term_ticks }
 import ./recovery { Outcomes }
 import ./safety { is_covered, record }
+import ./stays { blocks_on }
 
 const snapshot_count = 10
 
@@ -37,6 +38,7 @@ pub data Findings {
   recoveries: Outcomes = Outcomes {},
   breaches: Breaches = Breaches {},
   damage: Damage? = none,
+  longest_stay: Int? = none,  // of a deleted block, if they have to be erased
   has_settled: Bool = false,
 }
 
@@ -62,10 +64,12 @@ fn Findings.take_snapshot(edit self, cluster: Cluster, tick: Int) {
   @timeline.push(Snapshot { tick, census: Census.of(cluster) })
 }
 
-// By this time a block has had long enough to go cold, wait for a group, and wait for a second.
+// By this time a block has had long enough to go cold, wait for a group, wait for a second, and be
+// erased.
 fn Scenario.settling_deadline(self) -> Int {
   last_upset = max(@workload.ticks, @rack_loss?.replaced_at() else 0)
-  last_upset + @policy.cold_after + 2 * @policy.patience + 50 * term_ticks
+  waits = @policy.cold_after + 2 * @policy.patience + (@policy.erase_after else 0)
+  last_upset + waits + 50 * term_ticks
 }
 
 // A run that's under way.
@@ -164,6 +168,11 @@ fn Run.has_blocks_to_convert(self) -> Bool {
   })
 }
 
+fn Run.has_blocks_to_erase(self) -> Bool {
+  @scenario.policy.erase_after is not none
+    and @cluster.nodes.any((_, node) => blocks_on(node).any(block => not @cluster.live.has(block)))
+}
+
 fn Run.tick(edit self) {
   claim if @findings.has_settled { @is_done() }
 
@@ -188,6 +197,9 @@ fn Run.tick(edit self) {
 
   // A node with anything left to do speaks at least once a term.
   if not (@network.is_idle() and @client.is_done()) { @last_busy = max(@last_busy, @now) }
+
+  // Only a hole that's waiting for its time is silent. That counts as work, so it's never skipped.
+  if @now - @last_busy > term_ticks and @has_blocks_to_erase() { @last_busy = @now }
   is_quiet = @now - @last_busy > term_ticks
   @findings.has_settled = is_quiet and not @cluster.is_degraded and not @has_blocks_to_convert()
 
@@ -199,6 +211,9 @@ fn Run.finish(edit self) {
   if @now % @scenario.drill_every != 0 { @findings.drill(@cluster) }
   @findings.take_snapshot(@cluster, @now)
   @findings.traffic = @network.traffic
+  if @scenario.policy.erase_after is not none {
+    @findings.longest_stay = @cluster.longest_stay_by(@now)
+  }
 }
 
 // The findings have every failure and breach that has been seen so far.

@@ -538,3 +538,149 @@ test "the client has repeated its deletions before any replacement hears of thos
     expect_no_revival(run.cluster)
   }
 }
+
+fn Scenario.erasing_after(self, ticks: Size) -> Scenario {
+  Scenario { ..self, policy: Policy { ..@policy, erase_after: ticks } }
+}
+
+fn Draw.scenario_or_with(self, loss: DrawnLoss?) -> Scenario {
+  if loss is some(drawn) { @scenario_with(drawn) } else { @scenario() }
+}
+
+// A slow model of a run's stays, which reads every disk after every tick.
+data StayModel {
+  deleted_at: Map<BlockId, Int> = Map(),
+  longest: Int = 0,
+  // It can't see a lost block that's put back and removed within one tick, so this counts those
+  // that might be.
+  longest_possible: Int = 0,
+}
+
+fn StayModel.tick(edit self, edit run: Run) {
+  tick = run.now
+  run.tick()
+  for block, _ in run.cluster.written {
+    if not run.cluster.live.has(block) { _ = @deleted_at.get_or_insert(block, tick) }
+  }
+
+  for _, node in run.cluster.nodes {
+    for block, _ in node.kept { @longest = max(@longest, @stay(block, tick)) }
+    for block, _ in node.spares { @longest = max(@longest, @stay(block, tick)) }
+    for _, sealed in node.encoder.sealed {
+      for member in sealed.group.members { @longest = max(@longest, @stay(member.block, tick)) }
+    }
+
+    if run.findings.damage is not none {
+      awaited = node.encoder.gathering.values().flat_map(gathering => gathering.awaited)
+      for block in node.repair.missing.keys() + awaited {
+        @longest_possible = max(@longest_possible, @stay(block, tick))
+      }
+    }
+  }
+}
+
+// A block that's on a disk after a tick can't go before the next.
+fn StayModel.stay(self, block: BlockId, tick: Int) -> Int {
+  if @deleted_at.get(block) is some(deleted) { tick + 1 - deleted } else { 0 }
+}
+
+test "with any options, every deleted block is erased, and the longest stay is the true one" (
+  draw: Draw,
+  loss: DrawnLoss?,
+  erase_after: DrawnTime,
+) {
+  set_time_limit(120s)
+  var run = Run(draw.scenario_or_with(loss).erasing_after(erase_after)), model = StayModel {}
+  while not run.is_over() {
+    model.tick(edit run)
+    expect_no_revival(run.cluster)
+  }
+
+  run.finish()
+  expect run.findings.is_sound() and run.cluster.deleted_at == model.deleted_at
+  expect_tidy(run.cluster, run.client.hot.keys())
+  expect run.findings.longest_stay is some(stay)
+    and model.longest <= stay <= max(model.longest, model.longest_possible)
+}
+
+test "until a block's time is up, a run goes just as it does with no erasure" (
+  draw: Draw,
+  loss: DrawnLoss?,
+  erase_after: DrawnTime,
+) {
+  set_time_limit(120s)
+  scenario = draw.scenario_or_with(loss)
+  var plain = Run(scenario), erasing = Run(scenario.erasing_after(erase_after))
+  var model = StayModel {}
+  while not plain.is_over() {
+    plain.tick()
+    model.tick(edit erasing)
+    if model.longest > erase_after { return }
+    expect erasing.network.traffic == plain.network.traffic
+    if plain.is_over() and Census.of(plain.cluster).holes > 0 {
+      expect not erasing.is_over()
+      return
+    }
+
+    expect erasing.now == plain.now and erasing.findings == plain.findings
+  }
+}
+
+const calm_deletions = Scenario { ..calm, workload: Workload { ..calm.workload, deleted: 30 } }
+
+// With no faults, a hole goes in at most a round for its keeper to wake, a term for the survivors'
+// offers, a round for the match, and another for the messages.
+const erasure_ticks = 3 * round_ticks + term_ticks
+
+test "no other option puts an erasure off" (draw: Draw, erase_after: DrawnTime) {
+  set_time_limit(120s)
+  var run =
+    Run(Draw { ..draw, faults: Faults {}, crashes: 0 }.scenario().erasing_after(erase_after))
+  while not run.is_over() {
+    run.tick()
+
+    // Until the client is done, another deletion may spoil the survivors' new group.
+    if run.now <= draw.ticks + 1 + erasure_ticks { continue }
+    for _, node in run.cluster.nodes {
+      for block in blocks_on(node) {
+        if run.cluster.deleted_at.get(block) is some(tick) {
+          expect run.now <= tick + erase_after + erasure_ticks
+        }
+      }
+    }
+  }
+}
+
+test "an erasure doesn't wait for a sparse group, for patience or for the client to be done" {
+  policy = Policy { ..calm.policy, patience: 3000, regroup_at: each(1, 40, 100) }
+  workload = Workload { ..calm_deletions.workload, ticks: 2000 }
+  erase_after = each(0, 300)
+  findings = Scenario { ..calm, policy, workload }.erasing_after(erase_after).run()
+  expect findings.longest_stay is some(stay) and erase_after < stay <= erase_after + erasure_ticks
+}
+
+test "a run waits for a time that's up long after all else is done" {
+  policy = Policy { ..calm.policy, regroup_at: 100 }
+  findings = Scenario { ..calm_deletions, policy }.erasing_after(9000).run()
+  expect findings.is_sound() and findings.timeline.last()?.census.deleted_bytes == 0
+  expect findings.longest_stay is some(stay) and 9000 < stay <= 9000 + erasure_ticks
+}
+
+test "a long wait for the first cold block doesn't lengthen a stay" {
+  policy = Policy { ..calm.policy, cold_after: 1_000_000_000 }
+  findings = Scenario { ..calm_deletions, policy }.erasing_after(each(0, 5000)).run()
+  expect findings.is_sound() and findings.longest_stay is some(stay) and stay <= round_ticks + 6
+}
+
+test "a run whose holes are never erased is unfinished, and their stays count to its end" {
+  policy = Policy { ..calm.policy, regroup_at: 100 }
+  var run = Run(Scenario { ..calm_deletions, policy }.erasing_after(1000)), model = StayModel {}
+  while not run.is_over() {
+    if run.now >= 1000 { run.network = Network(random.new(1), Faults { loss: 100 }) }
+    model.tick(edit run)
+  }
+
+  run.finish()
+  expect not run.findings.is_sound() and run.now == run.scenario.settling_deadline()
+  expect run.findings.longest_stay == model.longest and model.longest >= run.now - 400
+}
