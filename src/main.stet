@@ -35,6 +35,7 @@ data Options {
   lose_rack: NonZero?,         // a rack to lose for real, up to --racks
   lose_at: Count?,             // the tick when it's lost, below --ticks
   replace_after: Count?,       // ticks until it returns empty (100 by default)
+  erase_after: Count?,         // ticks until a deleted block has to be erased
 }
   where racks >= 3, "--racks must be at least 3, for three copies",
     width < racks, "--width must be below --racks, since the parity needs a rack too",
@@ -65,6 +66,7 @@ fn Options.scenario(self) -> Scenario {
       cold_after: @cold_after,
       patience: @patience,
       regroup_at: @regroup_at,
+      erase_after: @erase_after,
     },
     workload: Workload {
       blocks: @blocks,

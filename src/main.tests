@@ -72,6 +72,9 @@ test "options that can't work are refused" with scenarios {
     ("--replace-after 100", "--replace-after needs --lose-rack and --lose-at"),
     ("--lose-rack 1 --lose-at 1 --replace-after -1", "--replace-after"),
     ("--lose-rack 1 --lose-at 1 --replace-after 1000000001", "--replace-after"),
+    ("--erase-after -1", "--erase-after"),
+    ("--erase-after 1000000001", "--erase-after"),
+    ("--erase-after soon", "--erase-after"),
   )
   with_tool(() => {
     result = run_command(arguments)
@@ -220,5 +223,286 @@ test "a run waits for a rack that's replaced long after the faults stop" with sc
     for row in ["live data", "extra copies"] {
       expect figure(printed, row) == figure(unharmed, row)
     }
+  })
+}
+
+test "a stay runs from the tick of the deletion to that in which the last copy goes"
+    with scenarios {
+  arguments = "--racks 3 --nodes 1 --width 2 --blocks 1 --block-size 1 --ticks 10 --hot 100"
+    + " --delete 100 --loss 0 --repeat 0 --late 0 --crashes 0 --erase-after 30"
+  with_tool(() => {
+    expect report_of(arguments) == """
+      3 racks of 1 node, groups of 2 + 1 parity, seed 1
+      Until tick 10, messages are lost (0%), repeated (0%) and late (0%)
+
+      Progress
+        tick  live  grouped  groups  holes  stored per live byte
+           1     0        0       0      0  -
+           2     0        0       0      0  -
+           3     0        0       0      0  -
+           4     1        0       0      0  3.00 ##############################
+           5     0        0       0      0  -
+           6     0        0       0      0  -
+           7     0        0       0      0  -
+           8     0        0       0      0  -
+           9     0        0       0      0  -
+          10     0        0       0      0  -
+          67     0        0       0      0  -
+
+      Space at the end, in bytes
+        live data                0  0 blocks
+        extra copies             0  0 blocks not in a group
+        parity                   0  0 groups, 0 narrow
+        deleted but kept         0  0 holes
+        stored                   0
+        three copies would take  0
+        saved                    0
+        Most ticks that a deleted block stayed on disk: 22
+
+      Traffic
+        message    sent  lost  repeated  crashes  meaning
+        offer         0     0         0        0  a block wants a group
+        appoint       0     0         0        0  the matchmaker picks an encoder
+        pin           0     0         0        0  the encoder asks for a block
+        pinned        0     0         0        0  the keeper agrees, or asks for news
+        refused       0     0         0        0  the keeper declines
+        sealed        0     0         0        0  the parity is on disk
+        discard       2     0         0        0  an extra copy may go
+        discarded     2     0         0        0  it has gone
+        sparse        0     0         0        0  a group has too many holes
+        leave         0     0         0        0  a block gives up its seat
+        left          0     0         0        0  the encoder notes the hole
+        gone          0     0         0        0  a group has no parity any more
+        unpinned      0     0         0        0  the keeper has heard that
+        all           4     0         0        0
+        Block bytes sent between racks to make parity: 0
+
+      Test recoveries: 2 drills, losing each rack in turn
+        read from a surviving keeper           0
+        recovered from an extra copy           0
+        rebuilt from parity                    0
+        lost or wrong                          0
+        groups with two members on a rack      0
+        members missing from an active parity  0
+
+      OK: every live block came back byte for byte in every drill.
+
+      """
+  })
+}
+
+test "a run whose deleted blocks all go before their time only gains a line" with scenarios {
+  arguments = "--racks 4 --nodes 2 --width 3 --blocks 40 --block-size 16 --ticks 600 --hot 100"
+    + " --delete 50 --loss 30 --crashes 20 --erase-after 1000000000"
+  with_tool(() => {
+    expect report_of(arguments) == """
+      4 racks of 2 nodes, groups of 3 + 1 parity, seed 1
+      Until tick 600, messages are lost (30%), repeated (2%) and late (2%)
+
+      Progress
+        tick  live  grouped  groups  holes  stored per live byte
+          60     7        0       0      0  3.00 ##############################
+         120    16        0       0      0  3.00 ##############################
+         180    24        0       0      0  3.13 ###############################
+         240    29        0       0      0  3.16 ################################
+         300    37        0       0      0  3.03 ##############################
+         360    35        0       0      0  3.09 ###############################
+         420    32        0       0      0  3.20 ################################
+         480    30        0       0      0  3.17 ################################
+         540    29        0       0      0  3.00 ##############################
+         600    27        0       0      0  3.22 ################################
+         646    26        0       0      0  3.00 ##############################
+
+      Space at the end, in bytes
+        live data                  416  26 blocks
+        extra copies               832  26 blocks not in a group
+        parity                       0  0 groups, 0 narrow
+        deleted but kept             0  0 holes
+        stored                   1,248
+        three copies would take  1,248
+        saved                        0  0.0%
+        Most ticks that a deleted block stayed on disk: 125
+
+      Traffic
+        message    sent  lost  repeated  crashes  meaning
+        offer         0     0         0        0  a block wants a group
+        appoint       0     0         0        0  the matchmaker picks an encoder
+        pin           0     0         0        0  the encoder asks for a block
+        pinned        0     0         0        0  the keeper agrees, or asks for news
+        refused       0     0         0        0  the keeper declines
+        sealed        0     0         0        0  the parity is on disk
+        discard      49    16         0        2  an extra copy may go
+        discarded    32     4         0        1  it has gone
+        sparse        0     0         0        0  a group has too many holes
+        leave         0     0         0        0  a block gives up its seat
+        left          0     0         0        0  the encoder notes the hole
+        gone          0     0         0        0  a group has no parity any more
+        unpinned      0     0         0        0  the keeper has heard that
+        all          81    20         0        3
+        Block bytes sent between racks to make parity: 0
+
+      Test recoveries: 13 drills, losing each rack in turn
+        read from a surviving keeper           1,032
+        recovered from an extra copy             344
+        rebuilt from parity                        0
+        lost or wrong                              0
+        groups with two members on a rack          0
+        members missing from an active parity      0
+
+      OK: every live block came back byte for byte in every drill.
+
+      """
+  })
+}
+
+test "a stay goes on while a rack is down, and a repeated deletion doesn't restart it"
+    with scenarios {
+  arguments = "--racks 3 --nodes 1 --width 2 --blocks 12 --block-size 1 --ticks 100 --hot 100"
+    + " --delete 100 --loss 0 --repeat 0 --late 0 --crashes 0 --lose-rack 1 --lose-at 79"
+    + " --replace-after 1200 --erase-after 2000"
+  with_tool(() => {
+    expect report_of(arguments) == """
+      3 racks of 1 node, groups of 2 + 1 parity, seed 1
+      Until tick 100, messages are lost (0%), repeated (0%) and late (0%)
+
+      Progress
+         tick  live  grouped  groups  holes  stored per live byte
+           10     2        0       0      0  3.00 ##############################
+           20     4        0       0      0  3.00 ##############################
+           30     7        0       0      0  3.00 ##############################
+           40     8        0       0      0  3.00 ##############################
+           50    11        0       0      0  3.00 ##############################
+           60     8        0       0      0  4.13 ########################################
+           70     7        0       0      0  3.43 ##################################
+           80     4        0       0      0  4.00 ########################################
+           90     4        0       0      0  3.75 ######################################
+          100     2        0       0      0  7.50 ########################################
+        1,347     0        0       0      0  -
+
+      Space at the end, in bytes
+        live data                0  0 blocks
+        extra copies             0  0 blocks not in a group
+        parity                   0  0 groups, 0 narrow
+        deleted but kept         0  0 holes
+        stored                   0
+        three copies would take  0
+        saved                    0
+        Most ticks that a deleted block stayed on disk: 1,241
+
+      Traffic
+        message    sent  lost  repeated  crashes  meaning
+        offer         0     0         0        0  a block wants a group
+        appoint       0     0         0        0  the matchmaker picks an encoder
+        pin           0     0         0        0  the encoder asks for a block
+        pinned        0     0         0        0  the keeper agrees, or asks for news
+        refused       0     0         0        0  the keeper declines
+        sealed        0     0         0        0  the parity is on disk
+        discard     205   178         0        0  an extra copy may go
+        discarded    24     0         0        0  it has gone
+        sparse        0     0         0        0  a group has too many holes
+        leave         0     0         0        0  a block gives up its seat
+        left          0     0         0        0  the encoder notes the hole
+        gone          0     0         0        0  a group has no parity any more
+        unpinned      0     0         0        0  the keeper has heard that
+        survey        2     0         0        0  a replacement asks what it had
+        inventory     2     0         0        0  another node tells it
+        fetch         0     0         0        0  the replacement asks for a block
+        fetched       0     0         0        0  a node sends its copy
+        rebuild       0     0         0        0  a block with no copy needs a parity
+        encoded       0     0         0        0  the encoder sends it
+        all         233   178         0        0
+        Block bytes sent between racks to make parity: 0
+
+      Rack 1 was lost at tick 79 and replaced at tick 1,279
+        bytes destroyed                  8
+        blocks exposed by the loss       0
+        block bytes sent for repair      0
+        repair ended at tick         1,283
+
+      Test recoveries: 29 drills, losing each rack in turn
+        read from a surviving keeper            28
+        recovered from an extra copy           213
+        rebuilt from parity                      0
+        lost or wrong                            0
+        groups with two members on a rack        0
+        members missing from an active parity    0
+
+      OK: every live block came back byte for byte in every drill.
+
+      """
+  })
+}
+
+test "the longest stay is 0 if nothing was deleted" with scenarios {
+  arguments = "--racks 4 --nodes 2 --width 3 --blocks 40 --block-size 16 --ticks 600 --delete 0"
+    + " --crashes 20 --erase-after 0"
+  with_tool(() => {
+    expect report_of(arguments) == """
+      4 racks of 2 nodes, groups of 3 + 1 parity, seed 1
+      Until tick 600, messages are lost (5%), repeated (2%) and late (2%)
+
+      Progress
+        tick  live  grouped  groups  holes  stored per live byte
+          60     7        0       0      0  3.00 ##############################
+         120    16        0       0      0  3.00 ##############################
+         180    25        0       0      0  3.00 ##############################
+         240    31        0       0      0  3.00 ##############################
+         300    40        0       0      0  3.00 ##############################
+         360    40        0       0      0  3.00 ##############################
+         420    40        0       0      0  3.00 ##############################
+         480    40        6       2      0  2.95 ##############################
+         540    40       15       5      0  2.33 #######################
+         600    40       27       9      0  1.88 ###################
+         794    40       37      15      0  1.56 ################
+
+      Space at the end, in bytes
+        live data                  595  40 blocks
+        extra copies                96  3 blocks not in a group
+        parity                     238  15 groups, 6 narrow
+        deleted but kept             0  0 holes
+        stored                     929
+        three copies would take  1,785
+        saved                      856  48.0%
+        Most ticks that a deleted block stayed on disk: 0
+
+      Traffic
+        message    sent  lost  repeated  crashes  meaning
+        offer       128    31         2        1  a block wants a group
+        appoint      25     5         0        2  the matchmaker picks an encoder
+        pin          60     9         1        2  the encoder asks for a block
+        pinned      111    36         1        4  the keeper agrees, or asks for news
+        refused       3     1         0        1  the keeper declines
+        sealed       47     6         0        1  the parity is on disk
+        discard      94    14         0        2  an extra copy may go
+        discarded    79     3         0        0  it has gone
+        sparse        0     0         0        0  a group has too many holes
+        leave         0     0         0        0  a block gives up its seat
+        left          0     0         0        0  the encoder notes the hole
+        gone         11     2         0        1  a group has no parity any more
+        unpinned      9     1         0        0  the keeper has heard that
+        all         567   108         4       14
+        Block bytes sent between racks to make parity: 218
+
+      Test recoveries: 16 drills, losing each rack in turn
+        read from a surviving keeper           1,614
+        recovered from an extra copy             353
+        rebuilt from parity                      185
+        lost or wrong                              0
+        groups with two members on a rack          0
+        members missing from an active parity      0
+
+      OK: every live block came back byte for byte in every drill.
+
+      """
+  })
+}
+
+test "the default run's holes are erased when their time is up" with scenarios {
+  set_time_limit(120s)
+  with_tool(() => {
+    printed = report_of("--erase-after 3000")
+    expect figure(printed, "deleted but kept") == 0 and printed.contains("  0 holes\n")
+    expect printed.contains("\n  Most ticks that a deleted block stayed on disk: 3,")
+    expect figure(printed, "live data") == figure(report_of(""), "live data")
   })
 }

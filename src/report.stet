@@ -71,6 +71,11 @@ fn space(census: Census) -> Text {
   "Space at the end, in bytes\n" + indented_table(rows, [:left, :right, :left])
 }
 
+fn stay_line(longest_stay: Int?) -> Text {
+  ticks = longest_stay else return ""
+  "  Most ticks that a deleted block stayed on disk: {ticks.with_commas()}\n"
+}
+
 fn traffic_table(traffic: Traffic) -> Text {
   var rows: List<List<Text>> = [["message", "sent", "lost", "repeated", "crashes", "meaning"]]
   var totals = [0; 4]
@@ -132,7 +137,7 @@ pub fn render(scenario: Scenario, findings: Findings) -> Text {
   var sections: List<Text> = [
     heading(scenario),
     timeline(findings.timeline),
-    space(end.census),
+    space(end.census) + stay_line(findings.longest_stay),
     traffic_table(findings.traffic),
   ]
   if scenario.rack_loss is some(loss) and findings.damage is some(damage) {

@@ -36,6 +36,12 @@ expect_exit 0 --blocks 200000 --block-size 256 --racks 20 --nodes 10 --width 10 
 expect_line '^Rack 20 was lost at tick 1,200 and replaced at tick 1,300$'
 expect_line 'repair ended at tick +[1-9]'
 
+# It also erases its deleted blocks, through the loss.
+expect_exit 0 --blocks 200000 --block-size 256 --racks 20 --nodes 10 --width 10 --drill-every 500 \
+  --lose-rack 20 --lose-at 1200 --erase-after 500
+expect_line 'deleted but kept +0  0 holes$'
+expect_line '^  Most ticks that a deleted block stayed on disk: [1-9]'
+
 expect_exit 2 --width 8
 expect_exit 0 --help
 expect_line usage
