@@ -9,7 +9,9 @@ import ./safety {
   are_all_informed, are_parities_whole, is_buried, is_harmless, is_looked_after, is_rack_replaced,
   is_safe, is_true, is_uninformed, loss_is_safe, step_is_safe, write_is_safe,
 }
-import ./stays { Deletions, blocks_at_stake, blocks_on, note_stays }
+import ./stays {
+  Deletions, blocks_at_stake, blocks_on, is_on_disk, is_timed, note_stays, other_blocks_stay,
+}
 import ./wholeness { is_repaired }
 
 // The number of a message that has been sent.
@@ -53,6 +55,32 @@ pub type Cluster {
       if is_buried(old @nodes, block) { is_buried(@nodes, block) }
     }
   }
+  // A deletion's tick never changes, and the longest stay never shrinks.
+  claim every block, _ in @written { @live.has(block) or @deleted_at.has(block) }
+  claim every method {
+    @longest_stay >= old @longest_stay
+      and every block, tick in old @deleted_at { @deleted_at.get(block) == tick }
+  }
+  // Only these can remove a block from a disk, and each times its stay. `admit` is part of
+  // `deliver`.
+  claim every method except [delete, lose_rack, deliver, admit] {
+    every id: NodeId {
+      every block: BlockId {
+        if is_on_disk(old @nodes, id, block) { is_on_disk(@nodes, id, block) }
+      }
+    }
+  }
+
+// The longest stay allows for every deleted block that has just gone from a disk.
+spec fn Cluster.has_timed_removals(self, earlier: Nodes, now: Int) -> Bool {
+  every id: NodeId {
+    every block: BlockId {
+      if is_on_disk(earlier, id, block) and not is_on_disk(@nodes, id, block) {
+        is_timed(@longest_stay, block, @deleted_at, now)
+      }
+    }
+  }
+}
 
 pub fn Cluster.new(policy: Policy) -> Cluster {
   var nodes = Map<NodeId, Node>()
@@ -88,12 +116,15 @@ pub fn Cluster.write(edit self, nodes: [NodeId; 3], bytes: [u8], now: Int) -> Bl
 pub fn Cluster.note_read(edit self, block: BlockId, now: Int) {
   @nodes[block.keeper].note_read(block, now)
   proof step_is_safe(old @nodes, @nodes, @written, @lost_rack, block.keeper, :other)
+  proof other_blocks_stay((old @nodes)[block.keeper], @nodes[block.keeper], :other)
 }
 
 // A deletion that's repeated gives the tick of the first, which a replacement couldn't know.
 pub fn Cluster.delete(edit self, block: BlockId, now: Int) {
   claim every other in old @live { @live.has(other) == (other != block) }
   claim is_buried(@nodes, block)
+  claim @deleted_at.get(block) == ((old @deleted_at).get(block) else now)
+  claim @has_timed_removals(old @nodes, now)
 
   _ = @live.swap_remove(block)
   deleted_at = @deleted_at.get_or_insert(block, now)
@@ -103,11 +134,13 @@ pub fn Cluster.delete(edit self, block: BlockId, now: Int) {
 
   @nodes[block.keeper].delete(block, deleted_at)
   proof step_is_safe(old @nodes, @nodes, @written, @lost_rack, block.keeper, :deleted(block))
+  proof other_blocks_stay((old @nodes)[block.keeper], @nodes[block.keeper], :deleted(block))
 }
 
 pub fn Cluster.crash(edit self, node: NodeId) {
   @nodes[node].crash()
   proof step_is_safe(old @nodes, @nodes, @written, @lost_rack, node, :other)
+  proof other_blocks_stay((old @nodes)[node], @nodes[node], :other)
 }
 
 fn replace_rack(edit nodes: Nodes, rack: Int) {
@@ -128,12 +161,9 @@ pub fn Cluster.lose_rack(edit self, rack: Int, now: Int) {
     if block.keeper.rack != rack and is_buried(old @nodes, block) { is_buried(@nodes, block) }
   }
 
-  for id, node in @nodes {
-    if id.rack == rack {
-      note_stays(edit @longest_stay, blocks_on(node), @deleted_at, now)
-    }
-  }
+  claim @has_timed_removals(old @nodes, now)
 
+  @longest_stay = @longest_stay_by(now)
   replace_rack(edit @nodes, rack)
   proof loss_is_safe(old @nodes, @nodes, @written, rack)
 
@@ -161,6 +191,13 @@ pub fn Cluster.has_lost_cover(self, block: BlockId) -> Bool {
 
 // Returns the longest stay of a deleted block, counting one that's still on a disk up to now.
 pub fn Cluster.longest_stay_by(self, now: Int) -> Int {
+  claim result >= @longest_stay
+  claim every id: NodeId {
+    every block: BlockId {
+      if is_on_disk(@nodes, id, block) { is_timed(result, block, @deleted_at, now) }
+    }
+  }
+
   var longest = @longest_stay
   for _, node in @nodes { note_stays(edit longest, blocks_on(node), @deleted_at, now) }
   longest
@@ -170,12 +207,15 @@ pub fn Cluster.longest_stay_by(self, now: Int) -> Int {
 pub fn Cluster.wake(edit self, node: NodeId, now: Int) -> List<Packet> {
   messages = @nodes[node].wake(@policy, now)
   proof step_is_safe(old @nodes, @nodes, @written, @lost_rack, node, :other)
+  proof other_blocks_stay((old @nodes)[node], @nodes[node], :other)
   @send(node, messages)
 }
 
 // Hands a message to its recipient, and returns the replies. It stays in flight until it's dropped,
 // so it can be delivered again.
 pub fn Cluster.deliver(edit self, packet: Packet, now: Int) -> List<Packet> {
+  claim @has_timed_removals(old @nodes, now)
+
   letter = @in_flight[packet]
   node = letter.message.recipient()
   note_stays(edit @longest_stay, blocks_at_stake(@nodes[node], letter), @deleted_at, now)
@@ -183,6 +223,7 @@ pub fn Cluster.deliver(edit self, packet: Packet, now: Int) -> List<Packet> {
   spec admitted = @nodes
   replies = @nodes[node].receive(letter.message, @policy, now)
   proof step_is_safe(admitted, @nodes, @written, @lost_rack, node, :received(letter.message))
+  proof other_blocks_stay(admitted[node], @nodes[node], :received(letter.message))
   @send(node, replies)
 }
 

@@ -82,6 +82,10 @@ pub spec fn Encoder.may_follow(self, earlier: Encoder, cause: Cause, spares: Spa
     and every id: GroupId {
       if earlier.is_gone(id) { @is_gone(id) }
     }
+    and every id, sealed in earlier.sealed {
+      identical(@sealed.get(id)?.group, sealed.group)
+        or (cause is :received(:leave(left)) and left.group == id)
+    }
     and every seat: Seat {
       if earlier.covers(seat) {
         @covers(seat) or (cause is :received(:leave(left)) and left == seat)

@@ -88,6 +88,15 @@ pub spec fn Cause.ends(self, group: GroupId) -> Bool {
   }
 }
 
+// What a keeper may take as an occasion to free a block's record.
+pub spec fn Cause.may_free(self, block: BlockId) -> Bool {
+  match self {
+    :received(:discarded(_, named)) | :received(:gone(_, named)) | :deleted(named) => named == block
+    :heard_of_loss(_) => true
+    else => false
+  }
+}
+
 // The group's encoder has answered a survey, and didn't list the block in it.
 pub spec fn Cause.leaves_out(self, block: BlockId, group: GroupId) -> Bool {
   self is :received(:inventory(_, inventory))

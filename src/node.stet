@@ -79,6 +79,7 @@ pub spec fn record_may_follow(later: Kept?, before: Kept, cause: Cause) -> Bool 
   if later is some(after) { return after.may_follow(before, cause) }
   (before.is_deleted() or (cause is :deleted(block) and block == before.block))
     and every pin in before.pins { cause.ends(pin) }
+    and cause.may_free(before.block)
 }
 
 // Only a repair makes a record, and only once its survey is over.
@@ -179,6 +180,8 @@ pub fn Node.note_read(edit self, block: BlockId, now: Int) {
 
 pub fn Node.delete(edit self, block: BlockId, deleted_at: Int) {
   claim @may_follow(old self, :deleted(block))
+  claim not @may_revive(block)
+  claim if @last_record(block) is some(kept) { kept.deleted_at == deleted_at }
 
   if edit @kept.get(block) is some(kept) {
     kept.delete(deleted_at)

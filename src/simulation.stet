@@ -3,11 +3,12 @@ import random
 import ./audit { Breaches, Census }
 import ./client { Client, Workload }
 import ./cluster { Cluster }
+import ./ids { BlockId }
 import ./network { Faults, Network, Traffic }
 import ./policy { Policy, Positive, round_ticks, term_ticks }
 import ./recovery { Outcomes }
 import ./safety { is_covered, record }
-import ./stays { blocks_on }
+import ./stays { blocks_on, holds }
 
 const snapshot_count = 10
 
@@ -151,6 +152,13 @@ spec fn Run.has_grouped_unread_blocks(self) -> Bool {
   }
 }
 
+// If deleted blocks have to be erased, no disk has one, as a copy or in a parity.
+spec fn Run.has_erased_deleted_blocks(self) -> Bool {
+  @scenario.policy.erase_after is none or every _, node in @cluster.nodes {
+    every block: BlockId { @cluster.live.has(block) or not holds(node, block) }
+  }
+}
+
 spec fn Run.is_done(self) -> Bool {
   opaque
 
@@ -158,6 +166,7 @@ spec fn Run.is_done(self) -> Bool {
     and @client.is_done()
     and not @cluster.is_degraded
     and @has_grouped_unread_blocks()
+    and @has_erased_deleted_blocks()
 }
 
 fn Run.has_blocks_to_convert(self) -> Bool {
@@ -169,6 +178,8 @@ fn Run.has_blocks_to_convert(self) -> Bool {
 }
 
 fn Run.has_blocks_to_erase(self) -> Bool {
+  claim result or @has_erased_deleted_blocks()
+
   @scenario.policy.erase_after is not none
     and @cluster.nodes.any((_, node) => blocks_on(node).any(block => not @cluster.live.has(block)))
 }
