@@ -140,7 +140,6 @@ pub fn Cluster.delete(edit self, block: BlockId, now: Int) {
 pub fn Cluster.crash(edit self, node: NodeId) {
   @nodes[node].crash()
   proof step_is_safe(old @nodes, @nodes, @written, @lost_rack, node, :other)
-  proof other_blocks_stay((old @nodes)[node], @nodes[node], :other)
 }
 
 fn replace_rack(edit nodes: Nodes, rack: Int) {
@@ -207,7 +206,6 @@ pub fn Cluster.longest_stay_by(self, now: Int) -> Int {
 pub fn Cluster.wake(edit self, node: NodeId, now: Int) -> List<Packet> {
   messages = @nodes[node].wake(@policy, now)
   proof step_is_safe(old @nodes, @nodes, @written, @lost_rack, node, :other)
-  proof other_blocks_stay((old @nodes)[node], @nodes[node], :other)
   @send(node, messages)
 }
 

@@ -416,9 +416,6 @@ proof fn protection_stays(step: Step, block: BlockId) {
 
   block_follows(step, block)
   if last_record(step.after, block) is some(kept) and kept.cover is some(seat) {
-    prove seat.block == block
-    prove not is_given_up(step.before, seat)
-
     // A seat stays covered until it's given up, and a lost record can't give one up.
     cover_stays(step, seat)
   }
@@ -564,8 +561,6 @@ pub proof fn step_is_safe(
 
   claim every block: BlockId {
     if is_buried(before, block) { is_buried(after, block) }
-  } by {
-    block_follows(step, block)
   }
 
   safety_stays(step)
