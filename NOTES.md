@@ -19,7 +19,8 @@
 5. A deleted block never returns to life, even if only the lost rack knew of the deletion.
 6. A repair takes bytes only from other nodes' disks, by messages that meet the usual faults.
 7. Once the faults stop, the work gets done: a lost rack is repaired, cold blocks lose their extra
-   copies, groups with too many holes are replaced, and bytes that nothing depends on are freed.
+   copies, groups with too many holes are replaced, deleted blocks whose time is up are erased, and
+   bytes that nothing depends on are freed.
 8. The report is honest: the same options give the same run, the run meets the faults that were asked
    for, a test recovery reads nothing from the lost rack, and a failed recovery or an unfinished
    repair fails the command.
@@ -100,6 +101,6 @@
   to each survivor as a `sparse`.
 - A hole that a rack's loss destroyed is restored even if its time is up, since its companions rely
   on it until they've moved. Then it's erased.
-- A stay runs from the tick of the deletion to the last tick in which any disk had the block, so it
+- A stay runs from the tick of the deletion to the tick in which the block last leaves a disk, so it
   includes any time between a loss and the block's being restored. In an unfinished run, a block
   that's still on disk counts up to the run's end.

@@ -4,6 +4,7 @@ Simulated storage nodes turn cold triplicated blocks into parity groups, and reg
 deletions leave holes. Meanwhile the network loses, repeats and delays messages, and nodes crash.
 The command reports the space saved, the traffic and the results of test recoveries. It can also
 lose a rack for real, and report what the repair cost and how many blocks were at risk meanwhile.
+And it can erase deleted blocks after a set time, and report the longest that one stayed on disk.
 
     stet build
     tmp/main                                       # 2,000 blocks on 8 racks, with mild faults
@@ -11,6 +12,7 @@ lose a rack for real, and report what the repair cost and how many blocks were a
     tmp/main --racks 12 --width 10 --regroup-at 20 # wider groups, replaced sooner
     tmp/main --blocks 300 --loss 40 --crashes 500 --drill-every 1
     tmp/main --lose-rack 2 --lose-at 1500 --replace-after 100
+    tmp/main --erase-after 500                     # no deleted block is kept for good
     tmp/main --help
 
 The same options always give the same run. The exit code is 0 if every drill passed, 1 if one failed
@@ -18,8 +20,8 @@ or a repair or the nodes' other work never finished, 2 for a wrong option, and 3
 couldn't be written.
 Everything is in memory: a million blocks of 256 bytes take about 2 GB and a minute or two. Most of
 that time goes on drills, which try every block without every rack, so raise `--drill-every` for a
-large or a long run. The wait for a replacement is simulated in full: with the default options, a
-million ticks of it take about half a minute.
+large or a long run. The waits for a replacement and for `--erase-after` are simulated in full: with
+the default options, a million ticks of either take about half a minute.
 
 ## How it works
 
@@ -34,6 +36,11 @@ A block starts on three racks. One of its nodes is its *keeper*, and the other c
 5. A deleted block **leaves** its group, but stays pinned, as a *hole*. When a group is **sparse**,
    its survivors are offered again, and each leaves once its new group is sealed. When all have
    left, the parity is dropped, the pins are lifted and the holes are freed.
+
+With `--erase-after`, a hole's keeper tells each of its groups that it has **expired** when its time
+is up, and repeats that until they're gone. The encoder **evicts** the survivors, which move as in
+step 5 but take any group at once. That takes up to about 100 ticks, and longer if faults or further
+deletions spoil the new groups. So the longest stay is usually more than the time that was set.
 
 A *drill* supposes that each rack in turn is lost, gets every live block from the other racks'
 disks, and compares it with what was written.
@@ -52,8 +59,8 @@ Until the repair has ended, a drill first gets every live block from the disks a
 that it then can't get without a second rack is *exposed*, which isn't a failure.
 
 The nodes' rules are in src/keeper.stet, encoder.stet, matchmaker.stet, repair.stet and node.stet,
-which do no input or output. src/simulation.stet drives them, and wholeness.stet tells when a repair
-has ended. NOTES.md has the choices that the spec left open.
+which do no input or output. src/simulation.stet drives them, wholeness.stet tells when a repair has
+ended, and stays.stet times deleted blocks. NOTES.md has the choices that the spec left open.
 
 ## What's proved
 
@@ -74,6 +81,10 @@ says why.
   only ones that can be missing are the lost rack's, until the repair ends.
 - A keeper that has been told of a deletion never takes that block for live again, and nor does a
   replacement that has been told. That the client tells a replacement in time is only tested.
+- The longest stay allows for every step that takes a deleted block off a disk, as a copy or in a
+  parity, and for each such block that's still there. It never shrinks, and it counts from a block's
+  first deletion, whatever follows. That a run gives each step its true tick, and prints that figure,
+  is only tested.
 
 They rest on the simulation's model: a node's change to its disk is atomic and survives a crash,
 nothing else corrupts a disk, nothing forges a message, and a new block reaches its three nodes at once. That
@@ -92,6 +103,8 @@ proved as well, in src/recovery.stet, audit.stet, simulation.stet and main.stet.
 - A run is called finished only if, in its last tick, the network and the client were idle, no repair
   was under way and an active parity covered every live block that isn't hot. The run checks that
   before it stops. That the extra copies and sparse groups had gone by then is only tested.
+- With `--erase-after`, a run is called finished only if no disk has a deleted block, as a copy or in
+  a parity. The run checks that before it stops, too.
 - A run exits with 3 if its report can't be written. Otherwise it exits with 0 if it finished with
   no failure, breach or unended repair, and with 1 if not. The report is made from those same
   findings, though its wording is only tested.
@@ -107,6 +120,10 @@ These say nothing of a run that panics, runs out of memory or never ends.
   hostile scheduler, and in runs with drawn options, of up to 100 blocks, 17 racks and a width of 12.
 - That a repair ends, promptly, under the same scheduler and in the same drawn runs. That hot blocks
   have three copies again, that a copy is preferred to a parity, and that nothing unneeded is left.
+- That deleted blocks do get erased, under the same scheduler and in the same drawn runs. That a
+  keeper counts from the first deletion, even after a crash or a loss, that nothing changes before a
+  block's time is up, and that no other option puts it off.
+- That the longest stay is exact, against a model that reads every disk after every tick.
 - That the matchmaker makes full groups and saves traffic.
 - That each option reaches the run, that faults, crashes and drills come as often as was asked, and
   that a node that's down does nothing.
