@@ -603,13 +603,7 @@ test "with any options, every deleted block is erased, and the longest stay is t
     and model.longest <= stay <= max(model.longest, model.longest_possible)
 }
 
-test "until a block's time is up, a run goes just as it does with no erasure" (
-  draw: Draw,
-  loss: DrawnLoss?,
-  erase_after: DrawnTime,
-) {
-  set_time_limit(120s)
-  scenario = draw.scenario_or_with(loss)
+fn expect_same_until_time_is_up(scenario: Scenario, erase_after: Size) {
   var plain = Run(scenario), erasing = Run(scenario.erasing_after(erase_after))
   var model = StayModel {}
   while not plain.is_over() {
@@ -626,7 +620,22 @@ test "until a block's time is up, a run goes just as it does with no erasure" (
   }
 }
 
+test "until a block's time is up, a run goes just as it does with no erasure" (
+  draw: Draw,
+  loss: DrawnLoss?,
+  erase_after: DrawnTime,
+) {
+  set_time_limit(120s)
+  expect_same_until_time_is_up(draw.scenario_or_with(loss), erase_after)
+}
+
 const calm_deletions = Scenario { ..calm, workload: Workload { ..calm.workload, deleted: 30 } }
+
+test "a run goes just as it does with no erasure up to where that would end, and then waits" (
+  seed: Int,
+) {
+  expect_same_until_time_is_up(Scenario { ..calm_deletions, seed, crashes: 9 }, 5000)
+}
 
 // With no faults, a hole goes in at most a round for its keeper to wake, a term for the survivors'
 // offers, a round for the match, and another for the messages.
