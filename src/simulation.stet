@@ -195,8 +195,12 @@ fn Run.tick(edit self) {
     if @now == loss.replaced_at() { @client.repeat_deletions(loss.rack, @now) }
   }
 
+  spec was_degraded = @cluster.is_degraded
   @network.advance(edit @cluster, @now)
   @client.act(edit @cluster, @network, @now)
+
+  // The prover finds this by itself, but only by a long search.
+  prove @cluster.is_degraded == was_degraded
   if @now % round_ticks == 0 { @start_round() }
   @watch_repair()
 
