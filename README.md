@@ -69,11 +69,13 @@ deletions and crashes, with one rack lost for real at any moment, and however me
 repeated or delayed. They're stated in src/guarantees.stet and cluster.stet, and src/safety.stet
 says why.
 
-- Whichever one rack is lost, every live block has a surviving copy or parity group, from which the
-  recovery code returns it byte for byte. That a drill's search finds that source is only tested.
-- After a real loss, that's true of the disks as they are at every step of the repair.
-- Once a repair is said to have ended, any one rack can be lost again, then or later, whatever old
-  messages arrive. The end is found by checking the disks, and that it ever comes is only tested.
+- Whichever one rack is lost, every live block can be recovered byte for byte, from a surviving copy
+  or parity group. That a drill's search finds that source is only tested.
+- At every step of a repair, every live block can be recovered from the disks as they are. A second
+  loss before the repair ends may destroy some.
+- From when a repair is said to have ended, every live block would again survive the loss of any one
+  rack, whatever old messages arrive. The end is found by checking the disks, and that it ever comes
+  is only tested. A second repair is neither simulated nor proved.
 - A recovery reads nothing from the lost rack: from any source, its answer is the same whatever
   that rack's disks hold.
 - A group never has two members on one rack, or one on the rack of its parity.
@@ -81,10 +83,10 @@ says why.
   only ones that can be missing are the lost rack's, until the repair ends.
 - A keeper that has been told of a deletion never takes that block for live again, and nor does a
   replacement that has been told. That the client tells a replacement in time is only tested.
-- The longest stay allows for every step that takes a deleted block off a disk, as a copy or in a
-  parity, and for each such block that's still there. It never shrinks, and it counts from a block's
-  first deletion, whatever follows. That a run gives each step its true tick, and prints that figure,
-  is only tested.
+- No deleted block stays on a disk, as a copy or in a parity, for longer than the longest stay that's
+  recorded. A stay counts from when the deletion first reaches the block's keeper, so it leaves out
+  any wait for a keeper that's down, which can be all of `--replace-after`. That a run gives each
+  step its true tick, and prints the recorded figure, is only tested.
 
 They rest on the simulation's model: a node's change to its disk is atomic and survives a crash,
 nothing else corrupts a disk, nothing forges a message, and a new block reaches its three nodes at once. That
@@ -96,20 +98,19 @@ proved as well, in src/recovery.stet, audit.stet, simulation.stet and main.stet.
 - However the disks are damaged, a drill counts a failure if some live block can't be had, byte for
   byte, without some rack. During a repair, it counts one if the block can't be had from the disks
   as they are. That wrong bytes after a second loss count too is only tested.
-- Each drill that a run reports has tried the recoveries and inspected the groups, both on one
-  cluster's own disks, and the findings have at least the failures and breaches that it counted. An
-  inspection passes every active group to the check of its racks. It's only tested that the cluster
-  is the run's, and that the checks of racks and of members notice a breach.
+- Each drill that a run counts did try the recoveries and check every active group's racks, and the
+  run drops no failure or breach (a group that breaks a rule) that a drill found. It's only tested that
+  a drill is given the run's own cluster, and that the checks of racks and of members notice a breach.
 - A run is called finished only if, in its last tick, the network and the client were idle, no repair
   was under way and an active parity covered every live block that isn't hot. The run checks that
   before it stops. That the extra copies and sparse groups had gone by then is only tested.
 - With `--erase-after`, a run is called finished only if no disk has a deleted block, as a copy or in
-  a parity. The run checks that before it stops, too.
+  a parity. The run checks that before it stops, too. Nothing is proved about how soon a block goes.
 - A run exits with 3 if its report can't be written. Otherwise it exits with 0 if it finished with
   no failure, breach or unended repair, and with 1 if not. The report is made from those same
   findings, though its wording is only tested.
-- A run's network starts with its scenario's rates of faults, and sending a message adds just its
-  block bytes to one count, that for making parity or that for repair.
+- The network starts with the rates of faults that the run was given. The block bytes in each message
+  that's sent are counted once, either for making parity or for repair.
 
 These say nothing of a run that panics, runs out of memory or never ends.
 
@@ -122,7 +123,8 @@ These say nothing of a run that panics, runs out of memory or never ends.
   have three copies again, that a copy is preferred to a parity, and that nothing unneeded is left.
 - That deleted blocks do get erased, under the same scheduler and in the same drawn runs. That a
   keeper counts from the first deletion, even after a crash or a loss, that nothing changes before a
-  block's time is up, and that no other option puts it off.
+  block's time is up, and that no other option puts it off once the client has stopped deleting.
+  Until then, wide groups and frequent deletions do put it off (see REVIEWS.md).
 - That the longest stay is exact, against a model that reads every disk after every tick.
 - That the matchmaker makes full groups and saves traffic.
 - That each option reaches the run, that faults, crashes and drills come as often as was asked, and
