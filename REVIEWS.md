@@ -53,3 +53,43 @@ Two bugs. Neither loses data or fails a drill. Below, CALM is `--loss 0 --repeat
 - The given cases; malformed and out-of-range values of `--erase-after`; extreme seeds; a full disk.
 - Large inputs: 10,000 nodes, groups of 200, 200,000 blocks, a block of a billion bytes, a billion
   crashes, and `--cold-after` of a billion.
+
+## 2027-01-09, at ef4e778 (second review)
+
+No new bug. The code hasn't changed, so the two above still stand. This review looked at the repair, the
+report's own figures, and large inputs in combination. CALM is as above.
+
+### For the owner to decide
+
+- **"Blocks exposed by the loss" can be 0 when many blocks are at risk for the whole outage.** It counts
+  only the drill just after the loss, as NOTES.md says and the ticket for a rack's loss asked. But
+  conversions that were under way go on discarding extra copies after that drill, and README.md offers the
+  figure as "how many blocks were at risk meanwhile". `CALM --hot 0 --delete 0 --ticks 80 --cold-after 0
+  --lose-rack 1 --lose-at 67 --replace-after 1000` reports 0. A copy of the program that traces each drill
+  shows 962 of the 2,000 blocks exposed in every later drill until the repair, and 78 of them down to one
+  copy and no parity. The committed program's only sign of this is that its recoveries add up to 505,546,
+  and not 524,000. With the default workload the gap is smaller: `--lose-rack 1 --lose-at 386
+  --replace-after 300` reports 82 where a later drill finds 135, and 349 of 600 ticks of loss showed some
+  gap. Should the report give the most that any drill found, or README.md say "just after the loss"?
+- **A repair writes an overdue deleted block to a new disk, even if no live block relies on it.** NOTES.md
+  has such a hole restored "since its companions rely on it", but it's restored with none too. `CALM --racks
+  3 --nodes 1 --width 2 --blocks 1 --hot 0 --delete 100 --ticks 10000 --cold-after 0 --patience 0
+  --erase-after 0 --lose-rack 1 --lose-at 5100 --replace-after 10000` sends the only block's 1,024 bytes to
+  the replacement after that node has been told of the deletion. It's then erased, and its stay counts
+  that time. But a customer might not expect deleted data to be copied once its time is up.
+
+### What was tried, and held
+
+- 100,000 drawn sets of options with one-byte blocks, so that the report's rows can be checked against each
+  other. They had up to 40 nodes a rack, 12,000 ticks, a patience of 7,000, an outage of 8,000 and 20,000
+  crashes. All exited with 0. Bytes matched the counts of blocks, groups and holes, the totals added up, no
+  hot block was offered with `--hot 100`, and no fault appeared that wasn't asked for. Runs with one drill
+  had just the recoveries that their blocks called for. No run came within 1,600 ticks of being given up.
+- 20,000 runs with no faults that lose a rack in the middle of a round's messages. Whatever `--patience`,
+  `--cold-after` and `--erase-after` were, the repair ended within 274 ticks of the replacement.
+- The four cases that the ticket for a rack's loss gave "for any seed", on 500 seeds. On the same seeds,
+  `--drill-every` changed nothing but the test recoveries.
+- Size: 400,000 blocks with a loss and erasure, or all written at once on three nodes, take about five times
+  as long as 100,000. A loss among 40,000 nodes, or with groups of 199, takes under 20 s without the drills.
+  README.md's million blocks took 147 s and 1.9 GB, a little over its "minute or two".
+- Options that are repeated, misspelled, joined by `=`, empty or oddly written, and a closed standard output.
