@@ -506,3 +506,222 @@ test "the default run's holes are erased when their time is up" with scenarios {
     expect figure(printed, "live data") == figure(report_of(""), "live data")
   })
 }
+
+test "a stay includes the wait for a keeper whose rack is lost" with scenarios {
+  arguments = "--loss 0 --repeat 0 --late 0 --crashes 0 --racks 3 --nodes 1 --width 2 --blocks 1"
+    + " --ticks 1000 --hot 100 --delete 100 --erase-after 0 --lose-rack 1 --lose-at 400"
+    + " --replace-after 50000"
+  with_tool(() => {
+    expect report_of(arguments) == """
+      3 racks of 1 node, groups of 2 + 1 parity, seed 1
+      Until tick 1000, messages are lost (0%), repeated (0%) and late (0%)
+
+      Progress
+          tick  live  grouped  groups  holes  stored per live byte
+           100     0        0       0      0  -
+           200     0        0       0      0  -
+           300     1        0       0      0  3.00 ##############################
+           400     1        0       0      0  3.00 ##############################
+           500     1        0       0      0  2.00 ####################
+           600     1        0       0      0  2.00 ####################
+           700     1        0       0      0  2.00 ####################
+           800     1        0       0      0  2.00 ####################
+           900     1        0       0      0  2.00 ####################
+         1,000     1        0       0      0  2.00 ####################
+        50,465     0        0       0      0  -
+
+      Space at the end, in bytes
+        live data                0  0 blocks
+        extra copies             0  0 blocks not in a group
+        parity                   0  0 groups, 0 narrow
+        deleted but kept         0  0 holes
+        stored                   0
+        three copies would take  0
+        saved                    0
+        Most ticks that a deleted block stayed on disk: 49,806
+
+      Traffic
+        message    sent  lost  repeated  crashes  meaning
+        offer         0     0         0        0  a block wants a group
+        appoint       0     0         0        0  the matchmaker picks an encoder
+        pin           0     0         0        0  the encoder asks for a block
+        pinned        0     0         0        0  the keeper agrees, or asks for news
+        refused       0     0         0        0  the keeper declines
+        sealed        0     0         0        0  the parity is on disk
+        discard       2     0         0        0  an extra copy may go
+        discarded     2     0         0        0  it has gone
+        sparse        0     0         0        0  a group has too many holes
+        leave         0     0         0        0  a block gives up its seat
+        left          0     0         0        0  the encoder notes the hole
+        gone          0     0         0        0  a group has no parity any more
+        unpinned      0     0         0        0  the keeper has heard that
+        survey        2     0         0        0  a replacement asks what it had
+        inventory     2     0         0        0  another node tells it
+        fetch         0     0         0        0  the replacement asks for a block
+        fetched       0     0         0        0  a node sends its copy
+        rebuild       0     0         0        0  a block with no copy needs a parity
+        encoded       0     0         0        0  the encoder sends it
+        all           8     0         0        0
+        Block bytes sent between racks to make parity: 0
+
+      Rack 1 was lost at tick 400 and replaced at tick 50,400
+        bytes destroyed               1,024
+        blocks exposed by the loss        0
+        block bytes sent for repair       0
+        repair ended at tick         50,403
+
+      Test recoveries: 1,012 drills, losing each rack in turn
+        read from a surviving keeper               6
+        recovered from an extra copy           4,007
+        rebuilt from parity                        0
+        lost or wrong                              0
+        groups with two members on a rack          0
+        members missing from an active parity      0
+
+      OK: every live block came back byte for byte in every drill.
+
+      """
+  })
+}
+
+test "a stay includes the wait for a keeper that has crashed" with scenarios {
+  arguments = "--seed 327 --racks 3 --nodes 1 --width 2 --blocks 3 --block-size 1 --ticks 200"
+    + " --hot 100 --delete 100 --loss 0 --repeat 0 --late 0 --crashes 20 --erase-after 0"
+  with_tool(() => {
+    expect report_of(arguments) == """
+      3 racks of 1 node, groups of 2 + 1 parity, seed 327
+      Until tick 200, messages are lost (0%), repeated (0%) and late (0%)
+
+      Progress
+        tick  live  grouped  groups  holes  stored per live byte
+          20     0        0       0      0  -
+          40     3        0       0      0  3.00 ##############################
+          60     3        0       0      0  3.00 ##############################
+          80     3        0       0      0  3.00 ##############################
+         100     2        0       0      0  4.50 ########################################
+         120     2        0       0      0  3.00 ##############################
+         140     2        0       0      0  3.00 ##############################
+         160     2        0       0      0  3.00 ##############################
+         180     1        0       0      0  6.00 ########################################
+         200     0        0       0      0  -
+         246     0        0       0      0  -
+
+      Space at the end, in bytes
+        live data                0  0 blocks
+        extra copies             0  0 blocks not in a group
+        parity                   0  0 groups, 0 narrow
+        deleted but kept         0  0 holes
+        stored                   0
+        three copies would take  0
+        saved                    0
+        Most ticks that a deleted block stayed on disk: 58
+
+      Traffic
+        message    sent  lost  repeated  crashes  meaning
+        offer         0     0         0        0  a block wants a group
+        appoint       0     0         0        0  the matchmaker picks an encoder
+        pin           0     0         0        0  the encoder asks for a block
+        pinned        0     0         0        0  the keeper agrees, or asks for news
+        refused       0     0         0        0  the keeper declines
+        sealed        0     0         0        0  the parity is on disk
+        discard       7     0         0        2  an extra copy may go
+        discarded     6     0         0        0  it has gone
+        sparse        0     0         0        0  a group has too many holes
+        leave         0     0         0        0  a block gives up its seat
+        left          0     0         0        0  the encoder notes the hole
+        gone          0     0         0        0  a group has no parity any more
+        unpinned      0     0         0        0  the keeper has heard that
+        all          13     0         0        2
+        Block bytes sent between racks to make parity: 0
+
+      Test recoveries: 5 drills, losing each rack in turn
+        read from a surviving keeper           14
+        recovered from an extra copy            7
+        rebuilt from parity                     0
+        lost or wrong                           0
+        groups with two members on a rack       0
+        members missing from an active parity   0
+
+      OK: every live block came back byte for byte in every drill.
+
+      """
+  })
+}
+
+test "a stay that ends with a rack's loss isn't lengthened by the repeated deletion"
+    with scenarios {
+  arguments = "--loss 0 --repeat 0 --late 0 --crashes 0 --racks 3 --nodes 1 --width 2 --blocks 1"
+    + " --ticks 1000 --hot 100 --delete 100 --erase-after 0 --lose-rack 1 --lose-at 626"
+    + " --replace-after 500"
+  with_tool(() => {
+    expect report_of(arguments) == """
+      3 racks of 1 node, groups of 2 + 1 parity, seed 1
+      Until tick 1000, messages are lost (0%), repeated (0%) and late (0%)
+
+      Progress
+         tick  live  grouped  groups  holes  stored per live byte
+          100     0        0       0      0  -
+          200     0        0       0      0  -
+          300     1        0       0      0  3.00 ##############################
+          400     1        0       0      0  3.00 ##############################
+          500     1        0       0      0  3.00 ##############################
+          600     1        0       0      0  3.00 ##############################
+          700     0        0       0      0  -
+          800     0        0       0      0  -
+          900     0        0       0      0  -
+        1,000     0        0       0      0  -
+        1,185     0        0       0      0  -
+
+      Space at the end, in bytes
+        live data                0  0 blocks
+        extra copies             0  0 blocks not in a group
+        parity                   0  0 groups, 0 narrow
+        deleted but kept         0  0 holes
+        stored                   0
+        three copies would take  0
+        saved                    0
+        Most ticks that a deleted block stayed on disk: 9
+
+      Traffic
+        message    sent  lost  repeated  crashes  meaning
+        offer         0     0         0        0  a block wants a group
+        appoint       0     0         0        0  the matchmaker picks an encoder
+        pin           0     0         0        0  the encoder asks for a block
+        pinned        0     0         0        0  the keeper agrees, or asks for news
+        refused       0     0         0        0  the keeper declines
+        sealed        0     0         0        0  the parity is on disk
+        discard       2     0         0        0  an extra copy may go
+        discarded     2     1         0        0  it has gone
+        sparse        0     0         0        0  a group has too many holes
+        leave         0     0         0        0  a block gives up its seat
+        left          0     0         0        0  the encoder notes the hole
+        gone          0     0         0        0  a group has no parity any more
+        unpinned      0     0         0        0  the keeper has heard that
+        survey        2     0         0        0  a replacement asks what it had
+        inventory     2     0         0        0  another node tells it
+        fetch         0     0         0        0  the replacement asks for a block
+        fetched       0     0         0        0  a node sends its copy
+        rebuild       0     0         0        0  a block with no copy needs a parity
+        encoded       0     0         0        0  the encoder sends it
+        all           8     1         0        0
+        Block bytes sent between racks to make parity: 0
+
+      Rack 1 was lost at tick 626 and replaced at tick 1,126
+        bytes destroyed              1,024
+        blocks exposed by the loss       0
+        block bytes sent for repair      0
+        repair ended at tick         1,143
+
+      Test recoveries: 26 drills, losing each rack in turn
+        read from a surviving keeper           14
+        recovered from an extra copy            7
+        rebuilt from parity                     0
+        lost or wrong                           0
+        groups with two members on a rack       0
+        members missing from an active parity   0
+
+      OK: every live block came back byte for byte in every drill.
+
+      """
+  })
+}
