@@ -13,14 +13,14 @@ pub data Workload {
   deleted: Percent,
 }
 
-type Action = write | delete(BlockId)
+pub type Action = write | delete(BlockId)
 
 pub type Client {
   rng: random.Rng,
   // A write that's retried draws a new placement, which mustn't change the blocks that follow.
   placement_rng: random.Rng,
   workload: Workload,
-  agenda: Map<Int, List<Action>> = Map(),  // by tick
+  pub readonly agenda: Map<Int, List<Action>> = Map(),  // by tick
   pub readonly hot: Set<BlockId> = Set(),
   deleted: List<BlockId> = [],
 }

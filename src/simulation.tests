@@ -393,15 +393,16 @@ test "a row of progress would be true in any tick, and not just at the end" (dra
 // A loss that fits any drawn run, once it's scaled to that run's racks and ticks.
 data DrawnLoss { rack: u8, at: Percent, replace_after: DrawnTime }
 
-fn Draw.scenario_with(self, loss: DrawnLoss) -> Scenario {
-  scenario = @scenario()
-  rack_loss = RackLoss {
-    rack: Int(loss.rack) % scenario.policy.racks,
-    at: (@ticks - 1) * loss.at / 100,
-    replace_after: loss.replace_after,
+fn DrawnLoss.fitted_to(self, scenario: Scenario) -> RackLoss {
+  RackLoss {
+    rack: Int(@rack) % scenario.policy.racks,
+    at: (scenario.workload.ticks - 1) * @at / 100,
+    replace_after: @replace_after,
   }
+}
 
-  Scenario { ..scenario, rack_loss }
+fn Draw.scenario_with(self, loss: DrawnLoss) -> Scenario {
+  Scenario { ..@scenario(), rack_loss: loss.fitted_to(@scenario()) }
 }
 
 test "with any options, a lost rack is repaired, nothing deleted returns, and the work is done" (
@@ -547,10 +548,13 @@ fn Draw.scenario_or_with(self, loss: DrawnLoss?) -> Scenario {
   if loss is some(drawn) { @scenario_with(drawn) } else { @scenario() }
 }
 
-// A slow model of a run's stays, which reads every disk after every tick.
+// A slow model of a run's stays, which reads the client's plans before every tick, and every disk
+// after it.
 data StayModel {
+  asked_at: Map<BlockId, Int> = Map(),
   deleted_at: Map<BlockId, Int> = Map(),
   longest: Int = 0,
+  longest_since_deletion: Int = 0,  // This leaves out the wait for a keeper, as --erase-after does.
   // It can't see a lost block that's put back and removed within one tick, so this counts those
   // that might be.
   longest_possible: Int = 0,
@@ -558,39 +562,43 @@ data StayModel {
 
 fn StayModel.tick(edit self, edit run: Run) {
   tick = run.now
+  for action in run.client.agenda.get(tick) else [] {
+    if action is :delete(block) { _ = @asked_at.get_or_insert(block, tick) }
+  }
+
   run.tick()
   for block, _ in run.cluster.written {
     if not run.cluster.live.has(block) { _ = @deleted_at.get_or_insert(block, tick) }
   }
 
   for _, node in run.cluster.nodes {
-    for block, _ in node.kept { @longest = max(@longest, @stay(block, tick)) }
-    for block, _ in node.spares { @longest = max(@longest, @stay(block, tick)) }
+    for block, _ in node.kept { @see(block, tick) }
+    for block, _ in node.spares { @see(block, tick) }
     for _, sealed in node.encoder.sealed {
-      for member in sealed.group.members { @longest = max(@longest, @stay(member.block, tick)) }
+      for member in sealed.group.members { @see(member.block, tick) }
     }
 
     if run.findings.damage is not none {
       awaited = node.encoder.gathering.values().flat_map(gathering => gathering.awaited)
       for block in node.repair.missing.keys() + awaited {
-        @longest_possible = max(@longest_possible, @stay(block, tick))
+        @longest_possible = max(@longest_possible, stay_since(@asked_at.get(block), tick))
       }
     }
   }
 }
 
-// A block that's on a disk after a tick can't go before the next.
-fn StayModel.stay(self, block: BlockId, tick: Int) -> Int {
-  if @deleted_at.get(block) is some(deleted) { tick + 1 - deleted } else { 0 }
+fn StayModel.see(edit self, block: BlockId, tick: Int) {
+  @longest = max(@longest, stay_since(@asked_at.get(block), tick))
+  @longest_since_deletion = max(@longest_since_deletion, stay_since(@deleted_at.get(block), tick))
 }
 
-test "with any options, every deleted block is erased, and the longest stay is the true one" (
-  draw: Draw,
-  loss: DrawnLoss?,
-  erase_after: DrawnTime,
-) {
-  set_time_limit(120s)
-  var run = Run(draw.scenario_or_with(loss).erasing_after(erase_after)), model = StayModel {}
+// A block that's on a disk after a tick can't go before the next.
+fn stay_since(start: Int?, tick: Int) -> Int {
+  if start is some(first) { tick + 1 - first } else { 0 }
+}
+
+fn expect_erasure_with_true_stay(scenario: Scenario) {
+  var run = Run(scenario), model = StayModel {}
   while not run.is_over() {
     model.tick(edit run)
     expect_no_revival(run.cluster)
@@ -603,13 +611,39 @@ test "with any options, every deleted block is erased, and the longest stay is t
     and model.longest <= stay <= max(model.longest, model.longest_possible)
 }
 
+test "with any options, every deleted block is erased, and the longest stay is the true one" (
+  draw: Draw,
+  loss: DrawnLoss?,
+  erase_after: DrawnTime,
+) {
+  set_time_limit(120s)
+  expect_erasure_with_true_stay(draw.scenario_or_with(loss).erasing_after(erase_after))
+}
+
+// With few blocks and much trouble, the longest stay is often one that waited for its keeper.
+test "the longest stay counts from the client's request, whatever has become of the keeper" (
+  seed: Int,
+  hot: Percent,
+  loss: DrawnLoss?,
+) {
+  set_time_limit(120s)
+  expect_erasure_with_true_stay(Scenario {
+    ..calm,
+    seed,
+    policy: Policy { ..calm.policy, nodes_per_rack: 1, erase_after: 0 },
+    workload: Workload { ..calm.workload, blocks: 8, hot, deleted: 100 },
+    crashes: 100,
+    rack_loss: loss.map(drawn => drawn.fitted_to(calm)),
+  })
+}
+
 fn expect_same_until_time_is_up(scenario: Scenario, erase_after: Size) {
   var plain = Run(scenario), erasing = Run(scenario.erasing_after(erase_after))
   var model = StayModel {}
   while not plain.is_over() {
     plain.tick()
     model.tick(edit erasing)
-    if model.longest > erase_after { return }
+    if model.longest_since_deletion > erase_after { return }
     expect erasing.network.traffic == plain.network.traffic
     if plain.is_over() and Census.of(plain.cluster).holes > 0 {
       expect not erasing.is_over()
