@@ -2,11 +2,7 @@
 
 ## Open questions about the spec
 
-- **Is a deleted block still on disk if only a parity has it?** Taken as yes, since it can be rebuilt
-  from that, and the parity of a group of one is a plain copy. It matters only when the keeper's rack
-  is lost: the stay then runs on until the parity goes, even if the block is never restored.
-- **When is a block deleted, if its keeper is down when the client first tries?** Taken as the tick
-  in which the deletion reaches the keeper, for its stay as well as for its time. Until then it's live.
+None.
 
 ## Rules that must always hold
 
@@ -25,7 +21,7 @@
    for, a test recovery reads nothing from the lost rack, and a failed recovery or an unfinished
    repair fails the command.
 9. With `--erase-after`, a run that finishes leaves no deleted block on any disk.
-10. The report never shows a shorter stay than a deleted block really had.
+10. The report never shows a shorter stay than a block had, counted from when I asked for its deletion.
 
 ## Other rules that a user would notice
 
@@ -92,7 +88,8 @@
 ### With `--erase-after N`
 
 - A deleted block's time is up N ticks after the tick in which its deletion first reached its keeper.
-  Neither a crash nor a deletion that's repeated after a rack's loss restarts that count.
+  Until that tick it's live. Neither a crash nor a deletion that's repeated after a rack's loss
+  restarts the count.
 - The keeper starts to erase the block when it next wakes, so even with no faults a hole outlasts its
   time by a few rounds. The wait for that time is simulated in full.
 - Every group whose parity has the block is then replaced, whatever `--regroup-at` is. Its survivors
@@ -101,6 +98,8 @@
   to each survivor as a `sparse`.
 - A hole that a rack's loss destroyed is restored even if its time is up, since its companions rely
   on it until they've moved. Then it's erased.
-- A stay runs from the tick of the deletion to the tick in which the block last leaves a disk, so it
-  includes any time between a loss and the block's being restored. In an unfinished run, a block
-  that's still on disk counts up to the run's end.
+- A stay runs from the tick in which the client first asks for the deletion to the tick in which the
+  block last leaves a disk. So it includes any wait for a keeper that's down, and any time between a
+  loss and the block's being restored. In an unfinished run, a block that's still on disk counts up to
+  the run's end.
+- A deleted block is still on disk if only a parity has it, since it can be rebuilt from that.

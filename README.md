@@ -84,9 +84,9 @@ says why.
 - A keeper that has been told of a deletion never takes that block for live again, and nor does a
   replacement that has been told. That the client tells a replacement in time is only tested.
 - No deleted block stays on a disk, as a copy or in a parity, for longer than the longest stay that's
-  recorded. A stay counts from when the deletion first reaches the block's keeper, so it leaves out
-  any wait for a keeper that's down, which can be all of `--replace-after`. That a run gives each
-  step its true tick, and prints the recorded figure, is only tested.
+  recorded. A stay counts from when the client first tries the deletion, even if the keeper is down.
+  That the client tries on time, that a run gives each step its true tick, and that it prints the
+  recorded figure, is only tested.
 
 They rest on the simulation's model: a node's change to its disk is atomic and survives a crash,
 nothing else corrupts a disk, nothing forges a message, and a new block reaches its three nodes at once. That
@@ -125,7 +125,8 @@ These say nothing of a run that panics, runs out of memory or never ends.
   keeper counts from the first deletion, even after a crash or a loss, that nothing changes before a
   block's time is up, and that no other option puts it off once the client has stopped deleting.
   Until then, wide groups and frequent deletions do put it off (see REVIEWS.md).
-- That the longest stay is exact, against a model that reads every disk after every tick.
+- That the longest stay is exact, against a model that reads the client's plans and every disk in
+  every tick.
 - That the matchmaker makes full groups and saves traffic.
 - That each option reaches the run, that faults, crashes and drills come as often as was asked, and
   that a node that's down does nothing.

@@ -99,6 +99,9 @@ fn Client.try_delete(
   block: BlockId,
   now: Int,
 ) -> Bool {
+  claim cluster.asked_at.get(block) == ((old cluster.asked_at).get(block) else now)
+
+  cluster.note_request(block, now)
   if not network.is_up(block.keeper) { return false }
   _ = @hot.swap_remove(block)
   @deleted.push(block)

@@ -26,8 +26,9 @@ pub type Cluster {
   // sees it.
   pub readonly written: Written = Map(),
   pub readonly live: Set<BlockId> = Set(),
-  pub readonly deleted_at: Deletions = Map(),
-  // The most ticks after its deletion that a block has been seen on a disk.
+  pub readonly asked_at: Deletions = Map(),    // when the client first asked for each deletion
+  pub readonly deleted_at: Deletions = Map(),  // when each first reached its keeper
+  // The most ticks after its deletion was asked for that a block has been seen on a disk.
   pub readonly longest_stay: Int = 0,
   pub readonly lost_rack: Int? = none,
   pub readonly is_degraded: Bool = false,  // from the loss until its repair has ended
@@ -55,10 +56,13 @@ pub type Cluster {
       if is_buried(old @nodes, block) { is_buried(@nodes, block) }
     }
   }
-  // A deletion's tick never changes, and the longest stay never shrinks.
-  claim every block, _ in @written { @live.has(block) or @deleted_at.has(block) }
+  // A deletion's ticks never change, and the longest stay never shrinks.
+  claim every block, _ in @written {
+    @live.has(block) or (@asked_at.has(block) and @deleted_at.has(block))
+  }
   claim every method {
     @longest_stay >= old @longest_stay
+      and every block, tick in old @asked_at { @asked_at.get(block) == tick }
       and every block, tick in old @deleted_at { @deleted_at.get(block) == tick }
   }
   // Only these can remove a block from a disk, and each times its stay. `admit` is part of
@@ -76,7 +80,7 @@ spec fn Cluster.has_timed_removals(self, earlier: Nodes, now: Int) -> Bool {
   every id: NodeId {
     every block: BlockId {
       if is_on_disk(earlier, id, block) and not is_on_disk(@nodes, id, block) {
-        is_timed(@longest_stay, block, @deleted_at, now)
+        is_timed(@longest_stay, block, @asked_at, now)
       }
     }
   }
@@ -119,6 +123,13 @@ pub fn Cluster.note_read(edit self, block: BlockId, now: Int) {
   proof other_blocks_stay((old @nodes)[block.keeper], @nodes[block.keeper], :other)
 }
 
+// Starts a block's stay, even if its keeper can't be reached. The block is live until `delete`.
+pub fn Cluster.note_request(edit self, block: BlockId, now: Int) {
+  claim @asked_at.get(block) == ((old @asked_at).get(block) else now)
+
+  _ = @asked_at.get_or_insert(block, now)
+}
+
 // A deletion that's repeated gives the tick of the first, which a replacement couldn't know.
 pub fn Cluster.delete(edit self, block: BlockId, now: Int) {
   claim every other in old @live { @live.has(other) == (other != block) }
@@ -126,10 +137,11 @@ pub fn Cluster.delete(edit self, block: BlockId, now: Int) {
   claim @deleted_at.get(block) == ((old @deleted_at).get(block) else now)
   claim @has_timed_removals(old @nodes, now)
 
+  @note_request(block, now)
   _ = @live.swap_remove(block)
   deleted_at = @deleted_at.get_or_insert(block, now)
   if @nodes[block.keeper].kept.has(block) {
-    note_stays(edit @longest_stay, [block], @deleted_at, now)
+    note_stays(edit @longest_stay, [block], @asked_at, now)
   }
 
   @nodes[block.keeper].delete(block, deleted_at)
@@ -193,12 +205,12 @@ pub fn Cluster.longest_stay_by(self, now: Int) -> Int {
   claim result >= @longest_stay
   claim every id: NodeId {
     every block: BlockId {
-      if is_on_disk(@nodes, id, block) { is_timed(result, block, @deleted_at, now) }
+      if is_on_disk(@nodes, id, block) { is_timed(result, block, @asked_at, now) }
     }
   }
 
   var longest = @longest_stay
-  for _, node in @nodes { note_stays(edit longest, blocks_on(node), @deleted_at, now) }
+  for _, node in @nodes { note_stays(edit longest, blocks_on(node), @asked_at, now) }
   longest
 }
 
@@ -216,7 +228,7 @@ pub fn Cluster.deliver(edit self, packet: Packet, now: Int) -> List<Packet> {
 
   letter = @in_flight[packet]
   node = letter.message.recipient()
-  note_stays(edit @longest_stay, blocks_at_stake(@nodes[node], letter), @deleted_at, now)
+  note_stays(edit @longest_stay, blocks_at_stake(@nodes[node], letter), @asked_at, now)
   if not @admit(node, letter.lost_rack) { return [] }
   spec admitted = @nodes
   replies = @nodes[node].receive(letter.message, @policy, now)

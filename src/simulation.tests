@@ -606,6 +606,7 @@ fn expect_erasure_with_true_stay(scenario: Scenario) {
 
   run.finish()
   expect run.findings.is_sound() and run.cluster.deleted_at == model.deleted_at
+  expect run.cluster.asked_at == model.asked_at
   expect_tidy(run.cluster, run.client.hot.keys())
   expect run.findings.longest_stay is some(stay)
     and model.longest <= stay <= max(model.longest, model.longest_possible)

@@ -8,7 +8,7 @@ import ./messages { Cause, Letter }
 import ./node { Node, Nodes }
 import ./parity { Group }
 
-// The tick in which each deletion first reached its keeper.
+// A tick for each block that the client deletes.
 pub type Deletions = Map<BlockId, Int>
 
 // The block is on the node's disk. A parity counts, since its members can be rebuilt from it.
@@ -22,9 +22,9 @@ pub spec fn is_on_disk(nodes: Nodes, id: NodeId, block: BlockId) -> Bool {
   nodes.get(id) is some(node) and holds(node, block)
 }
 
-// `longest` is no shorter than the time for which the block has been deleted, if it has been.
-pub spec fn is_timed(longest: Int, block: BlockId, deleted_at: Deletions, now: Int) -> Bool {
-  if deleted_at.get(block) is some(tick) { longest >= now - tick }
+// `longest` is no shorter than the time since the client asked for the block's deletion, if it has.
+pub spec fn is_timed(longest: Int, block: BlockId, asked_at: Deletions, now: Int) -> Bool {
+  if asked_at.get(block) is some(tick) { longest >= now - tick }
 }
 
 // The only steps that can remove a block from a disk.
@@ -77,12 +77,12 @@ pub fn blocks_at_stake(node: Node, letter: Letter) -> List<BlockId> {
   }
 }
 
-// Raises `longest` to the time for which any of these blocks has been deleted.
-pub fn note_stays(edit longest: Int, blocks: [BlockId], deleted_at: Deletions, now: Int) {
+// Raises `longest` to the time since the client asked for the deletion of any of these blocks.
+pub fn note_stays(edit longest: Int, blocks: [BlockId], asked_at: Deletions, now: Int) {
   claim longest >= old longest
-  claim every block in blocks { is_timed(longest, block, deleted_at, now) }
+  claim every block in blocks { is_timed(longest, block, asked_at, now) }
 
   for block in blocks {
-    if deleted_at.get(block) is some(tick) { longest = max(longest, now - tick) }
+    if asked_at.get(block) is some(tick) { longest = max(longest, now - tick) }
   }
 }
