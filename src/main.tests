@@ -725,3 +725,165 @@ test "a stay that ends with a rack's loss isn't lengthened by the repeated delet
       """
   })
 }
+
+test "blocks that are exposed after the loss's drill are counted as the replacement comes"
+    with scenarios {
+  arguments = "--loss 0 --repeat 0 --late 0 --crashes 0 --racks 3 --nodes 1 --width 2 --blocks 2"
+    + " --block-size 1 --hot 0 --cold-after 0 --lose-rack 1 --replace-after 200"
+    + " --ticks 80 --delete 0 --lose-at 69 --drill-every 1000000000"
+  with_tool(() => {
+    expect report_of(arguments) == """
+      3 racks of 1 node, groups of 2 + 1 parity, seed 1
+      Until tick 80, messages are lost (0%), repeated (0%) and late (0%)
+
+      Progress
+        tick  live  grouped  groups  holes  stored per live byte
+           8     0        0       0      0  -
+          16     0        0       0      0  -
+          24     2        0       0      0  3.00 ##############################
+          32     2        0       0      0  3.00 ##############################
+          40     2        0       0      0  3.00 ##############################
+          48     2        0       0      0  3.00 ##############################
+          56     2        0       0      0  3.00 ##############################
+          64     2        0       0      0  3.00 ##############################
+          72     2        2       1      0  1.00 ##########
+          80     2        2       1      0  1.00 ##########
+         363     2        2       1      0  1.50 ###############
+
+      Space at the end, in bytes
+        live data                2  2 blocks
+        extra copies             0  0 blocks not in a group
+        parity                   1  1 group, 0 narrow
+        deleted but kept         0  0 holes
+        stored                   3
+        three copies would take  6
+        saved                    3  50.0%
+
+      Traffic
+        message    sent  lost  repeated  crashes  meaning
+        offer         2     0         0        0  a block wants a group
+        appoint       1     0         0        0  the matchmaker picks an encoder
+        pin           2     0         0        0  the encoder asks for a block
+        pinned        2     0         0        0  the keeper agrees, or asks for news
+        refused       0     0         0        0  the keeper declines
+        sealed        2     0         0        0  the parity is on disk
+        discard      16    11         0        0  an extra copy may go
+        discarded     4     2         0        0  it has gone
+        sparse        0     0         0        0  a group has too many holes
+        leave         0     0         0        0  a block gives up its seat
+        left          0     0         0        0  the encoder notes the hole
+        gone          0     0         0        0  a group has no parity any more
+        unpinned      0     0         0        0  the keeper has heard that
+        survey        2     0         0        0  a replacement asks what it had
+        inventory     2     0         0        0  another node tells it
+        fetch         1     0         0        0  the replacement asks for a block
+        fetched       1     0         0        0  a node sends its copy
+        rebuild       1     0         0        0  a block with no copy needs a parity
+        encoded       1     0         0        0  the encoder sends it
+        all          37    13         0        0
+        Block bytes sent between racks to make parity: 0
+
+      Rack 1 was lost at tick 69 and replaced at tick 269
+        bytes destroyed                2
+        blocks exposed by the loss     2
+        block bytes sent for repair    2
+        repair ended at tick         322
+
+      Test recoveries: 3 drills, losing each rack in turn
+        read from a surviving keeper           11
+        recovered from an extra copy            5
+        rebuilt from parity                     4
+        lost or wrong                           0
+        groups with two members on a rack       0
+        members missing from an active parity   0
+
+      OK: every live block came back byte for byte in every drill.
+
+      """
+  })
+}
+
+test "blocks that are exposed for only part of an outage are counted by its drills" with scenarios {
+  arguments = "--seed 6 --loss 0 --repeat 0 --late 0 --crashes 0 --racks 3 --nodes 1 --width 2"
+    + " --blocks 2 --block-size 1 --hot 0 --cold-after 0 --lose-rack 1"
+    + " --replace-after 200 --ticks 160 --delete 50 --lose-at 110 --drill-every 10"
+  with_tool(() => {
+    expect report_of(arguments) == """
+      3 racks of 1 node, groups of 2 + 1 parity, seed 6
+      Until tick 160, messages are lost (0%), repeated (0%) and late (0%)
+
+      Progress
+        tick  live  grouped  groups  holes  stored per live byte
+          16     0        0       0      0  -
+          32     0        0       0      0  -
+          48     0        0       0      0  -
+          64     0        0       0      0  -
+          80     2        0       0      0  3.00 ##############################
+          96     2        0       0      0  3.00 ##############################
+         112     2        0       0      0  2.00 ####################
+         128     2        0       0      0  1.00 ##########
+         144     1        0       0      0  2.00 ####################
+         160     0        0       0      0  -
+         386     0        0       0      0  -
+
+      Space at the end, in bytes
+        live data                0  0 blocks
+        extra copies             0  0 blocks not in a group
+        parity                   0  0 groups, 0 narrow
+        deleted but kept         0  0 holes
+        stored                   0
+        three copies would take  0
+        saved                    0
+
+      Traffic
+        message    sent  lost  repeated  crashes  meaning
+        offer         2     0         0        0  a block wants a group
+        appoint       1     0         0        0  the matchmaker picks an encoder
+        pin           2     0         0        0  the encoder asks for a block
+        pinned        2     0         0        0  the keeper agrees, or asks for news
+        refused       0     0         0        0  the keeper declines
+        sealed        2     0         0        0  the parity is on disk
+        discard      28    22         0        0  an extra copy may go
+        discarded     4     0         0        0  it has gone
+        sparse        0     0         0        0  a group has too many holes
+        leave        18    16         0        0  a block gives up its seat
+        left          0     0         0        0  the encoder notes the hole
+        gone          0     0         0        0  a group has no parity any more
+        unpinned      0     0         0        0  the keeper has heard that
+        survey        2     0         0        0  a replacement asks what it had
+        inventory     2     0         0        0  another node tells it
+        fetch         0     0         0        0  the replacement asks for a block
+        fetched       0     0         0        0  a node sends its copy
+        rebuild       0     0         0        0  a block with no copy needs a parity
+        encoded       0     0         0        0  the encoder sends it
+        all          63    38         0        0
+        Block bytes sent between racks to make parity: 0
+
+      Rack 1 was lost at tick 110 and replaced at tick 310
+        bytes destroyed                3
+        blocks exposed by the loss     2
+        block bytes sent for repair    0
+        repair ended at tick         323
+
+      Test recoveries: 41 drills, losing each rack in turn
+        read from a surviving keeper           40
+        recovered from an extra copy           10
+        rebuilt from parity                     0
+        lost or wrong                           0
+        groups with two members on a rack       0
+        members missing from an active parity   0
+
+      OK: every live block came back byte for byte in every drill.
+
+      """
+  })
+}
+
+const calm = "--loss 0 --repeat 0 --late 0 --crashes 0"
+
+test "conversions that end just after a loss expose their blocks" with scenarios {
+  set_time_limit(120s)
+  arguments = "{calm} --hot 0 --delete 0 --ticks 80 --cold-after 0"
+    + " --lose-rack 1 --lose-at 67 --replace-after 1000"
+  with_tool(() => expect figure(report_of(arguments), "blocks exposed by the loss") == 962)
+}
