@@ -500,6 +500,61 @@ test "there's an extra drill at the loss and at the repair's end, and the first 
   expect drilled.drills == drilled.timeline[drilled.timeline.size - 1].tick + 2
 }
 
+// What one drill would find now.
+fn drilled(cluster: Cluster) -> Outcomes {
+  var outcomes = Outcomes {}
+  outcomes.drill(cluster, cluster.nodes)
+  outcomes
+}
+
+// This makes each of a run's counts again, on its own.
+fn expect_true_exposure(scenario: Scenario) {
+  loss = scenario.rack_loss else panic("it has a loss")
+  var run = Run(scenario), drills = List<Outcomes>(), at_replacement = 0
+  while not run.is_over() {
+    tick = run.now
+    if tick == loss.at {
+      var wreck = copy run.cluster
+      wreck.lose_rack(loss.rack, tick)
+      drills.push(drilled(wreck))
+    } else if tick == loss.replaced_at() {
+      at_replacement = drilled(run.cluster).exposed
+    }
+
+    run.tick()
+    if run.findings.damage?.repaired_at == tick { drills.push(drilled(run.cluster)) }
+    if (tick + 1) % scenario.drill_every == 0 { drills.push(drilled(run.cluster)) }
+  }
+
+  most = max(at_replacement, drills.map(drill => drill.exposed).max() else 0)
+  expect run.findings.damage?.exposed_blocks == most
+
+  // The count at the replacement isn't a drill.
+  expect run.findings.drills == drills.size
+  expect run.findings.recoveries.intact == drills.sum(drill => drill.intact)
+  expect run.findings.recoveries.from_spare == drills.sum(drill => drill.from_spare)
+  expect run.findings.recoveries.from_parity == drills.sum(drill => drill.from_parity)
+}
+
+test "with any options, the exposed blocks are the most that any one count finds" (
+  draw: Draw,
+  loss: DrawnLoss,
+  drill_every: Interval,
+) {
+  set_time_limit(120s)
+  expect_true_exposure(Scenario { ..draw.scenario_with(loss), drill_every })
+}
+
+test "the exposed blocks are the most that any count finds, in whichever tick of a term it's lost" {
+  set_time_limit(120s)
+  expect_true_exposure(Scenario {
+    ..calm,
+    workload: Workload { ..calm.workload, deleted: 40 },
+    drill_every: each(7, 1_000_000),
+    rack_loss: RackLoss { rack: 1, at: each(160..160 + term_ticks), replace_after: each(0, 3, 60) },
+  })
+}
+
 test "a repair that never ends fails the run at its deadline" {
   var run = Run(Scenario { ..calm_loss, workload: Workload { ..calm.workload, hot: 100 } })
   while not run.is_over() {
