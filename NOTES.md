@@ -22,6 +22,7 @@ None.
    repair fails the command.
 9. With `--erase-after`, a run that finishes leaves no deleted block on any disk.
 10. The report never shows a shorter stay than a block had, counted from when I asked for its deletion.
+11. The report never shows fewer exposed blocks than any drill found.
 
 ## Other rules that a user would notice
 
@@ -72,8 +73,10 @@ None.
   that the loss destroyed. Wrong bytes always are.
 - A drill rebuilds a block only from its companions' keepers. So a block counts as exposed even if a
   destroyed companion still has an extra copy somewhere.
-- Bytes destroyed are all the copies, parities and deleted blocks on the rack. Exposed blocks are
-  those of the drill just after the loss, each counted once.
+- Bytes destroyed are all the copies, parities and deleted blocks on the rack.
+- Exposed blocks are the most that any one count finds, with each block counted once. Every drill from
+  the loss until the repair ends is a count. So is one more, as the replacement's tick begins, which
+  isn't a drill and adds to no other row.
 - A block comes from a surviving copy if there is one, and otherwise from a parity. It counts as read
   when it's restored, so one with no group has to go cold again. A deleted block is restored only
   if a parity needs it.

@@ -3,7 +3,7 @@
 Simulated storage nodes turn cold triplicated blocks into parity groups, and regroup them as
 deletions leave holes. Meanwhile the network loses, repeats and delays messages, and nodes crash.
 The command reports the space saved, the traffic and the results of test recoveries. It can also
-lose a rack for real, and report what the repair cost and how many blocks were at risk meanwhile.
+lose a rack for real, and report what the repair cost and the most blocks that were seen at risk.
 And it can erase deleted blocks after a set time, and report the longest that one stayed on disk.
 
     stet build
@@ -56,7 +56,10 @@ When a rack is lost for real, its nodes return empty, and the client repeats its
 4. A block whose parity was lost is offered again at once, for a new group.
 
 Until the repair has ended, a drill first gets every live block from the disks as they are. A block
-that it then can't get without a second rack is *exposed*, which isn't a failure.
+that it then can't get without a second rack is *exposed*, which isn't a failure. The report shows the
+most that any one count finds. Each of those drills is a count, and there's one more as the
+replacement's tick begins. A brief peak between counts can be missed, so lower `--drill-every` to look
+more closely.
 
 The nodes' rules are in src/keeper.stet, encoder.stet, matchmaker.stet, repair.stet and node.stet,
 which do no input or output. src/simulation.stet drives them, wholeness.stet tells when a repair has
@@ -98,6 +101,9 @@ proved as well, in src/recovery.stet, audit.stet, simulation.stet and main.stet.
 - However the disks are damaged, a drill counts a failure if some live block can't be had, byte for
   byte, without some rack. During a repair, it counts one if the block can't be had from the disks
   as they are. That wrong bytes after a second loss count too is only tested.
+- Unless a recovery fails, a drill counts at least the blocks that a second loss could destroy, and a
+  run never ends with a lower figure than any drill's. That the figure is no higher than some count
+  found, and that the count at the replacement is made, is only tested.
 - Each drill that a run counts did try the recoveries and check every active group's racks, and the
   run drops no failure or breach (a group that breaks a rule) that a drill found. It's only tested that
   a drill is given the run's own cluster, and that the checks of racks and of members notice a breach.

@@ -16,7 +16,7 @@ pub data Outcomes {
   from_spare: Int = 0,
   from_parity: Int = 0,
   failed: Int = 0,
-  exposed: Int = 0,  // blocks that a second loss would take during a repair, once for each drill
+  exposed: Int = 0,  // the most blocks, in any one count, that a second loss could take in a repair
 }
 
 // Every disk is read through this, so nothing comes from the lost rack.
@@ -177,6 +177,16 @@ spec fn survives(nodes: Nodes, racks: Int, block: BlockId, original: [u8]) -> Bo
   every lost_rack in 0..racks { is_recoverable(nodes, lost_rack, block, original) }
 }
 
+spec fn is_exposed(cluster: Cluster, nodes: Nodes, block: BlockId) -> Bool {
+  opaque
+
+  cluster.is_degraded and not survives(nodes, cluster.policy.racks, block, cluster.written[block])
+}
+
+spec fn exposed_among(blocks: [BlockId], cluster: Cluster, nodes: Nodes) -> Int {
+  blocks.count(block => is_exposed(cluster, nodes, block))
+}
+
 // What a drill asks of a live block. During a repair, a second loss may be too much for it.
 spec fn passes(cluster: Cluster, nodes: Nodes, block: BlockId) -> Bool {
   if cluster.is_degraded {
@@ -186,14 +196,17 @@ spec fn passes(cluster: Cluster, nodes: Nodes, block: BlockId) -> Bool {
   }
 }
 
+// Returns whether the block is exposed.
 fn Outcomes.try_block(
   edit self,
   cluster: Cluster,
   nodes: Nodes,
   block: BlockId,
   sources: [Source],
-) {
+) -> Bool {
+  claim @exposed == old @exposed
   claim @failed > old @failed or (@failed == old @failed and passes(cluster, nodes, block))
+  claim result or @failed > old @failed or not is_exposed(cluster, nodes, block)
 
   original = cluster.written[block]
   if cluster.is_degraded and not @add(nodes, none, block, sources, original) { @failed += 1 }
@@ -203,24 +216,55 @@ fn Outcomes.try_block(
     if not @add(nodes, lost_rack, block, sources, original) { misses += 1 }
   }
 
-  if not cluster.is_degraded { @failed += misses } else if misses > 0 { @exposed += 1 }
+  if not cluster.is_degraded { @failed += misses }
+  cluster.is_degraded and misses > 0
+}
+
+// Returns how many are exposed.
+fn Outcomes.try_live_blocks(edit self, cluster: Cluster, nodes: Nodes) -> Int {
+  claim @exposed == old @exposed and @failed >= old @failed
+  claim if @failed == old @failed {
+    result >= exposed_among(cluster.live.keys(), cluster, nodes)
+      and every block in cluster.live { passes(cluster, nodes, block) }
+  }
+
+  all_sources = catalog(nodes)
+  blocks = cluster.live.keys()
+  var exposed = 0
+  for done, block in blocks {
+    invariant @exposed == old @exposed and @failed >= old @failed
+    invariant if @failed == old @failed {
+      exposed >= exposed_among(blocks[..done], cluster, nodes)
+        and every tried in blocks[..done] { passes(cluster, nodes, tried) }
+    }
+
+    if @try_block(cluster, nodes, block, all_sources.get(block) else []) { exposed += 1 }
+    prove exposed_among(blocks[..done + 1], cluster, nodes)
+      == exposed_among(blocks[..done], cluster, nodes)
+        + if is_exposed(cluster, nodes, block) { 1 } else { 0 }
+  }
+
+  exposed
 }
 
 // Drills on `nodes`, and judges by what the cluster's client wrote.
 pub fn Outcomes.drill(edit self, cluster: Cluster, nodes: Nodes) {
-  // However damaged the disks are, a block that doesn't pass counts as a failure.
-  claim @failed >= old @failed
+  // However damaged the disks are, a block that doesn't pass counts as a failure. If none fails,
+  // the figure for exposed blocks covers all that are.
+  claim @failed >= old @failed and @exposed >= old @exposed
   claim if @failed == old @failed {
-    every block in cluster.live { passes(cluster, nodes, block) }
+    @exposed >= exposed_among(cluster.live.keys(), cluster, nodes)
+      and every block in cluster.live { passes(cluster, nodes, block) }
   }
 
-  all_sources = catalog(nodes)
-  for block in cluster.live {
-    invariant @failed >= old @failed
-    invariant if @failed == old @failed {
-      every done in cluster.live { _rest.has(done) or passes(cluster, nodes, done) }
-    }
+  exposed = @try_live_blocks(cluster, nodes)
+  @exposed = max(@exposed, exposed)
+}
 
-    @try_block(cluster, nodes, block, all_sources.get(block) else [])
-  }
+// Counts the exposed blocks as a drill would, and records nothing else.
+pub fn Outcomes.count_exposed(edit self, cluster: Cluster) {
+  claim self == Outcomes { ..old self, exposed: @exposed } and @exposed >= old @exposed
+
+  var unrecorded = Outcomes {}
+  @exposed = max(@exposed, unrecorded.try_live_blocks(cluster, cluster.nodes))
 }

@@ -30,7 +30,7 @@ pub data Scenario {
 pub data Snapshot { tick: Int, census: Census }
 
 // What a rack's loss did.
-pub data Damage { destroyed_bytes: Int, exposed_blocks: Int, repaired_at: Int? = none }
+pub data Damage { destroyed_bytes: Int, repaired_at: Int? = none }
 
 pub data Findings {
   timeline: List<Snapshot> = [],  // The last is the end of the run.
@@ -127,12 +127,8 @@ fn Run.lose_rack(edit self, loss: RackLoss) {
     if node.rack == loss.rack { @network.take_down(node, loss.replaced_at()) }
   }
 
-  // No drill before this one can have found a block exposed.
   @findings.drill(@cluster)
-  @findings.damage = Damage {
-    destroyed_bytes: stored - Census.of(@cluster).stored_bytes(),
-    exposed_blocks: @findings.recoveries.exposed,
-  }
+  @findings.damage = Damage { destroyed_bytes: stored - Census.of(@cluster).stored_bytes() }
 }
 
 // No repair can end before the rack is back, since only its replacements bring the news of the
@@ -192,7 +188,10 @@ fn Run.tick(edit self) {
   if @now == ticks { @network.stop_faults() }
   if @scenario.rack_loss is some(loss) {
     if @now == loss.at { @lose_rack(loss) }
-    if @now == loss.replaced_at() { @client.repeat_deletions(loss.rack, @now) }
+    if @now == loss.replaced_at() {
+      @findings.recoveries.count_exposed(@cluster)
+      @client.repeat_deletions(loss.rack, @now)
+    }
   }
 
   spec was_degraded = @cluster.is_degraded
@@ -231,9 +230,11 @@ fn Run.finish(edit self) {
   }
 }
 
-// The findings have every failure and breach that has been seen so far.
+// The findings have every failure, exposed block and breach that has been seen so far.
 spec fn Findings.hides_nothing(self) -> Bool {
-  every Outcomes.drill(seen) returned _ { @recoveries.failed >= seen.failed }
+  every Outcomes.drill(seen) returned _ {
+    @recoveries.failed >= seen.failed and @recoveries.exposed >= seen.exposed
+  }
     and every Breaches.inspect(seen) returned _ {
       @breaches.shared_racks >= seen.shared_racks
         and @breaches.missing_members >= seen.missing_members

@@ -47,7 +47,7 @@ test "a failed recovery, a breach or unfinished work makes the findings unsound"
   expect not Findings { ..sound, breaches: Breaches { shared_racks: 1 } }.is_sound()
   expect not Findings { ..sound, breaches: Breaches { missing_members: 1 } }.is_sound()
 
-  damage = Damage { destroyed_bytes: 0, exposed_blocks: 5 }
+  damage = Damage { destroyed_bytes: 0 }
   expect not Findings { ..sound, damage }.is_sound()
   expect Findings { ..sound, damage: Damage { ..damage, repaired_at: 9 } }.is_sound()
 }
@@ -490,13 +490,13 @@ test "a repair ends as soon as the disks are whole and their keepers know, and s
   expect run.findings.damage?.repaired_at is some(tick) and last_broken <= tick <= last_broken + 3
 }
 
-test "there's an extra drill at the loss and at the repair's end, and the first says what's exposed" {
+test "there's an extra drill at the loss and at the repair's end" {
   findings = Scenario { ..calm_loss, drill_every: 1_000_000 }.run()
   exposed = findings.recoveries.exposed
-  expect findings.drills == 3 and findings.damage?.exposed_blocks == exposed and 0 < exposed <= 60
+  expect findings.drills == 3 and 0 < exposed <= 60
 
   drilled = Scenario { ..calm_loss, drill_every: 1 }.run()
-  expect drilled.damage == findings.damage and drilled.recoveries.exposed > 30 * exposed
+  expect drilled.damage == findings.damage and drilled.recoveries.exposed == exposed
   expect drilled.drills == drilled.timeline[drilled.timeline.size - 1].tick + 2
 }
 
@@ -527,7 +527,7 @@ fn expect_true_exposure(scenario: Scenario) {
   }
 
   most = max(at_replacement, drills.map(drill => drill.exposed).max() else 0)
-  expect run.findings.damage?.exposed_blocks == most
+  expect run.findings.recoveries.exposed == most
 
   // The count at the replacement isn't a drill.
   expect run.findings.drills == drills.size
