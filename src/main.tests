@@ -887,3 +887,40 @@ test "conversions that end just after a loss expose their blocks" with scenarios
     + " --lose-rack 1 --lose-at 67 --replace-after 1000"
   with_tool(() => expect figure(report_of(arguments), "blocks exposed by the loss") == 962)
 }
+
+// The number of grouped blocks in the row of progress for a tick.
+fn grouped_at(printed: Str, tick: Str) -> Int {
+  rows = printed.lines().map(line => line.words().list())
+  row = rows.first_where(cells => cells.first() == tick) else panic("no such row")
+  row[2].replace(",", "").to_int() else panic("not a number")
+}
+
+fn longest_stay(printed: Str) -> Int {
+  label = "  Most ticks that a deleted block stayed on disk: "
+  ticks =
+    printed.lines().filter_map(line => line.strip_prefix(label)).first() else panic("no such line")
+  ticks.replace(",", "").to_int() else panic("not a number")
+}
+
+// Having few drills only makes these runs quicker.
+fn long_outage(seed: Int, rack: Int) -> Text {
+  "{calm} --seed {seed} --lose-rack {rack} --lose-at 0 --replace-after 20000"
+    + " --drill-every 5000"
+}
+
+test "blocks take narrower groups while a rack that full ones need is down" with scenarios {
+  set_time_limit(120s)
+  (seed, rack) = each((1, 1), (2, 4), (3, 6))
+  with_tool(() => {
+    printed = report_of("{long_outage(seed, rack)} --racks 6")
+    expect grouped_at(printed, "2,000") >= 1200
+  })
+}
+
+test "an empty rack that's down doesn't hold up erasures" with scenarios {
+  set_time_limit(120s)
+  (seed, rack) = each((1, 1), (2, 5), (3, 8))
+  with_tool(() => {
+    expect longest_stay(report_of("{long_outage(seed, rack)} --erase-after 0")) < 1000
+  })
+}
