@@ -16,7 +16,8 @@ None.
 6. A repair takes bytes only from other nodes' disks, by messages that meet the usual faults.
 7. Once the faults stop, the work gets done: a lost rack is repaired, cold blocks lose their extra
    copies, groups with too many holes are replaced, deleted blocks whose time is up are erased, and
-   bytes that nothing depends on are freed.
+   bytes that nothing depends on are freed. Work that needs nothing from a rack that's down doesn't
+   wait for it.
 8. The report is honest: the same options give the same run, the run meets the faults that were asked
    for, a test recovery reads nothing from the lost rack, and a failed recovery or an unfinished
    repair fails the command.
@@ -80,6 +81,11 @@ None.
 - A block comes from a surviving copy if there is one, and otherwise from a parity. It counts as read
   when it's restored, so one with no group has to go cold again. A deleted block is restored only
   if a parity needs it.
+- While the rack is down, an offer that has come to nothing for 320 ticks is *stalled*, and its encoder
+  is then chosen from the racks that are known to be up. That count starts anew when the block runs out
+  of patience. Nodes can't tell why nothing came, so other faults or a long `--patience` stall offers too.
+- A deleted block waits for the replacement if the rack had a copy of it, its parity, or a companion
+  that still relies on that parity.
 - A group that lost a member or a hole is restored. One that lost its parity is replaced, and its
   blocks don't wait for `--patience`, so some of the new groups may be narrow.
 - Repair bytes are the copies and parities sent to replacements, and the blocks sent to replace a lost

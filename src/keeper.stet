@@ -2,7 +2,7 @@
 // block's extra copies go, and it decides from this one record on its disk.
 import ./ids { BlockId, GroupId, NodeId, Seat }
 import ./messages { Cause, Message, Offer, Place }
-import ./policy { Policy, is_start_of_term }
+import ./policy { Policy, is_start_of_term, stall_ticks }
 
 pub type Kept {
   pub readonly block: BlockId,
@@ -19,7 +19,7 @@ pub type Kept {
   pub readonly has_lost_cover: Bool = false,
   last_read: Int,
   sparse_since: Int? = none,  // when the keeper heard that the cover has too many holes
-  is_evicted: Bool = false,   // The cover has a deleted member whose time is up.
+  evicted_at: Int? = none,    // when it heard that the cover has a hole whose time is up
 }
   claim if @joining is some(seat) {
     seat.block == @block
@@ -126,8 +126,11 @@ pub fn Kept.can_be_freed(self) -> Bool { @is_deleted() and @pins.is_empty() and 
 // Returns how long the block has wanted a group, or none if it doesn't want one.
 fn Kept.time_waiting(self, policy: Policy, now: Int) -> Size? {
   if @is_deleted() or @joining is not none { return none }
-  if @has_lost_cover or @is_evicted {
-    // One more loss would destroy it, or an erasure is waiting for it, so it's overdue at once.
+
+  // If an erasure is waiting for it, or one more loss would destroy it, it's overdue at once.
+  if @evicted_at is some(tick) {
+    Size.of(policy.patience + now - tick)
+  } else if @has_lost_cover {
     policy.patience
   } else if @cover is none {
     // A block that has just been read is never cold.
@@ -163,7 +166,9 @@ pub fn Kept.reminders(self, policy: Policy, now: Int) -> List<Message> {
   var messages = @clean_up_requests() + @erasure_requests(policy, now)
   if @joining is some(seat) { messages.push(:pinned(seat, none)) }
   if is_start_of_term(now) and @time_waiting(policy, now) is some(waited) {
-    offer = Offer { block: @block, spares: @spares, is_overdue: waited >= policy.patience }
+    is_overdue = waited >= policy.patience
+    is_stalled = (if is_overdue { waited - policy.patience } else { waited }) >= stall_ticks
+    offer = Offer { block: @block, spares: @spares, is_overdue, is_stalled }
     messages.push(:offer(policy.matchmaker_at(now), offer))
   }
 
@@ -201,7 +206,7 @@ pub fn Kept.on_sealed(edit self, seat: Seat) -> List<Message> {
   if @joining != seat { return [] }
   @joining = none
   @sparse_since = none
-  @is_evicted = false
+  @evicted_at = none
   @has_lost_cover = false
   if replace(edit @cover, seat) is some(earlier) { @leaving.push(earlier) }
   @clean_up_requests()
@@ -213,10 +218,10 @@ pub fn Kept.on_sparse(edit self, seat: Seat, now: Int) {
   if @cover == seat and @sparse_since is none { @sparse_since = now }
 }
 
-pub fn Kept.on_evict(edit self, seat: Seat) {
+pub fn Kept.on_evict(edit self, seat: Seat, now: Int) {
   claim @may_follow(old self, :other)
 
-  if @cover == seat { @is_evicted = true }
+  if @cover == seat and @evicted_at is none { @evicted_at = now }
 }
 
 pub fn Kept.on_discarded(edit self, holder: NodeId) {

@@ -21,6 +21,13 @@ test "a block is offered once it's cold, and is overdue when its patience ends" 
   expect kept.reminders(rules, 400) is [:offer(_, Offer { is_overdue: true, .. })]
 }
 
+test "an offer is stalled when it has long come to nothing, and that starts anew once it's overdue" {
+  patient = Policy { ..rules, patience: 1000 }
+  (now, is_stalled) = each((480, false), (520, true), (1200, false), (1480, false), (1520, true))
+  expect triplicated().reminders(patient, now) is [:offer(_, offer)]
+    and offer.is_stalled == is_stalled
+}
+
 test "a read after the offer keeps the block out of the group" {
   var kept = triplicated()
   kept.note_read(201)
@@ -153,13 +160,22 @@ test "an evicted block is overdue at once, even if it was holding out, but only 
   _ = kept.on_sealed(seat)
   for rack in [1, 2] { kept.on_discarded(node_on(rack)) }
   if each(true, false) { kept.on_sparse(seat, 300) }
-  kept.on_evict(seat)
+  kept.on_evict(seat, 310)
   expect kept.reminders(rules, 320) is [:offer(_, Offer { is_overdue: true, .. })]
 
   :pinned(next, _) = kept.on_pin(group_on(6), false, rules, 340) else panic("it wants a group")
   expect kept.on_sealed(next) == [:leave(seat)]
-  kept.on_evict(seat)
+  kept.on_evict(seat, 350)
   expect kept.reminders(rules, 360) == [:leave(seat)]
+}
+
+test "an evicted block's offer stalls in time, however often the eviction is repeated" {
+  var kept = joining()
+  _ = kept.on_sealed(seat)
+  for rack in [1, 2] { kept.on_discarded(node_on(rack)) }
+  for now in [310, 590] { kept.on_evict(seat, now) }
+  expect kept.reminders(rules, 600) is [:offer(_, Offer { is_stalled: false, .. })]
+  expect kept.reminders(rules, 640) is [:offer(_, Offer { is_stalled: true, .. })]
 }
 
 test "a block is also erased from a group that it left while it was live" {

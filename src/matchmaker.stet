@@ -59,34 +59,56 @@ fn Pool.plan(self, seed: Offer, encoder: NodeId, width: Int) -> Plan {
   }
 }
 
-// Returns a node on the rack that has the fewest offers, apart from the seed's own. The parity
-// displaces the fewest companions there.
-fn Pool.quietest_node(self, seed: Offer, policy: Policy, edit rng: random.Rng) -> NodeId {
-  var racks = List.filled_by(policy.racks, rack => rack)
-  racks.retain(rack => rack != seed.block.keeper.rack)
-  rng.shuffle(edit racks)
-  rack = racks.min_by(rack => @by_rack[rack].size) else panic("a cluster has several racks")
+// Returns a node on whichever of these racks has the fewest offers, apart from the seed's own. The
+// parity displaces the fewest companions there.
+fn Pool.quietest_node(
+  self,
+  seed: Offer,
+  racks: [Int],
+  policy: Policy,
+  edit rng: random.Rng,
+) -> NodeId? {
+  var others = racks.filter(rack => rack != seed.block.keeper.rack)
+  rng.shuffle(edit others)
+  rack = try others.min_by(rack => @by_rack[rack].size)
   NodeId { rack, slot: rng.below(policy.nodes_per_rack) }
 }
 
 // Returns an appointment for each group that can be made. A group is narrower than the policy asks
 // only if it has an overdue block.
-pub fn appointments(offers: Map<BlockId, Offer>, policy: Policy, now: Int) -> List<Message> {
+//
+// The best place for a parity may be a rack that's down, which always looks quiet. So a stalled
+// block's encoder is on a rack that's known to be up, if one will do.
+pub fn appointments(
+  matchmaker: NodeId,
+  offers: Map<BlockId, Offer>,
+  policy: Policy,
+  now: Int,
+) -> List<Message> {
   claim every message in result { message is :appoint(_, _) }
 
   if offers.is_empty() { return [] }
   var pool = Pool { by_rack: List.filled(policy.racks, Set<BlockId>()) }
   for _, offer in offers { pool.add(offer) }
+  racks = List.filled_by(policy.racks, rack => rack)
+  heard = racks.filter(rack => rack == matchmaker.rack or not pool.by_rack[rack].is_empty())
 
   // Ties fall differently in each term, so a retry needn't choose the same dead encoder.
   var rng = random.new(now), messages = List<Message>()
-  for seed in offers.values().sorted_by(offer => not offer.is_overdue) {
+  for seed in offers.values().sorted_by(offer => (not offer.is_stalled, not offer.is_overdue)) {
     if not pool.by_rack[seed.block.keeper.rack].has(seed.block) { continue }
-    encoders = seed.spares + [pool.quietest_node(seed, policy, edit rng)]
-    plans = encoders.map(encoder => pool.plan(seed, encoder, policy.width))
-    best = plans.max_by(plan => (plan.blocks.size, plan.local_count))
-      else panic("there's always one encoder to try")
-    if best.blocks.size < policy.width and not seed.is_overdue { continue }
+    var encoders = copy seed.spares
+    if pool.quietest_node(seed, racks, policy, edit rng) is some(node) { encoders.push(node) }
+    if seed.is_stalled and pool.quietest_node(seed, heard, policy, edit rng) is some(node) {
+      encoders.push(node)
+    }
+
+    var plans = encoders.map(encoder => pool.plan(seed, encoder, policy.width))
+    plans.retain(plan => seed.is_overdue or plan.blocks.size == policy.width)
+    best = plans.max_by(plan => {
+      (seed.is_stalled and heard.has(plan.encoder.rack), plan.blocks.size, plan.local_count)
+    }) else continue
+
     for block in best.blocks { pool.remove(offers[block]) }
     messages.push(:appoint(best.encoder, best.blocks))
   }

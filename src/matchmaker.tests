@@ -7,7 +7,7 @@ fn offer(rack: Int, spare_racks: [Int], is_overdue: Bool = false) -> Offer {
 }
 
 fn matched(offers: [Offer]) -> List<Message> {
-  appointments(Map.of(offers, each_offer => (each_offer.block, each_offer)), rules, 0)
+  appointments(node_on(0), Map.of(offers, each_offer => (each_offer.block, each_offer)), rules, 0)
 }
 
 test "the encoder and the companions are chosen so that no block has to move" {
@@ -39,24 +39,44 @@ test "companions come from the longest queues, so that no rack is left with too 
 
 test "a later term may choose another encoder, in case the first is down" {
   offers = Map.of_pairs([(block_on(0), offer(0, [], is_overdue: true))])
-  choices = List.filled_by(20, term => appointments(offers, rules, 40 * term)[0].recipient())
+  choices =
+    List.filled_by(20, term => appointments(node_on(0), offers, rules, 40 * term)[0].recipient())
   expect Set.of(choices).size > 1
+}
+
+fn stalled(offer: Offer) -> Offer { Offer { ..offer, is_stalled: true } }
+
+test "a stalled block's encoder is on the matchmaker's rack, or on one that has made an offer" {
+  expect matched([stalled(offer(1, [4, 5], is_overdue: true))])
+    == [:appoint(node_on(0), [block_on(1)])]
+  expect matched([stalled(offer(0, [4, 5], is_overdue: true)), offer(1, [4, 5])])
+    == [:appoint(node_on(1), [block_on(0)])]
+}
+
+test "a stalled block that isn't overdue still takes only a full group, wherever that can be" {
+  expect matched([stalled(offer(1, [4, 5])), offer(2, [4, 5]), offer(3, [4, 5])])
+      is [:appoint(near, [_, _, _])]
+    and near == node_on(0)
+  expect matched([stalled(offer(0, [4, 5])), offer(1, [4, 3]), offer(2, [4, 3])])
+      is [:appoint(far, [_, _, _])]
+    and far == node_on(4)
 }
 
 type Rack = Int where 0 <= it < 6
 
 test "racks differ, no block is used twice, and none that could be placed is left" (
-  drawn: List<(Rack, Bool, Bool)>,
+  drawn: List<(Rack, Bool, Bool, Bool)>,
 ) {
   var offers = List<Offer>()
-  for number, (rack, has_spares, is_overdue) in drawn {
+  for number, (rack, has_spares, is_overdue, is_stalled) in drawn {
     spares: List<NodeId> = if has_spares {
       [node_on((rack + 1) % 6), node_on((rack + 3) % 6)]
     } else {
       []
     }
 
-    offers.push(Offer { block: BlockId { keeper: node_on(rack), number }, spares, is_overdue })
+    block = BlockId { keeper: node_on(rack), number }
+    offers.push(Offer { block, spares, is_overdue, is_stalled })
   }
 
   var placed = Set<BlockId>()

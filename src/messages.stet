@@ -3,7 +3,12 @@ import ./ids { BlockId, GroupId, NodeId, Seat }
 import ./parity { Parcel, Written }
 
 // A block that wants a group. `spares` are the nodes that have its extra copies.
-pub data Offer { block: BlockId, spares: List<NodeId>, is_overdue: Bool }
+pub data Offer {
+  block: BlockId,
+  spares: List<NodeId>,
+  is_overdue: Bool,
+  is_stalled: Bool = false,  // This same offer has long come to nothing.
+}
 
 // A block's place in a sealed group. It has no seat if it has left.
 pub data Place { block: BlockId, group: GroupId, ticket: Int? }

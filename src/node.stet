@@ -214,7 +214,7 @@ pub fn Node.wake(edit self, policy: Policy, now: Int) -> List<Message> {
   var messages = @repair.wake(now)
   if @repair.is_surveying() { return messages }
 
-  messages.append(matchmaker.appointments(@offers, policy, now))
+  messages.append(matchmaker.appointments(@encoder.node, @offers, policy, now))
   @offers.clear()
   messages.append(@encoder.wake(@spares, policy, now))
   for _, kept in @kept { messages.append(kept.reminders(policy, now)) }
@@ -300,7 +300,7 @@ pub fn Node.receive(edit self, message: Message, policy: Policy, now: Int) -> Li
       []
     }
     :evict(seat) => {
-      if edit @kept.get(seat.block) is some(kept) { kept.on_evict(seat) }
+      if edit @kept.get(seat.block) is some(kept) { kept.on_evict(seat, now) }
       []
     }
     :discarded(holder, block) => {

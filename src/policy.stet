@@ -11,6 +11,10 @@ pub const round_ticks = 20
 // A term is two rounds. Keepers make offers in the first, and they're matched in the second.
 pub const term_ticks = 2 * round_ticks
 
+// A keeper that has asked the same thing for this long stops counting on an answer. That's longer
+// than a crash and a late message together, so it seldom happens unless a rack is down.
+pub const stall_ticks = 8 * term_ticks
+
 pub data Policy {
   racks: Positive = 8,
   nodes_per_rack: Positive = 3,
