@@ -851,6 +851,13 @@ test "work that needs nothing from a lost rack is done, in whichever tick of a t
   expect_work_is_done_without_rack(calm_deletions.erasing_after(0), loss)
 }
 
+test "blocks that were joining a lost rack's groups join others" {
+  policy = Policy { ..calm.policy, cold_after: 0 }
+  workload = Workload { ..calm.workload, ticks: 80 }
+  loss = RackLoss { rack: each(0, 3), at: each(60..70), replace_after: 0 }
+  expect_work_is_done_without_rack(Scenario { ..calm, policy, workload }, loss)
+}
+
 test "blocks that can fill a group without a lost rack don't have to run out of patience" (
   seed: Int,
   loss: DrawnLoss,
