@@ -84,6 +84,8 @@ None.
 - While the rack is down, an offer that has come to nothing for 320 ticks is *stalled*, and its encoder
   is then chosen from the racks that are known to be up. That count starts anew when the block runs out
   of patience. Nodes can't tell why nothing came, so other faults or a long `--patience` stall offers too.
+- A block whose encoder has said nothing of its new group for as long is offered again. If that group
+  turns out to have been sealed, it counts as sparse, so that the block isn't left in two parities.
 - A deleted block waits for the replacement if the rack had a copy of it, its parity, or a companion
   that still relies on that parity.
 - A group that lost a member or a hole is restored. One that lost its parity is replaced, and its

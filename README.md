@@ -37,6 +37,11 @@ A block starts on three racks. One of its nodes is its *keeper*, and the other c
    its survivors are offered again, and each leaves once its new group is sealed. When all have
    left, the parity is dropped, the pins are lifted and the holes are freed.
 
+No node can tell that a rack is down. But a block that has long been offered in vain is *stalled*, and
+gets an encoder on a rack that the matchmaker has just heard from, or on its own. A block whose
+encoder falls silent before the seal is offered again. So the other racks' work is only delayed, by a
+few hundred ticks.
+
 With `--erase-after`, a hole's keeper tells each of its groups that it has **expired** when its time
 is up, and repeats that until they're gone. The encoder **evicts** the survivors, which move as in
 step 5 but take any group at once. That takes up to about 100 ticks, and longer if faults or further
@@ -125,6 +130,8 @@ These say nothing of a run that panics, runs out of memory or never ends.
 - That the work gets done once the faults stop: cold blocks are grouped, hot ones aren't, extra
   copies go, sparse groups are replaced, and holes are freed with their group. This is tried under a
   hostile scheduler, and in runs with drawn options, of up to 100 blocks, 17 racks and a width of 12.
+- That work that needs nothing from a lost rack is done while it's down, in drawn runs with no other
+  faults.
 - That a repair ends, promptly, under the same scheduler and in the same drawn runs. That hot blocks
   have three copies again, that a copy is preferred to a parity, and that nothing unneeded is left.
 - That deleted blocks do get erased, under the same scheduler and in the same drawn runs. That a

@@ -245,7 +245,7 @@ test "the adversary lets enough happen to test regrouping and tickets" {
     stale_seals += adversary.stale_seals
     rebuilt += expect_safe(cluster).from_parity
     regroupings += cluster.in_flight.count(
-      (_, letter) => letter.message is :leave(seat) and cluster.live.has(seat.block)
+      (_, letter) => letter.message is :leave(seat, _) and cluster.live.has(seat.block)
     )
   }
 

@@ -13,7 +13,12 @@ pub data Gathering { group: Group, seats: List<Seat>, awaited: List<BlockId>, de
 
 // A group whose parity is active, with the seats of the blocks that may rely on it. Its other
 // members are holes: they need nothing from the parity, but it still needs their bytes.
-pub data Sealed { group: Group, seats: List<Seat> }
+pub data Sealed {
+  group: Group,
+  seats: List<Seat>,
+  // A live block has left. Then the others move too, so that no block stays in two parities.
+  is_deserted: Bool = false,
+}
 
 // The extra copies that a node holds, of blocks that other nodes keep.
 pub type Spares = Map<BlockId, List<u8>>
@@ -84,11 +89,11 @@ pub spec fn Encoder.may_follow(self, earlier: Encoder, cause: Cause, spares: Spa
     }
     and every id, sealed in earlier.sealed {
       identical(@sealed.get(id)?.group, sealed.group)
-        or (cause is :received(:leave(left)) and left.group == id)
+        or (cause is :received(:leave(left, _)) and left.group == id)
     }
     and every seat: Seat {
       if earlier.covers(seat) {
-        @covers(seat) or (cause is :received(:leave(left)) and left == seat)
+        @covers(seat) or (cause is :received(:leave(left, _)) and left == seat)
       }
     }
     and every id: GroupId {
@@ -124,7 +129,7 @@ fn gone_notices(group: GroupId, blocks: [BlockId]) -> List<Message> {
 
 fn Sealed.sparse_notices(self, policy: Policy) -> List<Message> {
   width = @group.members.size
-  if not policy.is_sparse(width - @seats.size, width) { return [] }
+  if not (@is_deserted or policy.is_sparse(width - @seats.size, width)) { return [] }
   @seats.map(seat => Message.sparse(seat))
 }
 
@@ -210,13 +215,14 @@ pub fn Encoder.abandon(edit self, id: GroupId) -> List<Message> {
 }
 
 // Makes a hole of the seat. The parity is dropped when no block relies on it any more.
-pub fn Encoder.on_leave(edit self, seat: Seat) -> List<Message> {
-  claim @may_follow(old self, :received(:leave(seat)), Map())
+pub fn Encoder.on_leave(edit self, seat: Seat, is_live: Bool) -> List<Message> {
+  claim @may_follow(old self, :received(:leave(seat, is_live)), Map())
   claim every message in result { @may_send(message) }
 
   if @gathering.has(seat.group) { return @abandon(seat.group) }
   edit sealed = @sealed.get(seat.group) else return @answer_for_absent(seat)
   sealed.seats.retain(other => other != seat)
+  if is_live { sealed.is_deserted = true }
   if not sealed.seats.is_empty() { return [:left(seat)] }
 
   blocks = sealed.group.members.map(member => member.block)

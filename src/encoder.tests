@@ -61,15 +61,18 @@ test "an appointment that puts a block on the parity's rack is never sealed" {
 
 test "a block that leaves before the seal ends the group" {
   var encoder = half_way()
-  expect encoder.on_leave(seat_on(1)) == [:gone(id, block_on(1))]
+  expect encoder.on_leave(seat_on(1), false) == [:gone(id, block_on(1))]
   expect encoder.gathering.is_empty()
 }
 
 test "the parity stays until all have left, and then each is told until it answers" {
   var encoder = half_way()
   _ = encoder.on_pinned(seat_on(2), [1], no_spares)
-  for _ in 0..2 { expect encoder.on_leave(seat_on(1)) == [:left(seat_on(1))] }
-  expect encoder.on_leave(seat_on(2)) == [:gone(id, block_on(1)), :gone(id, block_on(2))]
+  for _ in 0..2 {
+    expect encoder.on_leave(seat_on(1), false) == [:left(seat_on(1))]
+  }
+
+  expect encoder.on_leave(seat_on(2), false) == [:gone(id, block_on(1)), :gone(id, block_on(2))]
   encoder.crash()
   encoder.on_unpinned(id, block_on(2))
   expect encoder.sealed.is_empty()
@@ -79,14 +82,21 @@ test "the parity stays until all have left, and then each is told until it answe
 test "survivors are told to move from the policy's share of holes upward" {
   var encoder = half_way()
   _ = encoder.on_pinned(seat_on(2), [1], no_spares)
-  _ = encoder.on_leave(seat_on(1))
+  _ = encoder.on_leave(seat_on(1), false)
   expect encoder.wake(no_spares, Policy { regroup_at: 50 }, 20) == [:sparse(seat_on(2))]
   expect encoder.wake(no_spares, Policy { regroup_at: 51 }, 20).is_empty()
 }
 
+test "survivors are told to move once a live block has left, however few the holes" {
+  var encoder = half_way()
+  _ = encoder.on_pinned(seat_on(2), [1], no_spares)
+  _ = encoder.on_leave(seat_on(1), true)
+  expect encoder.wake(no_spares, Policy { regroup_at: 100 }, 20) == [:sparse(seat_on(2))]
+}
+
 test "a group that hasn't been begun isn't called gone" {
   var encoder = Encoder(node_on(0))
-  expect encoder.on_leave(seat_on(1)).is_empty()
+  expect encoder.on_leave(seat_on(1), false).is_empty()
   expect encoder.on_pinned(seat_on(1), none, no_spares).is_empty()
 }
 
@@ -97,7 +107,7 @@ test "a survey ends the gatherings that have the asker's blocks, and lists its s
 
   var encoder = half_way()
   _ = encoder.on_pinned(seat_on(2), [1], no_spares)
-  _ = encoder.on_leave(seat_on(1))
+  _ = encoder.on_leave(seat_on(1), false)
   expect encoder.on_survey(node_on(1)) == [Place { block: block_on(1), group: id, ticket: none }]
   expect encoder.on_survey(node_on(2)) == [Place { block: block_on(2), group: id, ticket: 1 }]
 }
@@ -106,6 +116,6 @@ test "when a hole's time is up, the survivors are evicted, however few the holes
   var encoder = half_way()
   expect encoder.on_expired(id).is_empty()
   _ = encoder.on_pinned(seat_on(2), [1], no_spares)
-  _ = encoder.on_leave(seat_on(1))
+  _ = encoder.on_leave(seat_on(1), false)
   expect encoder.on_expired(id) == [:evict(seat_on(2))]
 }

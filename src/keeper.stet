@@ -18,6 +18,7 @@ pub type Kept {
   // Its cover went with a lost rack, and it has no other yet. Its extra copies may have gone too.
   pub readonly has_lost_cover: Bool = false,
   last_read: Int,
+  joined_at: Int = 0,         // when it took its latest seat
   sparse_since: Int? = none,  // when the keeper heard that the cover has too many holes
   evicted_at: Int? = none,    // when it heard that the cover has a hole whose time is up
 }
@@ -50,7 +51,7 @@ pub spec fn Kept.may_send(self, message: Message) -> Bool {
   match message {
     :pinned(seat, sent) =>
       seat.block == @block and @pins.has(seat.group) and (sent is none or sent == @bytes)
-    :leave(seat) => seat.block == @block and @has_given_up(seat)
+    :leave(seat, _) => seat.block == @block and @has_given_up(seat)
     :discard(_, block) => block == @block and not @needs_spares()
     :offer(_, _) | :refused(_, _) | :expired(_) => true
     else => false
@@ -125,7 +126,8 @@ pub fn Kept.can_be_freed(self) -> Bool { @is_deleted() and @pins.is_empty() and 
 
 // Returns how long the block has wanted a group, or none if it doesn't want one.
 fn Kept.time_waiting(self, policy: Policy, now: Int) -> Size? {
-  if @is_deleted() or @joining is not none { return none }
+  // An encoder that never says how its group got on may be down for good.
+  if @is_deleted() or (@joining is not none and now - @joined_at < stall_ticks) { return none }
 
   // If an erasure is waiting for it, or one more loss would destroy it, it's overdue at once.
   if @evicted_at is some(tick) {
@@ -140,13 +142,18 @@ fn Kept.time_waiting(self, policy: Policy, now: Int) -> Size? {
   }
 }
 
-// Asks to be rid of extra copies and old seats. They may go only once something else protects the
+// Asks to be rid of extra copies and old seats. They may go only while something else protects the
 // block, or it needs no protection.
 fn Kept.clean_up_requests(self) -> List<Message> {
   claim every message in result { @may_send(message) }
 
-  if @cover is none and not @is_deleted() { return [] }
-  @spares.map(holder => Message.discard(holder, @block)) + @leaving.map(seat => Message.leave(seat))
+  if @has_lost_cover and not @is_deleted() { return [] }
+  leaves = @leaving.map(seat => Message.leave(seat, not @is_deleted()))
+  if @needs_spares() {
+    leaves
+  } else {
+    @spares.map(holder => Message.discard(holder, @block)) + leaves
+  }
 }
 
 // Asks for the end of every parity that may have a block whose time is up. It goes by the pins,
@@ -186,8 +193,10 @@ pub fn Kept.on_pin(
   claim @may_follow(old self, :other) and @may_send(result)
 
   if not @pins.has(group) and @time_waiting(policy, now) is not none {
+    if @joining.take() is some(unanswered) { @leaving.push(unanswered) }
     @last_ticket += 1
     @joining = Seat { group, block: @block, ticket: @last_ticket }
+    @joined_at = now
     @pins.push(group)
   }
 
@@ -198,7 +207,7 @@ pub fn Kept.on_pin(
   }
 }
 
-// A block gives up its old seat only here, when the new one protects it.
+// A live block gives up its cover only here, when the new seat protects it.
 pub fn Kept.on_sealed(edit self, seat: Seat) -> List<Message> {
   claim @may_follow(old self, :received(:sealed(seat)))
   claim every message in result { @may_send(message) }

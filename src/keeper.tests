@@ -58,6 +58,18 @@ test "a block whose group is given up is offered again" {
   expect kept.pins.is_empty() and kept.reminders(rules, 240) is [:offer(_, _)]
 }
 
+test "a block whose encoder is silent is offered again, and keeps its seat until it has another" {
+  var kept = joining()
+  expect kept.reminders(rules, 480) == [:pinned(seat, none)]
+  expect kept.on_pin(group_on(6), false, rules, 519) == :refused(group_on(6), block)
+  expect kept.reminders(rules, 520) is [:pinned(_, none), :offer(_, _)] and kept.joining == seat
+
+  next = Seat { group: group_on(6), block, ticket: 2 }
+  expect kept.on_pin(group_on(6), false, rules, 540) == :pinned(next, none)
+  expect kept.on_sealed(seat).is_empty() and kept.pins == [group, group_on(6)]
+  expect kept.reminders(rules, 560) == [:leave(seat, true), :pinned(next, none)]
+}
+
 test "a late pin and a late seal from a group that's gone discard nothing" {
   var kept = joining()
   kept.on_gone(group)
@@ -69,7 +81,7 @@ test "a block that's deleted while it joins stays pinned until the group is gone
   var kept = joining()
   kept.delete(220)
   for rack in [1, 2] { kept.on_discarded(node_on(rack)) }
-  expect kept.reminders(rules, 240) == [:leave(seat)]
+  expect kept.reminders(rules, 240) == [:leave(seat, false)]
   kept.on_left(seat)
   expect kept.reminders(rules, 280).is_empty() and not kept.can_be_freed()
   kept.on_gone(group)
@@ -87,11 +99,11 @@ test "a block in a sparse group leaves it only when another is sealed" {
   _ = kept.on_pin(group_on(6), false, rules, 340)
   next = Seat { group: group_on(6), block, ticket: 2 }
   expect kept.reminders(rules, 360) == [:pinned(next, none)]
-  expect kept.on_sealed(next) == [:leave(seat)]
+  expect kept.on_sealed(next) == [:leave(seat, true)]
 
   // The old group's late notice doesn't unsettle the new one.
   kept.on_sparse(seat, 380)
-  expect kept.reminders(rules, 400) == [:leave(seat)]
+  expect kept.reminders(rules, 400) == [:leave(seat, true)]
 }
 
 test "a pin and a seal that come back from a dropped group don't take the block from its new one" {
@@ -137,7 +149,7 @@ test "a restored block is covered by its newest seat, leaves the others, and is 
   ]
   kept = Kept.restored(block, [7], [node_on(2)], places, 0)
   expect kept.cover == Seat { group: group_on(6), block, ticket: 3 } and kept.pins.size == 3
-  expect kept.reminders(rules, 400) == [:discard(node_on(2), block), :leave(seat)]
+  expect kept.reminders(rules, 400) == [:discard(node_on(2), block), :leave(seat, true)]
 }
 
 test "a hole's keeper asks for its group to go from the tick that its time is up, until it has" {
@@ -164,9 +176,9 @@ test "an evicted block is overdue at once, even if it was holding out, but only 
   expect kept.reminders(rules, 320) is [:offer(_, Offer { is_overdue: true, .. })]
 
   :pinned(next, _) = kept.on_pin(group_on(6), false, rules, 340) else panic("it wants a group")
-  expect kept.on_sealed(next) == [:leave(seat)]
+  expect kept.on_sealed(next) == [:leave(seat, true)]
   kept.on_evict(seat, 350)
-  expect kept.reminders(rules, 360) == [:leave(seat)]
+  expect kept.reminders(rules, 360) == [:leave(seat, true)]
 }
 
 test "an evicted block's offer stalls in time, however often the eviction is repeated" {
@@ -188,5 +200,5 @@ test "a block is also erased from a group that it left while it was live" {
   kept.on_left(seat)
   kept.delete(360)
   expect kept.reminders(Policy { ..rules, erase_after: 0 }, 360)
-    == [:leave(next), :expired(group), :expired(group_on(6))]
+    == [:leave(next, false), :expired(group), :expired(group_on(6))]
 }

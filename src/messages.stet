@@ -40,7 +40,7 @@ pub type Message =
   | sparse(seat: Seat)  // The group has too many holes. Find another.
   | expired(group: GroupId)  // A deleted member's time is up, so the parity has to go.
   | evict(seat: Seat)  // The parity has to go. Find another group, and don't wait for a full one.
-  | leave(seat: Seat)  // This block no longer relies on the group.
+  | leave(seat: Seat, is_live: Bool)  // This block no longer relies on the group.
   | left(seat: Seat)  // Noted. I'll tell you when the group is gone.
   | gone(group: GroupId, block: BlockId)  // This group has no parity, and never will.
   | unpinned(group: GroupId, block: BlockId)
@@ -60,7 +60,7 @@ pub fn Message.recipient(self) -> NodeId {
     :offer(node, _) | :appoint(node, _) | :discard(node, _) => node
     :pin(_, block, _) | :discarded(_, block) | :gone(_, block) | :encoded(block, _) => block.keeper
     :sealed(seat) | :sparse(seat) | :evict(seat) | :left(seat) => seat.block.keeper
-    :pinned(seat, _) | :leave(seat) => seat.group.encoder
+    :pinned(seat, _) | :leave(seat, _) => seat.group.encoder
     :refused(group, _) | :expired(group) | :unpinned(group, _) | :rebuild(group, _) => group.encoder
     :survey(_, node) | :inventory(node, _) | :fetch(node, _) => node
     :fetched(errand, _) => errand.asker
@@ -75,7 +75,7 @@ pub spec fn Message.is_faithful(self, written: Written) -> Bool {
     :fetched(errand, bytes) => written.get(errand.block) == bytes
     :encoded(_, parcel) => parcel.contents().is_faithful(written)
     :inventory(_, inventory) => every block in inventory.copies { written.has(block) }
-    :sealed(seat) | :leave(seat) => written.has(seat.block)
+    :sealed(seat) | :leave(seat, _) => written.has(seat.block)
     :discard(_, block) | :discarded(_, block) => written.has(block)
     else => true
   }
@@ -155,7 +155,7 @@ pub table stage_of(message: Message) -> Stage {
   :sparse(_)       => :sparse
   :expired(_)      => :leave
   :evict(_)        => :sparse
-  :leave(_)        => :leave
+  :leave(_, _)     => :leave
   :left(_)         => :left
   :gone(_, _)      => :gone
   :unpinned(_, _)  => :unpinned

@@ -14,7 +14,7 @@ test "each kind of message is counted under its own name" {
     :discard(node, block),
     :discarded(node, block),
     :sparse(seat),
-    :leave(seat),
+    :leave(seat, true),
     :left(seat),
     :gone(group, block),
     :unpinned(group, block),

@@ -56,7 +56,7 @@ pub spec fn Node.has_pin(self, block: BlockId, group: GroupId) -> Bool {
 // What a node may say, given its disk.
 pub spec fn Node.may_send(self, message: Message, cause: Cause) -> Bool {
   match message {
-    :pinned(seat, _) | :leave(seat) =>
+    :pinned(seat, _) | :leave(seat, _) =>
       @kept.get(seat.block) is some(kept) and kept.may_send(message)
     :discard(_, block) =>
       (@kept.get(block) is some(kept) and kept.may_send(message)) or @repair.may_send(message)
@@ -276,7 +276,7 @@ pub fn Node.receive(edit self, message: Message, policy: Policy, now: Int) -> Li
     :appoint(_, blocks) => @encoder.on_appoint(blocks, @spares, now)
     :pinned(seat, bytes) => @encoder.on_pinned(seat, bytes, @spares)
     :refused(group, _) => @encoder.abandon(group)
-    :leave(seat) => @encoder.on_leave(seat)
+    :leave(seat, is_live) => @encoder.on_leave(seat, is_live)
     :expired(group) => @encoder.on_expired(group)
     :unpinned(group, block) => {
       @encoder.on_unpinned(group, block)

@@ -103,7 +103,7 @@ pub spec fn is_true(nodes: Nodes, lost: Int?, message: Message, is_stale: Bool) 
       or (not is_uninformed(nodes, lost, seat.group.encoder)
         and (is_covered(nodes, seat)
           or (is_given_up(nodes, seat) and not is_awaited(nodes, seat.block))))
-    :leave(seat) => is_given_up(nodes, seat) and (is_stale or not is_awaited(nodes, seat.block))
+    :leave(seat, _) => is_given_up(nodes, seat) and (is_stale or not is_awaited(nodes, seat.block))
     :discard(_, block) | :discarded(_, block) =>
       not needs_spares(nodes, block) and (is_stale or not may_revive(nodes, block))
     :gone(group, _) => is_gone(nodes, group) or (is_stale and group.encoder.rack == lost)
@@ -377,7 +377,7 @@ proof fn truth_stays(step: Step, message: Message, is_stale: Bool) {
   news_stays(step)
   match message {
     :pinned(seat, _) => pin_stays(step, seat.block, seat.group)
-    :sealed(seat) | :leave(seat) => {
+    :sealed(seat) | :leave(seat, _) => {
       // A seat stops being covered only once it's given up, and then it's given up for good.
       block_follows(step, seat.block)
       cover_stays(step, seat)
@@ -502,7 +502,7 @@ proof fn replies_are_harmless(step: Step, reply: Message) {
     }
     :discarded(_, block) => block_follows(step, block)
     :discard(_, block) => prove block.keeper == step.id and last_record(step.after, block) is none or record(step.after, block) is not none
-    :pinned(seat, _) | :leave(seat) => prove last_record(step.after, seat.block) is not none
+    :pinned(seat, _) | :leave(seat, _) => prove last_record(step.after, seat.block) is not none
     :fetched(errand, _) => {
       prove spare(step.after, step.id, errand.block) is not none
         or last_record(step.after, errand.block) is not none

@@ -31,7 +31,7 @@ pub spec fn is_timed(longest: Int, block: BlockId, asked_at: Deletions, now: Int
 pub spec fn is_at_stake(node: Node, block: BlockId, cause: Cause) -> Bool {
   (node.kept.has(block) and cause.may_free(block)) or match cause {
     :received(:discard(_, named)) => named == block and node.spares.has(block)
-    :received(:leave(seat)) =>
+    :received(:leave(seat, _)) =>
       node.encoder.sealed.get(seat.group) is some(sealed) and sealed.group.has(block)
     else => false
   }
@@ -72,7 +72,8 @@ pub fn blocks_at_stake(node: Node, letter: Letter) -> List<BlockId> {
   match letter.message {
     :discard(_, block) if node.spares.has(block) => [block]
     :discarded(_, block) | :gone(_, block) if node.kept.has(block) => [block]
-    :leave(seat) if node.encoder.sealed.get(seat.group) is some(sealed) => blocks_in(sealed.group)
+    :leave(seat, _) if node.encoder.sealed.get(seat.group) is some(sealed) =>
+      blocks_in(sealed.group)
     else => []
   }
 }

@@ -58,7 +58,7 @@ test "a hole that's restored after its parity has gone stays until it goes again
   for block in cluster.live.keys() { cluster.delete(block, 160) }
   for node in cluster.nodes.keys() {
     for packet in cluster.wake(node, 160) {
-      if cluster.in_flight[packet].message is :leave(_) { _ = cluster.deliver(packet, 160) }
+      if cluster.in_flight[packet].message is :leave(_, _) { _ = cluster.deliver(packet, 160) }
     }
   }
 
