@@ -924,3 +924,24 @@ test "an empty rack that's down doesn't hold up erasures" with scenarios {
     expect longest_stay(report_of("{long_outage(seed, rack)} --erase-after 0")) < 1000
   })
 }
+
+fn saves_over(printed: Str, percent: Int) -> Bool {
+  100 * figure(printed, "saved") > percent * figure(printed, "three copies would take")
+}
+
+test "wide groups don't put an erasure off, and still save space" with scenarios {
+  set_time_limit(120s)
+  with_tool(() => {
+    printed = report_of("{calm} --erase-after 0 --racks 30 --width 29 --delete 90")
+    expect longest_stay(printed) <= 300
+    expect saves_over(printed, 54)
+  })
+}
+
+test "the default run saves over 48%, and one with no hot or deleted block over 59%"
+    with scenarios {
+  set_time_limit(120s)
+  with_tool(() => {
+    expect saves_over(report_of(""), 48) and saves_over(report_of("--hot 0 --delete 0"), 59)
+  })
+}
