@@ -732,6 +732,10 @@ test "a run goes just as it does with no erasure up to where that would end, and
 // offers, a round for the match, and another for the messages.
 const erasure_ticks = 3 * round_ticks + term_ticks
 
+// A survivor that's deleted as it moves leaves its old group a round later. That's still well
+// within the 300 ticks that are promised.
+const busy_erasure_ticks = erasure_ticks + round_ticks
+
 test "no other option puts an erasure off" (draw: Draw, erase_after: DrawnTime) {
   set_time_limit(120s)
   var run =
@@ -739,16 +743,50 @@ test "no other option puts an erasure off" (draw: Draw, erase_after: DrawnTime) 
   while not run.is_over() {
     run.tick()
 
-    // Until the client is done, another deletion may spoil the survivors' new group.
-    if run.now <= draw.ticks + 1 + erasure_ticks { continue }
+    is_busy = run.now <= draw.ticks + 1 + erasure_ticks
     for _, node in run.cluster.nodes {
       for block in blocks_on(node) {
         if run.cluster.deleted_at.get(block) is some(tick) {
-          expect run.now <= tick + erase_after + erasure_ticks
+          expect run.now
+            <= tick + erase_after + if is_busy { busy_erasure_ticks } else { erasure_ticks }
         }
       }
     }
   }
+}
+
+type WideWidth = Int where 1 <= it <= 40
+
+// There are enough blocks here that a deletion spoils many a group as it's being made.
+test "with no faults, a deleted block goes soon after its time is up, even amid deletions" (
+  draw: Draw,
+  width: WideWidth,
+  erase_after: DrawnTime,
+) {
+  set_time_limit(120s)
+  drawn = draw.scenario()
+  findings = Scenario {
+    ..drawn,
+    policy: Policy {
+      ..drawn.policy,
+      racks: max(3, width + 1 + draw.extra_racks),
+      width,
+      erase_after,
+    },
+    workload: Workload {
+      ..drawn.workload,
+      blocks: 150 + 2 * draw.blocks,
+      ticks: 600 + draw.ticks,
+      hot: draw.hot / 2,
+      deleted: 100 - draw.deleted / 2,
+    },
+    faults: Faults {},
+    crashes: 0,
+    drill_every: 500,
+  }.run()
+
+  expect findings.is_sound()
+  expect findings.longest_stay is some(stay) and stay <= erase_after + busy_erasure_ticks
 }
 
 test "an erasure doesn't wait for a sparse group, for patience or for the client to be done" {
