@@ -24,6 +24,7 @@ None.
 9. With `--erase-after`, a run that finishes leaves no deleted block on any disk.
 10. The report never shows a shorter stay than a block had, counted from when I asked for its deletion.
 11. The report never shows fewer exposed blocks than any drill found.
+12. With no faults and no lost rack, a deleted block is gone within 300 ticks of its time being up.
 
 ## Other rules that a user would notice
 
@@ -31,6 +32,8 @@ None.
 - A block that has waited out `--patience` takes a narrower group, even a group of one. There's no
   way to forbid that, and the wait is simulated in full. Narrow groups aren't merged unless they
   become sparse.
+- If a block is deleted between its offer and its pin, a group with an overdue block is made without it,
+  and so is narrower. Any other group is given up, and its blocks are offered again.
 - A `--regroup-at` that wastes space is allowed, and the report shows the waste.
 - The copy that stays is always the first one written. Only extra copies and parities move or go.
 - A block isn't cold in the tick that it's written or read, even with `--cold-after 0`.

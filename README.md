@@ -44,8 +44,9 @@ few hundred ticks.
 
 With `--erase-after`, a hole's keeper tells each of its groups that it has **expired** when its time
 is up, and repeats that until they're gone. The encoder **evicts** the survivors, which move as in
-step 5 but take any group at once. That takes up to about 100 ticks, and longer if faults or further
-deletions spoil the new groups. So the longest stay is usually more than the time that was set.
+step 5 but take any group at once, and that group goes on without any block that's deleted meanwhile.
+That takes up to about 100 ticks, and longer if there are faults or a rack is down. So the longest stay
+is usually more than the time that was set.
 
 A *drill* supposes that each rack in turn is lost, gets every live block from the other racks'
 disks, and compares it with what was written.
@@ -136,8 +137,8 @@ These say nothing of a run that panics, runs out of memory or never ends.
   have three copies again, that a copy is preferred to a parity, and that nothing unneeded is left.
 - That deleted blocks do get erased, under the same scheduler and in the same drawn runs. That a
   keeper counts from the first deletion, even after a crash or a loss, that nothing changes before a
-  block's time is up, and that no other option puts it off once the client has stopped deleting.
-  Until then, wide groups and frequent deletions do put it off (see REVIEWS.md).
+  block's time is up, and that with no faults and no lost rack it goes well within 300 ticks of that,
+  at widths up to 40 and while deletions go on.
 - That the longest stay is exact, against a model that reads the client's plans and every disk in
   every tick.
 - That the matchmaker makes full groups and saves traffic.

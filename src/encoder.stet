@@ -9,7 +9,13 @@ import ./policy { Policy, is_start_of_term, round_ticks }
 const gathering_ticks = 4 * round_ticks
 
 // A group whose parity is still being added up. Nothing relies on it, so a crash may lose it.
-pub data Gathering { group: Group, seats: List<Seat>, awaited: List<BlockId>, deadline: Int }
+pub data Gathering {
+  group: Group,
+  seats: List<Seat>,
+  awaited: List<BlockId>,
+  deadline: Int,
+  is_overdue: Bool,  // One of its blocks won't wait for a full group.
+}
 
 // A group whose parity is active, with the seats of the blocks that may rely on it. Its other
 // members are holes: they need nothing from the parity, but it still needs their bytes.
@@ -151,7 +157,13 @@ pub fn Encoder.wake(edit self, spares: Spares, policy: Policy, now: Int) -> List
   messages
 }
 
-pub fn Encoder.on_appoint(edit self, blocks: [BlockId], spares: Spares, now: Int) -> List<Message> {
+pub fn Encoder.on_appoint(
+  edit self,
+  blocks: [BlockId],
+  is_overdue: Bool,
+  spares: Spares,
+  now: Int,
+) -> List<Message> {
   claim @may_follow(old self, :other, spares)
   claim every message in result { @may_send(message) }
 
@@ -162,6 +174,7 @@ pub fn Encoder.on_appoint(edit self, blocks: [BlockId], spares: Spares, now: Int
     seats: [],
     awaited: blocks,
     deadline: now + gathering_ticks,
+    is_overdue,
   }
 
   pin_requests(id, blocks, spares)
@@ -193,6 +206,20 @@ pub fn Encoder.on_pinned(edit self, seat: Seat, sent: List<u8>?, spares: Spares)
   if gathering.awaited.is_empty() { @seal(seat.group) } else { [] }
 }
 
+// An overdue group goes on without a deleted block, or steady deletions could put it off for ever.
+// Any other refusal ends the group, since a block that's left out mustn't be pinned for it: only
+// the members are told when it goes.
+pub fn Encoder.on_refused(edit self, id: GroupId, block: BlockId, is_final: Bool) -> List<Message> {
+  claim @may_follow(old self, :other, Map())
+  claim every message in result { @may_send(message) }
+
+  edit gathering = @gathering.get(id) else return []
+  if not (is_final and gathering.is_overdue) { return @abandon(id) }
+  gathering.awaited.retain(other => other != block)
+  if not gathering.awaited.is_empty() { return [] }
+  if gathering.seats.is_empty() { @abandon(id) } else { @seal(id) }
+}
+
 // Writes the parity to disk, and only then tells the keepers.
 fn Encoder.seal(edit self, id: GroupId) -> List<Message> {
   claim @may_follow(old self, :other, Map())
@@ -206,7 +233,7 @@ fn Encoder.seal(edit self, id: GroupId) -> List<Message> {
 
 // Gives up on a group, unless it's sealed. A keeper that misses the news hears it when it next
 // asks.
-pub fn Encoder.abandon(edit self, id: GroupId) -> List<Message> {
+fn Encoder.abandon(edit self, id: GroupId) -> List<Message> {
   claim @may_follow(old self, :other, Map())
   claim every message in result { @may_send(message) }
 

@@ -6,9 +6,9 @@ const no_spares: Spares = Map()
 fn seat_on(rack: Int) -> Seat { Seat { group: id, block: block_on(rack), ticket: 1 } }
 
 // An encoder that has the block on rack 1, and awaits the one on rack 2.
-fn half_way() -> Encoder {
+fn half_way(is_overdue: Bool = false) -> Encoder {
   var encoder = Encoder(node_on(0))
-  _ = encoder.on_appoint([block_on(1), block_on(2)], no_spares, 0)
+  _ = encoder.on_appoint([block_on(1), block_on(2)], is_overdue, no_spares, 0)
   _ = encoder.on_pinned(seat_on(1), [0b1100], no_spares)
   encoder
 }
@@ -26,7 +26,7 @@ test "the last block seals the group, and a keeper that asks again is told again
 test "a block that the encoder has a copy of isn't fetched" {
   var encoder = Encoder(node_on(0)), spares: Spares = Map()
   spares[block_on(1)] = [9]
-  expect encoder.on_appoint([block_on(1), block_on(2)], spares, 0)
+  expect encoder.on_appoint([block_on(1), block_on(2)], false, spares, 0)
     == [:pin(id, block_on(1), false), :pin(id, block_on(2), true)]
   _ = encoder.on_pinned(seat_on(1), none, spares)
   expect encoder.gathering[id].group.parity == [9]
@@ -44,17 +44,35 @@ test "a group is gone after a crash, a refusal or its deadline, and its serial i
   var encoder = half_way()
   match each("crash", "refusal", "deadline") {
     "crash" => encoder.crash()
-    "refusal" => expect encoder.abandon(id) == [:gone(id, block_on(1))]
+    "refusal" => expect encoder.on_refused(id, block_on(2), false) == [:gone(id, block_on(1))]
     else => expect encoder.wake(no_spares, Policy {}, gathering_ticks).is_empty()
   }
 
-  expect encoder.on_appoint([block_on(2)], no_spares, 99) is [:pin(GroupId { serial: 1, .. }, _, _)]
+  expect encoder.on_appoint([block_on(2)], false, no_spares, 99)
+    is [:pin(GroupId { serial: 1, .. }, _, _)]
   expect encoder.on_pinned(seat_on(2), [1], no_spares) == [:gone(id, block_on(2))]
+}
+
+test "a group goes on after a refusal only if it's overdue and the refusal is final" {
+  (is_overdue, is_final) = (each(true, false), each(true, false))
+  var encoder = half_way(is_overdue)
+  news: Message = if is_overdue and is_final { :sealed(seat_on(1)) } else { :gone(id, block_on(1)) }
+  expect encoder.on_refused(id, block_on(2), is_final) == [news]
+  expect encoder.gathering.is_empty() and encoder.sealed.has(id) == (is_overdue and is_final)
+}
+
+test "an overdue group waits for its other blocks, and isn't sealed if they're all deleted" {
+  var encoder = Encoder(node_on(0))
+  _ = encoder.on_appoint([block_on(1), block_on(2)], true, no_spares, 0)
+  for _ in 0..2 { expect encoder.on_refused(id, block_on(1), true).is_empty() }
+  expect encoder.wake(no_spares, Policy {}, 20) == [:pin(id, block_on(2), true)]
+  expect encoder.on_refused(id, block_on(2), true).is_empty()
+  expect encoder.gathering.is_empty() and encoder.sealed.is_empty()
 }
 
 test "an appointment that puts a block on the parity's rack is never sealed" {
   var encoder = Encoder(node_on(0))
-  _ = encoder.on_appoint([block_on(0)], no_spares, 0)
+  _ = encoder.on_appoint([block_on(0)], false, no_spares, 0)
   _ = encoder.on_pinned(seat_on(0), [1], no_spares)
   expect encoder.sealed.is_empty() and encoder.gathering.is_empty()
 }

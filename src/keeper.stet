@@ -53,7 +53,7 @@ pub spec fn Kept.may_send(self, message: Message) -> Bool {
       seat.block == @block and @pins.has(seat.group) and (sent is none or sent == @bytes)
     :leave(seat, _) => seat.block == @block and @has_given_up(seat)
     :discard(_, block) => block == @block and not @needs_spares()
-    :offer(_, _) | :refused(_, _) | :expired(_) => true
+    :offer(_, _) | :refused(_, _, _) | :expired(_) => true
     else => false
   }
 }
@@ -203,7 +203,7 @@ pub fn Kept.on_pin(
   if @joining is some(seat) and seat.group == group {
     :pinned(seat, if wants_bytes { @bytes } else { none })
   } else {
-    :refused(group, @block)
+    :refused(group, @block, @is_deleted() and not @pins.has(group))
   }
 }
 

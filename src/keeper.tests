@@ -31,14 +31,14 @@ test "an offer is stalled when it has long come to nothing, and that starts anew
 test "a read after the offer keeps the block out of the group" {
   var kept = triplicated()
   kept.note_read(201)
-  expect kept.on_pin(group, true, rules, 202) == :refused(group, block)
+  expect kept.on_pin(group, true, rules, 202) == :refused(group, block, false)
   expect kept.pins.is_empty()
 }
 
 test "a block joins one group at a time, and a repeated pin gets the same seat" {
   var kept = joining()
   expect kept.on_pin(group, true, rules, 201) == :pinned(seat, [7])
-  expect kept.on_pin(group_on(6), true, rules, 201) == :refused(group_on(6), block)
+  expect kept.on_pin(group_on(6), true, rules, 201) == :refused(group_on(6), block, false)
   expect kept.pins == [group]
 }
 
@@ -61,7 +61,7 @@ test "a block whose group is given up is offered again" {
 test "a block whose encoder is silent is offered again, and keeps its seat until it has another" {
   var kept = joining()
   expect kept.reminders(rules, 480) == [:pinned(seat, none)]
-  expect kept.on_pin(group_on(6), false, rules, 519) == :refused(group_on(6), block)
+  expect kept.on_pin(group_on(6), false, rules, 519) == :refused(group_on(6), block, false)
   expect kept.reminders(rules, 520) is [:pinned(_, none), :offer(_, _)] and kept.joining == seat
 
   next = Seat { group: group_on(6), block, ticket: 2 }
@@ -88,11 +88,18 @@ test "a block that's deleted while it joins stays pinned until the group is gone
   expect kept.can_be_freed()
 }
 
+test "a deleted block's refusal is final, unless it's pinned for that group" {
+  var kept = joining()
+  kept.delete(220)
+  expect kept.on_pin(group, false, rules, 221) == :refused(group, block, false)
+  expect kept.on_pin(group_on(6), false, rules, 221) == :refused(group_on(6), block, true)
+}
+
 test "a block in a sparse group leaves it only when another is sealed" {
   var kept = joining()
   _ = kept.on_sealed(seat)
   for rack in [1, 2] { kept.on_discarded(node_on(rack)) }
-  expect kept.on_pin(group_on(6), false, rules, 300) == :refused(group_on(6), block)
+  expect kept.on_pin(group_on(6), false, rules, 300) == :refused(group_on(6), block, false)
 
   kept.on_sparse(seat, 300)
   expect kept.reminders(rules, 320) is [:offer(_, Offer { is_overdue: false, .. })]

@@ -85,7 +85,7 @@ pub fn appointments(
   policy: Policy,
   now: Int,
 ) -> List<Message> {
-  claim every message in result { message is :appoint(_, _) }
+  claim every message in result { message is :appoint(_, _, _) }
 
   if offers.is_empty() { return [] }
   var pool = Pool { by_rack: List.filled(policy.racks, Set<BlockId>()) }
@@ -110,7 +110,8 @@ pub fn appointments(
     }) else continue
 
     for block in best.blocks { pool.remove(offers[block]) }
-    messages.push(:appoint(best.encoder, best.blocks))
+    is_overdue = best.blocks.any(block => offers[block].is_overdue)
+    messages.push(:appoint(best.encoder, best.blocks, is_overdue))
   }
 
   messages

@@ -12,18 +12,18 @@ fn matched(offers: [Offer]) -> List<Message> {
 
 test "the encoder and the companions are chosen so that no block has to move" {
   expect matched([offer(0, [4, 5]), offer(1, [2, 3]), offer(2, [1, 5]), offer(3, [5, 0])])
-    == [:appoint(node_on(5), [block_on(0), block_on(2), block_on(3)])]
+    == [:appoint(node_on(5), [block_on(0), block_on(2), block_on(3)], false)]
 }
 
 test "too few blocks wait for more, until one of them is overdue" {
   expect matched([offer(0, [4, 5]), offer(1, [3, 4])]).is_empty()
   expect matched([offer(0, [4, 5]), offer(1, [3, 4], is_overdue: true)])
-    == [:appoint(node_on(4), [block_on(1), block_on(0)])]
+    == [:appoint(node_on(4), [block_on(1), block_on(0)], true)]
 }
 
 test "a full group beats one that saves traffic" {
   expect matched([offer(0, [1, 2]), offer(1, [0, 2]), offer(2, [0, 1])])
-      is [:appoint(encoder, blocks)]
+      is [:appoint(encoder, blocks, _)]
     and encoder.rack >= 3
     and blocks.size == 3
 }
@@ -48,17 +48,17 @@ fn stalled(offer: Offer) -> Offer { Offer { ..offer, is_stalled: true } }
 
 test "a stalled block's encoder is on the matchmaker's rack, or on one that has made an offer" {
   expect matched([stalled(offer(1, [4, 5], is_overdue: true))])
-    == [:appoint(node_on(0), [block_on(1)])]
+    == [:appoint(node_on(0), [block_on(1)], true)]
   expect matched([stalled(offer(0, [4, 5], is_overdue: true)), offer(1, [4, 5])])
-    == [:appoint(node_on(1), [block_on(0)])]
+    == [:appoint(node_on(1), [block_on(0)], true)]
 }
 
 test "a stalled block that isn't overdue still takes only a full group, wherever that can be" {
   expect matched([stalled(offer(1, [4, 5])), offer(2, [4, 5]), offer(3, [4, 5])])
-      is [:appoint(near, [_, _, _])]
+      is [:appoint(near, [_, _, _], false)]
     and near == node_on(0)
   expect matched([stalled(offer(0, [4, 5])), offer(1, [4, 3]), offer(2, [4, 3])])
-      is [:appoint(far, [_, _, _])]
+      is [:appoint(far, [_, _, _], false)]
     and far == node_on(4)
 }
 
@@ -81,7 +81,8 @@ test "racks differ, no block is used twice, and none that could be placed is lef
 
   var placed = Set<BlockId>()
   for message in matched(offers) {
-    :appoint(encoder, blocks) = message else panic("a matchmaker only appoints")
+    :appoint(encoder, blocks, is_overdue) = message else panic("a matchmaker only appoints")
+    expect is_overdue == blocks.any(block => offers[block.number].is_overdue)
     expect Set.of(blocks.map(block => block.keeper.rack) + [encoder.rack]).size == blocks.size + 1
     expect blocks.size == 3 or (blocks.size < 3 and offers[blocks[0].number].is_overdue)
     expect not blocks.any(block => placed.has(block))

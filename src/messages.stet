@@ -30,11 +30,13 @@ pub data Errand { asker: NodeId, block: BlockId, to_rebuild: BlockId? = none }
 
 pub type Message =
   | offer(matchmaker: NodeId, offer: Offer)
-  | appoint(encoder: NodeId, blocks: List<BlockId>)  // Make a group of these blocks.
+  // Make a group of these blocks. If one is overdue, make it of those that still exist.
+  | appoint(encoder: NodeId, blocks: List<BlockId>, is_overdue: Bool)
   | pin(group: GroupId, block: BlockId, wants_bytes: Bool)  // Keep this block for my group.
   | pinned(seat: Seat, bytes: List<u8>?)  // It's kept. How is the group getting on?
-  | refused(group: GroupId, block: BlockId)  // This block doesn't want a group now.
-  | sealed(seat: Seat)  // The parity is on disk, and covers this block.
+  // This block doesn't want a group now. If that's final, it isn't pinned for yours, and won't be.
+  | refused(group: GroupId, block: BlockId, is_final: Bool)
+  | sealed(seat: Seat)                       // The parity is on disk, and covers this block.
   | discard(holder: NodeId, block: BlockId)  // Your copy is surplus.
   | discarded(holder: NodeId, block: BlockId)
   | sparse(seat: Seat)  // The group has too many holes. Find another.
@@ -57,11 +59,12 @@ pub data Letter { message: Message, lost_rack: Int? }
 
 pub fn Message.recipient(self) -> NodeId {
   match self {
-    :offer(node, _) | :appoint(node, _) | :discard(node, _) => node
+    :offer(node, _) | :appoint(node, _, _) | :discard(node, _) => node
     :pin(_, block, _) | :discarded(_, block) | :gone(_, block) | :encoded(block, _) => block.keeper
     :sealed(seat) | :sparse(seat) | :evict(seat) | :left(seat) => seat.block.keeper
     :pinned(seat, _) | :leave(seat, _) => seat.group.encoder
-    :refused(group, _) | :expired(group) | :unpinned(group, _) | :rebuild(group, _) => group.encoder
+    :refused(group, _, _) | :expired(group) | :unpinned(group, _) | :rebuild(group, _) =>
+      group.encoder
     :survey(_, node) | :inventory(node, _) | :fetch(node, _) => node
     :fetched(errand, _) => errand.asker
   }
@@ -144,25 +147,25 @@ pub fn stage_count(has_loss: Bool) -> Size {
 // Erasure has no kinds of its own. Crashes are aimed by kind, so a new one would change a run
 // before any block's time was up.
 pub table stage_of(message: Message) -> Stage {
-  :offer(_, _)     => :offer
-  :appoint(_, _)   => :appoint
-  :pin(_, _, _)    => :pin
-  :pinned(_, _)    => :pinned
-  :refused(_, _)   => :refused
-  :sealed(_)       => :sealed
-  :discard(_, _)   => :discard
-  :discarded(_, _) => :discarded
-  :sparse(_)       => :sparse
-  :expired(_)      => :leave
-  :evict(_)        => :sparse
-  :leave(_, _)     => :leave
-  :left(_)         => :left
-  :gone(_, _)      => :gone
-  :unpinned(_, _)  => :unpinned
-  :survey(_, _)    => :survey
-  :inventory(_, _) => :inventory
-  :fetch(_, _)     => :fetch
-  :fetched(_, _)   => :fetched
-  :rebuild(_, _)   => :rebuild
-  :encoded(_, _)   => :encoded
+  :offer(_, _)      => :offer
+  :appoint(_, _, _) => :appoint
+  :pin(_, _, _)     => :pin
+  :pinned(_, _)     => :pinned
+  :refused(_, _, _) => :refused
+  :sealed(_)        => :sealed
+  :discard(_, _)    => :discard
+  :discarded(_, _)  => :discarded
+  :sparse(_)        => :sparse
+  :expired(_)       => :leave
+  :evict(_)         => :sparse
+  :leave(_, _)      => :leave
+  :left(_)          => :left
+  :gone(_, _)       => :gone
+  :unpinned(_, _)   => :unpinned
+  :survey(_, _)     => :survey
+  :inventory(_, _)  => :inventory
+  :fetch(_, _)      => :fetch
+  :fetched(_, _)    => :fetched
+  :rebuild(_, _)    => :rebuild
+  :encoded(_, _)    => :encoded
 }

@@ -6,10 +6,10 @@ test "each kind of message is counted under its own name" {
   seat = Seat { group, block, ticket: 1 }
   messages: List<Message> = [
     :offer(node, Offer { block, spares: [], is_overdue: false }),
-    :appoint(node, [block]),
+    :appoint(node, [block], false),
     :pin(group, block, true),
     :pinned(seat, none),
-    :refused(group, block),
+    :refused(group, block, false),
     :sealed(seat),
     :discard(node, block),
     :discarded(node, block),

@@ -273,9 +273,9 @@ pub fn Node.receive(edit self, message: Message, policy: Policy, now: Int) -> Li
       @offers[offer.block] = offer
       []
     }
-    :appoint(_, blocks) => @encoder.on_appoint(blocks, @spares, now)
+    :appoint(_, blocks, is_overdue) => @encoder.on_appoint(blocks, is_overdue, @spares, now)
     :pinned(seat, bytes) => @encoder.on_pinned(seat, bytes, @spares)
-    :refused(group, _) => @encoder.abandon(group)
+    :refused(group, block, is_final) => @encoder.on_refused(group, block, is_final)
     :leave(seat, is_live) => @encoder.on_leave(seat, is_live)
     :expired(group) => @encoder.on_expired(group)
     :unpinned(group, block) => {
@@ -288,7 +288,9 @@ pub fn Node.receive(edit self, message: Message, policy: Policy, now: Int) -> Li
       [:discarded(holder, block)]
     }
     :pin(group, block, wants_bytes) => {
-      edit kept = @kept.get(block) else return [:refused(group, block)]
+      // A block that has no record has been freed, unless it's yet to be restored.
+      edit kept =
+        @kept.get(block) else return [:refused(group, block, not @repair.missing.has(block))]
       [kept.on_pin(group, wants_bytes, policy, now)]
     }
     :sealed(seat) => {

@@ -1,7 +1,7 @@
 // Small clusters for tests, and a faultless network to run them on.
 import ./audit { Census }
 import ./cluster { Cluster, Packet }
-import ./ids { BlockId }
+import ./ids { BlockId, GroupId }
 import ./messages { Stage, stage_of }
 import ./policy { Policy, round_ticks }
 import ./samples { node_on }
@@ -78,14 +78,23 @@ pub fn kept_of(cluster: Cluster) -> List<Int> {
   cluster.nodes.values().flat_map(node => node.kept.map((block, _) => block.number)).sorted()
 }
 
+fn is_member(cluster: Cluster, block: BlockId, group: GroupId) -> Bool {
+  sealed = cluster.nodes[group.encoder].encoder.sealed.get(group) else return false
+  sealed.group.members.any(member => member.block == block)
+}
+
 // The warm blocks have three copies and no group, and each other live block is in just one group.
-// No group is sparse, there are no holes if they have to be erased, and nothing else takes any
-// space.
+// No group is sparse, there are no holes if they have to be erased, no pin is needless, and nothing
+// else takes any space.
 pub fn expect_tidy(cluster: Cluster, warm: [BlockId]) {
   var members = 0
   for _, node in cluster.nodes {
     expect node.spares.all((block, _) => warm.has(block)) and node.encoder.retired.is_empty()
     expect node.repair.missing.is_empty() and node.repair.lost_spares.is_empty()
+    for block, kept in node.kept {
+      expect kept.pins.all(group => is_member(cluster, block, group))
+    }
+
     for _, sealed in node.encoder.sealed {
       width = sealed.group.members.size
       holes = sealed.group.members.count(member => not cluster.live.has(member.block))
