@@ -41,7 +41,8 @@ None.
 - A group is sparse when the members that have left reach `--regroup-at` percent of those that it
   began with. Below that, its holes stay on disk until their time is up, if they have one.
 - Blocks are written in the first half of `--ticks`, and one in eight is short. Faults don't change
-  how many bytes are written or deleted. A write or a deletion that needs a node that's down is retried.
+  how many bytes are written or deleted. A deletion whose keeper is down is made in the tick that it
+  returns. A write that draws a node that's down draws again in each tick in which three racks are up.
 - After `--ticks` the faults stop, and the run goes on until any repair has ended, every block that
   isn't hot is in a group and the nodes are quiet. With `--erase-after`, it also waits until every
   deleted block is gone. If the nodes are quiet before tick `--cold-after`, the clock skips to it,

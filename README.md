@@ -93,9 +93,9 @@ says why.
 - A keeper that has been told of a deletion never takes that block for live again, and nor does a
   replacement that has been told. That the client tells a replacement in time is only tested.
 - No deleted block stays on a disk, as a copy or in a parity, for longer than the longest stay that's
-  recorded. A stay counts from when the client first tries the deletion, even if the keeper is down.
-  That the client tries on time, that a run gives each step its true tick, and that it prints the
-  recorded figure, is only tested.
+  recorded. A stay counts from when the client first asks for the deletion, even if the keeper is down.
+  That a run has the client act in every tick, gives each step its true tick, and prints the recorded
+  figure, is only tested.
 
 They rest on the simulation's model: a node's change to its disk is atomic and survives a crash,
 nothing else corrupts a disk, nothing forges a message, and a new block reaches its three nodes at once. That
@@ -141,6 +141,7 @@ These say nothing of a run that panics, runs out of memory or never ends.
   at widths up to 40 and while deletions go on.
 - That the longest stay is exact, against a model that reads the client's plans and every disk in
   every tick.
+- That a write or a deletion that waits for a node is made when it can be, and costs nothing meanwhile.
 - That the matchmaker makes full groups and saves traffic.
 - That each option reaches the run, that faults, crashes and drills come as often as was asked, and
   that a node that's down does nothing.

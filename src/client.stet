@@ -21,6 +21,9 @@ pub type Client {
   placement_rng: random.Rng,
   workload: Workload,
   pub readonly agenda: Map<Int, List<Action>> = Map(),  // by tick
+  // What's due, and hasn't been done. It costs nothing for as long as its nodes are down.
+  due_writes: Int = 0,
+  due_deletions: Map<NodeId, List<BlockId>> = Map(),  // by keeper
   pub readonly hot: Set<BlockId> = Set(),
   deleted: List<BlockId> = [],
 }
@@ -35,27 +38,59 @@ pub fn Client.new(take rng: random.Rng, workload: Workload) -> Client {
   client
 }
 
-pub fn Client.is_done(self) -> Bool { @agenda.is_empty() }
+pub fn Client.is_done(self) -> Bool {
+  @agenda.is_empty() and @due_writes == 0 and @due_deletions.is_empty()
+}
 
 fn Client.plan(edit self, tick: Int, action: Action) {
   @agenda.get_or_insert(tick, []).push(action)
 }
 
-// Deletes again what it has deleted from a rack, since the replacements can't know of that. These
-// are retried in every tick, so each node has heard them all by the time that it first wakes.
+// Deletes again what it has deleted from a rack, since the replacements can't know of that. A node
+// gets these in the first tick that it's up, so it has heard them all by the time that it wakes.
 pub fn Client.repeat_deletions(edit self, rack: Int, now: Int) {
   for block in @deleted.filter(block => block.keeper.rack == rack) { @plan(now, :delete(block)) }
 }
 
-// Does this tick's work. What needs a node that's down is tried again in the next tick.
-pub fn Client.act(edit self, edit cluster: Cluster, network: Network, now: Int) {
-  for action in @agenda.swap_remove(now) else [] {
-    is_done = match action {
-      :write => @try_write(edit cluster, network, now)
-      :delete(block) => @try_delete(edit cluster, network, block, now)
+fn Client.read_agenda(edit self, edit cluster: Cluster, now: Int) {
+  // A stay starts in the tick for which its deletion was first planned, whatever is down.
+  claim every block: BlockId {
+    if (old @agenda).get(now) is some(due) and due.has(:delete(block)) {
+      cluster.asked_at.get(block) == ((old cluster.asked_at).get(block) else now)
+    }
+  }
+
+  actions = @agenda.swap_remove(now) else return
+  for done, action in actions {
+    invariant every block: BlockId {
+      earlier = (old cluster.asked_at).get(block)
+      cluster.asked_at.get(block)
+        == if actions[..done].has(:delete(block)) { earlier else now } else { earlier }
     }
 
-    if not is_done { @plan(now + 1, action) }
+    match action {
+      :write => @due_writes += 1
+      :delete(block) => {
+        cluster.note_request(block, now)
+        @due_deletions.get_or_insert(block.keeper, []).push(block)
+      }
+    }
+  }
+}
+
+// Does this tick's work, and whatever has been waiting for a node that's now up.
+pub fn Client.act(edit self, edit cluster: Cluster, network: Network, now: Int) {
+  @read_agenda(edit cluster, now)
+  if @due_writes > 0 and has_room_for_copies(cluster.policy, network) {
+    for _ in 0..replace(edit @due_writes, 0) {
+      if not @try_write(edit cluster, network, now) { @due_writes += 1 }
+    }
+  }
+
+  for keeper in @due_deletions.keys() {
+    if network.is_up(keeper) and @due_deletions.swap_remove(keeper) is some(blocks) {
+      for block in blocks { @delete(edit cluster, block, now) }
+    }
   }
 
   if now % round_ticks == 0 {
@@ -63,6 +98,13 @@ pub fn Client.act(edit self, edit cluster: Cluster, network: Network, now: Int) 
       if network.is_up(block.keeper) { cluster.note_read(block, now) }
     }
   }
+}
+
+// Says whether three racks each have a node that's up.
+fn has_room_for_copies(policy: Policy, network: Network) -> Bool {
+  var down = List.filled(policy.racks, 0)
+  for node, _ in network.restarts { down[node.rack] += 1 }
+  down.count(nodes => nodes < policy.nodes_per_rack) >= 3
 }
 
 // Returns three nodes on different racks.
@@ -92,19 +134,8 @@ fn Client.try_write(edit self, edit cluster: Cluster, network: Network, now: Int
   true
 }
 
-fn Client.try_delete(
-  edit self,
-  edit cluster: Cluster,
-  network: Network,
-  block: BlockId,
-  now: Int,
-) -> Bool {
-  claim cluster.asked_at.get(block) == ((old cluster.asked_at).get(block) else now)
-
-  cluster.note_request(block, now)
-  if not network.is_up(block.keeper) { return false }
+fn Client.delete(edit self, edit cluster: Cluster, block: BlockId, now: Int) {
   _ = @hot.swap_remove(block)
   @deleted.push(block)
   cluster.delete(block, now)
-  true
 }
