@@ -198,10 +198,12 @@ fn Run.tick(edit self) {
   @network.advance(edit @cluster, @now)
   @client.act(edit @cluster, @network, @now)
 
-  // The prover finds this by itself, but only by a long search.
+  // The prover finds these by itself, but only by a long search.
   prove @cluster.is_degraded == was_degraded
   if @now % round_ticks == 0 { @start_round() }
+  prove @cluster.is_degraded == was_degraded
   @watch_repair()
+  prove @findings.damage?.repaired_at is none or not @cluster.is_degraded
 
   @now += 1
   if @now % @scenario.drill_every == 0 { @findings.drill(@cluster) }
