@@ -3,6 +3,16 @@ import server/scenarios { CommandResult, run_command, start_command }
 
 fn with_tool(scene: fn()) { scenarios.run(main, autostart: false, scene) }
 
+// Each file is the whole of what one run prints.
+const saved_reports: [(Str, Str)] = embed "reports/"
+
+// The run has to pass, and print just what's in reports/NAME.txt.
+fn expect_report(name: Str, arguments: Str) {
+  (_, saved) =
+    saved_reports.first_where(((file, _)) => file == "{name}.txt") else panic("no such report")
+  with_tool(() => expect report_of(arguments) == saved)
+}
+
 const small_run = "--blocks 20 --block-size 16 --ticks 400"
 
 test "a run reports space, traffic and recoveries, and its seed decides it" with scenarios {
@@ -93,64 +103,7 @@ test "a report that can't be written fails the command" with scenarios {
 
 test "a run with no loss prints what it did before a rack could be lost" with scenarios {
   arguments = "--racks 4 --nodes 2 --width 3 --blocks 40 --block-size 16 --ticks 600 --crashes 20"
-  with_tool(() => {
-    expect run_command(arguments).stdout == """
-      4 racks of 2 nodes, groups of 3 + 1 parity, seed 1
-      Until tick 600, messages are lost (5%), repeated (2%) and late (2%)
-
-      Progress
-        tick  live  grouped  groups  holes  stored per live byte
-          60     7        0       0      0  3.00 ##############################
-         120    16        0       0      0  3.00 ##############################
-         180    24        0       0      0  3.09 ###############################
-         240    30        0       0      0  3.04 ##############################
-         300    38        0       0      0  3.00 ##############################
-         360    35        0       0      0  3.25 ################################
-         420    32        0       0      0  3.34 #################################
-         480    32        0       0      0  3.10 ###############################
-         540    31        3       1      0  2.96 ##############################
-         600    29       15       6      1  2.47 #########################
-         790    28       25      13      1  1.71 #################
-
-      Space at the end, in bytes
-        live data                  403  28 blocks
-        extra copies                70  3 blocks not in a group
-        parity                     201  13 groups, 8 narrow
-        deleted but kept            16  1 hole
-        stored                     690
-        three copies would take  1,209
-        saved                      519  42.9%
-
-      Traffic
-        message    sent  lost  repeated  crashes  meaning
-        offer       120    33         1        0  a block wants a group
-        appoint      25     7         0        2  the matchmaker picks an encoder
-        pin          51    17         0        3  the encoder asks for a block
-        pinned       73    13         0        2  the keeper agrees, or asks for news
-        refused       0     0         0        0  the keeper declines
-        sealed       28     0         0        1  the parity is on disk
-        discard     103    22         0        2  an extra copy may go
-        discarded    80     2         2        0  it has gone
-        sparse        0     0         0        0  a group has too many holes
-        leave         1     0         0        0  a block gives up its seat
-        left          1     0         0        0  the encoder notes the hole
-        gone          8     1         0        1  a group has no parity any more
-        unpinned      7     0         0        0  the keeper has heard that
-        all         497    95         3       11
-        Block bytes sent between racks to make parity: 111
-
-      Test recoveries: 16 drills, losing each rack in turn
-        read from a surviving keeper           1,320
-        recovered from an extra copy             333
-        rebuilt from parity                      107
-        lost or wrong                              0
-        groups with two members on a rack          0
-        members missing from an active parity      0
-
-      OK: every live block came back byte for byte in every drill.
-
-      """
-  })
+  expect_report("mild_faults", arguments)
 }
 
 // Returns the report of a run that has to pass.
@@ -230,129 +183,13 @@ test "a stay runs from the tick of the deletion to that in which the last copy g
     with scenarios {
   arguments = "--racks 3 --nodes 1 --width 2 --blocks 1 --block-size 1 --ticks 10 --hot 100"
     + " --delete 100 --loss 0 --repeat 0 --late 0 --crashes 0 --erase-after 30"
-  with_tool(() => {
-    expect report_of(arguments) == """
-      3 racks of 1 node, groups of 2 + 1 parity, seed 1
-      Until tick 10, messages are lost (0%), repeated (0%) and late (0%)
-
-      Progress
-        tick  live  grouped  groups  holes  stored per live byte
-           1     0        0       0      0  -
-           2     0        0       0      0  -
-           3     0        0       0      0  -
-           4     1        0       0      0  3.00 ##############################
-           5     0        0       0      0  -
-           6     0        0       0      0  -
-           7     0        0       0      0  -
-           8     0        0       0      0  -
-           9     0        0       0      0  -
-          10     0        0       0      0  -
-          67     0        0       0      0  -
-
-      Space at the end, in bytes
-        live data                0  0 blocks
-        extra copies             0  0 blocks not in a group
-        parity                   0  0 groups, 0 narrow
-        deleted but kept         0  0 holes
-        stored                   0
-        three copies would take  0
-        saved                    0
-        Most ticks that a deleted block stayed on disk: 22
-
-      Traffic
-        message    sent  lost  repeated  crashes  meaning
-        offer         0     0         0        0  a block wants a group
-        appoint       0     0         0        0  the matchmaker picks an encoder
-        pin           0     0         0        0  the encoder asks for a block
-        pinned        0     0         0        0  the keeper agrees, or asks for news
-        refused       0     0         0        0  the keeper declines
-        sealed        0     0         0        0  the parity is on disk
-        discard       2     0         0        0  an extra copy may go
-        discarded     2     0         0        0  it has gone
-        sparse        0     0         0        0  a group has too many holes
-        leave         0     0         0        0  a block gives up its seat
-        left          0     0         0        0  the encoder notes the hole
-        gone          0     0         0        0  a group has no parity any more
-        unpinned      0     0         0        0  the keeper has heard that
-        all           4     0         0        0
-        Block bytes sent between racks to make parity: 0
-
-      Test recoveries: 2 drills, losing each rack in turn
-        read from a surviving keeper           0
-        recovered from an extra copy           0
-        rebuilt from parity                    0
-        lost or wrong                          0
-        groups with two members on a rack      0
-        members missing from an active parity  0
-
-      OK: every live block came back byte for byte in every drill.
-
-      """
-  })
+  expect_report("stay_of_one_block", arguments)
 }
 
 test "a run whose deleted blocks all go before their time only gains a line" with scenarios {
   arguments = "--racks 4 --nodes 2 --width 3 --blocks 40 --block-size 16 --ticks 600 --hot 100"
     + " --delete 50 --loss 30 --crashes 20 --erase-after 1000000000"
-  with_tool(() => {
-    expect report_of(arguments) == """
-      4 racks of 2 nodes, groups of 3 + 1 parity, seed 1
-      Until tick 600, messages are lost (30%), repeated (2%) and late (2%)
-
-      Progress
-        tick  live  grouped  groups  holes  stored per live byte
-          60     7        0       0      0  3.00 ##############################
-         120    16        0       0      0  3.00 ##############################
-         180    24        0       0      0  3.13 ###############################
-         240    29        0       0      0  3.16 ################################
-         300    37        0       0      0  3.03 ##############################
-         360    35        0       0      0  3.09 ###############################
-         420    32        0       0      0  3.20 ################################
-         480    30        0       0      0  3.17 ################################
-         540    29        0       0      0  3.00 ##############################
-         600    27        0       0      0  3.22 ################################
-         646    26        0       0      0  3.00 ##############################
-
-      Space at the end, in bytes
-        live data                  416  26 blocks
-        extra copies               832  26 blocks not in a group
-        parity                       0  0 groups, 0 narrow
-        deleted but kept             0  0 holes
-        stored                   1,248
-        three copies would take  1,248
-        saved                        0  0.0%
-        Most ticks that a deleted block stayed on disk: 125
-
-      Traffic
-        message    sent  lost  repeated  crashes  meaning
-        offer         0     0         0        0  a block wants a group
-        appoint       0     0         0        0  the matchmaker picks an encoder
-        pin           0     0         0        0  the encoder asks for a block
-        pinned        0     0         0        0  the keeper agrees, or asks for news
-        refused       0     0         0        0  the keeper declines
-        sealed        0     0         0        0  the parity is on disk
-        discard      49    16         0        2  an extra copy may go
-        discarded    32     4         0        1  it has gone
-        sparse        0     0         0        0  a group has too many holes
-        leave         0     0         0        0  a block gives up its seat
-        left          0     0         0        0  the encoder notes the hole
-        gone          0     0         0        0  a group has no parity any more
-        unpinned      0     0         0        0  the keeper has heard that
-        all          81    20         0        3
-        Block bytes sent between racks to make parity: 0
-
-      Test recoveries: 13 drills, losing each rack in turn
-        read from a surviving keeper           1,032
-        recovered from an extra copy             344
-        rebuilt from parity                        0
-        lost or wrong                              0
-        groups with two members on a rack          0
-        members missing from an active parity      0
-
-      OK: every live block came back byte for byte in every drill.
-
-      """
-  })
+  expect_report("deletions_gone_before_their_time", arguments)
 }
 
 test "a stay goes on while a rack is down, and a repeated deletion doesn't restart it"
@@ -360,141 +197,13 @@ test "a stay goes on while a rack is down, and a repeated deletion doesn't resta
   arguments = "--racks 3 --nodes 1 --width 2 --blocks 12 --block-size 1 --ticks 100 --hot 100"
     + " --delete 100 --loss 0 --repeat 0 --late 0 --crashes 0 --lose-rack 1 --lose-at 79"
     + " --replace-after 1200 --erase-after 2000"
-  with_tool(() => {
-    expect report_of(arguments) == """
-      3 racks of 1 node, groups of 2 + 1 parity, seed 1
-      Until tick 100, messages are lost (0%), repeated (0%) and late (0%)
-
-      Progress
-         tick  live  grouped  groups  holes  stored per live byte
-           10     2        0       0      0  3.00 ##############################
-           20     4        0       0      0  3.00 ##############################
-           30     7        0       0      0  3.00 ##############################
-           40     8        0       0      0  3.00 ##############################
-           50    11        0       0      0  3.00 ##############################
-           60     8        0       0      0  4.13 ########################################
-           70     7        0       0      0  3.43 ##################################
-           80     4        0       0      0  4.00 ########################################
-           90     4        0       0      0  3.75 ######################################
-          100     2        0       0      0  7.50 ########################################
-        1,347     0        0       0      0  -
-
-      Space at the end, in bytes
-        live data                0  0 blocks
-        extra copies             0  0 blocks not in a group
-        parity                   0  0 groups, 0 narrow
-        deleted but kept         0  0 holes
-        stored                   0
-        three copies would take  0
-        saved                    0
-        Most ticks that a deleted block stayed on disk: 1,241
-
-      Traffic
-        message    sent  lost  repeated  crashes  meaning
-        offer         0     0         0        0  a block wants a group
-        appoint       0     0         0        0  the matchmaker picks an encoder
-        pin           0     0         0        0  the encoder asks for a block
-        pinned        0     0         0        0  the keeper agrees, or asks for news
-        refused       0     0         0        0  the keeper declines
-        sealed        0     0         0        0  the parity is on disk
-        discard     205   178         0        0  an extra copy may go
-        discarded    24     0         0        0  it has gone
-        sparse        0     0         0        0  a group has too many holes
-        leave         0     0         0        0  a block gives up its seat
-        left          0     0         0        0  the encoder notes the hole
-        gone          0     0         0        0  a group has no parity any more
-        unpinned      0     0         0        0  the keeper has heard that
-        survey        2     0         0        0  a replacement asks what it had
-        inventory     2     0         0        0  another node tells it
-        fetch         0     0         0        0  the replacement asks for a block
-        fetched       0     0         0        0  a node sends its copy
-        rebuild       0     0         0        0  a block with no copy needs a parity
-        encoded       0     0         0        0  the encoder sends it
-        all         233   178         0        0
-        Block bytes sent between racks to make parity: 0
-
-      Rack 1 was lost at tick 79 and replaced at tick 1,279
-        bytes destroyed                  8
-        blocks exposed by the loss       0
-        block bytes sent for repair      0
-        repair ended at tick         1,283
-
-      Test recoveries: 29 drills, losing each rack in turn
-        read from a surviving keeper            28
-        recovered from an extra copy           213
-        rebuilt from parity                      0
-        lost or wrong                            0
-        groups with two members on a rack        0
-        members missing from an active parity    0
-
-      OK: every live block came back byte for byte in every drill.
-
-      """
-  })
+  expect_report("stay_through_an_outage", arguments)
 }
 
 test "the longest stay is 0 if nothing was deleted" with scenarios {
   arguments = "--racks 4 --nodes 2 --width 3 --blocks 40 --block-size 16 --ticks 600 --delete 0"
     + " --crashes 20 --erase-after 0"
-  with_tool(() => {
-    expect report_of(arguments) == """
-      4 racks of 2 nodes, groups of 3 + 1 parity, seed 1
-      Until tick 600, messages are lost (5%), repeated (2%) and late (2%)
-
-      Progress
-        tick  live  grouped  groups  holes  stored per live byte
-          60     7        0       0      0  3.00 ##############################
-         120    16        0       0      0  3.00 ##############################
-         180    25        0       0      0  3.00 ##############################
-         240    31        0       0      0  3.00 ##############################
-         300    40        0       0      0  3.00 ##############################
-         360    40        0       0      0  3.00 ##############################
-         420    40        0       0      0  3.00 ##############################
-         480    40        6       2      0  2.95 ##############################
-         540    40       15       5      0  2.33 #######################
-         600    40       27       9      0  1.88 ###################
-         794    40       37      15      0  1.56 ################
-
-      Space at the end, in bytes
-        live data                  595  40 blocks
-        extra copies                96  3 blocks not in a group
-        parity                     238  15 groups, 6 narrow
-        deleted but kept             0  0 holes
-        stored                     929
-        three copies would take  1,785
-        saved                      856  48.0%
-        Most ticks that a deleted block stayed on disk: 0
-
-      Traffic
-        message    sent  lost  repeated  crashes  meaning
-        offer       128    31         2        1  a block wants a group
-        appoint      25     5         0        2  the matchmaker picks an encoder
-        pin          60     9         1        2  the encoder asks for a block
-        pinned      111    36         1        4  the keeper agrees, or asks for news
-        refused       3     1         0        1  the keeper declines
-        sealed       47     6         0        1  the parity is on disk
-        discard      94    14         0        2  an extra copy may go
-        discarded    79     3         0        0  it has gone
-        sparse        0     0         0        0  a group has too many holes
-        leave         0     0         0        0  a block gives up its seat
-        left          0     0         0        0  the encoder notes the hole
-        gone         11     2         0        1  a group has no parity any more
-        unpinned      9     1         0        0  the keeper has heard that
-        all         567   108         4       14
-        Block bytes sent between racks to make parity: 218
-
-      Test recoveries: 16 drills, losing each rack in turn
-        read from a surviving keeper           1,614
-        recovered from an extra copy             353
-        rebuilt from parity                      185
-        lost or wrong                              0
-        groups with two members on a rack          0
-        members missing from an active parity      0
-
-      OK: every live block came back byte for byte in every drill.
-
-      """
-  })
+  expect_report("nothing_deleted", arguments)
 }
 
 test "the default run's holes are erased when their time is up" with scenarios {
@@ -511,141 +220,13 @@ test "a stay includes the wait for a keeper whose rack is lost" with scenarios {
   arguments = "--loss 0 --repeat 0 --late 0 --crashes 0 --racks 3 --nodes 1 --width 2 --blocks 1"
     + " --ticks 1000 --hot 100 --delete 100 --erase-after 0 --lose-rack 1 --lose-at 400"
     + " --replace-after 50000"
-  with_tool(() => {
-    expect report_of(arguments) == """
-      3 racks of 1 node, groups of 2 + 1 parity, seed 1
-      Until tick 1000, messages are lost (0%), repeated (0%) and late (0%)
-
-      Progress
-          tick  live  grouped  groups  holes  stored per live byte
-           100     0        0       0      0  -
-           200     0        0       0      0  -
-           300     1        0       0      0  3.00 ##############################
-           400     1        0       0      0  3.00 ##############################
-           500     1        0       0      0  2.00 ####################
-           600     1        0       0      0  2.00 ####################
-           700     1        0       0      0  2.00 ####################
-           800     1        0       0      0  2.00 ####################
-           900     1        0       0      0  2.00 ####################
-         1,000     1        0       0      0  2.00 ####################
-        50,465     0        0       0      0  -
-
-      Space at the end, in bytes
-        live data                0  0 blocks
-        extra copies             0  0 blocks not in a group
-        parity                   0  0 groups, 0 narrow
-        deleted but kept         0  0 holes
-        stored                   0
-        three copies would take  0
-        saved                    0
-        Most ticks that a deleted block stayed on disk: 49,806
-
-      Traffic
-        message    sent  lost  repeated  crashes  meaning
-        offer         0     0         0        0  a block wants a group
-        appoint       0     0         0        0  the matchmaker picks an encoder
-        pin           0     0         0        0  the encoder asks for a block
-        pinned        0     0         0        0  the keeper agrees, or asks for news
-        refused       0     0         0        0  the keeper declines
-        sealed        0     0         0        0  the parity is on disk
-        discard       2     0         0        0  an extra copy may go
-        discarded     2     0         0        0  it has gone
-        sparse        0     0         0        0  a group has too many holes
-        leave         0     0         0        0  a block gives up its seat
-        left          0     0         0        0  the encoder notes the hole
-        gone          0     0         0        0  a group has no parity any more
-        unpinned      0     0         0        0  the keeper has heard that
-        survey        2     0         0        0  a replacement asks what it had
-        inventory     2     0         0        0  another node tells it
-        fetch         0     0         0        0  the replacement asks for a block
-        fetched       0     0         0        0  a node sends its copy
-        rebuild       0     0         0        0  a block with no copy needs a parity
-        encoded       0     0         0        0  the encoder sends it
-        all           8     0         0        0
-        Block bytes sent between racks to make parity: 0
-
-      Rack 1 was lost at tick 400 and replaced at tick 50,400
-        bytes destroyed               1,024
-        blocks exposed by the loss        0
-        block bytes sent for repair       0
-        repair ended at tick         50,403
-
-      Test recoveries: 1,012 drills, losing each rack in turn
-        read from a surviving keeper               6
-        recovered from an extra copy           4,007
-        rebuilt from parity                        0
-        lost or wrong                              0
-        groups with two members on a rack          0
-        members missing from an active parity      0
-
-      OK: every live block came back byte for byte in every drill.
-
-      """
-  })
+  expect_report("stay_with_a_lost_keeper", arguments)
 }
 
 test "a stay includes the wait for a keeper that has crashed" with scenarios {
   arguments = "--seed 327 --racks 3 --nodes 1 --width 2 --blocks 3 --block-size 1 --ticks 200"
     + " --hot 100 --delete 100 --loss 0 --repeat 0 --late 0 --crashes 20 --erase-after 0"
-  with_tool(() => {
-    expect report_of(arguments) == """
-      3 racks of 1 node, groups of 2 + 1 parity, seed 327
-      Until tick 200, messages are lost (0%), repeated (0%) and late (0%)
-
-      Progress
-        tick  live  grouped  groups  holes  stored per live byte
-          20     0        0       0      0  -
-          40     3        0       0      0  3.00 ##############################
-          60     3        0       0      0  3.00 ##############################
-          80     3        0       0      0  3.00 ##############################
-         100     2        0       0      0  4.50 ########################################
-         120     2        0       0      0  3.00 ##############################
-         140     2        0       0      0  3.00 ##############################
-         160     2        0       0      0  3.00 ##############################
-         180     1        0       0      0  6.00 ########################################
-         200     0        0       0      0  -
-         246     0        0       0      0  -
-
-      Space at the end, in bytes
-        live data                0  0 blocks
-        extra copies             0  0 blocks not in a group
-        parity                   0  0 groups, 0 narrow
-        deleted but kept         0  0 holes
-        stored                   0
-        three copies would take  0
-        saved                    0
-        Most ticks that a deleted block stayed on disk: 58
-
-      Traffic
-        message    sent  lost  repeated  crashes  meaning
-        offer         0     0         0        0  a block wants a group
-        appoint       0     0         0        0  the matchmaker picks an encoder
-        pin           0     0         0        0  the encoder asks for a block
-        pinned        0     0         0        0  the keeper agrees, or asks for news
-        refused       0     0         0        0  the keeper declines
-        sealed        0     0         0        0  the parity is on disk
-        discard       7     0         0        2  an extra copy may go
-        discarded     6     0         0        0  it has gone
-        sparse        0     0         0        0  a group has too many holes
-        leave         0     0         0        0  a block gives up its seat
-        left          0     0         0        0  the encoder notes the hole
-        gone          0     0         0        0  a group has no parity any more
-        unpinned      0     0         0        0  the keeper has heard that
-        all          13     0         0        2
-        Block bytes sent between racks to make parity: 0
-
-      Test recoveries: 5 drills, losing each rack in turn
-        read from a surviving keeper           14
-        recovered from an extra copy            7
-        rebuilt from parity                     0
-        lost or wrong                           0
-        groups with two members on a rack       0
-        members missing from an active parity   0
-
-      OK: every live block came back byte for byte in every drill.
-
-      """
-  })
+  expect_report("stay_with_a_crashed_keeper", arguments)
 }
 
 test "a stay that ends with a rack's loss isn't lengthened by the repeated deletion"
@@ -653,77 +234,7 @@ test "a stay that ends with a rack's loss isn't lengthened by the repeated delet
   arguments = "--loss 0 --repeat 0 --late 0 --crashes 0 --racks 3 --nodes 1 --width 2 --blocks 1"
     + " --ticks 1000 --hot 100 --delete 100 --erase-after 0 --lose-rack 1 --lose-at 626"
     + " --replace-after 500"
-  with_tool(() => {
-    expect report_of(arguments) == """
-      3 racks of 1 node, groups of 2 + 1 parity, seed 1
-      Until tick 1000, messages are lost (0%), repeated (0%) and late (0%)
-
-      Progress
-         tick  live  grouped  groups  holes  stored per live byte
-          100     0        0       0      0  -
-          200     0        0       0      0  -
-          300     1        0       0      0  3.00 ##############################
-          400     1        0       0      0  3.00 ##############################
-          500     1        0       0      0  3.00 ##############################
-          600     1        0       0      0  3.00 ##############################
-          700     0        0       0      0  -
-          800     0        0       0      0  -
-          900     0        0       0      0  -
-        1,000     0        0       0      0  -
-        1,185     0        0       0      0  -
-
-      Space at the end, in bytes
-        live data                0  0 blocks
-        extra copies             0  0 blocks not in a group
-        parity                   0  0 groups, 0 narrow
-        deleted but kept         0  0 holes
-        stored                   0
-        three copies would take  0
-        saved                    0
-        Most ticks that a deleted block stayed on disk: 9
-
-      Traffic
-        message    sent  lost  repeated  crashes  meaning
-        offer         0     0         0        0  a block wants a group
-        appoint       0     0         0        0  the matchmaker picks an encoder
-        pin           0     0         0        0  the encoder asks for a block
-        pinned        0     0         0        0  the keeper agrees, or asks for news
-        refused       0     0         0        0  the keeper declines
-        sealed        0     0         0        0  the parity is on disk
-        discard       2     0         0        0  an extra copy may go
-        discarded     2     1         0        0  it has gone
-        sparse        0     0         0        0  a group has too many holes
-        leave         0     0         0        0  a block gives up its seat
-        left          0     0         0        0  the encoder notes the hole
-        gone          0     0         0        0  a group has no parity any more
-        unpinned      0     0         0        0  the keeper has heard that
-        survey        2     0         0        0  a replacement asks what it had
-        inventory     2     0         0        0  another node tells it
-        fetch         0     0         0        0  the replacement asks for a block
-        fetched       0     0         0        0  a node sends its copy
-        rebuild       0     0         0        0  a block with no copy needs a parity
-        encoded       0     0         0        0  the encoder sends it
-        all           8     1         0        0
-        Block bytes sent between racks to make parity: 0
-
-      Rack 1 was lost at tick 626 and replaced at tick 1,126
-        bytes destroyed              1,024
-        blocks exposed by the loss       0
-        block bytes sent for repair      0
-        repair ended at tick         1,143
-
-      Test recoveries: 26 drills, losing each rack in turn
-        read from a surviving keeper           14
-        recovered from an extra copy            7
-        rebuilt from parity                     0
-        lost or wrong                           0
-        groups with two members on a rack       0
-        members missing from an active parity   0
-
-      OK: every live block came back byte for byte in every drill.
-
-      """
-  })
+  expect_report("stay_ended_by_a_loss", arguments)
 }
 
 test "blocks that are exposed after the loss's drill are counted as the replacement comes"
@@ -731,152 +242,14 @@ test "blocks that are exposed after the loss's drill are counted as the replacem
   arguments = "--loss 0 --repeat 0 --late 0 --crashes 0 --racks 3 --nodes 1 --width 2 --blocks 2"
     + " --block-size 1 --hot 0 --cold-after 0 --lose-rack 1 --replace-after 200"
     + " --ticks 80 --delete 0 --lose-at 69 --drill-every 1000000000"
-  with_tool(() => {
-    expect report_of(arguments) == """
-      3 racks of 1 node, groups of 2 + 1 parity, seed 1
-      Until tick 80, messages are lost (0%), repeated (0%) and late (0%)
-
-      Progress
-        tick  live  grouped  groups  holes  stored per live byte
-           8     0        0       0      0  -
-          16     0        0       0      0  -
-          24     2        0       0      0  3.00 ##############################
-          32     2        0       0      0  3.00 ##############################
-          40     2        0       0      0  3.00 ##############################
-          48     2        0       0      0  3.00 ##############################
-          56     2        0       0      0  3.00 ##############################
-          64     2        0       0      0  3.00 ##############################
-          72     2        2       1      0  1.00 ##########
-          80     2        2       1      0  1.00 ##########
-         363     2        2       1      0  1.50 ###############
-
-      Space at the end, in bytes
-        live data                2  2 blocks
-        extra copies             0  0 blocks not in a group
-        parity                   1  1 group, 0 narrow
-        deleted but kept         0  0 holes
-        stored                   3
-        three copies would take  6
-        saved                    3  50.0%
-
-      Traffic
-        message    sent  lost  repeated  crashes  meaning
-        offer         2     0         0        0  a block wants a group
-        appoint       1     0         0        0  the matchmaker picks an encoder
-        pin           2     0         0        0  the encoder asks for a block
-        pinned        2     0         0        0  the keeper agrees, or asks for news
-        refused       0     0         0        0  the keeper declines
-        sealed        2     0         0        0  the parity is on disk
-        discard      16    11         0        0  an extra copy may go
-        discarded     4     2         0        0  it has gone
-        sparse        0     0         0        0  a group has too many holes
-        leave         0     0         0        0  a block gives up its seat
-        left          0     0         0        0  the encoder notes the hole
-        gone          0     0         0        0  a group has no parity any more
-        unpinned      0     0         0        0  the keeper has heard that
-        survey        2     0         0        0  a replacement asks what it had
-        inventory     2     0         0        0  another node tells it
-        fetch         1     0         0        0  the replacement asks for a block
-        fetched       1     0         0        0  a node sends its copy
-        rebuild       1     0         0        0  a block with no copy needs a parity
-        encoded       1     0         0        0  the encoder sends it
-        all          37    13         0        0
-        Block bytes sent between racks to make parity: 0
-
-      Rack 1 was lost at tick 69 and replaced at tick 269
-        bytes destroyed                2
-        blocks exposed by the loss     2
-        block bytes sent for repair    2
-        repair ended at tick         322
-
-      Test recoveries: 3 drills, losing each rack in turn
-        read from a surviving keeper           11
-        recovered from an extra copy            5
-        rebuilt from parity                     4
-        lost or wrong                           0
-        groups with two members on a rack       0
-        members missing from an active parity   0
-
-      OK: every live block came back byte for byte in every drill.
-
-      """
-  })
+  expect_report("exposed_at_the_replacement", arguments)
 }
 
 test "blocks that are exposed for only part of an outage are counted by its drills" with scenarios {
   arguments = "--seed 6 --loss 0 --repeat 0 --late 0 --crashes 0 --racks 3 --nodes 1 --width 2"
     + " --blocks 2 --block-size 1 --hot 0 --cold-after 0 --lose-rack 1"
     + " --replace-after 200 --ticks 160 --delete 50 --lose-at 110 --drill-every 10"
-  with_tool(() => {
-    expect report_of(arguments) == """
-      3 racks of 1 node, groups of 2 + 1 parity, seed 6
-      Until tick 160, messages are lost (0%), repeated (0%) and late (0%)
-
-      Progress
-        tick  live  grouped  groups  holes  stored per live byte
-          16     0        0       0      0  -
-          32     0        0       0      0  -
-          48     0        0       0      0  -
-          64     0        0       0      0  -
-          80     2        0       0      0  3.00 ##############################
-          96     2        0       0      0  3.00 ##############################
-         112     2        0       0      0  2.00 ####################
-         128     2        0       0      0  1.00 ##########
-         144     1        0       0      0  2.00 ####################
-         160     0        0       0      0  -
-         386     0        0       0      0  -
-
-      Space at the end, in bytes
-        live data                0  0 blocks
-        extra copies             0  0 blocks not in a group
-        parity                   0  0 groups, 0 narrow
-        deleted but kept         0  0 holes
-        stored                   0
-        three copies would take  0
-        saved                    0
-
-      Traffic
-        message    sent  lost  repeated  crashes  meaning
-        offer         2     0         0        0  a block wants a group
-        appoint       1     0         0        0  the matchmaker picks an encoder
-        pin           2     0         0        0  the encoder asks for a block
-        pinned        2     0         0        0  the keeper agrees, or asks for news
-        refused       0     0         0        0  the keeper declines
-        sealed        2     0         0        0  the parity is on disk
-        discard      28    22         0        0  an extra copy may go
-        discarded     4     0         0        0  it has gone
-        sparse        0     0         0        0  a group has too many holes
-        leave        18    16         0        0  a block gives up its seat
-        left          0     0         0        0  the encoder notes the hole
-        gone          0     0         0        0  a group has no parity any more
-        unpinned      0     0         0        0  the keeper has heard that
-        survey        2     0         0        0  a replacement asks what it had
-        inventory     2     0         0        0  another node tells it
-        fetch         0     0         0        0  the replacement asks for a block
-        fetched       0     0         0        0  a node sends its copy
-        rebuild       0     0         0        0  a block with no copy needs a parity
-        encoded       0     0         0        0  the encoder sends it
-        all          63    38         0        0
-        Block bytes sent between racks to make parity: 0
-
-      Rack 1 was lost at tick 110 and replaced at tick 310
-        bytes destroyed                3
-        blocks exposed by the loss     2
-        block bytes sent for repair    0
-        repair ended at tick         323
-
-      Test recoveries: 41 drills, losing each rack in turn
-        read from a surviving keeper           40
-        recovered from an extra copy           10
-        rebuilt from parity                     0
-        lost or wrong                           0
-        groups with two members on a rack       0
-        members missing from an active parity   0
-
-      OK: every live block came back byte for byte in every drill.
-
-      """
-  })
+  expect_report("exposed_for_part_of_an_outage", arguments)
 }
 
 const calm = "--loss 0 --repeat 0 --late 0 --crashes 0"
@@ -950,74 +323,5 @@ test "writes that wait out a long outage are all made as it ends" with scenarios
   arguments = "--racks 3 --nodes 1 --width 2 --block-size 1 --hot 100 --delete 0 --loss 0"
     + " --repeat 0 --late 0 --crashes 0 --lose-rack 1 --lose-at 0"
     + " --replace-after 1000000 --drill-every 1000000000"
-  with_tool(() => {
-    expect report_of(arguments) == """
-      3 racks of 1 node, groups of 2 + 1 parity, seed 1
-      Until tick 2000, messages are lost (0%), repeated (0%) and late (0%)
-
-      Progress
-             tick   live  grouped  groups  holes  stored per live byte
-              200      0        0       0      0  -
-              400      0        0       0      0  -
-              600      0        0       0      0  -
-              800      0        0       0      0  -
-            1,000      0        0       0      0  -
-            1,200      0        0       0      0  -
-            1,400      0        0       0      0  -
-            1,600      0        0       0      0  -
-            1,800      0        0       0      0  -
-            2,000      0        0       0      0  -
-        1,000,047  2,000        0       0      0  3.00 ##############################
-
-      Space at the end, in bytes
-        live data                2,000  2,000 blocks
-        extra copies             4,000  2,000 blocks not in a group
-        parity                       0  0 groups, 0 narrow
-        deleted but kept             0  0 holes
-        stored                   6,000
-        three copies would take  6,000
-        saved                        0  0.0%
-
-      Traffic
-        message    sent  lost  repeated  crashes  meaning
-        offer         0     0         0        0  a block wants a group
-        appoint       0     0         0        0  the matchmaker picks an encoder
-        pin           0     0         0        0  the encoder asks for a block
-        pinned        0     0         0        0  the keeper agrees, or asks for news
-        refused       0     0         0        0  the keeper declines
-        sealed        0     0         0        0  the parity is on disk
-        discard       0     0         0        0  an extra copy may go
-        discarded     0     0         0        0  it has gone
-        sparse        0     0         0        0  a group has too many holes
-        leave         0     0         0        0  a block gives up its seat
-        left          0     0         0        0  the encoder notes the hole
-        gone          0     0         0        0  a group has no parity any more
-        unpinned      0     0         0        0  the keeper has heard that
-        survey        2     0         0        0  a replacement asks what it had
-        inventory     2     0         0        0  another node tells it
-        fetch         0     0         0        0  the replacement asks for a block
-        fetched       0     0         0        0  a node sends its copy
-        rebuild       0     0         0        0  a block with no copy needs a parity
-        encoded       0     0         0        0  the encoder sends it
-        all           4     0         0        0
-        Block bytes sent between racks to make parity: 0
-
-      Rack 1 was lost at tick 0 and replaced at tick 1,000,000
-        bytes destroyed                      0
-        blocks exposed by the loss           0
-        block bytes sent for repair          0
-        repair ended at tick         1,000,003
-
-      Test recoveries: 3 drills, losing each rack in turn
-        read from a surviving keeper           8,000
-        recovered from an extra copy           4,000
-        rebuilt from parity                        0
-        lost or wrong                              0
-        groups with two members on a rack          0
-        members missing from an active parity      0
-
-      OK: every live block came back byte for byte in every drill.
-
-      """
-  })
+  expect_report("writes_after_an_outage", arguments)
 }
