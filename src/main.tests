@@ -1,10 +1,29 @@
-// These tests run the real main on a simulated machine.
+// These tests run the real main on a simulated machine. After the helpers come the command line,
+// conversions, a rack's loss, erasure and long outages.
 import server/scenarios { CommandResult, run_command, start_command }
 
-fn with_tool(scene: fn()) { scenarios.run(main, autostart: false, scene) }
+// ---- Running the command ----
+
+// The options for a run with no faults.
+const calm = "--loss 0 --repeat 0 --late 0 --crashes 0"
+
+// The smallest cluster that there can be.
+const three_nodes = "--racks 3 --nodes 1 --width 2"
+
+// A run that's quick, but has enough blocks to make several groups.
+const forty_blocks = "--racks 4 --nodes 2 --width 3 --blocks 40 --block-size 16 --ticks 600"
 
 // Each file is the whole of what one run prints.
 const saved_reports: [(Str, Str)] = embed "reports/"
+
+fn with_tool(scene: fn()) { scenarios.run(main, autostart: false, scene) }
+
+// Returns the report of a run that has to pass.
+fn report_of(arguments: Str) -> Text {
+  result = run_command(arguments)
+  expect result.exit_code == 0 and result.stderr == ""
+  result.stdout
+}
 
 // The run has to pass, and print just what's in reports/NAME.txt.
 fn expect_report(name: Str, arguments: Str) {
@@ -12,6 +31,62 @@ fn expect_report(name: Str, arguments: Str) {
     saved_reports.first_where(((file, _)) => file == "{name}.txt") else panic("no such report")
   with_tool(() => expect report_of(arguments) == saved)
 }
+
+// Returns the report of a calm run on three nodes, whose lost rack has to be repaired in good time.
+fn report_of_repair(seed: Int, rack: Int, arguments: Str) -> Text {
+  printed = report_of(
+    "{calm} {three_nodes} --block-size 1 --delete 0"
+      + " --lose-at 1500 --seed {seed} --lose-rack {rack} {arguments}"
+  )
+  expect printed.contains("\n\nRack {rack} was lost at tick 1,500 and replaced at tick 1,600\n")
+  expect printed.lines()
+    .filter(line => line.starts_with("Rack") or line.starts_with("Test"))[0]
+    .starts_with("Rack")
+  expect 1600 <= figure(printed, "repair ended at tick") < 2000
+  printed
+}
+
+// The options for a rack that's down from the start. Having few drills only makes the run quicker.
+fn long_outage(seed: Int, rack: Int) -> Text {
+  "{calm} --seed {seed} --lose-rack {rack} --lose-at 0 --replace-after 20000 --drill-every 5000"
+}
+
+// ---- Reading a report ----
+
+fn number_in(cell: Str) -> Int { cell.replace(",", "").to_int() else panic("not a number") }
+
+// The first number in the row with this label.
+fn figure(printed: Str, label: Str) -> Int {
+  row = printed.lines().filter_map(line => line.strip_prefix("  {label}  ")).last()
+    else panic("no such row")
+  number_in(row.trim().cut(' ').0)
+}
+
+// The number of grouped blocks in the row of progress for a tick.
+fn grouped_at(printed: Str, tick: Str) -> Int {
+  rows = printed.lines().map(line => line.words().list())
+  row = rows.first_where(cells => cells.first() == tick) else panic("no such row")
+  number_in(row[2])
+}
+
+fn saves_over(printed: Str, percent: Int) -> Bool {
+  100 * figure(printed, "saved") > percent * figure(printed, "three copies would take")
+}
+
+// Bytes destroyed, blocks exposed, and bytes sent for repair.
+fn price(printed: Str) -> List<Int> {
+  labels = ["bytes destroyed", "blocks exposed by the loss", "block bytes sent for repair"]
+  labels.map(label => figure(printed, label))
+}
+
+fn longest_stay(printed: Str) -> Int {
+  label = "  Most ticks that a deleted block stayed on disk: "
+  ticks =
+    printed.lines().filter_map(line => line.strip_prefix(label)).first() else panic("no such line")
+  number_in(ticks)
+}
+
+// ---- The command line ----
 
 const small_run = "--blocks 20 --block-size 16 --ticks 400"
 
@@ -58,13 +133,6 @@ test "each option sets its own part of the run" with scenarios {
   })
 }
 
-test "an empty archive saves nothing" with scenarios {
-  with_tool(() => {
-    result = run_command("--blocks 0 --ticks 1")
-    expect result.exit_code == 0 and result.stdout.contains("  saved                    0\n")
-  })
-}
-
 test "options that can't work are refused" with scenarios {
   (arguments, reason) = each(
     ("--racks 2 --width 1", "--racks must be at least 3"),
@@ -101,60 +169,37 @@ test "a report that can't be written fails the command" with scenarios {
   })
 }
 
-test "a run with no loss prints what it did before a rack could be lost" with scenarios {
-  arguments = "--racks 4 --nodes 2 --width 3 --blocks 40 --block-size 16 --ticks 600 --crashes 20"
-  expect_report("mild_faults", arguments)
+// ---- Conversions ----
+
+test "an empty archive saves nothing" with scenarios {
+  with_tool(() => {
+    result = run_command("--blocks 0 --ticks 1")
+    expect result.exit_code == 0 and result.stdout.contains("  saved                    0\n")
+  })
 }
 
-// Returns the report of a run that has to pass.
-fn report_of(arguments: Str) -> Text {
-  result = run_command(arguments)
-  expect result.exit_code == 0 and result.stderr == ""
-  result.stdout
+test "cold blocks are grouped in spite of faults, and the report has no word of a loss or a stay"
+    with scenarios {
+  expect_report("mild_faults", "{forty_blocks} --crashes 20")
 }
 
-// The first number in the row with this label.
-fn figure(printed: Str, label: Str) -> Int {
-  row = printed.lines().filter_map(line => line.strip_prefix("  {label}  ")).last()
-    else panic("no such row")
-  row.trim().cut(' ').0.replace(",", "").to_int() else panic("not a number")
+test "the default run saves over 48%, and one with no hot or deleted block over 59%"
+    with scenarios {
+  set_time_limit(120s)
+  with_tool(() => {
+    expect saves_over(report_of(""), 48) and saves_over(report_of("--hot 0 --delete 0"), 59)
+  })
 }
 
-// Bytes destroyed, blocks exposed, and bytes sent for repair.
-fn price(printed: Str) -> List<Int> {
-  labels = ["bytes destroyed", "blocks exposed by the loss", "block bytes sent for repair"]
-  labels.map(label => figure(printed, label))
-}
-
-fn calm_report(seed: Int, rack: Int, arguments: Str) -> Text {
-  printed = report_of(
-    "--racks 3 --nodes 1 --block-size 1 --delete 0 --loss 0 --repeat 0 --late 0 --crashes 0"
-      + " --lose-at 1500 --seed {seed} --lose-rack {rack} {arguments}"
-  )
-  expect printed.contains("\n\nRack {rack} was lost at tick 1,500 and replaced at tick 1,600\n")
-  expect printed.lines()
-    .filter(line => line.starts_with("Rack") or line.starts_with("Test"))[0]
-    .starts_with("Rack")
-  expect 1600 <= figure(printed, "repair ended at tick") < 2000
-  printed
-}
+// ---- A rack's loss ----
 
 test "hot blocks get their three copies back, and each byte is sent once" with scenarios {
   seed = each(1..=5)
   with_tool(() => {
-    printed = calm_report(seed, 1, "--width 2 --blocks 100 --hot 100")
+    printed = report_of_repair(seed, 1, "--blocks 100 --hot 100")
     expect price(printed) == [100, 0, 100]
     expect figure(printed, "stored") == 300 and printed.contains("0 groups, 0 narrow")
     expect figure(printed, "fetched") == 100 and figure(printed, "encoded") == 0
-  })
-}
-
-test "a block in a group of one is exposed by the loss of either of its racks" with scenarios {
-  seed = each(1..=5)
-  with_tool(() => {
-    reports = [1, 2, 3].map(rack => calm_report(seed, rack, "--width 2 --blocks 1 --hot 0"))
-    expect reports.map(printed => price(printed)).sorted() == [[0, 0, 0], [1, 1, 1], [1, 1, 1]]
-    expect reports.all(printed => figure(printed, "stored") == 2)
   })
 }
 
@@ -164,6 +209,100 @@ test "a loss in a storm leaves nothing behind once all is deleted" with scenario
     + " --lose-rack 8 --lose-at 1200 --replace-after 0 --seed {each(1, 2)}"
   with_tool(() => expect figure(report_of(arguments), "stored") == 0)
 }
+
+test "a block in a group of one is exposed by the loss of either of its racks" with scenarios {
+  seed = each(1..=5)
+  with_tool(() => {
+    reports = [1, 2, 3].map(rack => report_of_repair(seed, rack, "--blocks 1 --hot 0"))
+    expect reports.map(printed => price(printed)).sorted() == [[0, 0, 0], [1, 1, 1], [1, 1, 1]]
+    expect reports.all(printed => figure(printed, "stored") == 2)
+  })
+}
+
+test "conversions that end just after a loss expose their blocks" with scenarios {
+  set_time_limit(120s)
+  arguments = "{calm} --hot 0 --delete 0 --ticks 80 --cold-after 0"
+    + " --lose-rack 1 --lose-at 67 --replace-after 1000"
+  with_tool(() => expect figure(report_of(arguments), "blocks exposed by the loss") == 962)
+}
+
+test "blocks that are exposed after the loss's drill are counted as the replacement comes"
+    with scenarios {
+  arguments = "{calm} {three_nodes} --blocks 2 --block-size 1 --hot 0 --cold-after 0 --lose-rack 1"
+    + " --replace-after 200 --ticks 80 --delete 0 --lose-at 69 --drill-every 1000000000"
+  expect_report("exposed_at_the_replacement", arguments)
+}
+
+test "blocks that are exposed for only part of an outage are counted by its drills" with scenarios {
+  arguments = "--seed 6 {calm} {three_nodes} --blocks 2 --block-size 1 --hot 0 --cold-after 0"
+    + " --lose-rack 1 --replace-after 200 --ticks 160 --delete 50 --lose-at 110 --drill-every 10"
+  expect_report("exposed_for_part_of_an_outage", arguments)
+}
+
+// ---- Erasure ----
+
+test "the default run's holes are erased when their time is up" with scenarios {
+  set_time_limit(120s)
+  with_tool(() => {
+    printed = report_of("--erase-after 3000")
+    expect figure(printed, "deleted but kept") == 0 and printed.contains("  0 holes\n")
+    expect printed.contains("\n  Most ticks that a deleted block stayed on disk: 3,")
+    expect figure(printed, "live data") == figure(report_of(""), "live data")
+  })
+}
+
+test "wide groups don't put an erasure off, and still save space" with scenarios {
+  set_time_limit(120s)
+  with_tool(() => {
+    printed = report_of("{calm} --erase-after 0 --racks 30 --width 29 --delete 90")
+    expect longest_stay(printed) <= 300
+    expect saves_over(printed, 54)
+  })
+}
+
+test "a run whose deleted blocks all go before their time only gains a line" with scenarios {
+  arguments = "{forty_blocks} --hot 100 --delete 50 --loss 30 --crashes 20 --erase-after 1000000000"
+  expect_report("deletions_gone_before_their_time", arguments)
+}
+
+test "the longest stay is 0 if nothing was deleted" with scenarios {
+  expect_report("nothing_deleted", "{forty_blocks} --delete 0 --crashes 20 --erase-after 0")
+}
+
+test "a stay runs from the tick of the deletion to that in which the last copy goes"
+    with scenarios {
+  arguments = "{calm} {three_nodes} --blocks 1 --block-size 1 --ticks 10 --hot 100 --delete 100"
+    + " --erase-after 30"
+  expect_report("stay_of_one_block", arguments)
+}
+
+test "a stay includes the wait for a keeper that has crashed" with scenarios {
+  arguments = "--seed 327 {three_nodes} --blocks 3 --block-size 1 --ticks 200 --hot 100"
+    + " --delete 100 --loss 0 --repeat 0 --late 0 --crashes 20 --erase-after 0"
+  expect_report("stay_with_a_crashed_keeper", arguments)
+}
+
+test "a stay includes the wait for a keeper whose rack is lost" with scenarios {
+  arguments = "{calm} {three_nodes} --blocks 1 --ticks 1000 --hot 100 --delete 100 --erase-after 0"
+    + " --lose-rack 1 --lose-at 400 --replace-after 50000"
+  expect_report("stay_with_a_lost_keeper", arguments)
+}
+
+test "a stay that ends with a rack's loss isn't lengthened by the repeated deletion"
+    with scenarios {
+  arguments = "{calm} {three_nodes} --blocks 1 --ticks 1000 --hot 100 --delete 100 --erase-after 0"
+    + " --lose-rack 1 --lose-at 626 --replace-after 500"
+  expect_report("stay_ended_by_a_loss", arguments)
+}
+
+test "a stay goes on while a rack is down, and a repeated deletion doesn't restart it"
+    with scenarios {
+  arguments = "{calm} {three_nodes} --blocks 12 --block-size 1 --ticks 100 --hot 100 --delete 100"
+    + " --lose-rack 1 --lose-at 79 --replace-after 1200 --erase-after 2000"
+  expect_report("stay_through_an_outage", arguments)
+}
+
+// ---- Long outages ----
 
 test "a run waits for a rack that's replaced long after the faults stop" with scenarios {
   set_time_limit(120s)
@@ -177,108 +316,6 @@ test "a run waits for a rack that's replaced long after the faults stop" with sc
       expect figure(printed, row) == figure(unharmed, row)
     }
   })
-}
-
-test "a stay runs from the tick of the deletion to that in which the last copy goes"
-    with scenarios {
-  arguments = "--racks 3 --nodes 1 --width 2 --blocks 1 --block-size 1 --ticks 10 --hot 100"
-    + " --delete 100 --loss 0 --repeat 0 --late 0 --crashes 0 --erase-after 30"
-  expect_report("stay_of_one_block", arguments)
-}
-
-test "a run whose deleted blocks all go before their time only gains a line" with scenarios {
-  arguments = "--racks 4 --nodes 2 --width 3 --blocks 40 --block-size 16 --ticks 600 --hot 100"
-    + " --delete 50 --loss 30 --crashes 20 --erase-after 1000000000"
-  expect_report("deletions_gone_before_their_time", arguments)
-}
-
-test "a stay goes on while a rack is down, and a repeated deletion doesn't restart it"
-    with scenarios {
-  arguments = "--racks 3 --nodes 1 --width 2 --blocks 12 --block-size 1 --ticks 100 --hot 100"
-    + " --delete 100 --loss 0 --repeat 0 --late 0 --crashes 0 --lose-rack 1 --lose-at 79"
-    + " --replace-after 1200 --erase-after 2000"
-  expect_report("stay_through_an_outage", arguments)
-}
-
-test "the longest stay is 0 if nothing was deleted" with scenarios {
-  arguments = "--racks 4 --nodes 2 --width 3 --blocks 40 --block-size 16 --ticks 600 --delete 0"
-    + " --crashes 20 --erase-after 0"
-  expect_report("nothing_deleted", arguments)
-}
-
-test "the default run's holes are erased when their time is up" with scenarios {
-  set_time_limit(120s)
-  with_tool(() => {
-    printed = report_of("--erase-after 3000")
-    expect figure(printed, "deleted but kept") == 0 and printed.contains("  0 holes\n")
-    expect printed.contains("\n  Most ticks that a deleted block stayed on disk: 3,")
-    expect figure(printed, "live data") == figure(report_of(""), "live data")
-  })
-}
-
-test "a stay includes the wait for a keeper whose rack is lost" with scenarios {
-  arguments = "--loss 0 --repeat 0 --late 0 --crashes 0 --racks 3 --nodes 1 --width 2 --blocks 1"
-    + " --ticks 1000 --hot 100 --delete 100 --erase-after 0 --lose-rack 1 --lose-at 400"
-    + " --replace-after 50000"
-  expect_report("stay_with_a_lost_keeper", arguments)
-}
-
-test "a stay includes the wait for a keeper that has crashed" with scenarios {
-  arguments = "--seed 327 --racks 3 --nodes 1 --width 2 --blocks 3 --block-size 1 --ticks 200"
-    + " --hot 100 --delete 100 --loss 0 --repeat 0 --late 0 --crashes 20 --erase-after 0"
-  expect_report("stay_with_a_crashed_keeper", arguments)
-}
-
-test "a stay that ends with a rack's loss isn't lengthened by the repeated deletion"
-    with scenarios {
-  arguments = "--loss 0 --repeat 0 --late 0 --crashes 0 --racks 3 --nodes 1 --width 2 --blocks 1"
-    + " --ticks 1000 --hot 100 --delete 100 --erase-after 0 --lose-rack 1 --lose-at 626"
-    + " --replace-after 500"
-  expect_report("stay_ended_by_a_loss", arguments)
-}
-
-test "blocks that are exposed after the loss's drill are counted as the replacement comes"
-    with scenarios {
-  arguments = "--loss 0 --repeat 0 --late 0 --crashes 0 --racks 3 --nodes 1 --width 2 --blocks 2"
-    + " --block-size 1 --hot 0 --cold-after 0 --lose-rack 1 --replace-after 200"
-    + " --ticks 80 --delete 0 --lose-at 69 --drill-every 1000000000"
-  expect_report("exposed_at_the_replacement", arguments)
-}
-
-test "blocks that are exposed for only part of an outage are counted by its drills" with scenarios {
-  arguments = "--seed 6 --loss 0 --repeat 0 --late 0 --crashes 0 --racks 3 --nodes 1 --width 2"
-    + " --blocks 2 --block-size 1 --hot 0 --cold-after 0 --lose-rack 1"
-    + " --replace-after 200 --ticks 160 --delete 50 --lose-at 110 --drill-every 10"
-  expect_report("exposed_for_part_of_an_outage", arguments)
-}
-
-const calm = "--loss 0 --repeat 0 --late 0 --crashes 0"
-
-test "conversions that end just after a loss expose their blocks" with scenarios {
-  set_time_limit(120s)
-  arguments = "{calm} --hot 0 --delete 0 --ticks 80 --cold-after 0"
-    + " --lose-rack 1 --lose-at 67 --replace-after 1000"
-  with_tool(() => expect figure(report_of(arguments), "blocks exposed by the loss") == 962)
-}
-
-// The number of grouped blocks in the row of progress for a tick.
-fn grouped_at(printed: Str, tick: Str) -> Int {
-  rows = printed.lines().map(line => line.words().list())
-  row = rows.first_where(cells => cells.first() == tick) else panic("no such row")
-  row[2].replace(",", "").to_int() else panic("not a number")
-}
-
-fn longest_stay(printed: Str) -> Int {
-  label = "  Most ticks that a deleted block stayed on disk: "
-  ticks =
-    printed.lines().filter_map(line => line.strip_prefix(label)).first() else panic("no such line")
-  ticks.replace(",", "").to_int() else panic("not a number")
-}
-
-// Having few drills only makes these runs quicker.
-fn long_outage(seed: Int, rack: Int) -> Text {
-  "{calm} --seed {seed} --lose-rack {rack} --lose-at 0 --replace-after 20000"
-    + " --drill-every 5000"
 }
 
 test "blocks take narrower groups while a rack that full ones need is down" with scenarios {
@@ -298,30 +335,8 @@ test "an empty rack that's down doesn't hold up erasures" with scenarios {
   })
 }
 
-fn saves_over(printed: Str, percent: Int) -> Bool {
-  100 * figure(printed, "saved") > percent * figure(printed, "three copies would take")
-}
-
-test "wide groups don't put an erasure off, and still save space" with scenarios {
-  set_time_limit(120s)
-  with_tool(() => {
-    printed = report_of("{calm} --erase-after 0 --racks 30 --width 29 --delete 90")
-    expect longest_stay(printed) <= 300
-    expect saves_over(printed, 54)
-  })
-}
-
-test "the default run saves over 48%, and one with no hot or deleted block over 59%"
-    with scenarios {
-  set_time_limit(120s)
-  with_tool(() => {
-    expect saves_over(report_of(""), 48) and saves_over(report_of("--hot 0 --delete 0"), 59)
-  })
-}
-
 test "writes that wait out a long outage are all made as it ends" with scenarios {
-  arguments = "--racks 3 --nodes 1 --width 2 --block-size 1 --hot 100 --delete 0 --loss 0"
-    + " --repeat 0 --late 0 --crashes 0 --lose-rack 1 --lose-at 0"
+  arguments = "{calm} {three_nodes} --block-size 1 --hot 100 --delete 0 --lose-rack 1 --lose-at 0"
     + " --replace-after 1000000 --drill-every 1000000000"
   expect_report("writes_after_an_outage", arguments)
 }
