@@ -13,6 +13,13 @@ const three_nodes = "--racks 3 --nodes 1 --width 2"
 // A run that's quick, but has enough blocks to make several groups.
 const forty_blocks = "--racks 4 --nodes 2 --width 3 --blocks 40 --block-size 16 --ticks 600"
 
+// A calm run that's small enough to follow by hand, in which every block goes cold.
+const twelve_blocks = "{calm} --racks 4 --nodes 1 --width 3 --blocks 12 --block-size 1 --hot 0"
+
+// Most of those are deleted, and only an erasure would make a group's survivors move.
+const unhurried =
+  "{twelve_blocks} --ticks 1000 --cold-after 20 --delete 80 --regroup-at 100 --patience 2000"
+
 // Each file is the whole of what one run prints.
 const saved_reports: [(Str, Str)] = embed "reports/"
 
@@ -172,15 +179,24 @@ test "a report that can't be written fails the command" with scenarios {
 // ---- Conversions ----
 
 test "an empty archive saves nothing" with scenarios {
-  with_tool(() => {
-    result = run_command("--blocks 0 --ticks 1")
-    expect result.exit_code == 0 and result.stdout.contains("  saved                    0\n")
-  })
+  expect_report("empty_archive", "--blocks 0 --ticks 1")
 }
 
 test "cold blocks are grouped in spite of faults, and the report has no word of a loss or a stay"
     with scenarios {
   expect_report("mild_faults", "{forty_blocks} --crashes 20")
+}
+
+test "a sparse group's survivors are regrouped" with scenarios {
+  expect_report("regrouping", "{twelve_blocks} --ticks 1000 --cold-after 20 --delete 50")
+}
+
+test "a hole stays for good in a group that isn't sparse" with scenarios {
+  expect_report("hole_that_stays", unhurried)
+}
+
+test "the clock skips to when blocks can go cold" with scenarios {
+  expect_report("clock_skip", "{twelve_blocks} --ticks 1000 --cold-after 1000000000 --delete 0")
 }
 
 test "the default run saves over 48%, and one with no hot or deleted block over 59%"
@@ -201,6 +217,12 @@ test "hot blocks get their three copies back, and each byte is sent once" with s
     expect figure(printed, "stored") == 300 and printed.contains("0 groups, 0 narrow")
     expect figure(printed, "fetched") == 100 and figure(printed, "encoded") == 0
   })
+}
+
+test "a rack is repaired amid faults and erasures" with scenarios {
+  arguments = "--racks 5 --nodes 2 --width 4 --blocks 100 --block-size 16 --ticks 1500"
+    + " --lose-rack 2 --lose-at 900 --replace-after 500 --erase-after 200"
+  expect_report("repair_with_faults_and_erasure", arguments)
 }
 
 test "a loss in a storm leaves nothing behind once all is deleted" with scenarios {
@@ -240,6 +262,10 @@ test "blocks that are exposed for only part of an outage are counted by its dril
 }
 
 // ---- Erasure ----
+
+test "holes that would stay for good are erased" with scenarios {
+  expect_report("holes_erased", "{unhurried} --erase-after 100")
+}
 
 test "the default run's holes are erased when their time is up" with scenarios {
   set_time_limit(120s)
@@ -316,6 +342,12 @@ test "a run waits for a rack that's replaced long after the faults stop" with sc
       expect figure(printed, row) == figure(unharmed, row)
     }
   })
+}
+
+test "every block is grouped while a rack is down" with scenarios {
+  arguments = "{twelve_blocks} --delete 0 --ticks 1500 --cold-after 20"
+    + " --lose-rack 1 --lose-at 0 --replace-after 3000"
+  expect_report("grouping_in_an_outage", arguments)
 }
 
 test "blocks take narrower groups while a rack that full ones need is down" with scenarios {
