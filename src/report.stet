@@ -133,11 +133,10 @@ fn verdict(findings: Findings) -> Text {
 }
 
 pub fn render(scenario: Scenario, findings: Findings) -> Text {
-  end = findings.timeline.last() else panic("a run ends with a snapshot")
   var sections: List<Text> = [
     heading(scenario),
     timeline(findings.timeline),
-    space(end.census) + stay_line(findings.longest_stay),
+    space(findings.last_snapshot().census) + stay_line(findings.longest_stay),
     traffic_table(findings.traffic),
   ]
   if scenario.rack_loss is some(loss) and findings.damage is some(damage) {

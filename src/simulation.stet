@@ -43,6 +43,10 @@ pub data Findings {
   has_settled: Bool = false,
 }
 
+pub fn Findings.last_snapshot(self) -> Snapshot {
+  @timeline.last() else panic("a run ends with a snapshot")
+}
+
 pub fn Findings.has_broken_rule(self) -> Bool {
   @recoveries.failed != 0 or @breaches != Breaches {}
 }

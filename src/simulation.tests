@@ -17,7 +17,7 @@ const calm = Scenario {
 fn final_census(scenario: Scenario) -> Census {
   findings = scenario.run()
   expect findings.is_sound()
-  findings.timeline[findings.timeline.size - 1].census
+  findings.last_snapshot().census
 }
 
 test "a calm run puts every block in a group, most of them full" {
@@ -100,8 +100,8 @@ type DrawnTime = Int where 0 <= it <= 600
 type Interval = Int where 1 <= it <= 1000
 type DrawnBlocks = Int where 0 <= it <= 100
 
-fn Draw.scenario(self) -> Scenario {
-  Scenario {
+fn Draw.scenario(self, loss: DrawnLoss? = none, erase_after: Size? = none) -> Scenario {
+  unharmed = Scenario {
     seed: @seed,
     policy: Policy {
       racks: max(3, @width + 1 + @extra_racks),
@@ -110,6 +110,7 @@ fn Draw.scenario(self) -> Scenario {
       cold_after: @cold_after,
       patience: @patience,
       regroup_at: @regroup_at,
+      erase_after,
     },
     workload: Workload {
       blocks: @blocks,
@@ -122,6 +123,8 @@ fn Draw.scenario(self) -> Scenario {
     crashes: @crashes,
     drill_every: 17,
   }
+
+  Scenario { ..unharmed, rack_loss: loss.map(drawn => drawn.fitted_to(unharmed)) }
 }
 
 test "with any options, every drill passes, and all but the hot blocks are converted" (draw: Draw) {
@@ -136,7 +139,7 @@ test "with any options, every drill passes, and all but the hot blocks are conve
   expect_tidy(run.cluster, warm)
 
   // The report's figures for space agree with what the client wrote.
-  census = run.findings.timeline[run.findings.timeline.size - 1].census
+  census = run.findings.last_snapshot().census
   expect census.live_bytes == run.cluster.live.keys().sum(block => run.cluster.written[block].size)
   expect census.spare_bytes == 2 * warm.sum(block => run.cluster.written[block].size)
 }
@@ -341,7 +344,7 @@ test "a long wait for the first cold block is skipped, and hot blocks stay hot t
   workload = Workload { ..calm.workload, hot: 30 }
   policy = Policy { ..calm.policy, cold_after: each(999_999_979, 1_000_000_000) }
   findings = Scenario { ..calm, policy, workload }.run()
-  census = findings.timeline[findings.timeline.size - 1].census
+  census = findings.last_snapshot().census
   expect findings.is_sound() and findings.drills < 100
   expect 0 < census.grouped_blocks < 60
   expect census.grouped_blocks == final_census(Scenario { ..calm, workload }).grouped_blocks
@@ -402,16 +405,12 @@ fn DrawnLoss.fitted_to(self, scenario: Scenario) -> RackLoss {
   }
 }
 
-fn Draw.scenario_with(self, loss: DrawnLoss) -> Scenario {
-  Scenario { ..@scenario(), rack_loss: loss.fitted_to(@scenario()) }
-}
-
 test "with any options, a lost rack is repaired, nothing deleted returns, and the work is done" (
   draw: Draw,
   loss: DrawnLoss,
 ) {
   set_time_limit(120s)
-  var run = Run(draw.scenario_with(loss))
+  var run = Run(draw.scenario(loss))
   while not run.is_over() {
     run.tick()
     expect_no_revival(run.cluster)
@@ -439,7 +438,7 @@ test "a loss destroys what its rack had as the tick began, and keeps it down for
   drawn: DrawnLoss,
 ) {
   set_time_limit(120s)
-  var run = Run(draw.scenario_with(drawn))
+  var run = Run(draw.scenario(drawn))
   loss = run.scenario.rack_loss else panic("it has a loss")
   while run.now < loss.at { run.tick() }
   expect run.findings.damage is none
@@ -460,7 +459,8 @@ test "a loss destroys what its rack had as the tick began, and keeps it down for
 
 const calm_loss = Scenario { ..calm, rack_loss: RackLoss { rack: 1, at: 330, replace_after: 30 } }
 
-// This goes by the disks alone, as the ticket words it.
+// Every live block has copies on three racks or a place in a parity, and no parity lacks a member.
+// Unlike a run's own check, this goes by the disks alone, and not by what the keepers know.
 fn looks_whole(cluster: Cluster) -> Bool {
   var homes = Map<BlockId, Set<Int>>(), grouped = Set<BlockId>()
   for id, node in cluster.nodes {
@@ -498,7 +498,7 @@ test "there's an extra drill at the loss and at the repair's end" {
 
   drilled = Scenario { ..calm_loss, drill_every: 1 }.run()
   expect drilled.damage == findings.damage and drilled.recoveries.exposed == exposed
-  expect drilled.drills == drilled.timeline[drilled.timeline.size - 1].tick + 2
+  expect drilled.drills == drilled.last_snapshot().tick + 2
 }
 
 // What one drill would find now.
@@ -543,7 +543,7 @@ test "with any options, the exposed blocks are the most that any one count finds
   drill_every: Interval,
 ) {
   set_time_limit(120s)
-  expect_true_exposure(Scenario { ..draw.scenario_with(loss), drill_every })
+  expect_true_exposure(Scenario { ..draw.scenario(loss), drill_every })
 }
 
 test "the exposed blocks are the most that any count finds, in whichever tick of a term it's lost" {
@@ -598,10 +598,6 @@ test "the client has repeated its deletions before any replacement hears of thos
 
 fn Scenario.erasing_after(self, ticks: Size) -> Scenario {
   Scenario { ..self, policy: Policy { ..@policy, erase_after: ticks } }
-}
-
-fn Draw.scenario_or_with(self, loss: DrawnLoss?) -> Scenario {
-  if loss is some(drawn) { @scenario_with(drawn) } else { @scenario() }
 }
 
 // A slow model of a run's stays, which reads the client's plans before every tick, and every disk
@@ -674,7 +670,7 @@ test "with any options, every deleted block is erased, and the longest stay is t
   erase_after: DrawnTime,
 ) {
   set_time_limit(120s)
-  expect_erasure_with_true_stay(draw.scenario_or_with(loss).erasing_after(erase_after))
+  expect_erasure_with_true_stay(draw.scenario(loss, erase_after))
 }
 
 // With few blocks and much trouble, the longest stay is often one that waited for its keeper.
@@ -717,7 +713,7 @@ test "until a block's time is up, a run goes just as it does with no erasure" (
   erase_after: DrawnTime,
 ) {
   set_time_limit(120s)
-  expect_same_until_time_is_up(draw.scenario_or_with(loss), erase_after)
+  expect_same_until_time_is_up(draw.scenario(loss), erase_after)
 }
 
 const calm_deletions = Scenario { ..calm, workload: Workload { ..calm.workload, deleted: 30 } }
@@ -738,8 +734,7 @@ const busy_erasure_ticks = erasure_ticks + round_ticks
 
 test "no other option puts an erasure off" (draw: Draw, erase_after: DrawnTime) {
   set_time_limit(120s)
-  var run =
-    Run(Draw { ..draw, faults: Faults {}, crashes: 0 }.scenario().erasing_after(erase_after))
+  var run = Run(Draw { ..draw, faults: Faults {}, crashes: 0 }.scenario(erase_after: erase_after))
   while not run.is_over() {
     run.tick()
 
@@ -800,7 +795,7 @@ test "an erasure doesn't wait for a sparse group, for patience or for the client
 test "a run waits for a time that's up long after all else is done" {
   policy = Policy { ..calm.policy, regroup_at: 100 }
   findings = Scenario { ..calm_deletions, policy }.erasing_after(9000).run()
-  expect findings.is_sound() and findings.timeline.last()?.census.deleted_bytes == 0
+  expect findings.is_sound() and findings.last_snapshot().census.deleted_bytes == 0
   expect findings.longest_stay is some(stay) and 9000 < stay <= 9000 + erasure_ticks
 }
 
@@ -875,11 +870,7 @@ test "with any options, work that needs nothing from a lost rack is done while i
   erase_after: DrawnTime?,
 ) {
   set_time_limit(120s)
-  scenario = Scenario {
-    ..draw.scenario(),
-    policy: Policy { ..draw.scenario().policy, erase_after },
-  }
-
+  scenario = draw.scenario(erase_after: erase_after)
   expect_work_is_done_without_rack(scenario, loss.fitted_to(scenario))
 }
 
