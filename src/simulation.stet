@@ -77,22 +77,22 @@ fn Scenario.settling_deadline(self) -> Int {
   last_upset + waits + 50 * term_ticks
 }
 
-// A run that's under way.
-type Run {
-  scenario: Scenario,
-  cluster: Cluster,
-  client: Client,
-  network: Network,
+// A run that's under way. Tests step through one, and look at it between its ticks.
+pub type Run {
+  pub readonly scenario: Scenario,
+  pub readonly cluster: Cluster,
+  pub readonly client: Client,
+  pub readonly network: Network,
   crashes_at: Map<Int, Int>,  // how many crashes to plan, by tick
   last_busy: Int,
-  now: Int = 0,
-  findings: Findings = Findings {},
+  pub readonly now: Int = 0,
+  pub readonly findings: Findings = Findings {},
 }
   // A repair is said to have ended only if the cluster can lose any rack again, and drills are
   // strict.
   claim @findings.damage?.repaired_at is none or not @cluster.is_degraded
 
-fn Run.new(scenario: Scenario) -> Run {
+pub fn Run.new(scenario: Scenario) -> Run {
   ticks = scenario.workload.ticks
   var rng = random.stream(scenario.seed, 2), crashes_at = Map<Int, Int>()
   for _ in 0..scenario.crashes { crashes_at.increment(rng.below(ticks)) }
@@ -111,7 +111,7 @@ fn Run.new(scenario: Scenario) -> Run {
   }
 }
 
-fn Run.is_over(self) -> Bool {
+pub fn Run.is_over(self) -> Bool {
   @findings.has_settled or @now >= @scenario.settling_deadline()
 }
 
@@ -184,7 +184,7 @@ fn Run.has_blocks_to_erase(self) -> Bool {
     and @cluster.nodes.any((_, node) => blocks_on(node).any(block => not @cluster.live.has(block)))
 }
 
-fn Run.tick(edit self) {
+pub fn Run.tick(edit self) {
   claim if @findings.has_settled { @is_done() }
 
   ticks = @scenario.workload.ticks
@@ -227,7 +227,7 @@ fn Run.tick(edit self) {
   if is_quiet and not @findings.has_settled { @now = max(@now, @scenario.policy.cold_after) }
 }
 
-fn Run.finish(edit self) {
+pub fn Run.finish(edit self) {
   if @now % @scenario.drill_every != 0 { @findings.drill(@cluster) }
   @findings.take_snapshot(@cluster, @now)
   @findings.traffic = @network.traffic
