@@ -13,6 +13,19 @@ fn joining() -> Kept {
   kept
 }
 
+// Its group is sealed, but its extra copies haven't gone yet.
+fn covered() -> Kept {
+  var kept = joining()
+  _ = kept.on_sealed(seat)
+  kept
+}
+
+fn converted() -> Kept {
+  var kept = covered()
+  for rack in [1, 2] { kept.on_discarded(node_on(rack)) }
+  kept
+}
+
 test "a block is offered once it's cold, and is overdue when its patience ends" {
   kept = triplicated()
   expect kept.reminders(rules, 160).is_empty()
@@ -96,9 +109,7 @@ test "a deleted block's refusal is final, unless it's pinned for that group" {
 }
 
 test "a block in a sparse group leaves it only when another is sealed" {
-  var kept = joining()
-  _ = kept.on_sealed(seat)
-  for rack in [1, 2] { kept.on_discarded(node_on(rack)) }
+  var kept = converted()
   expect kept.on_pin(group_on(6), false, rules, 300) == :refused(group_on(6), block, false)
 
   kept.on_sparse(seat, 300)
@@ -114,8 +125,7 @@ test "a block in a sparse group leaves it only when another is sealed" {
 }
 
 test "a pin and a seal that come back from a dropped group don't take the block from its new one" {
-  var kept = joining()
-  _ = kept.on_sealed(seat)
+  var kept = covered()
   kept.on_sparse(seat, 300)
   :pinned(next, _) = kept.on_pin(group_on(6), false, rules, 340) else panic("it wants a group")
   _ = kept.on_sealed(next)
@@ -128,8 +138,7 @@ test "a pin and a seal that come back from a dropped group don't take the block 
 }
 
 test "a block whose parity was lost keeps what copies it has, and is overdue for a group at once" {
-  var kept = joining()
-  _ = kept.on_sealed(seat)
+  var kept = covered()
   kept.on_rack_lost(4)
   expect kept.cover == seat
   kept.on_rack_lost(5)
@@ -160,9 +169,7 @@ test "a restored block is covered by its newest seat, leaves the others, and is 
 }
 
 test "a hole's keeper asks for its group to go from the tick that its time is up, until it has" {
-  var kept = joining()
-  _ = kept.on_sealed(seat)
-  for rack in [1, 2] { kept.on_discarded(node_on(rack)) }
+  var kept = converted()
   expect kept.reminders(Policy { ..rules, erase_after: 0 }, 240).is_empty()
 
   kept.delete(250)
@@ -175,9 +182,7 @@ test "a hole's keeper asks for its group to go from the tick that its time is up
 }
 
 test "an evicted block is overdue at once, even if it was holding out, but only until it has moved" {
-  var kept = joining()
-  _ = kept.on_sealed(seat)
-  for rack in [1, 2] { kept.on_discarded(node_on(rack)) }
+  var kept = converted()
   if each(true, false) { kept.on_sparse(seat, 300) }
   kept.on_evict(seat, 310)
   expect kept.reminders(rules, 320) is [:offer(_, Offer { is_overdue: true, .. })]
@@ -189,18 +194,14 @@ test "an evicted block is overdue at once, even if it was holding out, but only 
 }
 
 test "an evicted block's offer stalls in time, however often the eviction is repeated" {
-  var kept = joining()
-  _ = kept.on_sealed(seat)
-  for rack in [1, 2] { kept.on_discarded(node_on(rack)) }
+  var kept = converted()
   for now in [310, 590] { kept.on_evict(seat, now) }
   expect kept.reminders(rules, 600) is [:offer(_, Offer { is_stalled: false, .. })]
   expect kept.reminders(rules, 640) is [:offer(_, Offer { is_stalled: true, .. })]
 }
 
 test "a block is also erased from a group that it left while it was live" {
-  var kept = joining()
-  _ = kept.on_sealed(seat)
-  for rack in [1, 2] { kept.on_discarded(node_on(rack)) }
+  var kept = converted()
   kept.on_sparse(seat, 300)
   :pinned(next, _) = kept.on_pin(group_on(6), false, rules, 340) else panic("it wants a group")
   _ = kept.on_sealed(next)

@@ -6,7 +6,7 @@ import ./ids { BlockId, NodeId }
 import ./messages { Stage }
 import ./network { Faults }
 import ./policy { term_ticks }
-import ./recovery { Outcomes }
+import ./recovery { Outcomes, drilled }
 import ./runs { Draw, DrawnLoss, Interval, calm, calm_loss, final_census }
 import ./scenes { expect_no_revival, expect_tidy }
 import ./simulation { RackLoss, Run, Scenario }
@@ -39,13 +39,6 @@ fn looks_whole(cluster: Cluster) -> Bool {
     and cluster.live.all(block => grouped.has(block) or homes.get(block)?.size == 3)
 }
 
-// What one drill would find now.
-fn drilled(cluster: Cluster) -> Outcomes {
-  var outcomes = Outcomes {}
-  outcomes.drill(cluster, cluster.nodes)
-  outcomes
-}
-
 // This makes each of a run's counts again, on its own.
 fn expect_true_exposure(scenario: Scenario) {
   loss = scenario.rack_loss else panic("it has a loss")
@@ -55,14 +48,19 @@ fn expect_true_exposure(scenario: Scenario) {
     if tick == loss.at {
       var wreck = copy run.cluster
       wreck.lose_rack(loss.rack, tick)
-      drills.push(drilled(wreck))
+      drills.push(drilled(wreck, wreck.nodes))
     } else if tick == loss.replaced_at() {
-      at_replacement = drilled(run.cluster).exposed
+      at_replacement = drilled(run.cluster, run.cluster.nodes).exposed
     }
 
     run.tick()
-    if run.findings.damage?.repaired_at == tick { drills.push(drilled(run.cluster)) }
-    if (tick + 1) % scenario.drill_every == 0 { drills.push(drilled(run.cluster)) }
+    if run.findings.damage?.repaired_at == tick {
+      drills.push(drilled(run.cluster, run.cluster.nodes))
+    }
+
+    if (tick + 1) % scenario.drill_every == 0 {
+      drills.push(drilled(run.cluster, run.cluster.nodes))
+    }
   }
 
   most = max(at_replacement, drills.map(drill => drill.exposed).max() else 0)
@@ -169,9 +167,9 @@ test "there's an extra drill at the loss and at the repair's end" {
   exposed = findings.recoveries.exposed
   expect findings.drills == 3 and 0 < exposed <= 60
 
-  drilled = Scenario { ..calm_loss, drill_every: 1 }.run()
-  expect drilled.damage == findings.damage and drilled.recoveries.exposed == exposed
-  expect drilled.drills == drilled.last_snapshot().tick + 2
+  watched = Scenario { ..calm_loss, drill_every: 1 }.run()
+  expect watched.damage == findings.damage and watched.recoveries.exposed == exposed
+  expect watched.drills == watched.last_snapshot().tick + 2
 }
 
 test "with any options, the exposed blocks are the most that any one count finds" (

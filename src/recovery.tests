@@ -2,7 +2,7 @@ import ./samples { block_on, group_on, node_on }
 import ./scenes { converted, run, run_watched, small, triplicated }
 
 // Drills on `nodes`, which may be a damaged copy of the cluster's own.
-fn drilled(cluster: Cluster, nodes: Nodes) -> Outcomes {
+pub fn drilled(cluster: Cluster, nodes: Nodes) -> Outcomes {
   var outcomes = Outcomes {}
   outcomes.drill(cluster, nodes)
   outcomes

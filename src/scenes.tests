@@ -18,11 +18,12 @@ pub fn triplicated(policy: Policy = small) -> Cluster {
   cluster
 }
 
-// Runs the rounds from one time up to another, and calls `after_step` after each delivery.
-pub fn run_watched(edit cluster: Cluster, from: Int, to: Int, after_step: fn(Cluster)) {
+// Runs the rounds from one time up to another, and calls `after_step` after each delivery. Messages
+// of the kind that's `held_up` are left on their way.
+fn run_rounds(edit cluster: Cluster, from: Int, to: Int, held_up: Stage?, after_step: fn(Cluster)) {
   for now in from..to by round_ticks {
     for node in cluster.nodes.keys() { _ = cluster.wake(node, now) }
-    while cluster.in_flight.keys().min() is some(packet) {
+    while first_except(cluster, held_up) is some(packet) {
       _ = cluster.deliver(packet, now)
       cluster.drop(packet)
       after_step(cluster)
@@ -30,25 +31,22 @@ pub fn run_watched(edit cluster: Cluster, from: Int, to: Int, after_step: fn(Clu
   }
 }
 
-pub fn run(edit cluster: Cluster, from: Int, to: Int) {
-  run_watched(edit cluster, from, to, _ => {})
-}
-
-// Runs the rounds from one time up to another, but leaves the messages of one kind on their way.
-pub fn run_without(edit cluster: Cluster, stage: Stage, from: Int, to: Int) {
-  for now in from..to by 20 {
-    for node in cluster.nodes.keys() { _ = cluster.wake(node, now) }
-    while first_except(cluster, stage) is some(packet) {
-      _ = cluster.deliver(packet, now)
-      cluster.drop(packet)
-    }
-  }
-}
-
-fn first_except(cluster: Cluster, stage: Stage) -> Packet? {
-  cluster.in_flight.keys()
-    .filter(packet => stage_of(cluster.in_flight[packet].message) != stage)
+fn first_except(cluster: Cluster, stage: Stage?) -> Packet? {
+  cluster.in_flight
+    .filter_map((packet, letter) => if stage_of(letter.message) == stage { none } else { packet })
     .min()
+}
+
+pub fn run(edit cluster: Cluster, from: Int, to: Int) {
+  run_rounds(edit cluster, from, to, none, _ => {})
+}
+
+pub fn run_watched(edit cluster: Cluster, from: Int, to: Int, after_step: fn(Cluster)) {
+  run_rounds(edit cluster, from, to, none, after_step)
+}
+
+pub fn run_without(edit cluster: Cluster, held_up: Stage, from: Int, to: Int) {
+  run_rounds(edit cluster, from, to, held_up, _ => {})
 }
 
 pub fn converted(policy: Policy = small) -> Cluster {
