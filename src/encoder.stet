@@ -18,7 +18,8 @@ pub data Gathering {
 }
 
 // A group whose parity is active, with the seats of the blocks that may rely on it. Its other
-// members are holes: they need nothing from the parity, but it still needs their bytes.
+// members have been deleted or have moved: they need nothing from the parity, but it still needs
+// their bytes.
 pub data Sealed {
   group: Group,
   seats: List<Seat>,
@@ -241,7 +242,7 @@ fn Encoder.abandon(edit self, id: GroupId) -> List<Message> {
   gathering.seats.map(seat => Message.gone(id, seat.block))
 }
 
-// Makes a hole of the seat. The parity is dropped when no block relies on it any more.
+// Empties the seat. The parity is dropped when no block relies on it any more.
 pub fn Encoder.on_leave(edit self, seat: Seat, is_live: Bool) -> List<Message> {
   claim @may_follow(old self, :received(:leave(seat, is_live)), Map())
   claim every message in result { @may_send(message) }

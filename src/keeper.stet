@@ -19,8 +19,8 @@ pub type Kept {
   pub readonly has_lost_cover: Bool = false,
   last_read: Int,
   joined_at: Int = 0,         // when it took its latest seat
-  sparse_since: Int? = none,  // when the keeper heard that the cover has too many holes
-  evicted_at: Int? = none,    // when it heard that the cover has a hole whose time is up
+  sparse_since: Int? = none,  // when it heard that the cover is sparse, so its members should move
+  evicted_at: Int? = none,    // when it heard that the cover has a deleted member whose time is up
 }
   claim if @joining is some(seat) {
     seat.block == @block
@@ -124,21 +124,50 @@ pub fn Kept.delete(edit self, deleted_at: Int) {
 
 pub fn Kept.can_be_freed(self) -> Bool { @is_deleted() and @pins.is_empty() and @spares.is_empty() }
 
-// Returns how long the block has wanted a group, or none if it doesn't want one.
-fn Kept.time_waiting(self, policy: Policy, now: Int) -> Size? {
-  // An encoder that never says how its group got on may be down for good.
-  if @is_deleted() or (@joining is not none and now - @joined_at < stall_ticks) { return none }
+// Why a block wants a group, and since which tick.
+type Reason =
+  | cold(since: Int)     // It has no group, and is no longer read.
+  | sparse(since: Int)   // Its group has too many holes, or a live block has left it.
+  | evicted(since: Int)  // Its group has to go, so that a deleted member can be erased.
+  | lost_cover           // Its group's parity went with a lost rack.
 
-  // If an erasure is waiting for it, or one more loss would destroy it, it's overdue at once.
-  if @evicted_at is some(tick) {
-    Size.of(policy.patience + now - tick)
-  } else if @has_lost_cover {
-    policy.patience
-  } else if @cover is none {
-    // A block that has just been read is never cold.
-    Size.of(now - @last_read - max(policy.cold_after, 1))
-  } else {
-    Size.of(now - try @sparse_since)
+// Returns none if the block doesn't want a group. If it has several reasons, the first here counts.
+fn Kept.reason_to_join(self, policy: Policy, now: Int) -> Reason? {
+  if @is_deleted() or @is_counting_on_encoder(now) { return none }
+  if @evicted_at is some(tick) { return :evicted(tick) }
+  if @has_lost_cover { return :lost_cover }
+  if @cover is not none { return :sparse(try @sparse_since) }
+
+  // A block that has just been read is never cold.
+  cold_at = @last_read + max(policy.cold_after, 1)
+  if now >= cold_at { :cold(cold_at) } else { none }
+}
+
+// An encoder that never says how its group got on may be down for good, so the wait has a limit.
+fn Kept.is_counting_on_encoder(self, now: Int) -> Bool {
+  @joining is not none and now - @joined_at < stall_ticks
+}
+
+// An overdue block takes any group, however narrow.
+fn Reason.is_overdue(self, policy: Policy, now: Int) -> Bool {
+  match self {
+    :cold(since) | :sparse(since) => now - since >= policy.patience
+    // An erasure is waiting for the block, or one more loss could destroy it.
+    :evicted(_) | :lost_cover => true
+  }
+}
+
+// The same offer has come to nothing for so long that a rack may be down.
+fn Reason.is_stalled(self, policy: Policy, now: Int) -> Bool {
+  match self {
+    :cold(since) | :sparse(since) => {
+      // Once it's overdue it makes a different offer, so the count starts anew.
+      offered_since = if @is_overdue(policy, now) { since + policy.patience } else { since }
+      now - offered_since >= stall_ticks
+    }
+    :evicted(since) => now - since >= stall_ticks
+    // The news of a loss comes from the replacements, so that rack is up again.
+    :lost_cover => false
   }
 }
 
@@ -172,10 +201,14 @@ pub fn Kept.reminders(self, policy: Policy, now: Int) -> List<Message> {
 
   var messages = @clean_up_requests() + @erasure_requests(policy, now)
   if @joining is some(seat) { messages.push(:pinned(seat, none)) }
-  if is_start_of_term(now) and @time_waiting(policy, now) is some(waited) {
-    is_overdue = waited >= policy.patience
-    is_stalled = (if is_overdue { waited - policy.patience } else { waited }) >= stall_ticks
-    offer = Offer { block: @block, spares: @spares, is_overdue, is_stalled }
+  if is_start_of_term(now) and @reason_to_join(policy, now) is some(reason) {
+    offer = Offer {
+      block: @block,
+      spares: @spares,
+      is_overdue: reason.is_overdue(policy, now),
+      is_stalled: reason.is_stalled(policy, now),
+    }
+
     messages.push(:offer(policy.matchmaker_at(now), offer))
   }
 
@@ -192,7 +225,7 @@ pub fn Kept.on_pin(
 ) -> Message {
   claim @may_follow(old self, :other) and @may_send(result)
 
-  if not @pins.has(group) and @time_waiting(policy, now) is not none {
+  if not @pins.has(group) and @reason_to_join(policy, now) is not none {
     if @joining.take() is some(unanswered) { @leaving.push(unanswered) }
     @last_ticket += 1
     @joining = Seat { group, block: @block, ticket: @last_ticket }

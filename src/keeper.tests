@@ -150,6 +150,16 @@ test "a block whose parity was lost keeps what copies it has, and is overdue for
   expect kept.on_sealed(next).size == 2 and not kept.has_lost_cover
 }
 
+test "a block whose parity was lost stalls only if it had been evicted" {
+  var kept = converted()
+  is_evicted = each(true, false)
+  if is_evicted { kept.on_evict(seat, 310) }
+  kept.on_rack_lost(5)
+  expect kept.reminders(rules, 2000) is [:offer(_, offer)]
+    and offer.is_overdue
+    and offer.is_stalled == is_evicted
+}
+
 test "a block that was only joining a lost group goes on as if that had been given up" {
   var kept = joining()
   kept.on_rack_lost(5)

@@ -6,7 +6,7 @@ import ./parity { Parcel, Written }
 pub data Offer {
   block: BlockId,
   spares: List<NodeId>,
-  is_overdue: Bool,
+  is_overdue: Bool,          // It will take a narrower group.
   is_stalled: Bool = false,  // This same offer has long come to nothing.
 }
 
@@ -39,7 +39,7 @@ pub type Message =
   | sealed(seat: Seat)                       // The parity is on disk, and covers this block.
   | discard(holder: NodeId, block: BlockId)  // Your copy is surplus.
   | discarded(holder: NodeId, block: BlockId)
-  | sparse(seat: Seat)  // The group has too many holes. Find another.
+  | sparse(seat: Seat)  // The group has too many holes, or a live block has left it. Find another.
   | expired(group: GroupId)  // A deleted member's time is up, so the parity has to go.
   | evict(seat: Seat)  // The parity has to go. Find another group, and don't wait for a full one.
   | leave(seat: Seat, is_live: Bool)  // This block no longer relies on the group.
