@@ -12,6 +12,16 @@ import ./stays { blocks_on, holds }
 
 const snapshot_count = 10
 
+// Each of these draws from its own stream of the seed, so that faults don't change the workload.
+const client_stream = 0
+const network_stream = 1
+const crash_stream = 2
+
+// The time that a run allows for the nodes' work, on top of the waits that its options set. The
+// slowest step is a stalled offer, which takes 8 terms. This has room for several in a row, since a
+// run that's cut short is called a failure, and one that finishes doesn't use the rest.
+const settling_margin = 50 * term_ticks
+
 // A rack that's lost for real. Racks are numbered from 0 here.
 pub data RackLoss { rack: Int, at: Size, replace_after: Size }
 
@@ -74,7 +84,7 @@ fn Findings.take_snapshot(edit self, cluster: Cluster, tick: Int) {
 fn Scenario.settling_deadline(self) -> Int {
   last_upset = max(@workload.ticks, @rack_loss?.replaced_at() else 0)
   waits = @policy.cold_after + 2 * @policy.patience + (@policy.erase_after else 0)
-  last_upset + waits + 50 * term_ticks
+  last_upset + waits + settling_margin
 }
 
 // A run that's under way. Tests step through one, and look at it between its ticks.
@@ -84,7 +94,7 @@ pub type Run {
   pub readonly client: Client,
   pub readonly network: Network,
   crashes_at: Map<Int, Int>,  // how many crashes to plan, by tick
-  last_busy: Int,
+  last_busy: Int,             // the latest tick with work in it, or the last with faults
   pub readonly now: Int = 0,
   pub readonly findings: Findings = Findings {},
 }
@@ -94,15 +104,15 @@ pub type Run {
 
 pub fn Run.new(scenario: Scenario) -> Run {
   ticks = scenario.workload.ticks
-  var rng = random.stream(scenario.seed, 2), crashes_at = Map<Int, Int>()
+  var rng = random.stream(scenario.seed, crash_stream), crashes_at = Map<Int, Int>()
   for _ in 0..scenario.crashes { crashes_at.increment(rng.below(ticks)) }
 
   Run {
     scenario,
     cluster: Cluster(scenario.policy),
-    client: Client(random.stream(scenario.seed, 0), scenario.workload),
+    client: Client(random.stream(scenario.seed, client_stream), scenario.workload),
     network: Network(
-      random.stream(scenario.seed, 1),
+      random.stream(scenario.seed, network_stream),
       scenario.faults,
       scenario.rack_loss is not none,
     ),
@@ -115,12 +125,35 @@ pub fn Run.is_over(self) -> Bool {
   @findings.has_settled or @now >= @scenario.settling_deadline()
 }
 
+fn Run.schedule_faults(edit self) {
+  for _ in 0..(@crashes_at.get(@now) else 0) { @network.plan_crash() }
+  if @now == @scenario.workload.ticks { @network.stop_faults() }
+}
+
+// Lets the network, the client and the nodes each do what's due in this tick.
+fn Run.work(edit self) {
+  claim @cluster.is_degraded == old @cluster.is_degraded
+
+  @network.advance(edit @cluster, @now)
+  @client.act(edit @cluster, @network, @now)
+  if @now % round_ticks == 0 { @start_round() }
+}
+
 fn Run.start_round(edit self) {
   for node in @cluster.nodes.keys() {
     if @network.is_up(node) {
       packets = @cluster.wake(node, @now)
       @network.post(@cluster, packets, @now)
     }
+  }
+}
+
+fn Run.lose_or_replace_rack(edit self) {
+  loss = @scenario.rack_loss else return
+  if @now == loss.at { @lose_rack(loss) }
+  if @now == loss.replaced_at() {
+    @findings.recoveries.count_exposed(@cluster)
+    @client.repeat_deletions(loss.rack, @now)
   }
 }
 
@@ -141,6 +174,15 @@ fn Run.watch_repair(edit self) {
   if edit @findings.damage is some(damage) and @cluster.try_to_end_repair() {
     damage.repaired_at = @now
     @findings.drill(@cluster)
+  }
+}
+
+// Drills and takes a snapshot, if either is due.
+fn Run.observe(edit self) {
+  ticks = @scenario.workload.ticks
+  if @now % @scenario.drill_every == 0 { @findings.drill(@cluster) }
+  if @now <= ticks and @now % ticks.ceil_div(snapshot_count) == 0 {
+    @findings.take_snapshot(@cluster, @now)
   }
 }
 
@@ -184,47 +226,39 @@ fn Run.has_blocks_to_erase(self) -> Bool {
     and @cluster.nodes.any((_, node) => blocks_on(node).any(block => not @cluster.live.has(block)))
 }
 
-pub fn Run.tick(edit self) {
-  claim if @findings.has_settled { @is_done() }
-
-  ticks = @scenario.workload.ticks
-  for _ in 0..(@crashes_at.get(@now) else 0) { @network.plan_crash() }
-  if @now == ticks { @network.stop_faults() }
-  if @scenario.rack_loss is some(loss) {
-    if @now == loss.at { @lose_rack(loss) }
-    if @now == loss.replaced_at() {
-      @findings.recoveries.count_exposed(@cluster)
-      @client.repeat_deletions(loss.rack, @now)
-    }
-  }
-
-  spec was_degraded = @cluster.is_degraded
-  @network.advance(edit @cluster, @now)
-  @client.act(edit @cluster, @network, @now)
-
-  // The prover finds these by itself, but only by a long search.
-  prove @cluster.is_degraded == was_degraded
-  if @now % round_ticks == 0 { @start_round() }
-  prove @cluster.is_degraded == was_degraded
-  @watch_repair()
-  prove @findings.damage?.repaired_at is none or not @cluster.is_degraded
-
-  @now += 1
-  if @now % @scenario.drill_every == 0 { @findings.drill(@cluster) }
-  if @now <= ticks and @now % ticks.ceil_div(snapshot_count) == 0 {
-    @findings.take_snapshot(@cluster, @now)
-  }
-
+// Notes any work that's left, and says whether there has been none for over a term.
+fn Run.watch_for_quiet(edit self) -> Bool {
   // A node with anything left to do speaks at least once a term.
   if not (@network.is_idle() and @client.is_done()) { @last_busy = max(@last_busy, @now) }
+  if @now - @last_busy <= term_ticks { return false }
 
   // Only a hole that's waiting for its time is silent. That counts as work, so it's never skipped.
-  if @now - @last_busy > term_ticks and @has_blocks_to_erase() { @last_busy = @now }
-  is_quiet = @now - @last_busy > term_ticks
+  // Finding one reads every disk, so this comes last.
+  if not @has_blocks_to_erase() { return true }
+  @last_busy = @now
+  false
+}
+
+fn Run.settle_or_skip_ahead(edit self) {
+  claim if @findings.has_settled { @is_done() }
+
+  is_quiet = @watch_for_quiet()
   @findings.has_settled = is_quiet and not @cluster.is_degraded and not @has_blocks_to_convert()
 
   // Quiet nodes may just be waiting for blocks to go cold, and none can before this tick.
   if is_quiet and not @findings.has_settled { @now = max(@now, @scenario.policy.cold_after) }
+}
+
+pub fn Run.tick(edit self) {
+  claim if @findings.has_settled { @is_done() }
+
+  @schedule_faults()
+  @lose_or_replace_rack()
+  @work()
+  @watch_repair()
+  @now += 1
+  @observe()
+  @settle_or_skip_ahead()
 }
 
 pub fn Run.finish(edit self) {
