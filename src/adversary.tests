@@ -6,7 +6,7 @@ import ./cluster { Cluster, Packet }
 import ./ids { BlockId, GroupId, NodeId }
 import ./messages { Message }
 import ./policy { Policy, round_ticks, term_ticks }
-import ./recovery { Outcomes }
+import ./recovery { Outcomes, drill }
 import ./scenes { expect_no_revival, expect_tidy, run }
 
 const step_count = 8000
@@ -138,8 +138,8 @@ fn Adversary.lose_rack(edit self) {
 
 // Returns the recoveries that it made.
 fn expect_safe(cluster: Cluster) -> Outcomes {
-  var outcomes = Outcomes {}, breaches = Breaches {}
-  outcomes.drill(cluster, cluster.nodes)
+  outcomes = drill(cluster, cluster.nodes).outcomes
+  var breaches = Breaches {}
   breaches.inspect(cluster, cluster.nodes)
   expect outcomes.failed == 0 and breaches == Breaches {}
   outcomes

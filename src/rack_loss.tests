@@ -6,7 +6,7 @@ import ./ids { BlockId, NodeId }
 import ./messages { Stage }
 import ./network { Faults }
 import ./policy { term_ticks }
-import ./recovery { Outcomes, drilled }
+import ./recovery { Drill, drill }
 import ./runs { Draw, DrawnLoss, Interval, calm, calm_loss, final_census }
 import ./scenes { expect_no_revival, expect_tidy }
 import ./simulation { RackLoss, Run, Scenario }
@@ -42,35 +42,33 @@ fn looks_whole(cluster: Cluster) -> Bool {
 // This makes each of a run's counts again, on its own.
 fn expect_true_exposure(scenario: Scenario) {
   loss = scenario.rack_loss else panic("it has a loss")
-  var run = Run(scenario), drills = List<Outcomes>(), at_replacement = 0
+  var run = Run(scenario), drills = List<Drill>(), at_replacement = 0
   while not run.is_over() {
     tick = run.now
     if tick == loss.at {
       var wreck = copy run.cluster
       wreck.lose_rack(loss.rack, tick)
-      drills.push(drilled(wreck, wreck.nodes))
+      drills.push(drill(wreck, wreck.nodes))
     } else if tick == loss.replaced_at() {
-      at_replacement = drilled(run.cluster, run.cluster.nodes).exposed
+      at_replacement = drill(run.cluster, run.cluster.nodes).exposed_blocks
     }
 
     run.tick()
     if run.findings.damage?.repaired_at == tick {
-      drills.push(drilled(run.cluster, run.cluster.nodes))
+      drills.push(drill(run.cluster, run.cluster.nodes))
     }
 
-    if (tick + 1) % scenario.drill_every == 0 {
-      drills.push(drilled(run.cluster, run.cluster.nodes))
-    }
+    if (tick + 1) % scenario.drill_every == 0 { drills.push(drill(run.cluster, run.cluster.nodes)) }
   }
 
-  most = max(at_replacement, drills.map(drill => drill.exposed).max() else 0)
-  expect run.findings.recoveries.exposed == most
+  most = max(at_replacement, drills.map(found => found.exposed_blocks).max() else 0)
+  expect run.findings.damage?.exposed_blocks == most
 
   // The count at the replacement isn't a drill.
   expect run.findings.drills == drills.size
-  expect run.findings.recoveries.intact == drills.sum(drill => drill.intact)
-  expect run.findings.recoveries.from_spare == drills.sum(drill => drill.from_spare)
-  expect run.findings.recoveries.from_parity == drills.sum(drill => drill.from_parity)
+  expect run.findings.recoveries.intact == drills.sum(found => found.outcomes.intact)
+  expect run.findings.recoveries.from_spare == drills.sum(found => found.outcomes.from_spare)
+  expect run.findings.recoveries.from_parity == drills.sum(found => found.outcomes.from_parity)
 }
 
 // ---- The loss and its repair ----
@@ -164,11 +162,11 @@ test "the client has repeated its deletions before any replacement hears of thos
 
 test "there's an extra drill at the loss and at the repair's end" {
   findings = Scenario { ..calm_loss, drill_every: 1_000_000 }.run()
-  exposed = findings.recoveries.exposed
-  expect findings.drills == 3 and 0 < exposed <= 60
+  expect findings.drills == 3
+  expect findings.damage is some(damage) and 0 < damage.exposed_blocks <= 60
 
   watched = Scenario { ..calm_loss, drill_every: 1 }.run()
-  expect watched.damage == findings.damage and watched.recoveries.exposed == exposed
+  expect watched.damage == findings.damage
   expect watched.drills == watched.last_snapshot().tick + 2
 }
 

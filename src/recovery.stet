@@ -10,13 +10,35 @@ import ./safety { record, sealed_group }
 // Where a block's bytes may be had.
 pub type Source = keeper | spare(NodeId) | parity(GroupId)
 
-// What became of the blocks, counting each once for every rack that was lost.
-pub data Outcomes {
-  intact: Int = 0,
-  from_spare: Int = 0,
-  from_parity: Int = 0,
-  failed: Int = 0,
-  exposed: Int = 0,  // the most blocks, in any one count, that a second loss could take in a repair
+// What came of one try at getting a block back.
+type Attempt = recovered(Source) | wrong_bytes | no_source
+
+// A tally of attempts. A drill makes one for each block and each rack.
+pub data Outcomes { intact: Int = 0, from_spare: Int = 0, from_parity: Int = 0, failed: Size = 0 }
+
+fn Outcomes.add(edit self, attempt: Attempt) {
+  match attempt {
+    :recovered(:keeper) => @intact += 1
+    :recovered(:spare(_)) => @from_spare += 1
+    :recovered(:parity(_)) => @from_parity += 1
+    :wrong_bytes | :no_source => @failed += 1
+  }
+}
+
+pub fn Outcomes.plus(self, other: Outcomes) -> Outcomes {
+  Outcomes {
+    intact: @intact + other.intact,
+    from_spare: @from_spare + other.from_spare,
+    from_parity: @from_parity + other.from_parity,
+    failed: @failed + other.failed,
+  }
+}
+
+// What one drill found. Several drills' outcomes add up, but their exposed blocks don't, since they
+// may be the same ones.
+pub data Drill {
+  outcomes: Outcomes = Outcomes {},
+  exposed_blocks: Int = 0,  // those that a second loss could take, during a repair
 }
 
 // Every disk is read through this, so nothing comes from the lost rack.
@@ -141,36 +163,22 @@ spec fn is_recoverable(nodes: Nodes, lost_rack: Int?, block: BlockId, original: 
   any source: Source { recover(nodes, lost_rack, block, source) == original }
 }
 
-// The first source that answers is believed, as it would be in a real recovery. Returns false, and
-// counts nothing, if none answers.
-fn Outcomes.add(
-  edit self,
+// The first source that answers is believed, as it would be in a real recovery.
+fn try_sources(
   nodes: Nodes,
   lost_rack: Int?,
   block: BlockId,
   sources: [Source],
   original: [u8],
-) -> Bool {
-  claim @exposed == old @exposed and @failed >= old @failed
-  claim if result and @failed == old @failed { is_recoverable(nodes, lost_rack, block, original) }
+) -> Attempt {
+  claim if result is :recovered(_) { is_recoverable(nodes, lost_rack, block, original) }
 
   for source in sources {
     bytes = recover(nodes, lost_rack, block, source) else continue
-    if bytes != original {
-      @failed += 1
-      return true
-    }
-
-    match source {
-      :keeper => @intact += 1
-      :spare(_) => @from_spare += 1
-      :parity(_) => @from_parity += 1
-    }
-
-    return true
+    return if bytes == original { :recovered(source) } else { :wrong_bytes }
   }
 
-  false
+  :no_source
 }
 
 spec fn survives(nodes: Nodes, racks: Int, block: BlockId, original: [u8]) -> Bool {
@@ -196,75 +204,71 @@ spec fn passes(cluster: Cluster, nodes: Nodes, block: BlockId) -> Bool {
   }
 }
 
-// Returns whether the block is exposed.
-fn Outcomes.try_block(
-  edit self,
-  cluster: Cluster,
-  nodes: Nodes,
-  block: BlockId,
-  sources: [Source],
-) -> Bool {
-  claim @exposed == old @exposed
-  claim @failed > old @failed or (@failed == old @failed and passes(cluster, nodes, block))
-  claim result or @failed > old @failed or not is_exposed(cluster, nodes, block)
-
-  original = cluster.written[block]
-  if cluster.is_degraded and not @add(nodes, none, block, sources, original) { @failed += 1 }
-
-  var misses = 0
-  for lost_rack in 0..cluster.policy.racks {
-    if not @add(nodes, lost_rack, block, sources, original) { misses += 1 }
+fn Drill.try_block(edit self, cluster: Cluster, nodes: Nodes, block: BlockId, sources: [Source]) {
+  claim @outcomes.failed >= old @outcomes.failed
+  claim if @outcomes.failed == old @outcomes.failed {
+    passes(cluster, nodes, block)
+      and @exposed_blocks
+        >= old @exposed_blocks + if is_exposed(cluster, nodes, block) { 1 } else { 0 }
   }
 
-  if not cluster.is_degraded { @failed += misses }
-  cluster.is_degraded and misses > 0
+  claim cluster.is_degraded or @exposed_blocks == old @exposed_blocks
+
+  original = cluster.written[block]
+  if cluster.is_degraded {
+    @outcomes.add(try_sources(nodes, none, block, sources, original))
+  }
+
+  var is_at_risk = false
+  for lost_rack in 0..cluster.policy.racks {
+    attempt = try_sources(nodes, lost_rack, block, sources, original)
+    if cluster.is_degraded and attempt is :no_source {
+      is_at_risk = true
+    } else {
+      @outcomes.add(attempt)
+    }
+  }
+
+  if is_at_risk { @exposed_blocks += 1 }
 }
 
-// Returns how many are exposed.
-fn Outcomes.try_live_blocks(edit self, cluster: Cluster, nodes: Nodes) -> Int {
-  claim @exposed == old @exposed and @failed >= old @failed
-  claim if @failed == old @failed {
-    result >= exposed_among(cluster.live.keys(), cluster, nodes)
+// Drills on `nodes`, and judges by what the cluster's client wrote.
+pub fn drill(cluster: Cluster, nodes: Nodes) -> Drill {
+  // However damaged the disks are, a block that doesn't pass counts as a failure. If none fails,
+  // the figure for exposed blocks covers all that are.
+  claim if result.outcomes.failed == 0 {
+    result.exposed_blocks >= exposed_among(cluster.live.keys(), cluster, nodes)
       and every block in cluster.live { passes(cluster, nodes, block) }
   }
 
+  claim cluster.is_degraded or result.exposed_blocks == 0
+
   all_sources = catalog(nodes)
   blocks = cluster.live.keys()
-  var exposed = 0
+  var found = Drill {}
   for done, block in blocks {
-    invariant @exposed == old @exposed and @failed >= old @failed
-    invariant if @failed == old @failed {
-      exposed >= exposed_among(blocks[..done], cluster, nodes)
+    invariant if found.outcomes.failed == 0 {
+      found.exposed_blocks >= exposed_among(blocks[..done], cluster, nodes)
         and every tried in blocks[..done] { passes(cluster, nodes, tried) }
     }
 
-    if @try_block(cluster, nodes, block, all_sources.get(block) else []) { exposed += 1 }
+    found.try_block(cluster, nodes, block, all_sources.get(block) else [])
     prove exposed_among(blocks[..done + 1], cluster, nodes)
       == exposed_among(blocks[..done], cluster, nodes)
         + if is_exposed(cluster, nodes, block) { 1 } else { 0 }
   }
 
-  exposed
+  found
 }
 
-// Drills on `nodes`, and judges by what the cluster's client wrote.
-pub fn Outcomes.drill(edit self, cluster: Cluster, nodes: Nodes) {
-  // However damaged the disks are, a block that doesn't pass counts as a failure. If none fails,
-  // the figure for exposed blocks covers all that are.
-  claim @failed >= old @failed and @exposed >= old @exposed
-  claim if @failed == old @failed {
-    @exposed >= exposed_among(cluster.live.keys(), cluster, nodes)
-      and every block in cluster.live { passes(cluster, nodes, block) }
-  }
-
-  exposed = @try_live_blocks(cluster, nodes)
-  @exposed = max(@exposed, exposed)
-}
-
-// Counts the exposed blocks as a drill would, and records nothing else.
-pub fn Outcomes.count_exposed(edit self, cluster: Cluster) {
-  claim self == Outcomes { ..old self, exposed: @exposed } and @exposed >= old @exposed
-
-  var unrecorded = Outcomes {}
-  @exposed = max(@exposed, unrecorded.try_live_blocks(cluster, cluster.nodes))
+// Counts the blocks that a drill would find exposed, without making one.
+pub fn count_exposed(cluster: Cluster) -> Int {
+  if not cluster.is_degraded { return 0 }
+  all_sources = catalog(cluster.nodes)
+  racks = List.filled_by(cluster.policy.racks, rack => rack)
+  cluster.live.count(block => {
+    sources = all_sources.get(block) else []
+    original = cluster.written[block]
+    racks.any(rack => try_sources(cluster.nodes, rack, block, sources, original) is :no_source)
+  })
 }

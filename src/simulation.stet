@@ -6,7 +6,7 @@ import ./cluster { Cluster }
 import ./ids { BlockId }
 import ./network { Faults, Network, Traffic }
 import ./policy { Policy, Positive, round_ticks, term_ticks }
-import ./recovery { Outcomes }
+import ./recovery { Outcomes, count_exposed }
 import ./safety { is_covered, record }
 import ./stays { blocks_on, holds }
 
@@ -40,7 +40,11 @@ pub data Scenario {
 pub data Snapshot { tick: Int, census: Census }
 
 // What a rack's loss did.
-pub data Damage { destroyed_bytes: Int, repaired_at: Int? = none }
+pub data Damage {
+  destroyed_bytes: Int,
+  exposed_blocks: Size = 0,  // the most that any one count found
+  repaired_at: Int? = none,
+}
 
 pub data Findings {
   timeline: List<Snapshot> = [],  // The last is the end of the run.
@@ -70,9 +74,16 @@ pub fn Findings.is_sound(self) -> Bool {
 }
 
 fn Findings.drill(edit self, cluster: Cluster) {
+  found = recovery.drill(cluster, cluster.nodes)
   @drills += 1
-  @recoveries.drill(cluster, cluster.nodes)
+  @recoveries = @recoveries.plus(found.outcomes)
+  @note_exposed(found.exposed_blocks)
   @breaches.inspect(cluster, cluster.nodes)
+}
+
+// No block is exposed until a rack has been lost.
+fn Findings.note_exposed(edit self, count: Int) {
+  if edit @damage is some(damage) { damage.exposed_blocks = max(damage.exposed_blocks, count) }
 }
 
 fn Findings.take_snapshot(edit self, cluster: Cluster, tick: Int) {
@@ -101,6 +112,8 @@ pub type Run {
   // A repair is said to have ended only if the cluster can lose any rack again, and drills are
   // strict.
   claim @findings.damage?.repaired_at is none or not @cluster.is_degraded
+  // There's a record of the damage from the loss on, so every count of exposed blocks has a home.
+  claim (@findings.damage is none) == (@cluster.lost_rack is none)
 
 pub fn Run.new(scenario: Scenario) -> Run {
   ticks = scenario.workload.ticks
@@ -133,6 +146,7 @@ fn Run.schedule_faults(edit self) {
 // Lets the network, the client and the nodes each do what's due in this tick.
 fn Run.work(edit self) {
   claim @cluster.is_degraded == old @cluster.is_degraded
+  claim @cluster.lost_rack == old @cluster.lost_rack
 
   @network.advance(edit @cluster, @now)
   @client.act(edit @cluster, @network, @now)
@@ -152,7 +166,7 @@ fn Run.lose_or_replace_rack(edit self) {
   loss = @scenario.rack_loss else return
   if @now == loss.at { @lose_rack(loss) }
   if @now == loss.replaced_at() {
-    @findings.recoveries.count_exposed(@cluster)
+    @findings.note_exposed(count_exposed(@cluster))
     @client.repeat_deletions(loss.rack, @now)
   }
 }
@@ -164,8 +178,8 @@ fn Run.lose_rack(edit self, loss: RackLoss) {
     if node.rack == loss.rack { @network.take_down(node, loss.replaced_at()) }
   }
 
-  @findings.drill(@cluster)
   @findings.damage = Damage { destroyed_bytes: stored - Census.of(@cluster).stored_bytes() }
+  @findings.drill(@cluster)
 }
 
 // No repair can end before the rack is back, since only its replacements bring the news of the
@@ -272,8 +286,9 @@ pub fn Run.finish(edit self) {
 
 // The findings have every failure, exposed block and breach that has been seen so far.
 spec fn Findings.hides_nothing(self) -> Bool {
-  every Outcomes.drill(seen) returned _ {
-    @recoveries.failed >= seen.failed and @recoveries.exposed >= seen.exposed
+  every recovery.drill(_, _) returned found {
+    @recoveries.failed >= found.outcomes.failed
+      and (@damage?.exposed_blocks else 0) >= found.exposed_blocks
   }
     and every Breaches.inspect(seen) returned _ {
       @breaches.shared_racks >= seen.shared_racks
@@ -286,13 +301,13 @@ pub fn Scenario.run(self) -> Findings {
   // fault. Each drill that's reported tried the recoveries and inspected the groups, on the real
   // disks.
   claim if succeeds {
-    result.drills == Outcomes.drill.calls.size and result.drills == Breaches.inspect.calls.size
+    result.drills == recovery.drill.calls.size and result.drills == Breaches.inspect.calls.size
   }
 
-  claim before Outcomes.drill(_, cluster, nodes) { identical(nodes, cluster.nodes) }
+  claim before recovery.drill(cluster, nodes) { identical(nodes, cluster.nodes) }
   claim before Breaches.inspect(_, cluster, nodes) {
     identical(nodes, cluster.nodes)
-      and last Outcomes.drill(_, drilled, _) returned _
+      and last recovery.drill(drilled, _) returned _
       and identical(drilled, cluster)
   }
 
