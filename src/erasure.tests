@@ -42,6 +42,7 @@ fn expect_same_until_time_is_up(scenario: Scenario, erase_after: Size) {
     model.tick(edit erasing)
     if model.longest_since_deletion > erase_after { return }
     expect erasing.network.traffic == plain.network.traffic
+    expect erasing.network.repair_bytes == plain.network.repair_bytes
     if plain.is_over() and Census.of(plain.cluster).holes > 0 {
       expect not erasing.is_over()
       return

@@ -18,8 +18,7 @@ pub data Tally { sent: Int = 0, lost: Int = 0, repeated: Int = 0, crashes: Int =
 
 pub data Traffic {
   by_stage: List<Tally> = List.filled(stage_count(false), Tally {}),
-  block_bytes: Int = 0,   // the bytes of blocks that keepers sent to encoders, lost or not
-  repair_bytes: Int = 0,  // those of blocks and parities that were sent for a repair instead
+  block_bytes: Int = 0,  // the bytes of blocks that keepers sent to encoders, lost or not
 }
 
 pub fn Traffic.new(has_loss: Bool) -> Traffic {
@@ -41,6 +40,8 @@ pub type Network {
   pub readonly restarts: Map<NodeId, Int> = Map(),
   pub readonly crashes_due: Map<Stage, Int> = Map(),
   pub readonly traffic: Traffic,
+  // The bytes of blocks and parities that were sent for a repair. They aren't in `block_bytes`.
+  pub readonly repair_bytes: Int = 0,
 }
 
 pub fn Network.new(take rng: random.Rng, faults: Faults, has_loss: Bool = false) -> Network {
@@ -93,20 +94,19 @@ spec fn repair_bytes_in(cluster: Cluster, packet: Packet) -> Int {
 pub fn Network.post(edit self, cluster: Cluster, packets: [Packet], now: Int) {
   claim @traffic.block_bytes
     == old @traffic.block_bytes + packets.sum(packet => block_bytes_in(cluster, packet))
-  claim @traffic.repair_bytes
-    == old @traffic.repair_bytes + packets.sum(packet => repair_bytes_in(cluster, packet))
+  claim @repair_bytes == old @repair_bytes + packets.sum(packet => repair_bytes_in(cluster, packet))
 
   for packet in packets {
     message = cluster.in_flight[packet].message
     @traffic.at(stage_of(message)).sent += 1
     match message {
       :pinned(seat, some(bytes)) => if cluster.has_lost_cover(seat.block) {
-        @traffic.repair_bytes += bytes.size
+        @repair_bytes += bytes.size
       } else {
         @traffic.block_bytes += bytes.size
       }
-      :fetched(_, bytes) => @traffic.repair_bytes += bytes.size
-      :encoded(_, parcel) => @traffic.repair_bytes += parcel.contents().parity.size
+      :fetched(_, bytes) => @repair_bytes += bytes.size
+      :encoded(_, parcel) => @repair_bytes += parcel.contents().parity.size
       else => {}
     }
 

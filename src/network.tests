@@ -169,5 +169,5 @@ test "a repair's bytes are counted on their own, with parities and with blocks t
   for block in cluster.live.keys() { cluster.note_read(block, 200) }
   run(edit network, edit cluster, 80, 200)
   expect cluster.try_to_end_repair()
-  expect (network.traffic.repair_bytes, network.traffic.block_bytes) == (repair_bytes, 0)
+  expect (network.repair_bytes, network.traffic.block_bytes) == (repair_bytes, 0)
 }

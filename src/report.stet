@@ -92,11 +92,11 @@ fn traffic_table(traffic: Traffic) -> Text {
     + "  Block bytes sent between racks to make parity: {traffic.block_bytes.with_commas()}\n"
 }
 
-fn repair(loss: RackLoss, damage: Damage, traffic: Traffic) -> Text {
+fn repair(loss: RackLoss, damage: Damage) -> Text {
   rows: List<List<Text>> = [
     ["bytes destroyed", damage.destroyed_bytes.with_commas()],
     ["blocks exposed by the loss", damage.exposed_blocks.with_commas()],
-    ["block bytes sent for repair", traffic.repair_bytes.with_commas()],
+    ["block bytes sent for repair", damage.repair_bytes.with_commas()],
     ["repair ended at tick", damage.repaired_at?.with_commas() else "never"],
   ]
   "Rack {loss.rack + 1} was lost at tick {loss.at.with_commas()}"
@@ -140,7 +140,7 @@ pub fn render(scenario: Scenario, findings: Findings) -> Text {
     traffic_table(findings.traffic),
   ]
   if scenario.rack_loss is some(loss) and findings.damage is some(damage) {
-    sections.push(repair(loss, damage, findings.traffic))
+    sections.push(repair(loss, damage))
   }
 
   sections.append([recoveries(findings), verdict(findings)])

@@ -148,9 +148,8 @@ test "blocks that are missing after a loss still count as what the client has" {
 
 test "a loss has its own section, and a repair that never ended fails the verdict" {
   loss = RackLoss { rack: 1, at: 1500, replace_after: 100 }
-  damage = Damage { destroyed_bytes: 250_112, exposed_blocks: 903 }
-  traffic = Traffic { block_bytes: 7, repair_bytes: 1_020_416 }
-  expect repair(loss, Damage { ..damage, repaired_at: 1712 }, traffic) == """
+  damage = Damage { destroyed_bytes: 250_112, exposed_blocks: 903, repair_bytes: 1_020_416 }
+  expect repair(loss, Damage { ..damage, repaired_at: 1712 }) == """
     Rack 2 was lost at tick 1,500 and replaced at tick 1,600
       bytes destroyed                250,112
       blocks exposed by the loss         903
@@ -158,7 +157,7 @@ test "a loss has its own section, and a repair that never ended fails the verdic
       repair ended at tick             1,712
 
     """
-  expect repair(loss, damage, traffic).ends_with("  repair ended at tick             never\n")
+  expect repair(loss, damage).ends_with("  repair ended at tick             never\n")
   expect verdict(Findings { damage, has_settled: true })
     == "FAILED: the lost rack's repair never ended.\n"
 }

@@ -39,10 +39,11 @@ pub data Scenario {
 
 pub data Snapshot { tick: Int, census: Census }
 
-// What a rack's loss did.
+// What a rack's loss did, and what its repair cost.
 pub data Damage {
   destroyed_bytes: Int,
   exposed_blocks: Size = 0,  // the most that any one count found
+  repair_bytes: Int = 0,     // sent in the whole run, so they're filled in as it finishes
   repaired_at: Int? = none,
 }
 
@@ -279,6 +280,7 @@ pub fn Run.finish(edit self) {
   if @now % @scenario.drill_every != 0 { @findings.drill(@cluster) }
   @findings.take_snapshot(@cluster, @now)
   @findings.traffic = @network.traffic
+  if edit @findings.damage is some(damage) { damage.repair_bytes = @network.repair_bytes }
   if @scenario.policy.erase_after is not none {
     @findings.longest_stay = @cluster.longest_stay_by(@now)
   }
