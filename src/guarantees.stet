@@ -4,13 +4,13 @@
 import ./cluster { Cluster }
 import ./ids { BlockId, GroupId, NodeId }
 import ./node { Nodes }
-import ./recovery { Source, differ_only_on, rebuilding_ignores_the_lost_rack, recover }
+import ./recovery { Source, differ_only_on, rebuilding_ignores_the_excluded_rack, recover }
 import ./safety { is_protected, last_record, member_is_kept, record, sealed_group }
 
 // A source that's sure to have survived. A drill finds its own, from the disks.
-pub spec fn surviving_source(nodes: Nodes, lost_rack: Int?, block: BlockId) -> Source {
+pub spec fn surviving_source(nodes: Nodes, excluded_rack: Int?, block: BlockId) -> Source {
   kept = last_record(nodes, block) else return :keeper
-  if record(nodes, block) is not none and block.keeper.rack != lost_rack { return :keeper }
+  if record(nodes, block) is not none and block.keeper.rack != excluded_rack { return :keeper }
   if kept.cover is some(seat) { return :parity(seat.group) }
   if kept.spares.first() is some(holder) { :spare(holder) } else { :keeper }
 }
@@ -21,17 +21,17 @@ pub proof fn live_blocks_survive_any_rack(
   cluster: Cluster,
   wreck: Nodes,
   block: BlockId,
-  lost_rack: Int,
+  excluded_rack: Int,
 ) {
   require not cluster.is_degraded,
     cluster.live.has(block),
-    differ_only_on(lost_rack, cluster.nodes, wreck)
+    differ_only_on(excluded_rack, cluster.nodes, wreck)
 
-  spec source = surviving_source(cluster.nodes, lost_rack, block)
+  spec source = surviving_source(cluster.nodes, excluded_rack, block)
   claim cluster.written.has(block)
-  claim recover(wreck, lost_rack, block, source) == cluster.written[block]
+  claim recover(wreck, excluded_rack, block, source) == cluster.written[block]
 
-  recovery_ignores_the_lost_rack(cluster.nodes, wreck, lost_rack, block, source)
+  recovery_ignores_the_excluded_rack(cluster.nodes, wreck, excluded_rack, block, source)
   prove is_protected(cluster.nodes, block)
 
   if record(cluster.nodes, block)?.cover is some(seat) {
@@ -70,20 +70,20 @@ pub proof fn live_blocks_survive_the_repair(cluster: Cluster, block: BlockId) {
   }
 }
 
-// A recovery reads nothing from the lost rack: whichever source it tries, its answer is the same
-// whatever has become of that rack's disks.
-pub proof fn recovery_ignores_the_lost_rack(
+// A recovery reads nothing from the rack that it supposes lost: whichever source it tries, its
+// answer is the same whatever has become of that rack's disks.
+pub proof fn recovery_ignores_the_excluded_rack(
   nodes: Nodes,
   wreck: Nodes,
-  lost_rack: Int,
+  excluded_rack: Int,
   block: BlockId,
   source: Source,
 ) {
-  require differ_only_on(lost_rack, nodes, wreck)
-  claim recover(wreck, lost_rack, block, source) == recover(nodes, lost_rack, block, source)
+  require differ_only_on(excluded_rack, nodes, wreck)
+  claim recover(wreck, excluded_rack, block, source) == recover(nodes, excluded_rack, block, source)
 
   if source is :parity(id) {
-    rebuilding_ignores_the_lost_rack(nodes, wreck, lost_rack, block, id)
+    rebuilding_ignores_the_excluded_rack(nodes, wreck, excluded_rack, block, id)
   }
 }
 

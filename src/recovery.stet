@@ -1,6 +1,6 @@
-// Test recoveries. A drill supposes that each rack in turn is lost, gets every live block back from
-// the other racks' disks, and compares it with what was written. While a real loss is being
-// repaired, it first tries the disks as they are, for which `lost_rack` is none.
+// Test recoveries. A drill excludes each rack in turn, as if it were lost, gets every live block
+// back from the other racks' disks, and compares it with what was written. While a real loss is
+// being repaired, it first tries the disks as they are, for which `excluded_rack` is none.
 import ./cluster { Cluster }
 import ./ids { BlockId, GroupId, NodeId }
 import ./node { Node, Nodes }
@@ -41,53 +41,55 @@ pub data Drill {
   exposed_blocks: Int = 0,  // those that a second loss could take, during a repair
 }
 
-// Every disk is read through this, so nothing comes from the lost rack.
-fn survivor(nodes: Nodes, lost_rack: Int?, id: NodeId) -> read Node? {
-  if id.rack == lost_rack { return none }
+// Every disk is read through this, so nothing comes from the excluded rack.
+fn survivor(nodes: Nodes, excluded_rack: Int?, id: NodeId) -> read Node? {
+  if id.rack == excluded_rack { return none }
   nodes.get(id)
 }
 
-fn kept_bytes(nodes: Nodes, lost_rack: Int?, block: BlockId) -> List<u8>? {
-  claim result == if block.keeper.rack == lost_rack { none } else { record(nodes, block)?.bytes }
+fn kept_bytes(nodes: Nodes, excluded_rack: Int?, block: BlockId) -> List<u8>? {
+  claim result
+    == if block.keeper.rack == excluded_rack { none } else { record(nodes, block)?.bytes }
 
-  keeper = try survivor(nodes, lost_rack, block.keeper)
+  keeper = try survivor(nodes, excluded_rack, block.keeper)
   (try keeper.kept.get(block)).bytes
 }
 
 // The group's other members have all survived, as they went into its parity.
-spec fn has_companions(nodes: Nodes, lost_rack: Int?, block: BlockId, group: Group) -> Bool {
+spec fn has_companions(nodes: Nodes, excluded_rack: Int?, block: BlockId, group: Group) -> Bool {
   every other in group.members {
     other.block == block
-      or (other.block.keeper.rack != lost_rack and record(nodes, other.block)?.bytes == other.bytes)
+      or (other.block.keeper.rack != excluded_rack
+        and record(nodes, other.block)?.bytes == other.bytes)
   }
 }
 
 // The members other than `block` whose keepers can still give their bytes.
 fn surviving_companions(
   nodes: Nodes,
-  lost_rack: Int?,
+  excluded_rack: Int?,
   block: BlockId,
   members: [Member],
 ) -> List<(BlockId, List<u8>)> {
   members.filter_map(other => {
     if other.block == block { return none }
-    (other.block, try kept_bytes(nodes, lost_rack, other.block))
+    (other.block, try kept_bytes(nodes, excluded_rack, other.block))
   })
 }
 
-fn rebuilt_bytes(nodes: Nodes, lost_rack: Int?, block: BlockId, id: GroupId) -> List<u8>? {
-  claim if id.encoder.rack == lost_rack { result is none }
-  claim if id.encoder.rack != lost_rack
+fn rebuilt_bytes(nodes: Nodes, excluded_rack: Int?, block: BlockId, id: GroupId) -> List<u8>? {
+  claim if id.encoder.rack == excluded_rack { result is none }
+  claim if id.encoder.rack != excluded_rack
       and sealed_group(nodes, id) is some(active)
-      and has_companions(nodes, lost_rack, block, active) {
+      and has_companions(nodes, excluded_rack, block, active) {
     every member in active.members {
       if member.block == block { result == member.bytes }
     }
   }
 
-  encoder = (try survivor(nodes, lost_rack, id.encoder)).encoder
+  encoder = (try survivor(nodes, excluded_rack, id.encoder)).encoder
   group = (try encoder.sealed.get(id)).group
-  companions = Map.of_pairs(surviving_companions(nodes, lost_rack, block, group.members))
+  companions = Map.of_pairs(surviving_companions(nodes, excluded_rack, block, group.members))
   group.rebuild(block, companions)
 }
 
@@ -96,48 +98,49 @@ pub spec fn differ_only_on(rack: Int, nodes: Nodes, other: Nodes) -> Bool {
   every id: NodeId { id.rack == rack or identical(nodes.get(id), other.get(id)) }
 }
 
-pub proof fn rebuilding_ignores_the_lost_rack(
+pub proof fn rebuilding_ignores_the_excluded_rack(
   nodes: Nodes,
   wreck: Nodes,
-  lost_rack: Int,
+  excluded_rack: Int,
   block: BlockId,
   id: GroupId,
 ) {
-  require differ_only_on(lost_rack, nodes, wreck)
-  claim rebuilt_bytes(wreck, lost_rack, block, id) == rebuilt_bytes(nodes, lost_rack, block, id)
+  require differ_only_on(excluded_rack, nodes, wreck)
+  claim rebuilt_bytes(wreck, excluded_rack, block, id)
+    == rebuilt_bytes(nodes, excluded_rack, block, id)
 
-  if id.encoder.rack != lost_rack and sealed_group(nodes, id) is some(group) {
-    same_companions(nodes, wreck, lost_rack, block, group.members)
+  if id.encoder.rack != excluded_rack and sealed_group(nodes, id) is some(group) {
+    same_companions(nodes, wreck, excluded_rack, block, group.members)
   }
 }
 
 proof fn same_companions(
   nodes: Nodes,
   wreck: Nodes,
-  lost_rack: Int,
+  excluded_rack: Int,
   block: BlockId,
   members: [Member],
 ) {
-  require differ_only_on(lost_rack, nodes, wreck)
-  claim surviving_companions(wreck, lost_rack, block, members)
-    == surviving_companions(nodes, lost_rack, block, members)
+  require differ_only_on(excluded_rack, nodes, wreck)
+  claim surviving_companions(wreck, excluded_rack, block, members)
+    == surviving_companions(nodes, excluded_rack, block, members)
 
   if members.last() is some(last) {
-    same_companions(nodes, wreck, lost_rack, block, members[..members.size - 1])
+    same_companions(nodes, wreck, excluded_rack, block, members[..members.size - 1])
   }
 }
 
-// Returns a block's bytes, or none if this source can't give them without the lost rack.
-pub fn recover(nodes: Nodes, lost_rack: Int?, block: BlockId, source: Source) -> List<u8>? {
+// Returns a block's bytes, or none if this source can't give them without the excluded rack.
+pub fn recover(nodes: Nodes, excluded_rack: Int?, block: BlockId, source: Source) -> List<u8>? {
   match source {
-    :keeper => kept_bytes(nodes, lost_rack, block)
-    :spare(holder) => (try survivor(nodes, lost_rack, holder)).spares.get(block)
-    :parity(group) => rebuilt_bytes(nodes, lost_rack, block, group)
+    :keeper => kept_bytes(nodes, excluded_rack, block)
+    :spare(holder) => (try survivor(nodes, excluded_rack, holder)).spares.get(block)
+    :parity(group) => rebuilt_bytes(nodes, excluded_rack, block, group)
   }
 }
 
 // Lists each block's sources, cheapest first. A source is listed by the node that has it, so a
-// recovery needs no record from the lost rack.
+// recovery needs no record from the excluded rack.
 fn catalog(nodes: Nodes) -> Map<BlockId, List<Source>> {
   var sources = Map<BlockId, List<Source>>()
   for _, node in nodes {
@@ -159,22 +162,22 @@ fn catalog(nodes: Nodes) -> Map<BlockId, List<Source>> {
   sources
 }
 
-spec fn is_recoverable(nodes: Nodes, lost_rack: Int?, block: BlockId, original: [u8]) -> Bool {
-  any source: Source { recover(nodes, lost_rack, block, source) == original }
+spec fn is_recoverable(nodes: Nodes, excluded_rack: Int?, block: BlockId, original: [u8]) -> Bool {
+  any source: Source { recover(nodes, excluded_rack, block, source) == original }
 }
 
 // The first source that answers is believed, as it would be in a real recovery.
 fn try_sources(
   nodes: Nodes,
-  lost_rack: Int?,
+  excluded_rack: Int?,
   block: BlockId,
   sources: [Source],
   original: [u8],
 ) -> Attempt {
-  claim if result is :recovered(_) { is_recoverable(nodes, lost_rack, block, original) }
+  claim if result is :recovered(_) { is_recoverable(nodes, excluded_rack, block, original) }
 
   for source in sources {
-    bytes = recover(nodes, lost_rack, block, source) else continue
+    bytes = recover(nodes, excluded_rack, block, source) else continue
     return if bytes == original { :recovered(source) } else { :wrong_bytes }
   }
 
@@ -182,7 +185,7 @@ fn try_sources(
 }
 
 spec fn survives(nodes: Nodes, racks: Int, block: BlockId, original: [u8]) -> Bool {
-  every lost_rack in 0..racks { is_recoverable(nodes, lost_rack, block, original) }
+  every excluded_rack in 0..racks { is_recoverable(nodes, excluded_rack, block, original) }
 }
 
 spec fn is_exposed(cluster: Cluster, nodes: Nodes, block: BlockId) -> Bool {
@@ -220,8 +223,8 @@ fn Drill.try_block(edit self, cluster: Cluster, nodes: Nodes, block: BlockId, so
   }
 
   var is_at_risk = false
-  for lost_rack in 0..cluster.policy.racks {
-    attempt = try_sources(nodes, lost_rack, block, sources, original)
+  for excluded_rack in 0..cluster.policy.racks {
+    attempt = try_sources(nodes, excluded_rack, block, sources, original)
     if cluster.is_degraded and attempt is :no_source {
       is_at_risk = true
     } else {

@@ -25,9 +25,9 @@ test "a source gives nothing without each rack that it needs" {
     (triplicated(), Source.spare(node_on(1)), Set.of([1])),
     (converted(), Source.parity(group_on(3)), Set.of([1, 2, 3])),
   )
-  for lost_rack in 0..small.racks {
-    bytes = recover(cluster.nodes, lost_rack, block_on(0), source)
-    expect if needed_racks.has(lost_rack) { bytes is none } else { bytes == "ant".bytes }
+  for excluded_rack in 0..small.racks {
+    bytes = recover(cluster.nodes, excluded_rack, block_on(0), source)
+    expect if needed_racks.has(excluded_rack) { bytes is none } else { bytes == "ant".bytes }
   }
 }
 

@@ -4,10 +4,10 @@
 // message, repeat it or deliver it late. A node that acts on a true message keeps the disks safe
 // (`is_safe`), and sends only true messages. `Cluster` claims both at all times.
 //
-// A rack's loss, `lost`, is the one thing that can make a message untrue. A message is *stale* if
-// its sender hadn't heard of the loss, and then it asserts less, and only an *uninformed* node acts
-// on it. A replacement restores a record only once no node is uninformed. Until then, the record
-// that was lost stands in for it, and whatever protected the block is still there.
+// A rack's loss, `lost_rack`, is the one thing that can make a message untrue. A message is *stale*
+// if its sender hadn't heard of the loss, and then it asserts less, and only an *uninformed* node
+// acts on it. A replacement restores a record only once no node is uninformed. Until then, the
+// record that was lost stands in for it, and whatever protected the block is still there.
 import ./ids { BlockId, GroupId, NodeId, Seat }
 import ./keeper { Kept }
 import ./messages { Cause, Inventory, Letter, Message, has_place }
@@ -27,12 +27,12 @@ pub spec fn spare(nodes: Nodes, holder: NodeId, block: BlockId) -> List<u8>? {
   (try nodes.get(holder)).spares.get(block)
 }
 
-pub spec fn is_uninformed(nodes: Nodes, lost: Int?, id: NodeId) -> Bool {
-  nodes.get(id) is some(node) and node.lost_rack != lost
+pub spec fn is_uninformed(nodes: Nodes, lost_rack: Int?, id: NodeId) -> Bool {
+  nodes.get(id) is some(node) and node.lost_rack != lost_rack
 }
 
-pub spec fn are_all_informed(nodes: Nodes, lost: Int?) -> Bool {
-  every id: NodeId { not is_uninformed(nodes, lost, id) }
+pub spec fn are_all_informed(nodes: Nodes, lost_rack: Int?) -> Bool {
+  every id: NodeId { not is_uninformed(nodes, lost_rack, id) }
 }
 
 pub spec fn is_awaited(nodes: Nodes, block: BlockId) -> Bool {
@@ -94,32 +94,34 @@ pub spec fn is_complete(nodes: Nodes, asker: NodeId, inventory: Inventory) -> Bo
 
 // What each message asserts, apart from its bytes. The others only affect progress, so safety asks
 // nothing of them.
-pub spec fn is_true(nodes: Nodes, lost: Int?, message: Message, is_stale: Bool) -> Bool {
+pub spec fn is_true(nodes: Nodes, lost_rack: Int?, message: Message, is_stale: Bool) -> Bool {
   match message {
     :pinned(seat, _) => (is_pinned(nodes, seat.block, seat.group) or is_gone(nodes, seat.group))
       and (is_stale
-        or not (is_awaited(nodes, seat.block) or is_uninformed(nodes, lost, seat.block.keeper)))
+        or not (is_awaited(nodes, seat.block)
+          or is_uninformed(nodes, lost_rack, seat.block.keeper)))
     :sealed(seat) => is_stale
-      or (not is_uninformed(nodes, lost, seat.group.encoder)
+      or (not is_uninformed(nodes, lost_rack, seat.group.encoder)
         and (is_covered(nodes, seat)
           or (is_given_up(nodes, seat) and not is_awaited(nodes, seat.block))))
     :leave(seat, _) => is_given_up(nodes, seat) and (is_stale or not is_awaited(nodes, seat.block))
     :discard(_, block) | :discarded(_, block) =>
       not needs_spares(nodes, block) and (is_stale or not may_revive(nodes, block))
-    :gone(group, _) => is_gone(nodes, group) or (is_stale and group.encoder.rack == lost)
+    :gone(group, _) => is_gone(nodes, group) or (is_stale and group.encoder.rack == lost_rack)
     :inventory(asker, inventory) => is_stale
-      or (not is_uninformed(nodes, lost, inventory.sender) and is_complete(nodes, asker, inventory))
+      or (not is_uninformed(nodes, lost_rack, inventory.sender)
+        and is_complete(nodes, asker, inventory))
     else => true
   }
 }
 
 // A letter is true, or else its recipient will ignore it.
-pub spec fn is_harmless(nodes: Nodes, written: Written, lost: Int?, letter: Letter) -> Bool {
+pub spec fn is_harmless(nodes: Nodes, written: Written, lost_rack: Int?, letter: Letter) -> Bool {
   if not letter.message.is_faithful(written) { return false }
-  if letter.lost_rack == lost { return is_true(nodes, lost, letter.message, false) }
+  if letter.lost_rack == lost_rack { return is_true(nodes, lost_rack, letter.message, false) }
   letter.lost_rack is none
-    and (not is_uninformed(nodes, lost, letter.message.recipient())
-      or is_true(nodes, lost, letter.message, true))
+    and (not is_uninformed(nodes, lost_rack, letter.message.recipient())
+      or is_true(nodes, lost_rack, letter.message, true))
 }
 
 // What the block's keeper takes to be protecting it is really there.
@@ -150,18 +152,18 @@ pub spec fn are_spares_right(nodes: Nodes, written: Written) -> Bool {
 }
 
 // The keeper has the block pinned for the group, and the news of the loss won't lift that pin.
-pub spec fn is_backed(nodes: Nodes, lost: Int?, block: BlockId, group: GroupId) -> Bool {
+pub spec fn is_backed(nodes: Nodes, lost_rack: Int?, block: BlockId, group: GroupId) -> Bool {
   is_pinned(nodes, block, group)
-    and not (group.encoder.rack == lost and is_uninformed(nodes, lost, block.keeper))
+    and not (group.encoder.rack == lost_rack and is_uninformed(nodes, lost_rack, block.keeper))
 }
 
 // Every parity is made from the right bytes, and their keepers have them pinned for it.
-pub spec fn are_parities_backed(nodes: Nodes, written: Written, lost: Int?) -> Bool {
+pub spec fn are_parities_backed(nodes: Nodes, written: Written, lost_rack: Int?) -> Bool {
   every group: GroupId {
     every block: BlockId {
       every bytes: List<u8> {
         if depends_on(nodes, group, block, bytes) {
-          written.get(block) == bytes and is_backed(nodes, lost, block, group)
+          written.get(block) == bytes and is_backed(nodes, lost_rack, block, group)
         }
       }
     }
@@ -180,30 +182,30 @@ pub spec fn are_parities_whole(nodes: Nodes) -> Bool {
 }
 
 // A replacement's survey isn't over while any node is uninformed.
-pub spec fn are_surveys_open(nodes: Nodes, lost: Int?) -> Bool {
+pub spec fn are_surveys_open(nodes: Nodes, lost_rack: Int?) -> Bool {
   every block: BlockId {
     every id: NodeId {
-      if is_awaited(nodes, block) and is_uninformed(nodes, lost, id) {
+      if is_awaited(nodes, block) and is_uninformed(nodes, lost_rack, id) {
         nodes[block.keeper].repair.unsurveyed.has(id)
       }
     }
   }
 }
 
-pub spec fn are_nodes_right(nodes: Nodes, written: Written, lost: Int?) -> Bool {
+pub spec fn are_nodes_right(nodes: Nodes, written: Written, lost_rack: Int?) -> Bool {
   every id, node in nodes {
     node.encoder.node == id
-      and (node.lost_rack == lost or (node.lost_rack is none and id.rack != lost))
+      and (node.lost_rack == lost_rack or (node.lost_rack is none and id.rack != lost_rack))
       and node.repair.is_faithful(written)
   }
 }
 
-pub spec fn is_safe(nodes: Nodes, written: Written, lost: Int?) -> Bool {
-  are_nodes_right(nodes, written, lost)
+pub spec fn is_safe(nodes: Nodes, written: Written, lost_rack: Int?) -> Bool {
+  are_nodes_right(nodes, written, lost_rack)
     and are_records_right(nodes, written)
     and are_spares_right(nodes, written)
-    and are_parities_backed(nodes, written, lost)
-    and are_surveys_open(nodes, lost)
+    and are_parities_backed(nodes, written, lost_rack)
+    and are_surveys_open(nodes, lost_rack)
 }
 
 // A live block has its record or, during a repair, still has what protected it. At any other time
@@ -222,14 +224,14 @@ pub spec data Step {
   before: Nodes,
   after: Nodes,
   written: Written,
-  lost: Int?,
+  lost_rack: Int?,
   id: NodeId,
   cause: Cause,
 }
 
 // One node of a safe cluster takes a step, and if a message caused that, it was a true one.
 pub spec fn Step.is_valid(self) -> Bool {
-  is_safe(@before, @written, @lost)
+  is_safe(@before, @written, @lost_rack)
     and @before.has(@id)
     and @after.has(@id)
     and @after[@id].may_follow(@before[@id], @cause)
@@ -239,8 +241,8 @@ pub spec fn Step.is_valid(self) -> Bool {
     and @cause.is_faithful(@written)
     and match @cause {
       :received(message) => message.recipient() == @id
-        and is_true(@before, @lost, message, is_uninformed(@before, @lost, @id))
-      :heard_of_loss(rack) => rack == @lost
+        and is_true(@before, @lost_rack, message, is_uninformed(@before, @lost_rack, @id))
+      :heard_of_loss(rack) => rack == @lost_rack
       else => true
     }
 }
@@ -256,10 +258,11 @@ spec fn Step.deletes(self, block: BlockId) -> Bool {
 proof fn news_stays(step: Step) {
   require step.is_valid()
   claim every id: NodeId {
-    is_uninformed(step.before, step.lost, id) or not is_uninformed(step.after, step.lost, id)
+    is_uninformed(step.before, step.lost_rack, id)
+      or not is_uninformed(step.after, step.lost_rack, id)
   }
 
-  claim are_nodes_right(step.after, step.written, step.lost)
+  claim are_nodes_right(step.after, step.written, step.lost_rack)
 
   prove step.after[step.id].repairs_faithfully(step.before[step.id], step.cause, step.written)
 }
@@ -270,7 +273,7 @@ proof fn block_follows(step: Step, block: BlockId) {
   claim may_revive(step.before, block) or not may_revive(step.after, block)
   claim if step.restores(block) {
     is_awaited(step.before, block)
-      and are_all_informed(step.before, step.lost)
+      and are_all_informed(step.before, step.lost_rack)
       and is_live(step.after, block) == may_revive(step.before, block)
   } else {
     (needs_spares(step.before, block) or not needs_spares(step.after, block))
@@ -298,9 +301,10 @@ proof fn pin_stays(step: Step, block: BlockId, group: GroupId) {
   require step.is_valid()
   claim if is_pinned(step.before, block, group) and not is_pinned(step.after, block, group) {
     is_gone(step.before, group)
-      or (group.encoder.rack == step.lost and is_uninformed(step.before, step.lost, block.keeper))
+      or (group.encoder.rack == step.lost_rack
+        and is_uninformed(step.before, step.lost_rack, block.keeper))
       or (is_awaited(step.before, block)
-        and not is_uninformed(step.before, step.lost, group.encoder)
+        and not is_uninformed(step.before, step.lost_rack, group.encoder)
         and every bytes: List<u8> { not depends_on(step.before, group, block, bytes) })
   }
 
@@ -311,7 +315,7 @@ proof fn cover_stays(step: Step, seat: Seat) {
   require step.is_valid()
   claim if is_covered(step.before, seat) and not is_covered(step.after, seat) {
     is_given_up(step.before, seat)
-      and (is_uninformed(step.before, step.lost, seat.group.encoder)
+      and (is_uninformed(step.before, step.lost_rack, seat.group.encoder)
         or not is_awaited(step.before, seat.block))
   }
 
@@ -328,9 +332,9 @@ proof fn new_member_is_pinned(step: Step, group: GroupId, block: BlockId, bytes:
     step.written.get(block) == bytes
       and is_pinned(step.before, block, group)
       and is_pinned(step.after, block, group)
-      and (is_uninformed(step.before, step.lost, group.encoder)
+      and (is_uninformed(step.before, step.lost_rack, group.encoder)
         or not (is_awaited(step.before, block)
-          or is_uninformed(step.before, step.lost, block.keeper)))
+          or is_uninformed(step.before, step.lost_rack, block.keeper)))
   }
 
   gone_stays(step, group)
@@ -339,8 +343,8 @@ proof fn new_member_is_pinned(step: Step, group: GroupId, block: BlockId, bytes:
 
 proof fn backing_stays(step: Step, group: GroupId, block: BlockId, bytes: List<u8>) {
   require step.is_valid(), depends_on(step.after, group, block, bytes)
-  claim step.written.get(block) == bytes and is_backed(step.after, step.lost, block, group)
-  claim if are_all_informed(step.before, step.lost) and are_parities_whole(step.before) {
+  claim step.written.get(block) == bytes and is_backed(step.after, step.lost_rack, block, group)
+  claim if are_all_informed(step.before, step.lost_rack) and are_parities_whole(step.before) {
     record(step.after, block) is not none
   }
 
@@ -353,7 +357,7 @@ proof fn backing_stays(step: Step, group: GroupId, block: BlockId, bytes: List<u
 
 proof fn completeness_stays(step: Step, asker: NodeId, inventory: Inventory) {
   require step.is_valid(), is_complete(step.before, asker, inventory)
-  require not is_uninformed(step.before, step.lost, inventory.sender)
+  require not is_uninformed(step.before, step.lost_rack, inventory.sender)
   claim is_complete(step.after, asker, inventory)
 
   prove every group: GroupId {
@@ -370,9 +374,9 @@ proof fn completeness_stays(step: Step, asker: NodeId, inventory: Inventory) {
 }
 
 proof fn truth_stays(step: Step, message: Message, is_stale: Bool) {
-  require step.is_valid(), is_true(step.before, step.lost, message, is_stale)
-  require not is_stale or is_uninformed(step.before, step.lost, message.recipient())
-  claim is_true(step.after, step.lost, message, is_stale)
+  require step.is_valid(), is_true(step.before, step.lost_rack, message, is_stale)
+  require not is_stale or is_uninformed(step.before, step.lost_rack, message.recipient())
+  claim is_true(step.after, step.lost_rack, message, is_stale)
 
   news_stays(step)
   match message {
@@ -389,12 +393,12 @@ proof fn truth_stays(step: Step, message: Message, is_stale: Bool) {
 }
 
 proof fn letter_stays_harmless(step: Step, letter: Letter) {
-  require step.is_valid(), is_harmless(step.before, step.written, step.lost, letter)
-  claim is_harmless(step.after, step.written, step.lost, letter)
+  require step.is_valid(), is_harmless(step.before, step.written, step.lost_rack, letter)
+  claim is_harmless(step.after, step.written, step.lost_rack, letter)
 
-  if letter.lost_rack == step.lost {
+  if letter.lost_rack == step.lost_rack {
     truth_stays(step, letter.message, false)
-  } else if is_uninformed(step.before, step.lost, letter.message.recipient()) {
+  } else if is_uninformed(step.before, step.lost_rack, letter.message.recipient()) {
     // A stale letter matters only until its recipient hears of the loss, which it never forgets.
     truth_stays(step, letter.message, true)
   }
@@ -407,7 +411,7 @@ proof fn protection_stays(step: Step, block: BlockId) {
   require if record(step.before, block) is none {
     record(step.after, block) is none
   } else {
-    are_all_informed(step.before, step.lost)
+    are_all_informed(step.before, step.lost_rack)
   }
 
   claim is_protected(step.after, block)
@@ -423,9 +427,9 @@ proof fn protection_stays(step: Step, block: BlockId) {
 
 proof fn safety_stays(step: Step) {
   require step.is_valid()
-  claim is_safe(step.after, step.written, step.lost)
-  claim if are_all_informed(step.before, step.lost) and are_parities_whole(step.before) {
-    are_all_informed(step.after, step.lost) and are_parities_whole(step.after)
+  claim is_safe(step.after, step.written, step.lost_rack)
+  claim if are_all_informed(step.before, step.lost_rack) and are_parities_whole(step.before) {
+    are_all_informed(step.after, step.lost_rack) and are_parities_whole(step.after)
   }
 
   news_stays(step)
@@ -439,16 +443,17 @@ proof fn safety_stays(step: Step) {
   }
 
   prove are_spares_right(step.after, step.written)
-  prove are_surveys_open(step.after, step.lost)
+  prove are_surveys_open(step.after, step.lost_rack)
   prove every group: GroupId {
     every block: BlockId {
       every bytes: List<u8> {
         if depends_on(step.after, group, block, bytes) {
           step.written.get(block) == bytes
-            and is_backed(step.after, step.lost, block, group)
-            and if are_all_informed(step.before, step.lost) and are_parities_whole(step.before) {
-              record(step.after, block) is not none
-            }
+            and is_backed(step.after, step.lost_rack, block, group)
+            and if are_all_informed(step.before, step.lost_rack)
+                and are_parities_whole(step.before) {
+                  record(step.after, block) is not none
+                }
         }
       }
     }
@@ -464,17 +469,17 @@ pub spec fn sealed_group(nodes: Nodes, id: GroupId) -> Group? {
 pub proof fn member_is_kept(
   nodes: Nodes,
   written: Written,
-  lost: Int?,
+  lost_rack: Int?,
   id: GroupId,
   member: Member,
 ) {
-  require is_safe(nodes, written, lost),
+  require is_safe(nodes, written, lost_rack),
     sealed_group(nodes, id) is some(group) and group.members.has(member)
   claim written.get(member.block) == member.bytes
   claim if record(nodes, member.block) is some(kept) {
     kept.bytes == member.bytes
   } else {
-    member.block.keeper.rack == lost and not are_parities_whole(nodes)
+    member.block.keeper.rack == lost_rack and not are_parities_whole(nodes)
   }
 
   prove depends_on(nodes, id, member.block, member.bytes)
@@ -483,21 +488,26 @@ pub proof fn member_is_kept(
 proof fn replies_are_harmless(step: Step, reply: Message) {
   require step.is_valid(), step.after[step.id].may_send(reply, step.cause)
   claim reply.is_faithful(step.written)
-  claim is_true(step.after, step.lost, reply, is_uninformed(step.after, step.lost, step.id))
+  claim is_true(
+    step.after,
+    step.lost_rack,
+    reply,
+    is_uninformed(step.after, step.lost_rack, step.id),
+  )
 
   safety_stays(step)
   match reply {
     :sealed(seat) => {
       sealed = step.after[step.id].encoder.sealed[seat.group]
       if sealed.group.members.first_where(member => member.block == seat.block) is some(member) {
-        member_is_kept(step.after, step.written, step.lost, seat.group, member)
+        member_is_kept(step.after, step.written, step.lost_rack, seat.group, member)
       }
     }
     :encoded(_, parcel) => {
       prove every member in parcel.contents().members {
         step.written.get(member.block) == member.bytes
       } by {
-        member_is_kept(step.after, step.written, step.lost, parcel.contents().id, member)
+        member_is_kept(step.after, step.written, step.lost_rack, parcel.contents().id, member)
       }
     }
     :discarded(_, block) => block_follows(step, block)
@@ -519,28 +529,31 @@ pub proof fn step_is_safe(
   before: Nodes,
   after: Nodes,
   written: Written,
-  lost: Int?,
+  lost_rack: Int?,
   id: NodeId,
   cause: Cause,
 ) {
-  spec step = Step { before, after, written, lost, id, cause }
+  spec step = Step { before, after, written, lost_rack, id, cause }
 
   require step.is_valid()
 
-  claim is_safe(after, written, lost)
-  claim if are_all_informed(before, lost) and are_parities_whole(before) {
-    are_all_informed(after, lost) and are_parities_whole(after)
+  claim is_safe(after, written, lost_rack)
+  claim if are_all_informed(before, lost_rack) and are_parities_whole(before) {
+    are_all_informed(after, lost_rack) and are_parities_whole(after)
   }
 
   claim every letter: Letter {
-    if is_harmless(before, written, lost, letter) { is_harmless(after, written, lost, letter) }
+    if is_harmless(before, written, lost_rack, letter) {
+      is_harmless(after, written, lost_rack, letter)
+    }
   } by {
     letter_stays_harmless(step, letter)
   }
 
   claim every reply: Message {
     if after[id].may_send(reply, cause) {
-      reply.is_faithful(written) and is_true(after, lost, reply, is_uninformed(after, lost, id))
+      reply.is_faithful(written)
+        and is_true(after, lost_rack, reply, is_uninformed(after, lost_rack, id))
     }
   } by {
     replies_are_harmless(step, reply)
@@ -549,7 +562,7 @@ pub proof fn step_is_safe(
   claim every block: BlockId {
     every is_degraded: Bool {
       if is_looked_after(before, is_degraded, block)
-          and (is_degraded or are_all_informed(before, lost))
+          and (is_degraded or are_all_informed(before, lost_rack))
           and not (cause is :deleted(deleted) and deleted == block) {
         is_looked_after(after, is_degraded, block)
       }
@@ -572,10 +585,10 @@ pub spec fn is_write(
   after: Nodes,
   written: Written,
   rewritten: Written,
-  lost: Int?,
+  lost_rack: Int?,
   new: BlockId,
 ) -> Bool {
-  is_safe(before, written, lost)
+  is_safe(before, written, lost_rack)
     and not written.has(new)
     and record(after, new) is some(kept)
     and rewritten.get(new) == kept.bytes
@@ -608,17 +621,19 @@ pub proof fn write_is_safe(
   after: Nodes,
   written: Written,
   rewritten: Written,
-  lost: Int?,
+  lost_rack: Int?,
   new: BlockId,
 ) {
-  require is_write(before, after, written, rewritten, lost, new)
-  claim is_safe(after, rewritten, lost)
-  claim if are_all_informed(before, lost) and are_parities_whole(before) {
-    are_all_informed(after, lost) and are_parities_whole(after)
+  require is_write(before, after, written, rewritten, lost_rack, new)
+  claim is_safe(after, rewritten, lost_rack)
+  claim if are_all_informed(before, lost_rack) and are_parities_whole(before) {
+    are_all_informed(after, lost_rack) and are_parities_whole(after)
   }
 
   claim every letter: Letter {
-    if is_harmless(before, written, lost, letter) { is_harmless(after, rewritten, lost, letter) }
+    if is_harmless(before, written, lost_rack, letter) {
+      is_harmless(after, rewritten, lost_rack, letter)
+    }
   }
 
   claim every block: BlockId {
@@ -632,7 +647,7 @@ pub proof fn write_is_safe(
   }
 
   prove every id: NodeId {
-    is_uninformed(after, lost, id) == is_uninformed(before, lost, id)
+    is_uninformed(after, lost_rack, id) == is_uninformed(before, lost_rack, id)
   }
 
   prove every block: BlockId {
@@ -661,11 +676,11 @@ pub proof fn write_is_safe(
     faithfulness_stays(node.repair, written, rewritten)
   }
 
-  prove are_nodes_right(after, rewritten, lost)
+  prove are_nodes_right(after, rewritten, lost_rack)
   prove are_records_right(after, rewritten)
   prove are_spares_right(after, rewritten)
-  prove are_parities_backed(after, rewritten, lost)
-  prove are_surveys_open(after, lost)
+  prove are_parities_backed(after, rewritten, lost_rack)
+  prove are_surveys_open(after, lost_rack)
 }
 
 // A rack's nodes are replaced by ones that are to survey all the others, and nothing else changes.
