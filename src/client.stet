@@ -9,8 +9,8 @@ pub data Workload {
   blocks: Size,
   block_size: Positive,
   ticks: Positive,  // Blocks are written in the first half of these, and deleted at any time after.
-  hot: Percent,
-  deleted: Percent,
+  hot_percent: Percent,
+  deleted_percent: Percent,
 }
 
 pub type Action = write | delete(BlockId)
@@ -126,8 +126,8 @@ fn Client.try_write(edit self, edit cluster: Cluster, network: Network, now: Int
   }
 
   block = cluster.write(nodes, @rng.bytes(size), now)
-  if @rng.below(100) < @workload.hot { @hot.add(block) }
-  if @rng.below(100) < @workload.deleted {
+  if @rng.below(100) < @workload.hot_percent { @hot.add(block) }
+  if @rng.below(100) < @workload.deleted_percent {
     @plan(@rng.between(now + 1, max(now + 1, @workload.ticks)), :delete(block))
   }
 

@@ -1,7 +1,14 @@
 import ./network { Faults }
 import ./samples { is_share, node_on }
 
-const workload = Workload { blocks: 4000, block_size: 16, ticks: 100, hot: 0, deleted: 0 }
+const workload = Workload {
+  blocks: 4000,
+  block_size: 16,
+  ticks: 100,
+  hot_percent: 0,
+  deleted_percent: 0,
+}
+
 const rules = Policy { racks: 5, nodes_per_rack: 2, width: 3 }
 
 // Lets a client act, with no node down, for the ticks before `end`.
@@ -33,21 +40,22 @@ test "one block in eight may be short, and every node keeps its share" {
 
 test "the shares of hot and of deleted blocks are those that were asked for" {
   percent = each(0, 10, 60, 100)
-  (reader, whole) = after_ticks(Workload { ..workload, hot: percent }, 101)
+  (reader, whole) = after_ticks(Workload { ..workload, hot_percent: percent }, 101)
   expect is_share(reader.hot.size, workload.blocks, percent) and whole.live.size == workload.blocks
 
-  (deleter, thinned) = after_ticks(Workload { ..workload, deleted: percent }, 101)
+  (deleter, thinned) = after_ticks(Workload { ..workload, deleted_percent: percent }, 101)
   expect is_share(workload.blocks - thinned.live.size, workload.blocks, percent)
   expect deleter.hot.is_empty() and deleter.is_done()
 }
 
 test "a hot block that's deleted is no longer read" {
-  (client, cluster) = after_ticks(Workload { ..workload, hot: 100, deleted: 50 }, 101)
+  (client, cluster) =
+    after_ticks(Workload { ..workload, hot_percent: 100, deleted_percent: 50 }, 101)
   expect client.hot == cluster.live
 }
 
 test "deletions go on to the last tick, so that they find blocks in groups" {
-  (client, cluster) = after_ticks(Workload { ..workload, deleted: 100 }, 100)
+  (client, cluster) = after_ticks(Workload { ..workload, deleted_percent: 100 }, 100)
   expect not client.is_done() and not cluster.live.is_empty()
 }
 
@@ -68,7 +76,7 @@ test "work that has to wait is left alone until it can be done, and no longer" (
   outages: List<Outage>,
 ) {
   policy = Policy { racks, nodes_per_rack: 2, width: 2 }
-  work = Workload { ..workload, blocks: 40, deleted: 60 }
+  work = Workload { ..workload, blocks: 40, deleted_percent: 60 }
   var client = Client(random.new(1), work), cluster = Cluster(policy)
   var network = Network(random.new(1), Faults {})
   for now in 0..520 {

@@ -66,7 +66,7 @@ test "with any options, every deleted block is erased, and the longest stay is t
 // With few blocks and much trouble, the longest stay is often one that waited for its keeper.
 test "the longest stay counts from the client's request, whatever has become of the keeper" (
   seed: Int,
-  hot: Percent,
+  hot_percent: Percent,
   loss: DrawnLoss?,
 ) {
   set_time_limit(120s)
@@ -74,7 +74,7 @@ test "the longest stay counts from the client's request, whatever has become of 
     ..calm,
     seed,
     policy: Policy { ..calm.policy, nodes_per_rack: 1, erase_after: 0 },
-    workload: Workload { ..calm.workload, blocks: 8, hot, deleted: 100 },
+    workload: Workload { ..calm.workload, blocks: 8, hot_percent, deleted_percent: 100 },
     crashes: 100,
     rack_loss: loss.map(drawn => drawn.fitted_to(calm)),
   })
@@ -137,8 +137,8 @@ test "with no faults, a deleted block goes soon after its time is up, even amid 
       ..drawn.workload,
       blocks: 150 + 2 * draw.blocks,
       ticks: 600 + draw.ticks,
-      hot: draw.hot / 2,
-      deleted: 100 - draw.deleted / 2,
+      hot_percent: draw.hot_percent / 2,
+      deleted_percent: 100 - draw.deleted_percent / 2,
     },
     faults: Faults {},
     crashes: 0,

@@ -12,7 +12,7 @@ pub spec fn surviving_source(nodes: Nodes, excluded_rack: Int?, block: BlockId) 
   kept = last_record(nodes, block) else return :keeper
   if record(nodes, block) is not none and block.keeper.rack != excluded_rack { return :keeper }
   if kept.cover is some(seat) { return :parity(seat.group) }
-  if kept.spares.first() is some(holder) { :spare(holder) } else { :keeper }
+  if kept.holders.first() is some(holder) { :spare(holder) } else { :keeper }
 }
 
 // Every live block can be recovered, byte for byte, from the wreck that any one rack's loss leaves.

@@ -7,7 +7,7 @@ import ./policy { Policy, is_start_of_term, stall_ticks }
 pub type Kept {
   pub readonly block: BlockId,
   pub readonly bytes: List<u8>,
-  pub readonly spares: List<NodeId>,      // the nodes that may still have an extra copy
+  pub readonly holders: List<NodeId>,     // the nodes that may still have an extra copy
   pub readonly pins: List<GroupId> = [],  // the groups whose parity may depend on these bytes
   pub readonly last_ticket: Int = 0,
   pub readonly joining: Seat? = none,  // a seat in a group that isn't known to be sealed
@@ -63,7 +63,7 @@ pub spec fn Kept.may_follow(self, earlier: Kept, cause: Cause) -> Bool {
   @block == earlier.block
     and @bytes == earlier.bytes
     and (@deleted_at == earlier.deleted_at or (cause is :deleted(block) and block == @block))
-    and (@spares == earlier.spares
+    and (@holders == earlier.holders
       or (cause is :received(:discarded(_, block)) and block == @block))
     and (earlier.needs_spares() or not @needs_spares())
     and (earlier.has_lost_cover or not @has_lost_cover or cause is :heard_of_loss(_))
@@ -77,8 +77,13 @@ pub spec fn Kept.may_follow(self, earlier: Kept, cause: Cause) -> Bool {
     }
 }
 
-pub fn Kept.new(block: BlockId, take bytes: List<u8>, take spares: List<NodeId>, now: Int) -> Kept {
-  Kept { block, bytes, spares, last_read: now }
+pub fn Kept.new(
+  block: BlockId,
+  take bytes: List<u8>,
+  take holders: List<NodeId>,
+  now: Int,
+) -> Kept {
+  Kept { block, bytes, holders, last_read: now }
 }
 
 // Makes a lost record anew, from what the other racks have of its block. The newest seat becomes
@@ -86,7 +91,7 @@ pub fn Kept.new(block: BlockId, take bytes: List<u8>, take spares: List<NodeId>,
 pub fn Kept.restored(
   block: BlockId,
   take bytes: List<u8>,
-  take spares: List<NodeId>,
+  take holders: List<NodeId>,
   places: [Place],
   now: Int,
 ) -> Kept {
@@ -98,7 +103,7 @@ pub fn Kept.restored(
   Kept {
     block,
     bytes,
-    spares,
+    holders,
     pins: places.map(place => place.group),
     last_ticket: cover?.ticket else 0,
     cover,
@@ -122,7 +127,9 @@ pub fn Kept.delete(edit self, deleted_at: Int) {
   if @cover.take() is some(seat) { @leaving.push(seat) }
 }
 
-pub fn Kept.can_be_freed(self) -> Bool { @is_deleted() and @pins.is_empty() and @spares.is_empty() }
+pub fn Kept.can_be_freed(self) -> Bool {
+  @is_deleted() and @pins.is_empty() and @holders.is_empty()
+}
 
 // Why a block wants a group, and since which tick.
 type Reason =
@@ -181,7 +188,7 @@ fn Kept.clean_up_requests(self) -> List<Message> {
   if @needs_spares() {
     leaves
   } else {
-    @spares.map(holder => Message.discard(holder, @block)) + leaves
+    @holders.map(holder => Message.discard(holder, @block)) + leaves
   }
 }
 
@@ -204,7 +211,7 @@ pub fn Kept.reminders(self, policy: Policy, now: Int) -> List<Message> {
   if is_start_of_term(now) and @reason_to_join(policy, now) is some(reason) {
     offer = Offer {
       block: @block,
-      spares: @spares,
+      holders: @holders,
       is_overdue: reason.is_overdue(policy, now),
       is_stalled: reason.is_stalled(policy, now),
     }
@@ -269,7 +276,7 @@ pub fn Kept.on_evict(edit self, seat: Seat, now: Int) {
 pub fn Kept.on_discarded(edit self, holder: NodeId) {
   claim @may_follow(old self, :received(:discarded(holder, @block)))
 
-  @spares.retain(spare => spare != holder)
+  @holders.retain(other => other != holder)
 }
 
 pub fn Kept.on_left(edit self, seat: Seat) {

@@ -72,8 +72,8 @@ fn Options.scenario(self) -> Scenario {
       blocks: @blocks,
       block_size: @block_size,
       ticks: @ticks,
-      hot: @hot,
-      deleted: @delete,
+      hot_percent: @hot,
+      deleted_percent: @delete,
     },
     faults: Faults { loss: @loss, repeat: @repeat, late: @late },
     crashes: @crashes,

@@ -124,7 +124,13 @@ test "each option sets its own part of the run" with scenarios {
       patience: 90,
       regroup_at: 26,
     },
-    workload: Workload { blocks: 50, block_size: 9, ticks: 500, hot: 15, deleted: 45 },
+    workload: Workload {
+      blocks: 50,
+      block_size: 9,
+      ticks: 500,
+      hot_percent: 15,
+      deleted_percent: 45,
+    },
     faults: Faults { loss: 11, repeat: 22, late: 33 },
     crashes: 13,
     drill_every: 70,

@@ -17,7 +17,7 @@ data Plan { encoder: NodeId, blocks: List<BlockId>, local_count: Int }
 fn Pool.add(edit self, offer: Offer) {
   rack = offer.block.keeper.rack
   @by_rack[rack].add(offer.block)
-  for holder in offer.spares {
+  for holder in offer.holders {
     @by_holder.get_or_insert((holder, rack), Set()).add(offer.block)
   }
 }
@@ -25,7 +25,7 @@ fn Pool.add(edit self, offer: Offer) {
 fn Pool.remove(edit self, offer: Offer) {
   rack = offer.block.keeper.rack
   _ = @by_rack[rack].swap_remove(offer.block)
-  for holder in offer.spares { _ = @by_holder[(holder, rack)].swap_remove(offer.block) }
+  for holder in offer.holders { _ = @by_holder[(holder, rack)].swap_remove(offer.block) }
 }
 
 fn first_of(blocks: Set<BlockId>) -> BlockId? {
@@ -55,7 +55,7 @@ fn Pool.plan(self, seed: Offer, encoder: NodeId, width: Int) -> Plan {
     encoder,
     blocks: [seed.block] + companions.map(((block, _)) => block),
     local_count: companions.count(((_, is_local)) => is_local)
-      + seed.spares.count(holder => holder == encoder),
+      + seed.holders.count(holder => holder == encoder),
   }
 }
 
@@ -97,7 +97,7 @@ pub fn appointments(
   var rng = random.new(now), messages = List<Message>()
   for seed in offers.values().sorted_by(offer => (not offer.is_stalled, not offer.is_overdue)) {
     if not pool.by_rack[seed.block.keeper.rack].has(seed.block) { continue }
-    var encoders = copy seed.spares
+    var encoders = copy seed.holders
     if pool.quietest_node(seed, racks, policy, edit rng) is some(node) { encoders.push(node) }
     if seed.is_stalled and pool.quietest_node(seed, heard, policy, edit rng) is some(node) {
       encoders.push(node)

@@ -2,8 +2,8 @@ import ./samples { block_on, node_on }
 
 const rules = Policy { racks: 6, nodes_per_rack: 1, width: 3 }
 
-fn offer(rack: Int, spare_racks: [Int], is_overdue: Bool = false) -> Offer {
-  Offer { block: block_on(rack), spares: spare_racks.map(spare => node_on(spare)), is_overdue }
+fn offer(rack: Int, holder_racks: [Int], is_overdue: Bool = false) -> Offer {
+  Offer { block: block_on(rack), holders: holder_racks.map(other => node_on(other)), is_overdue }
 }
 
 fn matched(offers: [Offer]) -> List<Message> {
@@ -69,14 +69,14 @@ test "racks differ, no block is used twice, and none that could be placed is lef
 ) {
   var offers = List<Offer>()
   for number, (rack, has_spares, is_overdue, is_stalled) in drawn {
-    spares: List<NodeId> = if has_spares {
+    holders: List<NodeId> = if has_spares {
       [node_on((rack + 1) % 6), node_on((rack + 3) % 6)]
     } else {
       []
     }
 
     block = BlockId { keeper: node_on(rack), number }
-    offers.push(Offer { block, spares, is_overdue, is_stalled })
+    offers.push(Offer { block, holders, is_overdue, is_stalled })
   }
 
   var placed = Set<BlockId>()

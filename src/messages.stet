@@ -2,10 +2,10 @@
 import ./ids { BlockId, GroupId, NodeId, Seat }
 import ./parity { Parcel, Written }
 
-// A block that wants a group. `spares` are the nodes that have its extra copies.
+// A block that wants a group. `holders` are the nodes that have its extra copies.
 pub data Offer {
   block: BlockId,
-  spares: List<NodeId>,
+  holders: List<NodeId>,
   is_overdue: Bool,          // It will take a narrower group.
   is_stalled: Bool = false,  // This same offer has long come to nothing.
 }

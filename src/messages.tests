@@ -5,7 +5,7 @@ test "each kind of message is counted under its own name" {
   (node, block, group) = (node_on(0), block_on(1), group_on(2))
   seat = Seat { group, block, ticket: 1 }
   messages: List<Message> = [
-    :offer(node, Offer { block, spares: [], is_overdue: false }),
+    :offer(node, Offer { block, holders: [], is_overdue: false }),
     :appoint(node, [block], false),
     :pin(group, block, true),
     :pinned(seat, none),

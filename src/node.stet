@@ -248,7 +248,7 @@ fn Node.on_survey(edit self, asker: NodeId) -> Inventory {
     copies: @spares.keys().filter(block => block.keeper == asker),
     places,
     lost_spares: @kept.filter_map((block, kept) => {
-      if kept.needs_spares() and kept.spares.has(asker) { block } else { none }
+      if kept.needs_spares() and kept.holders.has(asker) { block } else { none }
     }),
   }
 }

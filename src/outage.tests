@@ -34,7 +34,7 @@ fn blocks_that_want_groups(run: Run) -> List<BlockId> {
 
 // The rack has an extra copy, a parity or a companion that the block's keeper has to hear from.
 fn waits_for_rack(cluster: Cluster, kept: Kept, rack: Int) -> Bool {
-  kept.spares.any(holder => holder.rack == rack) or kept.pins.any(group => {
+  kept.holders.any(holder => holder.rack == rack) or kept.pins.any(group => {
     sealed =
       cluster.nodes[group.encoder].encoder.sealed.get(group) else return group.encoder.rack == rack
     sealed.seats.any(seat => seat.block.keeper.rack == rack)

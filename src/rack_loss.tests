@@ -120,7 +120,7 @@ test "with any options, a lost rack is repaired, nothing deleted returns, and th
 test "a repair ends as soon as the disks are whole and their keepers know, and stays ended" (
   seed: Int,
 ) {
-  workload = Workload { ..calm.workload, hot: 30, deleted: 30, ticks: 1000 }
+  workload = Workload { ..calm.workload, hot_percent: 30, deleted_percent: 30, ticks: 1000 }
   var run = Run(Scenario { ..calm_loss, seed, workload }), last_broken = 360
   while not run.is_over() {
     run.tick()
@@ -149,7 +149,7 @@ test "a repair's messages meet every fault, and crashes strike at each of their 
 
 test "the client has repeated its deletions before any replacement hears of those blocks" {
   set_time_limit(120s)
-  workload = Workload { ..calm.workload, blocks: 200, deleted: 60 }
+  workload = Workload { ..calm.workload, blocks: 200, deleted_percent: 60 }
   rack_loss = RackLoss { rack: 1, at: 330, replace_after: each(0, 10, 29, 30) }
   var run = Run(Scenario { ..calm, seed: each(1..=3), workload, crashes: each(0, 100), rack_loss })
   while not run.is_over() {
@@ -183,7 +183,7 @@ test "the exposed blocks are the most that any count finds, in whichever tick of
   set_time_limit(120s)
   expect_true_exposure(Scenario {
     ..calm,
-    workload: Workload { ..calm.workload, deleted: 40 },
+    workload: Workload { ..calm.workload, deleted_percent: 40 },
     drill_every: each(7, 1_000_000),
     rack_loss: RackLoss { rack: 1, at: each(160..160 + term_ticks), replace_after: each(0, 3, 60) },
   })

@@ -95,7 +95,13 @@ test "a report has each section in turn, and its space is that of the last snaps
   scenario = Scenario {
     seed: 1,
     policy: Policy {},
-    workload: Workload { blocks: 11, block_size: 100, ticks: 5, hot: 0, deleted: 0 },
+    workload: Workload {
+      blocks: 11,
+      block_size: 100,
+      ticks: 5,
+      hot_percent: 0,
+      deleted_percent: 0,
+    },
     faults: Faults {},
     crashes: 0,
     drill_every: 1,

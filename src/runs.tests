@@ -8,13 +8,16 @@ import ./simulation { RackLoss, Scenario }
 pub const calm = Scenario {
   seed: 1,
   policy: Policy { racks: 5, nodes_per_rack: 2, width: 4, cold_after: 40, patience: 120 },
-  workload: Workload { blocks: 60, block_size: 8, ticks: 400, hot: 0, deleted: 0 },
+  workload: Workload { blocks: 60, block_size: 8, ticks: 400, hot_percent: 0, deleted_percent: 0 },
   faults: Faults {},
   crashes: 0,
   drill_every: 25,
 }
 
-pub const calm_deletions = Scenario { ..calm, workload: Workload { ..calm.workload, deleted: 30 } }
+pub const calm_deletions = Scenario {
+  ..calm,
+  workload: Workload { ..calm.workload, deleted_percent: 30 },
+}
 
 pub const calm_loss = Scenario {
   ..calm,
@@ -45,8 +48,8 @@ pub data Draw {
   blocks: DrawnBlocks,
   block_size: DrawnCount,
   ticks: Interval,
-  hot: Percent,
-  deleted: Percent,
+  hot_percent: Percent,
+  deleted_percent: Percent,
 }
 
 type DrawnCount = Int where 1 <= it <= 12
@@ -74,8 +77,8 @@ pub fn Draw.scenario(self, loss: DrawnLoss? = none, erase_after: Size? = none) -
       blocks: @blocks,
       block_size: @block_size,
       ticks: @ticks,
-      hot: @hot,
-      deleted: @deleted,
+      hot_percent: @hot_percent,
+      deleted_percent: @deleted_percent,
     },
     faults: @faults,
     crashes: @crashes,

@@ -128,7 +128,7 @@ pub spec fn is_harmless(nodes: Nodes, written: Written, lost_rack: Int?, letter:
 pub spec fn is_protected(nodes: Nodes, block: BlockId) -> Bool {
   kept = last_record(nodes, block) else return false
   if kept.cover is some(seat) { return is_covered(nodes, seat) }
-  kept.needs_spares() and kept.spares.size > 0 and every holder in kept.spares {
+  kept.needs_spares() and kept.holders.size > 0 and every holder in kept.holders {
     holder.rack != block.keeper.rack and spare(nodes, holder, block) is not none
   }
 }

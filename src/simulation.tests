@@ -53,18 +53,19 @@ test "a calm run puts every block in a group, most of them full" {
 }
 
 test "hot blocks stay triplicated" {
-  census = final_census(Scenario { ..calm, workload: Workload { ..calm.workload, hot: 100 } })
+  census =
+    final_census(Scenario { ..calm, workload: Workload { ..calm.workload, hot_percent: 100 } })
   expect census.groups == 0 and census.stored_bytes() == 3 * census.live_bytes
 }
 
 test "hot blocks aren't offered for ever when others go cold at once" {
   policy = Policy { ..calm.policy, cold_after: 0 }
-  workload = Workload { ..calm.workload, blocks: 2, hot: 100 }
+  workload = Workload { ..calm.workload, blocks: 2, hot_percent: 100 }
   expect final_census(Scenario { ..calm, policy, workload }).groups == 0
 }
 
 test "deleting everything frees everything, whatever the faults" (seed: Int, faults: Faults) {
-  workload = Workload { ..calm.workload, deleted: 100 }
+  workload = Workload { ..calm.workload, deleted_percent: 100 }
   expect final_census(Scenario { ..calm, seed, faults, workload, crashes: 30 }) == Census {}
 }
 
@@ -72,7 +73,7 @@ test "with any faults, every drill passes and every block ends up in a group" (
   seed: Int,
   faults: Faults,
   crashes: u8,
-  deleted: Percent,
+  deleted_percent: Percent,
   width: Width,
   regroup_at: HoleShare,
 ) {
@@ -80,7 +81,7 @@ test "with any faults, every drill passes and every block ends up in a group" (
   census = final_census(Scenario {
     seed,
     policy: Policy { ..calm.policy, racks: width + 1, width, regroup_at },
-    workload: Workload { ..calm.workload, deleted },
+    workload: Workload { ..calm.workload, deleted_percent },
     faults,
     crashes,
     drill_every: 3,
@@ -127,7 +128,7 @@ test "the seed changes the client's blocks, the network's luck and the times of 
 }
 
 test "faults don't change what the client stores, so runs can be compared" {
-  workload = Workload { ..calm.workload, deleted: 50 }
+  workload = Workload { ..calm.workload, deleted_percent: 50 }
   quiet = final_census(Scenario { ..calm, workload })
   stormy = final_census(Scenario { ..calm, workload, faults: Faults { loss: 20 }, crashes: 50 })
   expect (stormy.live_blocks, stormy.live_bytes) == (quiet.live_blocks, quiet.live_bytes)
@@ -175,7 +176,7 @@ test "each crash happens, or is still waiting for its message when the faults st
 }
 
 test "crashes strike at every stage, all through the run" {
-  workload = Workload { ..calm.workload, blocks: 300, ticks: 4000, deleted: 60 }
+  workload = Workload { ..calm.workload, blocks: 300, ticks: 4000, deleted_percent: 60 }
   var run = Run(Scenario { ..calm, workload, crashes: 200, drill_every: 1000 })
   var crashed = 0
   for quarter in 1..=4 {
@@ -189,7 +190,7 @@ test "crashes strike at every stage, all through the run" {
 }
 
 test "a node that's down does nothing, and nothing is done to it" (seed: Int) {
-  workload = Workload { ..calm.workload, hot: 30, deleted: 50 }
+  workload = Workload { ..calm.workload, hot_percent: 30, deleted_percent: 50 }
   var run = Run(Scenario { ..calm, seed, workload, crashes: 40 })
   while not run.is_over() {
     before = copy run
@@ -213,7 +214,7 @@ test "a request is answered as often as it was sent or repeated, less the times 
   seed: Int,
   faults: Faults,
 ) {
-  workload = Workload { ..calm.workload, deleted: 50 }
+  workload = Workload { ..calm.workload, deleted_percent: 50 }
   traffic = Scenario { ..calm, seed, faults, workload }.run().traffic
   for (request, reply) in [(Stage.discard, Stage.discarded), (Stage.gone, Stage.unpinned)] {
     asked = traffic.at(request)
@@ -226,7 +227,7 @@ test "a request is answered as often as it was sent or repeated, less the times 
 test "a drill comes at each interval and at the end, and tries each live block without each rack" (
   drill_every: Interval,
 ) {
-  workload = Workload { ..calm.workload, deleted: 50 }
+  workload = Workload { ..calm.workload, deleted_percent: 50 }
   scenario = Scenario { ..calm, workload, drill_every }
   var run = Run(scenario), live_at_drills = List<Int>()
   while not run.is_over() {
@@ -282,7 +283,7 @@ test "blocks that go cold after the faults stop are converted, whatever the netw
     ..calm,
     seed,
     policy: Policy { ..calm.policy, cold_after: 200 },
-    workload: Workload { ..calm.workload, ticks: 100, deleted: 30 },
+    workload: Workload { ..calm.workload, ticks: 100, deleted_percent: 30 },
     faults: Faults { late },
   })
 
@@ -296,7 +297,7 @@ test "a run doesn't end between a block's going cold and its first offer" {
 }
 
 test "a long wait for the first cold block is skipped, and hot blocks stay hot through it" {
-  workload = Workload { ..calm.workload, hot: 30 }
+  workload = Workload { ..calm.workload, hot_percent: 30 }
   policy = Policy { ..calm.policy, cold_after: each(999_999_979, 1_000_000_000) }
   findings = Scenario { ..calm, policy, workload }.run()
   census = findings.last_snapshot().census
@@ -342,7 +343,7 @@ test "a run whose nodes never fall quiet ends at its deadline, and is unsound" {
 }
 
 test "a repair that never ends fails the run at its deadline" {
-  var run = Run(Scenario { ..calm_loss, workload: Workload { ..calm.workload, hot: 100 } })
+  var run = Run(Scenario { ..calm_loss, workload: Workload { ..calm.workload, hot_percent: 100 } })
   while not run.is_over() {
     if run.now > 330 {
       run.network = Network(random.new(1), Faults { loss: 100 }, has_loss: true)

@@ -16,10 +16,10 @@ fn has_protection(nodes: Nodes, block: BlockId) -> Bool {
       and sealed.seats.has(seat)
   }
 
-  [first, second] = kept.spares else return false
+  [first, second] = kept.holders else return false
   kept.needs_spares()
     and first.rack != second.rack
-    and kept.spares.all(
+    and kept.holders.all(
       holder => holder.rack != block.keeper.rack and nodes[holder].spares.has(block)
     )
 }
