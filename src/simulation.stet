@@ -164,6 +164,8 @@ fn Run.start_round(edit self) {
 }
 
 fn Run.lose_or_replace_rack(edit self) {
+  claim if succeeds { @findings.adds_drills_to(old @findings) }
+
   loss = @scenario.rack_loss else return
   if @now == loss.at { @lose_rack(loss) }
   if @now == loss.replaced_at() {
@@ -186,6 +188,8 @@ fn Run.lose_rack(edit self, loss: RackLoss) {
 // No repair can end before the rack is back, since only its replacements bring the news of the
 // loss.
 fn Run.watch_repair(edit self) {
+  claim if succeeds { @findings.adds_drills_to(old @findings) }
+
   if edit @findings.damage is some(damage) and @cluster.try_to_end_repair() {
     damage.repaired_at = @now
     @findings.drill(@cluster)
@@ -194,6 +198,8 @@ fn Run.watch_repair(edit self) {
 
 // Drills and takes a snapshot, if either is due.
 fn Run.observe(edit self) {
+  claim if succeeds { @findings.adds_drills_to(old @findings) }
+
   ticks = @scenario.workload.ticks
   if @now % @scenario.drill_every == 0 { @findings.drill(@cluster) }
   if @now <= ticks and @now % ticks.ceil_div(snapshot_count) == 0 {
@@ -265,6 +271,7 @@ fn Run.settle_or_skip_ahead(edit self) {
 }
 
 pub fn Run.tick(edit self) {
+  claim if succeeds { @findings.adds_drills_to(old @findings) }
   claim if @findings.has_settled { @is_done() }
 
   @schedule_faults()
@@ -277,6 +284,8 @@ pub fn Run.tick(edit self) {
 }
 
 pub fn Run.finish(edit self) {
+  claim if succeeds { @findings.adds_drills_to(old @findings) }
+
   if @now % @scenario.drill_every != 0 { @findings.drill(@cluster) }
   @findings.take_snapshot(@cluster, @now)
   @findings.traffic = @network.traffic
@@ -298,6 +307,22 @@ spec fn Findings.hides_nothing(self) -> Bool {
     }
 }
 
+// They're the earlier findings, with each drill that has been made since.
+spec fn Findings.adds_drills_to(self, earlier: Findings) -> Bool {
+  @drills == earlier.drills + recovery.drill.calls.size
+    and @drills == earlier.drills + Breaches.inspect.calls.size
+    and @recoveries.failed == earlier.recoveries.failed + failures_in_drills()
+    and @recoveries.failed >= earlier.recoveries.failed
+    and (@damage?.exposed_blocks else 0) >= (earlier.damage?.exposed_blocks else 0)
+    and @breaches.shared_racks >= earlier.breaches.shared_racks
+    and @breaches.missing_members >= earlier.breaches.missing_members
+    and @hides_nothing()
+}
+
+spec fn failures_in_drills() -> Int {
+  recovery.drill.calls.sum(call => call.result?.outcomes.failed else 0)
+}
+
 pub fn Scenario.run(self) -> Findings {
   // The nodes are proved safe, so no test of a run can tell whether its drills would notice a
   // fault. Each drill that's reported tried the recoveries and inspected the groups, on the real
@@ -313,7 +338,9 @@ pub fn Scenario.run(self) -> Findings {
       and identical(drilled, cluster)
   }
 
-  claim if succeeds { result.hides_nothing() }
+  claim if succeeds {
+    result.hides_nothing() and result.recoveries.failed == failures_in_drills()
+  }
 
   // It's only called settled if nothing was left to do, so the report never passes off a
   // half-converted archive as the end result.
@@ -323,10 +350,13 @@ pub fn Scenario.run(self) -> Findings {
   claim before Network.new(_, faults, _) { faults == @faults }
 
   var run = Run(self)
-  while not run.is_over() { run.tick() }
+  while not run.is_over() {
+    invariant run.findings.adds_drills_to(Findings {})
+    invariant if run.findings.has_settled { last Run.tick(ended) returned _ and ended.is_done() }
 
-  // The prover finds this by itself, but only by a long search.
-  prove if run.findings.has_settled { last Run.tick(ended) returned _ and ended.is_done() }
+    run.tick()
+  }
+
   run.finish()
   run.findings
 }
