@@ -87,6 +87,8 @@ spec fn Cluster.has_timed_removals(self, earlier: Nodes, now: Int) -> Bool {
 }
 
 pub fn Cluster.new(policy: Policy) -> Cluster {
+  claim result.lost_rack is none
+
   var nodes = Map<NodeId, Node>()
   for position in 0..policy.node_count() {
     invariant every id, node in nodes {
