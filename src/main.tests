@@ -23,6 +23,8 @@ const unhurried =
 // Each file is the whole of what one run prints.
 const saved_reports: [(Str, Str)] = embed "reports/"
 
+const readme: Str = embed "../README.md"
+
 fn with_tool(scene: fn()) { scenarios.run(main, autostart: false, scene) }
 
 // Returns the report of a run that has to pass.
@@ -171,6 +173,21 @@ test "options that can't work are refused" with scenarios {
     result = run_command(arguments)
     expect result is CommandResult { exit_code: 2, stdout: "", .. }
       and result.stderr.contains(reason)
+  })
+}
+
+test "README.md shows what its examples print" with scenarios {
+  set_time_limit(120s)
+  shown = readme.replace("\n    ", "\n")
+  with_tool(() => {
+    expect shown.contains(report_of(""))
+
+    repaired = report_of("--lose-rack 2 --lose-at 1500 --replace-after 100")
+    expect repaired.split_text("\n\n")
+      .any(part => part.starts_with("Rack") and shown.contains(part))
+
+    stay = longest_stay(report_of("--erase-after 500"))
+    expect shown.contains("stayed on disk: {stay.with_commas()}\n")
   })
 }
 
