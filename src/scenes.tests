@@ -32,6 +32,8 @@ fn run_rounds(edit cluster: Cluster, from: Int, to: Int, held_up: Stage?, after_
 }
 
 fn first_except(cluster: Cluster, stage: Stage?) -> Packet? {
+  // The adversary leaves thousands of messages in flight, so none is read without need.
+  if stage is none { return cluster.in_flight.keys().min() }
   cluster.in_flight
     .filter_map((packet, letter) => if stage_of(letter.message) == stage { none } else { packet })
     .min()
